@@ -1,0 +1,68 @@
+// A loop is a few bars of notes on a grid of sixteenths. `loop` is a keyword, so a value of this
+// type is called a `part` throughout.
+import ./instruments { Instrument, Octave, Role }
+
+pub const steps_per_bar = 16
+pub const max_loops = 10
+pub const max_name_bytes = 160
+
+// A loop's number within its song.
+pub type Slot = Int where 0 <= it < max_loops
+
+pub type Name = Text where it.size <= max_name_bytes
+pub type LoopBars = Int where it == 1 or it == 2 or it == 4
+
+// `row` counts from the bottom of the grid. `step` and `length` are in sixteenths.
+pub data Note { row: Size, step: Size, length: Size = 1 } where length >= 1
+
+pub fn Note.end(self) -> Int { @step + @length }
+
+pub fn Note.overlaps(self, other: Note) -> Bool {
+  @row == other.row and @step < other.end() and other.step < @end()
+}
+
+pub data Loop {
+  key slot: Slot,
+  name: Name,
+  instrument: Instrument,
+  bars: LoopBars = 1,
+  octave: Octave = 0,
+  notes: List<Note> = [],
+} where notes.all(note => note.row < instrument.role.rows and note.end() <= bars * steps_per_bar)
+
+pub fn Loop.role(self) -> Role { @instrument.role }
+
+pub fn Loop.steps(self) -> Size { @bars * steps_per_bar }
+
+pub fn Loop.has_notes(self) -> Bool { not @notes.is_empty() }
+
+pub fn Loop.note_at(self, row: Size, step: Size) -> Note? {
+  @notes.first_where(note => note.overlaps(Note { row, step }))
+}
+
+// Writes a note, in place of any that it overlaps.
+pub fn Loop.write(edit self, note: Note) {
+  require note.row < @role().rows and note.end() <= @steps()
+
+  @erase(note)
+  @notes.push(note)
+}
+
+// Removes every note that overlaps `span`.
+pub fn Loop.erase(edit self, span: Note) { @notes.retain(note => not note.overlaps(span)) }
+
+// A loop that grows repeats itself to fill the new bars, and one that shrinks is cut short.
+pub fn Loop.resized(self, bars: LoopBars) -> Loop {
+  steps = bars * steps_per_bar
+  var notes = List<Note>()
+  for repeat in 0..bars.ceil_div(@bars) {
+    for note in @notes {
+      step = note.step + repeat * @steps()
+      if step < steps {
+        notes.push(Note { ..note, step, length: min(note.length, steps - step) })
+      }
+    }
+  }
+
+  Loop { ..self, bars, notes }
+}

@@ -1,0 +1,26 @@
+fn bass_line(take notes: List<Note>) -> Loop {
+  Loop { slot: 0, name: "Bass", instrument: :round_bass, bars: 2, notes }
+}
+
+test "a note replaces those that it overlaps, and leaves its neighbors" {
+  var part = bass_line([
+    Note { row: 0, step: 0, length: 2 },
+    Note { row: 0, step: 3 },
+    Note { row: 1, step: 3 },
+    Note { row: 0, step: 6 },
+  ])
+  part.write(Note { row: 0, step: 2, length: 4 })
+  expect part.notes.map(note => (note.row, note.step)) == [(0, 0), (1, 3), (0, 6), (0, 2)]
+  expect part.note_at(0, 5) == Note { row: 0, step: 2, length: 4 }
+  expect part.note_at(1, 5) is none
+}
+
+test "a loop that grows repeats itself" {
+  part = bass_line([Note { row: 0, step: 20 }])
+  expect part.resized(4).notes.map(note => note.step) == [20, 52]
+}
+
+test "a loop that shrinks is cut short" {
+  part = bass_line([Note { row: 0, step: 12, length: 8 }, Note { row: 1, step: 16 }])
+  expect part.resized(1).notes == [Note { row: 0, step: 12, length: 4 }]
+}
