@@ -1,0 +1,42 @@
+// Cuts a song into phrases, and reads from its curve what's wished for each. On the page, a phrase
+// is a week on the chart.
+import ./curve { Point, points }
+import ./song { Song }
+
+// `start` is the number of bars that come before it.
+pub data Phrase { start: Int, bars: Int, wish: Int }
+
+// If the song's bars don't divide into whole phrases, the last one is short.
+pub fn of(song: Song) -> List<Phrase> { List.filled_by(count(song), index => at(song, index)) }
+
+pub fn count(song: Song) -> Size { song.bars.ceil_div(song.phrase_bars) }
+
+pub fn at(song: Song, index: Size) -> Phrase {
+  start = index * song.phrase_bars
+  Phrase { start, bars: min(song.phrase_bars, song.bars - start), wish: wish(song, index) }
+}
+
+// The phrase that a point of the curve is drawn over.
+pub fn under(song: Song, point: Point) -> Size {
+  claim result < count(song)
+
+  point * song.bars / points / song.phrase_bars
+}
+
+// The points that are drawn over a phrase, from the first up to the end.
+pub fn points_over(song: Song, index: Size) -> (Size, Size) {
+  start = index * song.phrase_bars
+  end = min(start + song.phrase_bars, song.bars)
+  ((start * points).ceil_div(song.bars), (end * points).ceil_div(song.bars))
+}
+
+// The peak is the phrase under the curve's highest point. Going by each phrase's average instead
+// could give the hook away before a narrow spike, which anyone would see as the peak.
+pub fn peak(song: Song) -> Size { under(song, song.curve.summit()) }
+
+// The peak aims for the very top of the curve, and any other phrase for the average over it.
+fn wish(song: Song, index: Size) -> Int {
+  if index == peak(song) { return song.curve.levels[song.curve.summit()] }
+  (first, end) = points_over(song, index)
+  song.curve.levels[first..end].sum(level => Int(level)) / (end - first)
+}

@@ -1,0 +1,87 @@
+// All that someone enters: their loops, their curve, and the length of the track that they want.
+import ./curve { Curve }
+import ./harmony { Key }
+import ./loops { Loop, Name, Slot, max_loops }
+
+pub const min_bars = 8
+
+// Every bar has a point of the curve to itself.
+pub const max_bars = curve.points
+
+pub const min_tempo = 60
+pub const max_tempo = 180
+
+pub type SongBars = Int where min_bars <= it <= max_bars
+pub type PhraseBars = Int where it == 4 or it == 8
+pub type Tempo = Int where min_tempo <= it <= max_tempo
+
+// - `rivals`: pairs of loops that must never play together.
+// - `reserved`: the hook that's saved for the peak.
+pub data Song {
+  title: Name,
+  curve: Curve,
+  bars: SongBars = 64,
+  phrase_bars: PhraseBars = 4,
+  tempo: Tempo = 120,
+  home_key: Key = Key {},
+  loops: List<Loop> = [],
+  rivals: List<(Slot, Slot)> = [],
+  reserved: Slot? = none,
+} where have_own_slots(loops)
+
+fn have_own_slots(parts: [Loop]) -> Bool {
+  parts.all(part => parts.count(other => other.slot == part.slot) == 1)
+}
+
+pub fn Song.find(self, slot: Slot) -> read Loop? {
+  for part in @loops {
+    if part.slot == slot { return part }
+  }
+
+  none
+}
+
+pub fn Song.free_slot(self) -> Slot? {
+  for slot in 0..max_loops {
+    if @find(slot) is none { return slot }
+  }
+
+  none
+}
+
+// Adds a loop among those of its role, or replaces the one that has its slot.
+pub fn Song.put(edit self, take part: Loop) {
+  // allow(slow-guard): A song has ten loops at most.
+  if @loops.find_where(other => other.slot == part.slot) is some(index) {
+    @loops[index] = part
+  } else {
+    place = @loops.count(other => Int(other.role()) <= Int(part.role()))
+    @loops.insert(place, part)
+  }
+}
+
+// Removes a loop and every mention of it, so that the next one in its slot inherits nothing.
+pub fn Song.remove(edit self, slot: Slot) {
+  @loops.retain(part => part.slot != slot)
+  @rivals.retain(((one, other)) => one != slot and other != slot)
+
+  // allow(slow-guard): A song has ten loops at most.
+  if @reserved == slot { @reserved = none }
+}
+
+pub fn Song.are_rivals(self, one: Slot, other: Slot) -> Bool {
+  @rivals.has((one, other)) or @rivals.has((other, one))
+}
+
+pub fn Song.set_rivals(edit self, one: Slot, other: Slot, are_rivals: Bool) {
+  claim @are_rivals(one, other) == are_rivals
+
+  @rivals.retain(pair => pair != (one, other) and pair != (other, one))
+  if are_rivals { @rivals.push((one, other)) }
+}
+
+// The reserved hook, unless it has no notes to play.
+pub fn Song.peak_hook(self) -> Slot? {
+  slot = try @reserved
+  if @loops.any(part => part.slot == slot and part.has_notes()) { slot } else { none }
+}
