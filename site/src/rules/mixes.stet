@@ -1,0 +1,61 @@
+// A mix is the set of loops that play in one phrase. This file says which mixes are allowed where.
+import ./loops { Slot }
+import ./song { Song }
+
+// Bit n is set if the loop in slot n plays.
+pub type Mix { bits: u16 }
+
+pub fn Mix.silence() -> Mix { Mix { bits: 0 } }
+
+pub fn Mix.has(self, slot: Slot) -> Bool { (@bits & bit(slot)) != 0 }
+
+pub fn Mix.plus(self, slot: Slot) -> Mix {
+  claim every other: Slot { result.has(other) == (other == slot or @has(other)) }
+
+  Mix { bits: @bits | bit(slot) }
+}
+
+// How many loops enter or leave between two mixes.
+pub fn Mix.changes_to(self, next: Mix) -> Int { (@bits ^ next.bits).count_ones() }
+
+fn bit(slot: Slot) -> u16 { u16(1) << slot }
+
+pub type Place = before_peak | peak | after_peak
+
+pub fn place_of(phrase: Int, peak: Int) -> Place {
+  if phrase < peak { :before_peak } else if phrase == peak { :peak } else { :after_peak }
+}
+
+pub fn is_allowed(song: Song, mix: Mix, place: Place) -> Bool {
+  if song.rivals.any(((one, other)) => one != other and mix.has(one) and mix.has(other)) {
+    return false
+  }
+
+  if not song.loops.any(part => part.has_notes() and mix.has(part.slot)) { return false }
+  match place {
+    :before_peak => if song.reserved is some(hook) { not mix.has(hook) } else { true }
+    :peak => if song.peak_hook() is some(hook) { mix.has(hook) } else { true }
+    :after_peak => true
+  }
+}
+
+// Every mix of the loops that have notes, if it's allowed in this place.
+pub fn all_allowed(song: Song, place: Place) -> List<Mix> {
+  var mixes: List<Mix> = [Mix.silence()]
+  for part in song.loops {
+    if part.has_notes() { mixes.append(mixes.map(mix => mix.plus(part.slot))) }
+  }
+
+  mixes.filter(mix => is_allowed(song, mix, place))
+}
+
+// One loop that may play alone in this place, or silence if there's none.
+pub fn simplest(song: Song, place: Place) -> Mix {
+  if place == :peak and song.peak_hook() is some(hook) { return Mix.silence().plus(hook) }
+  for part in song.loops {
+    is_held_back = place == :before_peak and song.reserved == part.slot
+    if part.has_notes() and not is_held_back { return Mix.silence().plus(part.slot) }
+  }
+
+  Mix.silence()
+}

@@ -1,0 +1,75 @@
+// Songs for the tests to share.
+import ./curve { Curve, Level, Spot }
+import ./instruments { Instrument }
+import ./loops { Loop, LoopBars, Note, Slot }
+import ./notation { hits, line }
+import ./song { PhraseBars, Song, SongBars }
+
+// A curve that holds each level for an equal share of the song.
+pub fn stairs(levels: [Level]) -> Curve {
+  Curve {
+    levels: List.filled_by(curve.points, point => levels[point * levels.size / curve.points]),
+  }
+}
+
+// A song of four phrases that's small enough to work out by hand. Its loops' energies are 90, 70,
+// 135, 120 and 160. The verse and the chorus are rivals, so its fullest mix has 455.
+pub fn quintet(wishes: [Level]) -> Song {
+  Song {
+    title: "Quintet",
+    curve: stairs(wishes),
+    bars: wishes.size * 4,
+    loops: [
+      Loop { slot: 0, name: "Kick", instrument: :kit, notes: hits(["x... x... x... x..."]) },
+      Loop { slot: 1, name: "Root", instrument: :round_bass, notes: line("7--- ----") },
+      Loop { slot: 2, name: "Pad", instrument: :pad, notes: line("0--- ---- ---- ----") },
+      Loop { slot: 3, name: "Verse", instrument: :pluck, notes: line("0... 0...") },
+      Loop { slot: 4, name: "Chorus", instrument: :lead, notes: line("7... 7... 7... 7...") },
+    ],
+    rivals: [(3, 4)],
+    reserved: 4,
+  }
+}
+
+pub type Few = Int where 0 <= it <= 6
+pub data LoopSeed { slot: Slot, instrument: Instrument, bars: LoopBars, notes: Few, stride: u8 }
+
+// Plain values that a test can generate, each of which stands for a song.
+pub data SongSeed {
+  bars: SongBars,
+  phrase_bars: PhraseBars,
+  loops: List<LoopSeed>,
+  rivals: List<(Slot, Slot)>,
+  reserved: Slot?,
+  strokes: List<(Spot, Spot)>,
+}
+
+pub fn SongSeed.song(self) -> Song {
+  var song = Song {
+    title: "",
+    curve: Curve.flat(30),
+    bars: @bars,
+    phrase_bars: @phrase_bars,
+    rivals: @rivals,
+    reserved: @reserved,
+  }
+
+  for seed in @loops { song.put(seed.part()) }
+  for (from, to) in @strokes { song.curve.draw(from, to) }
+  song
+}
+
+fn LoopSeed.part(self) -> Loop {
+  var part = Loop { slot: @slot, name: "", instrument: @instrument, bars: @bars }
+  for n in 0..@notes {
+    place = n * Int(@stride)
+    step = place % part.steps()
+    part.write(Note {
+      row: place % part.role().rows,
+      step,
+      length: min(1 + Int(@stride), part.steps() - step),
+    })
+  }
+
+  part
+}
