@@ -1,0 +1,91 @@
+// Turns a song into a track. The claims on `arrange` are the rules that every track keeps.
+import ./loops { Slot }
+import ./meter { Meter }
+import ./mixes { Mix, Place }
+import ./phrases { Phrase }
+import ./search
+import ./song { Song }
+
+// A climb of this many places from one section to the next is announced by a fill.
+pub const big_jump = 18
+
+// A section has one mix from its first bar to its last. `level` is its measured energy.
+pub data Section { phrase: Phrase, mix: Mix, level: Int }
+
+// `peak` is an index into `sections`.
+pub data Arrangement { sections: List<Section>, peak: Size }
+
+pub fn Arrangement.has_fill(self, index: Size) -> Bool {
+  index + 1 < @sections.size and @sections[index + 1].level - @sections[index].level >= big_jump
+}
+
+pub fn arrange(song: Song) -> Arrangement {
+  // The sections begin on phrase boundaries, and run without a gap to exactly the last bar.
+  claim result.peak < result.sections.size == phrases.count(song)
+  claim every index, section in result.sections {
+    section.phrase.start == index * song.phrase_bars
+      and section.phrase.bars > 0
+      and section.phrase.start + section.phrase.bars
+        == if index + 1 == result.sections.size {
+          song.bars
+        } else {
+          (index + 1) * song.phrase_bars
+        }
+  }
+
+  // Rivals never play together.
+  claim every section in result.sections { keeps_rivals_apart(song, section.mix) }
+
+  // The reserved hook is never heard before the peak, and is always heard at it.
+  claim result.peak == phrases.peak(song)
+  claim if song.reserved is some(hook) {
+    every index in 0..result.peak { not result.sections[index].mix.has(hook) }
+  }
+
+  claim every part in song.loops {
+    if song.reserved == part.slot and part.has_notes() {
+      result.sections[result.peak].mix.has(part.slot)
+    }
+  }
+
+  // Keeping those rules never leaves a hole in the song, if there's anything else to play.
+  claim if has_everyday_loop(song) {
+    every section in result.sections { is_audible(song, section.mix) }
+  }
+
+  meter = Meter(song)
+  proposed = search.propose(song, meter)
+  peak = phrases.peak(song)
+  sections = List.filled_by(phrases.count(song), index => {
+    mix = vetted(song, proposed[index], mixes.place_of(index, peak))
+    Section { phrase: phrases.at(song, index), mix, level: meter.level(mix) }
+  })
+
+  Arrangement { sections, peak }
+}
+
+// Whatever the search proposes, the mix that's played is within the rules.
+fn vetted(song: Song, proposed: Mix, place: Place) -> Mix {
+  claim keeps_rivals_apart(song, result)
+  claim if place == :before_peak and song.reserved is some(hook) { not result.has(hook) }
+  claim if place == :peak and song.peak_hook() is some(hook) { result.has(hook) }
+  claim if has_everyday_loop(song) { is_audible(song, result) }
+
+  if mixes.is_allowed(song, proposed, place) { proposed } else { mixes.simplest(song, place) }
+}
+
+spec fn keeps_rivals_apart(song: Song, mix: Mix) -> Bool {
+  every one: Slot {
+    every other: Slot {
+      if one != other and song.are_rivals(one, other) { not (mix.has(one) and mix.has(other)) }
+    }
+  }
+}
+
+spec fn has_everyday_loop(song: Song) -> Bool {
+  any part in song.loops { part.has_notes() and song.reserved != part.slot }
+}
+
+spec fn is_audible(song: Song, mix: Mix) -> Bool {
+  any part in song.loops { part.has_notes() and mix.has(part.slot) }
+}

@@ -1,0 +1,57 @@
+import ./samples { SongSeed, quintet }
+
+fn lineups(song: Song) -> List<Text> {
+  arrange(song).sections.map(section => {
+    song.loops.filter(part => section.mix.has(part.slot)).map(part => part.name).join(" ")
+  })
+}
+
+test "a climb brings the loops in one at a time, and ends with the reserved hook" {
+  song = quintet([30, 46, 65, 100])
+  expect lineups(song) == ["Pad", "Root Pad", "Kick Root Pad", "Kick Root Pad Chorus"]
+
+  // These are 135, 205, 295 and 455 out of 455, rounded up.
+  expect arrange(song).sections.map(section => section.level) == [30, 46, 65, 100]
+}
+
+test "the hook is held back from a phrase that nearly peaks, and may come back afterward" {
+  expect lineups(quintet([99, 100, 99]))
+    == ["Kick Root Pad Verse", "Kick Root Pad Chorus", "Kick Root Pad Chorus"]
+}
+
+test "a fill comes before a climb of 19, but not before one of 16, a fall or the end" {
+  track = arrange(quintet([30, 46, 65, 100, 30]))
+  expect List.filled_by(5, index => track.has_fill(index)) == [false, true, true, false, false]
+}
+
+test "a song whose only loop is reserved is silent until the peak" {
+  var song = quintet([20, 90])
+  for slot in 0..4 { song.remove(slot) }
+  expect lineups(song) == ["", "Chorus"]
+  song.remove(4)
+  expect lineups(song) == ["", ""]
+}
+
+test "loops that are all rivals take turns" {
+  var song = quintet([40, 60, 100])
+  for one in 0..5 {
+    for other in 0..one { song.set_rivals(one, other, true) }
+  }
+
+  expect lineups(song) == ["Root", "Kick", "Chorus"]
+}
+
+test "the search never has to be overruled" (seed: SongSeed) {
+  song = seed.song()
+  expect arrange(song).sections.map(section => section.mix) == search.propose(song, Meter(song))
+}
+
+test "nothing earlier is as big as the peak, if anything smaller could play" (seed: SongSeed) {
+  song = seed.song()
+  (track, meter) = (arrange(song), Meter(song))
+  top = track.sections[track.peak].level
+  expect track.sections[track.peak..].all(section => section.level <= top)
+  if mixes.all_allowed(song, :before_peak).any(mix => meter.level(mix) < top) {
+    expect track.sections[..track.peak].all(section => section.level < top)
+  }
+}

@@ -1,0 +1,110 @@
+// The arranger's taste. It proposes a mix for each phrase, by finding the path through the song
+// that costs least. Nothing here is trusted to keep the rules, which arrangement.stet does.
+import ./curve
+import ./instruments { Role }
+import ./meter { Meter }
+import ./mixes { Mix, Place }
+import ./phrases
+import ./song { Song }
+
+// Only this many of the mixes that suit a phrase best are tried in it, so that the search can
+// keep up with the pen.
+const shortlist_size = 16
+
+// Missing a wish by n places costs n squared, and the other costs are set against that.
+const upstaging_cost = 100_000
+const wrong_way_cost = 120
+
+// `cost` is what it costs to play the mix, whatever comes before or after it.
+data Candidate { mix: Mix, level: Int, cost: Int }
+
+// The cheapest way to reach a candidate. `previous` is an index into the phrase before's routes.
+data Route { last: Candidate, cost: Int, previous: Size = 0 }
+
+pub fn propose(song: Song, meter: Meter) -> List<Mix> {
+  wishes = phrases.of(song).map(phrase => phrase.wish)
+  peak = phrases.peak(song)
+
+  // The peak chooses first. No other phrase should outdo it, and no earlier one should equal it.
+  climax = shortlist(candidates(song, meter, :peak), wishes[peak], curve.top_level)[0]
+  earlier = candidates(song, meter, :before_peak)
+  later = candidates(song, meter, :after_peak)
+  shortlists = List.filled_by(wishes.size, index => match mixes.place_of(index, peak) {
+    :before_peak => shortlist(earlier, wishes[index], climax.level - 1)
+    :peak => List.filled(1, climax)
+    :after_peak => shortlist(later, wishes[index], climax.level)
+  })
+
+  cheapest_path(shortlists, wishes)
+}
+
+fn candidates(song: Song, meter: Meter, place: Place) -> List<Candidate> {
+  var allowed = mixes.all_allowed(song, place)
+  if allowed.is_empty() { allowed.push(Mix.silence()) }
+  allowed.map(mix => {
+    level = meter.level(mix)
+    Candidate { mix, level, cost: imbalance(song, mix, level) }
+  })
+}
+
+// Two mixes may have the same energy, though only one of them sounds like a band.
+fn imbalance(song: Song, mix: Mix, level: Int) -> Int {
+  playing = song.loops.filter_map(part => if mix.has(part.slot) { some(part.role()) } else { none })
+  has_harmony = playing.has(:bass) or playing.has(:chords)
+  missing = [Role.drums, Role.bass, Role.chords].count(role => not playing.has(role))
+
+  // The louder the mix, the more it needs its whole rhythm section.
+  missing * max(0, level - 25) * 2 + if has_harmony { 0 } else { 50 }
+}
+
+fn shortlist(allowed: [Candidate], wish: Int, ceiling: Int) -> List<Candidate> {
+  var best = List<Candidate>()
+  for candidate in allowed {
+    miss = candidate.level - wish
+    cost = candidate.cost + miss * miss + max(0, candidate.level - ceiling) * upstaging_cost
+    rank = best.partition_point(other => other.cost <= cost)
+    if rank < shortlist_size { best.insert(rank, Candidate { ..candidate, cost }) }
+    if best.size > shortlist_size { best.pop() }
+  }
+
+  best
+}
+
+// A song is best when one or two things change at a time, and when it moves as the curve does.
+fn move_cost(from: Candidate, to: Candidate, wished_rise: Int) -> Int {
+  changes = from.mix.changes_to(to.mix)
+  goes_wrong_way = wished_rise.abs() > 3 and (to.level - from.level) * wished_rise < 0
+  churn = if changes == 0 { 20 } else { 2 * changes * changes }
+  churn + if goes_wrong_way { wrong_way_cost } else { 0 }
+}
+
+// This is Viterbi's algorithm.
+fn cheapest_path(shortlists: [List<Candidate>], wishes: [Int]) -> List<Mix> {
+  var routes: List<List<Route>> = [
+    shortlists[0].map(first => Route { last: first, cost: first.cost }),
+  ]
+  for index in 1..shortlists.size {
+    wished_rise = wishes[index] - wishes[index - 1]
+    routes.push(shortlists[index].map(next => cheapest_route(routes[index - 1], next, wished_rise)))
+  }
+
+  var route =
+    routes[routes.size - 1].min_by(ending => ending.cost) else panic("no shortlist is empty")
+  var path: List<Mix> = [route.last.mix]
+  for index in reverse 0..routes.size - 1 {
+    route = routes[index][route.previous]
+    path.push(route.last.mix)
+  }
+
+  path.reversed()
+}
+
+fn cheapest_route(so_far: [Route], next: Candidate, wished_rise: Int) -> Route {
+  var best = Route { last: next, cost: Int.max_value() }
+  for previous, route in so_far {
+    cost = route.cost + move_cost(route.last, next, wished_rise) + next.cost
+    if cost < best.cost { best = Route { last: next, cost, previous } }
+  }
+
+  best
+}
