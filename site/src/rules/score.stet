@@ -1,0 +1,138 @@
+// Writes an arrangement out note by note. Playback and every export are made from a score, so the
+// claims here are about the notes that someone hears.
+import ./arrangement { Arrangement, arrange }
+import ./harmony { Key }
+import ./instruments { Drum, Instrument }
+import ./loops { Loop, Note, Slot, steps_per_bar }
+import ./mixes { Mix }
+import ./phrases
+import ./song { Song, Tempo }
+import ./transitions
+
+pub type Sound = tone(instrument: Instrument, pitch: Int) | drum(Drum) | riser
+
+// `step` counts from the start of its bar, and `velocity` is out of 127, as in MIDI.
+pub data Strike { sound: Sound, step: Int, length: Int = 1, velocity: Int = 100 }
+
+// One of a loop's strikes.
+pub data Played { slot: Slot, strike: Strike }
+
+// `added` is what the arranger plays over the loops, for a fill or the crash that follows it.
+pub data Bar { played: List<Played>, added: List<Strike> = [] }
+
+pub fn Bar.strikes(self) -> List<Strike> { @played.map(it => it.strike) + @added }
+
+pub data Score { tempo: Tempo, bars: List<Bar> }
+
+pub fn Score.steps(self) -> Int { @bars.size * steps_per_bar }
+
+pub fn seconds_per_step(tempo: Tempo) -> F64 { 15.0 / F64(tempo) }
+
+pub fn Score.of(song: Song) -> Score {
+  spec phrase = song.phrase_bars
+
+  claim result.bars.size == song.bars
+
+  // No note is held past the end of its phrase, or of the song.
+  claim every number, bar in result.bars {
+    every it in bar.played {
+      number * steps_per_bar + it.strike.step + it.strike.length
+        <= min((number / phrase + 1) * phrase, song.bars) * steps_per_bar
+    }
+  }
+
+  // No phrase has notes from two rivals.
+  claim every number, bar in result.bars {
+    every other_number, other_bar in result.bars {
+      if number / phrase == other_number / phrase { are_at_peace(song, bar, other_bar) }
+    }
+  }
+
+  // The reserved hook has no note before the phrase that's under the top of the curve.
+  claim every number, bar in result.bars {
+    every it in bar.played {
+      if song.reserved == it.slot { number / phrase >= phrases.under(song, song.curve.summit()) }
+    }
+  }
+
+  track = arrange(song)
+  Score {
+    tempo: song.tempo,
+    bars: List.filled_by(song.bars, number => write_bar(song, track, number)),
+  }
+}
+
+spec fn are_at_peace(song: Song, bar: Bar, other_bar: Bar) -> Bool {
+  every one in bar.played {
+    every other in other_bar.played {
+      one.slot == other.slot or not song.are_rivals(one.slot, other.slot)
+    }
+  }
+}
+
+// One loop by itself, to listen to while it's being written.
+pub fn Score.solo(song: Song, part: Loop) -> Score {
+  bars = List.filled_by(part.bars, number => Bar {
+    played: play(part, song.home_key, number, part.bars - number),
+  })
+
+  Score { tempo: song.tempo, bars }
+}
+
+fn write_bar(song: Song, track: Arrangement, number: Size) -> Bar {
+  index = number / song.phrase_bars
+  section = track.sections[index]
+  bars_left = section.phrase.start + section.phrase.bars - number
+  var added = List<Strike>()
+  if number == section.phrase.start and index > 0 and track.has_fill(index - 1) {
+    added.push(transitions.crash())
+  }
+
+  if bars_left == 1 and track.has_fill(index) { added.append(transitions.fill()) }
+  Bar { played: play_mix(song, section.mix, number, bars_left), added }
+}
+
+fn play_mix(song: Song, mix: Mix, number: Size, bars_left: Int) -> List<Played> {
+  claim every it in result {
+    mix.has(it.slot) and it.strike.step + it.strike.length <= bars_left * steps_per_bar
+  }
+
+  var played = List<Played>()
+  for part in song.loops {
+    if mix.has(part.slot) { played.append(play(part, song.home_key, number, bars_left)) }
+  }
+
+  played
+}
+
+// What a loop plays in one bar of the song. A long note is cut off when the bars run out.
+fn play(part: Loop, song_key: Key, number: Size, bars_left: Int) -> List<Played> {
+  claim every it in result {
+    it.slot == part.slot and it.strike.step + it.strike.length <= bars_left * steps_per_bar
+  }
+
+  var played = List<Played>()
+  for note in part.notes {
+    if note.step / steps_per_bar != number % part.bars { continue }
+    step = note.step % steps_per_bar
+    length = min(note.length, bars_left * steps_per_bar - step)
+    for sound in sounds_of(part, note.row, song_key) {
+      played.push(Played {
+        slot: part.slot,
+        strike: Strike { sound, step, length, velocity: accent(step) },
+      })
+    }
+  }
+
+  played
+}
+
+pub fn sounds_of(part: Loop, row: Size, song_key: Key) -> List<Sound> {
+  if part.role() == :drums { return [:drum(Drum.all[row])] }
+  part.role().pitches(row, part.octave, song_key).map(pitch => Sound.tone(part.instrument, pitch))
+}
+
+// A note on the beat is played hardest, which keeps a grid from sounding like a machine gun.
+fn accent(step: Int) -> Int {
+  if step % 4 == 0 { 110 } else if step % 2 == 0 { 100 } else { 84 }
+}

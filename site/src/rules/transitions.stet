@@ -1,0 +1,19 @@
+// What the arranger adds around a big jump.
+import ./instruments { Drum }
+import ./loops { steps_per_bar }
+import ./score { Strike }
+
+const roll: List<Drum> = [:snare, :snare, :snare, :snare, :high_tom, :high_tom, :tom, :tom]
+
+// A bar of rising noise, which ends in a roll down the drums that grows louder.
+pub fn fill() -> List<Strike> {
+  var strikes: List<Strike> = [Strike { sound: :riser, step: 0, length: steps_per_bar }]
+  for index, drum in roll {
+    step = steps_per_bar - roll.size + index
+    strikes.push(Strike { sound: :drum(drum), step, velocity: 70 + 7 * index })
+  }
+
+  strikes
+}
+
+pub fn crash() -> Strike { Strike { sound: :drum(:crash), step: 0, velocity: 110 } }
