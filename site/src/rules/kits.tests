@@ -1,0 +1,18 @@
+import ./arrangement { arrange }
+
+test "each kit follows each career to within six places, on average" {
+  song = Song {
+    ..each(Kit.synth_pop, Kit.bedroom_soul, Kit.house).song(),
+    curve: Career.all[each(0..5)].curve(),
+  }
+
+  sections = arrange(song).sections
+  expect sections.sum(section => (section.level - section.phrase.wish).abs()) <= 6 * sections.size
+}
+
+test "each kit reaches No. 1, and uses all of its loops on the way" {
+  song = each(Kit.synth_pop, Kit.bedroom_soul, Kit.house).song()
+  track = arrange(song)
+  expect track.sections[track.peak].level == 100
+  expect song.loops.all(part => track.sections.any(section => section.mix.has(part.slot)))
+}
