@@ -16,3 +16,9 @@ test "each kit reaches No. 1, and uses all of its loops on the way" {
   expect track.sections[track.peak].level == 100
   expect song.loops.all(part => track.sections.any(section => section.mix.has(part.slot)))
 }
+
+test "the reserved hook stays for as long as the song is near the top" {
+  track = arrange(Kit.synth_pop.song())
+  expect track.sections[track.peak..].map(section => section.mix.has(7))
+    == [true, true, true, false, false]
+}

@@ -43,7 +43,7 @@ fn candidates(song: Song, meter: Meter, place: Place) -> List<Candidate> {
   if allowed.is_empty() { allowed.push(Mix.silence()) }
   allowed.map(mix => {
     level = meter.level(mix)
-    Candidate { mix, level, cost: imbalance(song, mix, level) }
+    Candidate { mix, level, cost: imbalance(song, mix, level) + letdown(song, mix, level, place) }
   })
 }
 
@@ -55,6 +55,12 @@ fn imbalance(song: Song, mix: Mix, level: Int) -> Int {
 
   // The louder the mix, the more it needs its whole rhythm section.
   missing * max(0, level - 25) * 2 + if has_harmony { 0 } else { 50 }
+}
+
+// Once the reserved hook has been heard, a big section would be a letdown without it.
+fn letdown(song: Song, mix: Mix, level: Int, place: Place) -> Int {
+  hook = song.peak_hook() else return 0
+  if place == :after_peak and not mix.has(hook) { max(0, level - 70) * 6 } else { 0 }
 }
 
 fn shortlist(allowed: [Candidate], wish: Int, ceiling: Int) -> List<Candidate> {
