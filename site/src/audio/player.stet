@@ -1,0 +1,75 @@
+// Plays a score, sample by sample. The speakers and a saved WAV both get their sound from here.
+import ../rules/loops { steps_per_bar }
+import ../rules/score { Score, Strike, seconds_per_step }
+import ./patches
+import ./reverb { Reverb }
+import ./voice { Voice, seconds_per_frame }
+
+// `position` is in steps. It goes on counting past the end of the score, or round and round it.
+pub type Player {
+  pub readonly position: F64 = 0.0,
+  score: Score = Score { tempo: 120, bars: [] },
+  repeats: Bool = false,
+  next_step: Int = 0,
+  voices: List<Voice> = [],
+  reverb: Reverb = Reverb(),
+}
+
+pub fn Player.new() -> Player { Player {} }
+
+// Stops whatever is sounding, and plays a score from one of its bars.
+pub fn Player.start(edit self, take score: Score, bar: Int = 0, repeats: Bool = false) {
+  for edit voice in @voices { voice.choke() }
+  @score = score
+  @repeats = repeats
+  @next_step = bar * steps_per_bar
+  @position = F64(@next_step)
+}
+
+// Carries on from the same place in another score.
+pub fn Player.swap(edit self, take score: Score) { @score = score }
+
+pub fn Player.stop(edit self) { @start(Score { tempo: @score.tempo, bars: [] }) }
+
+pub fn Player.strike(edit self, strike: Strike) {
+  @voices.append(patches.voices_for(strike, seconds_per_step(@score.tempo)))
+}
+
+// Fills a block with the next frames, each of which is a left sample and then a right one.
+pub fn Player.fill(edit self, edit block: [F32]) {
+  steps_per_frame = seconds_per_frame / seconds_per_step(@score.tempo)
+  for frame in 0..block.size / 2 {
+    if @position >= F64(@next_step) { @play_step() }
+    @position += steps_per_frame
+    (left, right) = @next_frame()
+    block[2 * frame] = F32(left)
+    block[2 * frame + 1] = F32(right)
+  }
+
+  @voices.retain(voice => not voice.is_over())
+}
+
+fn Player.play_step(edit self) {
+  step = if @repeats { @next_step % @score.steps() } else { @next_step }
+  @next_step += 1
+  strikes = @score.bars.get(step / steps_per_bar)?.strikes() else return
+  for strike in strikes {
+    if strike.step == step % steps_per_bar { @strike(strike) }
+  }
+}
+
+fn Player.next_frame(edit self) -> (F64, F64) {
+  var left = 0.0, right = 0.0, sent = 0.0
+  for edit voice in @voices {
+    sample = voice.next()
+    left += sample * (1.0 - voice.patch.pan)
+    right += sample * (1.0 + voice.patch.pan)
+    sent += sample * voice.patch.room
+  }
+
+  (room_left, room_right) = @reverb.next(sent)
+  (limited(left + room_left), limited(right + room_right))
+}
+
+// Squeezes any sample into the range from -1 to 1, and leaves a quiet one almost as it was.
+fn limited(sample: F64) -> F64 { sample / (1.0 + sample * sample).sqrt() }
