@@ -1,4 +1,5 @@
 // Notes are written as degrees of the song's scale, so every loop is in key with every other.
+import json { Json }
 
 pub const degrees_per_octave = 7
 pub const semitones_per_octave = 12
@@ -9,6 +10,7 @@ pub const note_names: List<Text> = ["C", "C♯", "D", "E♭", "E", "F", "F♯", 
 pub type PitchClass = Int where 0 <= it < semitones_per_octave
 
 pub type Scale = major | minor | dorian | mixolydian
+Scale is Json
 
 table intervals(scale: Scale) -> [Int; 7] {
   :major      => [0, 2, 4, 5, 7, 9, 11]
@@ -17,7 +19,7 @@ table intervals(scale: Scale) -> [Int; 7] {
   :mixolydian => [0, 2, 4, 5, 7, 9, 10]
 }
 
-pub data Key { tonic: PitchClass = 0, scale: Scale = :major }
+pub data Key is Json { tonic: PitchClass = 0, scale: Scale = :major }
 
 // How many semitones a degree is above C, where degree 0 is the tonic.
 pub fn Key.semitones(self, degree: Size) -> Int {

@@ -1,5 +1,6 @@
 // A loop is a few bars of notes on a grid of sixteenths. `loop` is a keyword, so a value of this
 // type is called a `part` throughout.
+import json { Json }
 import ./instruments { Instrument, Octave, Role }
 
 pub const steps_per_bar = 16
@@ -13,7 +14,7 @@ pub type Name = Text where it.size <= max_name_bytes
 pub type LoopBars = Int where it == 1 or it == 2 or it == 4
 
 // `row` counts from the bottom of the grid. `step` and `length` are in sixteenths.
-pub data Note { row: Size, step: Size, length: Size = 1 } where length >= 1
+pub data Note is Json { row: Size, step: Size, length: Size = 1 } where length >= 1
 
 pub fn Note.end(self) -> Int { @step + @length }
 
@@ -21,7 +22,7 @@ pub fn Note.overlaps(self, other: Note) -> Bool {
   @row == other.row and @step < other.end() and other.step < @end()
 }
 
-pub data Loop {
+pub data Loop is Json {
   key slot: Slot,
   name: Name,
   instrument: Instrument,

@@ -1,4 +1,5 @@
 // All that someone enters: their loops, their curve, and the length of the track that they want.
+import json { Json }
 import ./curve { Curve }
 import ./harmony { Key }
 import ./loops { Loop, Name, Slot, max_loops }
@@ -17,7 +18,7 @@ pub type Tempo = Int where min_tempo <= it <= max_tempo
 
 // - `rivals`: pairs of loops that must never play together.
 // - `reserved`: the hook that's saved for the peak.
-pub data Song {
+pub data Song is Json {
   title: Name,
   curve: Curve,
   bars: SongBars = 64,

@@ -1,0 +1,27 @@
+// What the page tests share.
+import json
+import test_tabs { BrowserTab, css, open_blank_tab }
+import ./rules/song { Song }
+
+pub fn open_with(song: Song) -> BrowserTab {
+  tab = open_blank_tab()
+  tab.store(:local, "song", json.encode(song))
+  tab.visit("/")
+  tab
+}
+
+// The measured chart position of each week, such as "71 55 1".
+pub fn positions(tab: BrowserTab) -> Text { tab.texts(css(".position")).join(" ") }
+
+// Each lane as it's drawn, with a "#" for a week that has a clip. The last lane is the fills.
+pub fn lanes(tab: BrowserTab) -> List<Text> {
+  weeks = tab.count(css(".position"))
+  List.filled_by(tab.count(css(".lane")), lane => {
+    List
+      .filled_by(weeks, week => {
+        clip = css(".lane:nth-child({lane + 1}) .cell:nth-child({week + 1}) > *")
+        if tab.count(clip) == 1 { "#" } else { "." }
+      })
+      .join("")
+  })
+}

@@ -1,0 +1,17 @@
+.board { display: grid; grid-template-columns: minmax(0, 1fr); gap: 4px; padding: 10px 14px 12px; }
+
+header { display: flex; flex-wrap: wrap; align-items: baseline; row-gap: 2px; }
+h2 { min-width: var(--gutter); font-size: 20px; }
+#career { flex: 1 1 320px; }
+
+.legend { display: flex; gap: 14px; color: var(--faint-ink); font-size: 12px; }
+.legend span::before { content: ""; display: inline-block; width: 16px; margin-right: 5px; vertical-align: middle; }
+.wished::before { height: 3px; background: var(--pen); }
+.measured::before { height: 12px; background: linear-gradient(#5fbfa0 33%, #6f9fe0 0 66%, #f0a93b 0); }
+
+.beside { display: grid; grid-template-columns: var(--gutter) minmax(0, 1fr); }
+
+@media (max-width: 760px) {
+  .board { padding-inline: 8px; }
+  .beside { grid-template-columns: minmax(0, 1fr); }
+}

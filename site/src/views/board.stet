@@ -1,0 +1,22 @@
+// The chart and the lanes, on one time line.
+import ../rules/story
+import ../studio
+import ./chart { Chart }
+import ./lanes { Lanes }
+
+pub view Board() {
+  <section class="board sheet-of-paper" aria-label="The chart">
+    <header>
+      <h2>"The chart"</h2>
+      <p id="career">{story.career(studio.track)}</p>
+      <p class="legend">
+        <span class="wished">"Your wish"</span><span class="measured">"Measured energy"</span>
+      </p>
+    </header>
+    <div class="beside">
+      <div></div>
+      <Chart/>
+    </div>
+    <Lanes/>
+  </section>
+}

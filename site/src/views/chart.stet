@@ -1,0 +1,74 @@
+// The chart, where the energy that was measured stands against the curve that was wished for.
+import ../rules/arrangement { Section }
+import ../rules/curve { Curve, chart_position, points, top_level }
+import ../rules/energy { measure }
+import ../studio
+
+const marked_positions = [1, 20, 40, 60, 80]
+
+// The drawing has room above No. 1 for the number on a column.
+const headroom = 14
+const height = top_level + headroom
+
+pub view Chart() {
+  <div class="chart">
+    for position in marked_positions {
+      <div class="gridline" style.bottom="{percent_high(top_level + 1 - position)}%">
+        <span>"No. {position}"</span>
+      </div>
+    }
+    <div class="weeks">
+      for index, section in studio.track.sections key index {
+        <Column section={section} is_peak={index == studio.track.peak}/>
+      }
+    </div>
+    <svg
+      id="curve"
+      viewBox="0 {-headroom} {points} {height}"
+      preserveAspectRatio="none"
+      role="img"
+      aria-label="The excitement that you wish for"
+    >
+      <polyline class="halo" points={outline(studio.song.curve)}/>
+      <polyline class="wish" points={outline(studio.song.curve)}/>
+    </svg>
+  </div>
+}
+
+// A week's measured energy, with a band for each loop's share of it.
+view Column(section: Section, is_peak: Bool) {
+  <div class="week" class.peak={is_peak} style.flex-grow={section.phrase.bars}>
+    <div class="energy" style.height="{percent_high(section.level)}%">
+      <b class="position">
+        if section.level == 0 { "–" } else { "{chart_position(section.level)}" }
+      </b>
+      for part in studio.song.loops {
+        if section.mix.has(part.slot) {
+          <i
+            class="role-{part.role().name}"
+            class.is-reserved={studio.song.reserved == part.slot}
+            style.flex-grow={measure(part, studio.song.home_key).energy}
+          ></i>
+        }
+      }
+    </div>
+  </div>
+}
+
+fn percent_high(level: Int) -> F64 { (F64(level) * 100.0 / F64(height)).round_to(2) }
+
+fn outline(wish: Curve) -> Text {
+  corners = List.filled_by(
+    points + 1,
+    x => "{x},{(F64(top_level) - smoothed(wish, min(x, points - 1))).to_fixed(1)}",
+  )
+  corners.join(" ")
+}
+
+// Levels are whole numbers, so a gentle slope would look like stairs. This moves a point toward
+// its neighbors, by half a level at most.
+fn smoothed(wish: Curve, point: Int) -> F64 {
+  nearby = wish.levels[max(0, point - 3)..min(points, point + 4)]
+  exact = F64(wish.levels[point])
+  (F64(nearby.sum(level => Int(level))) / F64(nearby.size)).clamp(exact - 0.5, exact + 0.5)
+}

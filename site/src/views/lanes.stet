@@ -1,0 +1,84 @@
+// The arrangement, with a lane for each loop and a clip for each week that it plays in.
+import icons { Icon }
+import ../rules/loops { Loop, steps_per_bar }
+import ../rules/story
+import ../studio
+
+pub view Lanes() {
+  <ul class="lanes" aria-label="Loops">
+    for part in studio.song.loops { <Lane part={part}/> }
+    <Fills/>
+  </ul>
+}
+
+view Lane(part: Loop) {
+  live is_reserved = studio.song.reserved == part.slot
+  live has_rival = studio.song.loops.any(other => studio.song.are_rivals(part.slot, other.slot))
+
+  <li class="lane role-{part.role().name}" class.is-reserved={@is_reserved}>
+    <div class="name">
+      <span>{part.name}</span>
+      if @is_reserved { <Icon name={icons.crown}/> }
+      if @has_rival { <Icon name={icons.swords}/> }
+    </div>
+    <div
+      class="clips"
+      role="img"
+      aria-label="{part.name} plays in {story.appearances(studio.track, part)}"
+    >
+      for index, section in studio.track.sections key index {
+        <div class="cell" style.flex-grow={section.phrase.bars}>
+          if section.mix.has(part.slot) { <Clip part={part} bars={section.phrase.bars}/> }
+        </div>
+      }
+      if not part.has_notes() {
+        <small>"No notes yet"</small>
+      } else if not studio.track.sections.any(section => section.mix.has(part.slot)) {
+        <small>"This curve has no week for it"</small>
+      }
+    </div>
+  </li>
+}
+
+view Clip(part: Loop, bars: Int) {
+  <svg
+    class="clip"
+    viewBox="0 0 {bars * steps_per_bar} {part.role().rows + 1}"
+    preserveAspectRatio="none"
+    aria-hidden="true"
+  >
+    <path d={note_marks(part, bars)}/>
+  </svg>
+}
+
+// A dash for each note, repeated for as long as the clip lasts.
+fn note_marks(part: Loop, bars: Int) -> Text {
+  var path = ""
+  for repeat in 0..bars.ceil_div(part.bars) {
+    for note in part.notes {
+      path.add("M{note.step + repeat * part.steps()} {part.role().rows - note.row}h{note.length}")
+    }
+  }
+
+  path
+}
+
+view Fills() {
+  <li class="lane fills">
+    <div class="caption">"Fills before big jumps"</div>
+    <div class="clips">
+      for index, section in studio.track.sections key index {
+        <div class="cell" style.flex-grow={section.phrase.bars}>
+          if studio.track.has_fill(index) {
+            <div
+              class="fill"
+              role="img"
+              aria-label="A fill ends week {index + 1}"
+              style.width="{100.0 / F64(section.phrase.bars)}%"
+            ></div>
+          }
+        </div>
+      }
+    </div>
+  </li>
+}
