@@ -1,11 +1,16 @@
+import widgets/tooltips
+import ./commands
+import ./views/toolbar { Toolbar }
 import ./views/board { Board }
 
 view Page() {
-  <main class="light">
+  <main class="light" on.keydown={commands.press(event)}>
     <header>
       <h1>"Draw a " <em>"hit’s"</em> " career"</h1>
       <p>"Four good bars and no song? Draw its climb up the chart, and hear the whole track."</p>
+      <Toolbar/>
     </header>
     <Board/>
+    <tooltips.Tooltips/>
   </main>
 }

@@ -10,6 +10,16 @@ h2 { min-width: var(--gutter); font-size: 20px; }
 .measured::before { height: 12px; background: linear-gradient(#5fbfa0 33%, #6f9fe0 0 66%, #f0a93b 0); }
 
 .beside { display: grid; grid-template-columns: var(--gutter) minmax(0, 1fr); }
+.margin { display: grid; grid-template-columns: minmax(0, 1fr); align-content: space-between; }
+
+.invitation {
+  display: flex;
+  align-items: center;
+  gap: 8px;
+  margin-right: 46px;
+  color: var(--pen);
+  font: italic 800 18px/1.1 var(--font-heading);
+}
 
 @media (max-width: 760px) {
   .board { padding-inline: 8px; }

@@ -1,4 +1,6 @@
 // The chart and the lanes, on one time line.
+import icons { Icon }
+import ./careers { Careers }
 import ../rules/story
 import ../studio
 import ./chart { Chart }
@@ -14,7 +16,10 @@ pub view Board() {
       </p>
     </header>
     <div class="beside">
-      <div></div>
+      <div class="margin">
+        <p class="invitation"><Icon name={icons.pencil}/>"Drag across the chart to draw"</p>
+        <Careers/>
+      </div>
       <Chart/>
     </div>
     <Lanes/>

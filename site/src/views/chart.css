@@ -52,7 +52,7 @@
   text-align: center;
 }
 
-svg { overflow: visible; }
+svg { overflow: visible; cursor: crosshair; touch-action: none; }
 
 polyline { fill: none; stroke-linecap: round; stroke-linejoin: round; vector-effect: non-scaling-stroke; }
 .halo { stroke: var(--sheet); stroke-width: 7px; opacity: 0.8; }

@@ -1,6 +1,6 @@
 // The chart, where the energy that was measured stands against the curve that was wished for.
 import ../rules/arrangement { Section }
-import ../rules/curve { Curve, chart_position, points, top_level }
+import ../rules/curve { Curve, Spot, chart_position, points, top_level }
 import ../rules/energy { measure }
 import ../studio
 
@@ -22,17 +22,62 @@ pub view Chart() {
         <Column section={section} is_peak={index == studio.track.peak}/>
       }
     </div>
-    <svg
-      id="curve"
-      viewBox="0 {-headroom} {points} {height}"
-      preserveAspectRatio="none"
-      role="img"
-      aria-label="The excitement that you wish for"
-    >
-      <polyline class="halo" points={outline(studio.song.curve)}/>
-      <polyline class="wish" points={outline(studio.song.curve)}/>
-    </svg>
+    <Wish/>
   </div>
+}
+
+// A line that's being drawn. `pointer` tells its finger from any other that touches the chart.
+data Stroke { pointer: Int, last: Spot }
+
+// The curve, which can be drawn over.
+view Wish() {
+  var stroke: Stroke? = none
+
+  fn press(event: PointerEvent) {
+    if event.button != 0 or (@stroke is not none and studio.is_dragging) { return }
+    @stroke = Stroke { pointer: event.id, last: spot_under(event) }
+    studio.begin_drag()
+    move(event)
+  }
+
+  fn move(event: PointerEvent) {
+    held = @stroke else return
+    if held.pointer != event.id { return }
+    spot = spot_under(event)
+    studio.drag(song => song.curve.draw(held.last, spot))
+    @stroke = Stroke { ..held, last: spot }
+  }
+
+  fn lift(event: PointerEvent, is_kept: Bool) {
+    held = @stroke else return
+    if held.pointer != event.id { return }
+    @stroke = none
+    if not is_kept or not studio.is_dragging { return studio.cancel_drag() }
+    studio.end_drag()
+  }
+
+  <svg
+    id="curve"
+    viewBox="0 {-headroom} {points} {height}"
+    preserveAspectRatio="none"
+    role="img"
+    aria-label="The excitement that you wish for"
+    on.pointerdown={press(event)}
+    on.pointermove={move(event)}
+    on.pointerup={lift(event, is_kept: true)}
+    on.pointercancel={lift(event, is_kept: false)}
+  >
+    corners = outline(studio.song.curve)
+    <polyline class="halo" points={corners}/>
+    <polyline class="wish" points={corners}/>
+  </svg>
+}
+
+fn spot_under(event: PointerEvent) -> Spot {
+  Spot {
+    point: (event.x / event.width * F64(points)).round().to_int_clamped(0, points - 1),
+    level: ((1.0 - event.y / event.height) * F64(height)).round().to_int_clamped(1, top_level),
+  }
 }
 
 // A week's measured energy, with a band for each loop's share of it.
@@ -57,7 +102,7 @@ view Column(section: Section, is_peak: Bool) {
 
 fn percent_high(level: Int) -> F64 { (F64(level) * 100.0 / F64(height)).round_to(2) }
 
-fn outline(wish: Curve) -> Text {
+pub fn outline(wish: Curve) -> Text {
   corners = List.filled_by(
     points + 1,
     x => "{x},{(F64(top_level) - smoothed(wish, min(x, points - 1))).to_fixed(1)}",
