@@ -1,4 +1,5 @@
 import widgets/tooltips
+import ./views/deck { Deck }
 import ./commands
 import ./views/toolbar { Toolbar }
 import ./views/board { Board }
@@ -10,6 +11,7 @@ view Page() {
       <p>"Four good bars and no song? Draw its climb up the chart, and hear the whole track."</p>
       <Toolbar/>
     </header>
+    <div class="controls"><Deck/></div>
     <Board/>
     <tooltips.Tooltips/>
   </main>

@@ -17,6 +17,17 @@ pub type Player {
 
 pub fn Player.new() -> Player { Player {} }
 
+pub type Order = start(score: Score, bar: Int, repeats: Bool) | swap(Score) | strike(Strike) | stop
+
+pub fn Player.obey(edit self, order: Order) {
+  match order {
+    :start(score, bar, repeats) => @start(score, bar: bar, repeats: repeats)
+    :swap(score) => @swap(score)
+    :strike(strike) => @strike(strike)
+    :stop => @stop()
+  }
+}
+
 // Stops whatever is sounding, and plays a score from one of its bars.
 pub fn Player.start(edit self, take score: Score, bar: Int = 0, repeats: Bool = false) {
   for edit voice in @voices { voice.choke() }
@@ -26,12 +37,17 @@ pub fn Player.start(edit self, take score: Score, bar: Int = 0, repeats: Bool = 
   @position = F64(@next_step)
 }
 
-// Carries on from the same place in another score.
-pub fn Player.swap(edit self, take score: Score) { @score = score }
+// Carries on in an edited score. The page has already asked whether that needs a restart, but the
+// player is ahead of it, and may have reached the next phrase.
+fn Player.swap(edit self, take score: Score) {
+  sounding_bar = max(0, @next_step - 1) / steps_per_bar
+  if @score.restart_for(score, sounding_bar) is some(bar) { return @start(score, bar: bar) }
+  @score = score
+}
 
-pub fn Player.stop(edit self) { @start(Score { tempo: @score.tempo, bars: [] }) }
+fn Player.stop(edit self) { @start(Score { tempo: @score.tempo, bars: [] }) }
 
-pub fn Player.strike(edit self, strike: Strike) {
+fn Player.strike(edit self, strike: Strike) {
   @voices.append(patches.voices_for(strike, seconds_per_step(@score.tempo)))
 }
 

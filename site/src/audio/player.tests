@@ -1,3 +1,4 @@
+import ../rules/samples { quintet }
 import ../rules/instruments { Drum, Instrument }
 import ../rules/score { Bar, Sound }
 
@@ -59,4 +60,13 @@ test "stopping ends a held note" {
   player.stop()
   _ = loudest(edit player, 1)
   expect loudest(edit player, 1) < 0.0001
+}
+
+test "an edit starts the phrase again only if it changes who plays in that phrase" {
+  var player = Player()
+  player.start(Score.of(quintet([30, 46, 100])), bar: 6)
+  player.obey(:swap(Score.of(quintet([65, 46, 100]))))
+  expect player.position == 6.0 * 16.0
+  player.obey(:swap(Score.of(quintet([65, 65, 100]))))
+  expect player.position == 4.0 * 16.0
 }

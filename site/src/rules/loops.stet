@@ -3,6 +3,7 @@
 import json { Json }
 import ./instruments { Instrument, Octave, Role }
 
+pub const steps_per_beat = 4
 pub const steps_per_bar = 16
 pub const max_loops = 10
 pub const max_name_bytes = 160

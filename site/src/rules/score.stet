@@ -3,10 +3,10 @@
 import ./arrangement { Arrangement, arrange }
 import ./harmony { Key }
 import ./instruments { Drum, Instrument }
-import ./loops { Loop, Note, Slot, steps_per_bar }
+import ./loops { Loop, Note, Slot, steps_per_bar, steps_per_beat }
 import ./mixes { Mix }
 import ./phrases
-import ./song { Song, Tempo }
+import ./song { PhraseBars, Song, Tempo }
 import ./transitions
 
 pub type Sound = tone(instrument: Instrument, pitch: Int) | drum(Drum) | riser
@@ -22,11 +22,12 @@ pub data Bar { played: List<Played>, added: List<Strike> = [] }
 
 pub fn Bar.strikes(self) -> List<Strike> { @played.map(it => it.strike) + @added }
 
-pub data Score { tempo: Tempo, bars: List<Bar> }
+// `mixes` has each phrase's mix, and is empty unless the score is a whole song's.
+pub data Score { tempo: Tempo, bars: List<Bar>, phrase_bars: PhraseBars = 4, mixes: List<Mix> = [] }
 
 pub fn Score.steps(self) -> Int { @bars.size * steps_per_bar }
 
-pub fn seconds_per_step(tempo: Tempo) -> F64 { 15.0 / F64(tempo) }
+pub fn seconds_per_step(tempo: Tempo) -> F64 { 60.0 / F64(tempo * steps_per_beat) }
 
 pub fn Score.of(song: Song) -> Score {
   spec phrase = song.phrase_bars
@@ -59,6 +60,8 @@ pub fn Score.of(song: Song) -> Score {
   Score {
     tempo: song.tempo,
     bars: List.filled_by(song.bars, number => write_bar(song, track, number)),
+    phrase_bars: song.phrase_bars,
+    mixes: track.sections.map(section => section.mix),
   }
 }
 
@@ -68,6 +71,19 @@ spec fn are_at_peace(song: Song, bar: Bar, other_bar: Bar) -> Bool {
       one.slot == other.slot or not song.are_rivals(one.slot, other.slot)
     }
   }
+}
+
+// A song may be edited while this bar of it is playing. If carrying on in the new score would make
+// a part enter or leave in the middle of a phrase, this gives the bar to go back to.
+pub fn Score.restart_for(self, next: Score, bar: Size) -> Size? {
+  claim if result is some(first) { first % next.phrase_bars == 0 }
+
+  phrase = bar / next.phrase_bars
+  if @phrase_bars == next.phrase_bars and @mixes.get(phrase) == next.mixes.get(phrase) {
+    return none
+  }
+
+  if phrase < next.mixes.size { phrase * next.phrase_bars } else { 0 }
 }
 
 // One loop by itself, to listen to while it's being written.
@@ -134,5 +150,5 @@ pub fn sounds_of(part: Loop, row: Size, song_key: Key) -> List<Sound> {
 
 // A note on the beat is played hardest, which keeps a grid from sounding like a machine gun.
 fn accent(step: Int) -> Int {
-  if step % 4 == 0 { 110 } else if step % 2 == 0 { 100 } else { 84 }
+  if step % steps_per_beat == 0 { 110 } else if step % 2 == 0 { 100 } else { 84 }
 }

@@ -2,7 +2,7 @@
 import json { Json }
 import ./curve { Curve }
 import ./harmony { Key }
-import ./loops { Loop, Name, Slot, max_loops }
+import ./loops { Loop, Name, Slot, max_loops, steps_per_bar }
 
 pub const min_bars = 8
 
@@ -33,6 +33,8 @@ pub data Song is Json {
 fn have_own_slots(parts: [Loop]) -> Bool {
   parts.all(part => parts.count(other => other.slot == part.slot) == 1)
 }
+
+pub fn Song.steps(self) -> Int { @bars * steps_per_bar }
 
 pub fn Song.find(self, slot: Slot) -> read Loop? {
   for part in @loops {

@@ -1,7 +1,8 @@
 // Tells an arrangement's story, as a chart column would.
+import ./mixes { Mix }
 import ./arrangement { Arrangement }
 import ./curve { chart_position }
-import ./loops { Loop }
+import ./loops { Loop, steps_per_beat }
 import ./song { Song }
 
 pub fn place(level: Int) -> Text {
@@ -17,9 +18,35 @@ pub fn career(track: Arrangement) -> Text {
     + "in week {track.peak + 1} of {sections.size}. On average it's {average} places from your line."
 }
 
-// How long some bars take to play, such as "2:08".
-pub fn clock(song: Song, bars: Int) -> Text {
-  seconds = bars * 4 * 60 / song.tempo
+// What happens in one week, such as "Week 2: up 16 to No. 55. In: Root."
+pub fn news(song: Song, track: Arrangement, week: Size) -> Text {
+  now = track.sections[week]
+  before = if week == 0 { Mix.silence() } else { track.sections[week - 1].mix }
+  var text = "Week {week + 1}: {movement(track, week)}."
+  if newcomers(song, before, now.mix) is some(names) { text.add(" In: {names}.") }
+  if newcomers(song, now.mix, before) is some(names) { text.add(" Out: {names}.") }
+  if track.has_fill(week) { text.add(" Here comes a fill!") }
+  text
+}
+
+fn movement(track: Arrangement, week: Size) -> Text {
+  level = track.sections[week].level
+  last_level = if week == 0 { 0 } else { track.sections[week - 1].level }
+  if level == 0 { return place(level) }
+  if last_level == 0 { return "new entry {place(level)}" }
+  if level == last_level { return "holding {place(level)}" }
+  direction = if level > last_level { "up" } else { "down" }
+  "{direction} {(level - last_level).abs()} to No. {chart_position(level)}"
+}
+
+fn newcomers(song: Song, from: Mix, to: Mix) -> Text? {
+  parts = song.loops.filter(part => to.has(part.slot) and not from.has(part.slot))
+  if parts.is_empty() { none } else { parts.map(part => part.name).join(", ") }
+}
+
+// How long some steps take to play, such as "2:08".
+pub fn clock(song: Song, steps: Int) -> Text {
+  seconds = steps * 60 / (song.tempo * steps_per_beat)
   "{seconds / 60}:{(seconds % 60).zero_pad(2)}"
 }
 

@@ -10,6 +10,12 @@ h2 { min-width: var(--gutter); font-size: 20px; }
 .measured::before { height: 12px; background: linear-gradient(#5fbfa0 33%, #6f9fe0 0 66%, #f0a93b 0); }
 
 .beside { display: grid; grid-template-columns: var(--gutter) minmax(0, 1fr); }
+.unit { padding: 6px 6px 0; }
+
+.timeline { position: relative; display: grid; grid-template-columns: minmax(0, 1fr); gap: 2px; }
+.runway { position: absolute; inset: 0 0 0 var(--gutter); pointer-events: none; }
+#playhead { position: absolute; inset-block: 0; width: 2px; margin-left: -1px; background: var(--ink); }
+
 .margin { display: grid; grid-template-columns: minmax(0, 1fr); align-content: space-between; }
 
 .invitation {
@@ -22,6 +28,7 @@ h2 { min-width: var(--gutter); font-size: 20px; }
 }
 
 @media (max-width: 760px) {
+  .unit { display: none; }
   .board { padding-inline: 8px; }
   .beside { grid-template-columns: minmax(0, 1fr); }
 }

@@ -1,5 +1,7 @@
 // The chart and the lanes, on one time line.
 import icons { Icon }
+import ../transport
+import ./weeks { Weeks }
 import ./careers { Careers }
 import ../rules/story
 import ../studio
@@ -15,13 +17,28 @@ pub view Board() {
         <span class="wished">"Your wish"</span><span class="measured">"Measured energy"</span>
       </p>
     </header>
-    <div class="beside">
-      <div class="margin">
-        <p class="invitation"><Icon name={icons.pencil}/>"Drag across the chart to draw"</p>
-        <Careers/>
+    <div class="timeline">
+      <div class="beside">
+        <div class="margin">
+          <p class="invitation"><Icon name={icons.pencil}/>"Drag across the chart to draw"</p>
+          <Careers/>
+        </div>
+        <Chart/>
       </div>
-      <Chart/>
+      <div class="beside">
+        <p class="caption unit">"Weeks of {studio.song.phrase_bars} bars"</p>
+        <Weeks/>
+      </div>
+      <Lanes/>
+      <Playhead/>
     </div>
-    <Lanes/>
   </section>
+}
+
+view Playhead() {
+  live percent = min(100.0, transport.position * 100.0 / F64(studio.song.steps()))
+
+  <div class="runway">
+    if @percent > 0.0 { <div id="playhead" style.left="{@percent}%"></div> }
+  </div>
 }

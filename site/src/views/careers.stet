@@ -1,4 +1,5 @@
 // The buttons that draw a ready-made curve.
+import ../transport
 import ../rules/careers { Career }
 import ../rules/curve { points, top_level }
 import ../studio
@@ -22,4 +23,7 @@ pub view Careers() {
   </div>
 }
 
-fn borrow(career: Career) { studio.change(song => song.curve = career.curve()) }
+fn borrow(career: Career) {
+  studio.change(song => song.curve = career.curve())
+  transport.play_from(0)
+}

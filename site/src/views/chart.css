@@ -14,7 +14,7 @@
 .weeks, svg { position: absolute; inset: 0; width: 100%; height: 100%; }
 .weeks { display: flex; }
 
-.week { display: flex; flex-basis: 0; align-items: end; min-width: 0; }
+.week { display: flex; flex-basis: 0; align-items: end; min-width: 0; container-type: inline-size; }
 .week.peak { background: linear-gradient(#ffcf3f55, #ffcf3f11); }
 
 .energy {
@@ -57,6 +57,10 @@ svg { overflow: visible; cursor: crosshair; touch-action: none; }
 polyline { fill: none; stroke-linecap: round; stroke-linejoin: round; vector-effect: non-scaling-stroke; }
 .halo { stroke: var(--sheet); stroke-width: 7px; opacity: 0.8; }
 .wish { stroke: var(--pen); stroke-width: 3.5px; }
+
+@container (width < 15px) {
+  .week:not(.peak) .position { display: none; }
+}
 
 @media (prefers-reduced-motion: no-preference) {
   .energy { transition: height 160ms ease-out; }

@@ -1,6 +1,8 @@
 // The chart, where the energy that was measured stands against the curve that was wished for.
+import ../transport
+import ../rules/phrases
 import ../rules/arrangement { Section }
-import ../rules/curve { Curve, Spot, chart_position, points, top_level }
+import ../rules/curve { Curve, Point, Spot, chart_position, points, top_level }
 import ../rules/energy { measure }
 import ../studio
 
@@ -27,7 +29,7 @@ pub view Chart() {
 }
 
 // A line that's being drawn. `pointer` tells its finger from any other that touches the chart.
-data Stroke { pointer: Int, last: Spot }
+data Stroke { pointer: Int, last: Spot, leftmost: Point = points - 1 }
 
 // The curve, which can be drawn over.
 view Wish() {
@@ -45,7 +47,7 @@ view Wish() {
     if held.pointer != event.id { return }
     spot = spot_under(event)
     studio.drag(song => song.curve.draw(held.last, spot))
-    @stroke = Stroke { ..held, last: spot }
+    @stroke = Stroke { ..held, last: spot, leftmost: min(held.leftmost, spot.point) }
   }
 
   fn lift(event: PointerEvent, is_kept: Bool) {
@@ -54,6 +56,7 @@ view Wish() {
     @stroke = none
     if not is_kept or not studio.is_dragging { return studio.cancel_drag() }
     studio.end_drag()
+    transport.play_from(phrases.under(studio.song, held.leftmost))
   }
 
   <svg

@@ -1,0 +1,65 @@
+// Runs the player in a worker, where a busy page can't make it skip, and sends it to the speakers.
+import browser
+import sound
+import ./audio/player { Order, Player }
+import ./audio/voice { sample_rate }
+import ./transport
+
+const lead = 80ms
+
+// A browser allows sound only after a click or a key press, so this is made for the first order.
+var audio: AudioContext? = none
+var orders: List<Order> = []
+
+pub var is_unavailable = false
+
+pub fn send(take order: Order) {
+  if not window.supports("AudioContext") { @is_unavailable = true }
+  if @is_unavailable { return }
+  if @audio is none { @audio = AudioContext(sample_rate: sample_rate) }
+  @orders.push(order)
+  wake()
+}
+
+// A browser suspends the sound by itself at times, as for a phone call.
+action wake() {
+  restart if running
+
+  context = @audio else return
+  await context.resume() catch _ { @is_unavailable = true }
+}
+
+task deliver_orders {
+  run while @audio is not none
+
+  context = @audio else return
+  var (node, player, _) = await sound.keep_ahead(
+    context,
+    () => Player(),
+    Player.fill,
+    channels: 2,
+    ahead: lead,
+  ) else {
+    @is_unavailable = true
+    return
+  }
+
+  node.connect(context.destination)
+  var last_position = 0.0
+  loop {
+    await until transport.is_playing or not @orders.is_empty()
+    batch = replace(edit @orders, [])
+    position = await player.run((edit it) => {
+      for order in batch { it.obey(order) }
+      it.position
+    })
+
+    // A position is news only if the player is moving, and no order is about to move it.
+    if batch.is_empty() and @orders.is_empty() and position > last_position {
+      transport.keep_in_step(position, F64(lead.ms()) / 1000.0 + context.base_latency)
+    }
+
+    last_position = position
+    await sleep(20ms)
+  }
+}

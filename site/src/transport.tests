@@ -1,0 +1,73 @@
+import test_tabs { BrowserTab, css, wait }
+import ./pages { drag_line, open_with, positions }
+import ./rules/samples { quintet }
+
+with test_tabs
+
+// At 120 beats a minute, a bar takes two seconds and a week takes eight.
+fn open_quintet() -> BrowserTab {
+  tab = open_with(quintet([30, 46, 96, 65]))
+  tab.set_frame_rate(5)
+  tab
+}
+
+fn clock(tab: BrowserTab) -> Text { tab.texts(css("#clock")).join("") }
+
+fn news(tab: BrowserTab) -> Text { tab.texts(css("#news")).join("") }
+
+test "the clock and the playhead follow the song, which rewinds after its last bar" {
+  tab = open_quintet()
+  tab.click("Play from week 4")
+  wait(4300ms)
+  expect clock(tab) == "Bar 15 of 16 · 0:28 / 0:32"
+  (chart, playhead) = (tab.bounding_box(css("#curve")), tab.bounding_box(css("#playhead")))
+  expect 28.0 <= (playhead.x - chart.x) / chart.width * 32.0 <= 28.5
+  wait(3400ms)
+  expect tab.is_visible("Pause")
+  wait(600ms)
+  expect tab.is_visible("Play") and clock(tab) == "Bar 1 of 16 · 0:00 / 0:32"
+}
+
+test "the news tells who enters and leaves in each week" {
+  tab = open_quintet()
+  expect news(tab) == "Week 1: new entry at No. 71. In: Pad."
+  tab.click("Play from week 2")
+  expect news(tab) == "Week 2: up 16 to No. 55. In: Root. Here comes a fill!"
+  tab.click("Play from week 4")
+  expect news(tab) == "Week 4: down 35 to No. 36. Out: Chorus."
+}
+
+test "Space pauses, and then picks up from the start of the week" {
+  tab = open_quintet()
+  tab.press("space")
+  wait(2500ms)
+  tab.press("space")
+  wait(5s)
+  expect clock(tab) == "Bar 2 of 16 · 0:02 / 0:32"
+  tab.press("space")
+  expect tab.is_visible("Pause") and clock(tab) == "Bar 1 of 16 · 0:00 / 0:32"
+}
+
+test "a finished stroke plays at once, from the first week that it touched" {
+  tab = open_quintet()
+  drag_line(tab, (130, 20), (60, 20))
+  expect tab.is_visible("Play")
+  tab.pointer_up()
+  expect tab.is_visible("Pause") and clock(tab) == "Bar 5 of 16 · 0:08 / 0:32"
+}
+
+test "an undo that changes who is playing starts the week again" {
+  tab = open_quintet()
+  drag_line(tab, (48, 65), (95, 65))
+  tab.pointer_up()
+  wait(4500ms)
+  tab.click("Undo")
+  expect clock(tab) == "Bar 5 of 16 · 0:08 / 0:32"
+}
+
+test "the arrow keys go from week to week, and move the wish" {
+  tab = open_quintet()
+  tab.press_in("Play from week 1", "right")
+  for _ in 0..4 { tab.press("up") }
+  expect positions(tab) == "71 36 1 36"
+}

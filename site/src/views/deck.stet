@@ -1,0 +1,33 @@
+// The record player, and the news of the week that it's on.
+import icons { Icon }
+import ../rules/story
+import ../speaker
+import ../studio
+import ../transport
+
+pub view Deck() {
+  <div class="deck">
+    <button
+      class="record plain"
+      class.spinning={transport.is_playing}
+      aria-label={if transport.is_playing { "Pause" } else { "Play" }}
+      on.click={transport.play_or_pause()}
+    >
+      <span>
+        if transport.is_playing { <Icon name={icons.pause}/> } else { <Icon name={icons.play}/> }
+      </span>
+    </button>
+    <div class="now">
+      <p id="clock" class="caption">
+        "Bar {transport.bar + 1} of {studio.song.bars} · "
+        "{story.clock(studio.song, transport.song_step)} / {story.clock(studio.song, studio.song.steps())}"
+      </p>
+      <p id="news">{story.news(studio.song, studio.track, transport.week)}</p>
+      if speaker.is_unavailable {
+        <p role="alert" class="danger">
+          "This browser won't play the sound. It needs Web Audio, on an https page."
+        </p>
+      }
+    </div>
+  </div>
+}
