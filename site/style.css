@@ -39,6 +39,10 @@ h1, h2, h3 { font-family: var(--font-heading); font-weight: 800; text-transform:
   text-transform: uppercase;
 }
 
+.fields { display: flex; flex-wrap: wrap; align-items: end; gap: 8px; }
+.fields label { gap: 2px; }
+.fields :is(input, select) { width: 100%; min-width: 0; background-color: var(--sheet); }
+
 .sheet-of-paper {
   background: var(--sheet);
   border: 2px solid var(--ink);

@@ -1,4 +1,6 @@
+import widgets/toasts
 import widgets/tooltips
+import ./views/settings { Settings }
 import ./views/deck { Deck }
 import ./commands
 import ./views/toolbar { Toolbar }
@@ -11,8 +13,9 @@ view Page() {
       <p>"Four good bars and no song? Draw its climb up the chart, and hear the whole track."</p>
       <Toolbar/>
     </header>
-    <div class="controls"><Deck/></div>
+    <div class="controls"><Deck/><Settings/></div>
     <Board/>
     <tooltips.Tooltips/>
+    <toasts.ToastList/>
   </main>
 }

@@ -14,6 +14,11 @@ pub type Slot = Int where 0 <= it < max_loops
 pub type Name = Text where it.size <= max_name_bytes
 pub type LoopBars = Int where it == 1 or it == 2 or it == 4
 
+// Tidies what someone has typed as a name. It's none if they left it blank.
+pub fn to_name(typed: Str) -> Name? {
+  if typed.is_blank() { none } else { Name.of(typed.trim().first_bytes(max_name_bytes)) }
+}
+
 // `row` counts from the bottom of the grid. `step` and `length` are in sixteenths.
 pub data Note is Json { row: Size, step: Size, length: Size = 1 } where length >= 1
 

@@ -1,0 +1,59 @@
+import test_tabs { css, wait }
+import ../pages { open_with, positions }
+import ../rules/samples { quintet }
+
+with test_tabs
+
+test "a song of any length ends on its last bar, with a short week if it needs one" {
+  tab = open_with(quintet([30, 30, 96, 96]))
+  tab.type("Bars", "10")
+  tab.press("enter")
+  expect tab.texts(css("#clock")) == ["Bar 1 of 10 · 0:00 / 0:20"]
+  widths = tab.bounding_boxes(css(".week")).map(box => box.width)
+  expect widths.size == 3 and (widths[0] - 2.0 * widths[2]).abs() < 1.0
+}
+
+test "a length that can't be had is refused, and the field goes back" {
+  tab = open_with(quintet([30, 30, 96, 96]))
+  tab.type("Bars", each("7", "193", "", "12.5"))
+  tab.press("enter")
+  expect tab.has_text(css(".toast"), "Bars must be a whole number from 8 to 192, so it's still 16.")
+  expect tab.value("Bars") == "16" and tab.is_disabled("Undo")
+}
+
+test "longer phrases make fewer weeks" {
+  tab = open_with(quintet([20, 40, 96, 96]))
+  tab.type("Phrase", "8 bars")
+  expect positions(tab) == "71 1"
+}
+
+test "the settings are kept after a reload" {
+  tab = open_with(quintet([30, 96]))
+  tab.type("Title", " B-side ")
+  tab.type("Tempo", "60")
+  tab.type("Key", "F♯")
+  tab.type("Scale", "dorian")
+  tab.reload()
+  expect ["Title", "Tempo", "Key", "Scale"].map(field => tab.value(field))
+    == ["B-side", "60", "6", "dorian"]
+  expect tab.texts(css("#clock")) == ["Bar 1 of 8 · 0:00 / 0:32"]
+}
+
+test "a new tempo takes over where the song has got to" {
+  tab = open_with(quintet([30, 96]))
+  tab.set_frame_rate(5)
+  tab.click("Play")
+  wait(2200ms)
+  tab.type("Tempo", "60")
+  tab.press("enter")
+  wait(4s)
+  expect tab.has_text(css("#clock"), "Bar 3 of 8")
+}
+
+test "a song that's cut short behind the playhead starts again" {
+  tab = open_with(quintet([30, 30, 96, 96]))
+  tab.click("Play from week 4")
+  tab.type("Bars", "8")
+  tab.press("enter")
+  expect tab.has_text(css("#clock"), "Bar 1 of 8") and tab.is_visible("Pause")
+}
