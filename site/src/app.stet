@@ -1,5 +1,7 @@
 import widgets/toasts
 import widgets/tooltips
+import ./selection
+import ./views/editor { Editor }
 import ./views/settings { Settings }
 import ./views/deck { Deck }
 import ./commands
@@ -15,6 +17,11 @@ view Page() {
     </header>
     <div class="controls"><Deck/><Settings/></div>
     <Board/>
+    if selection.part is some(part) {
+      <section id="editor" class="sheet-of-paper" aria-label="Loop editor">
+        <Editor key={part.slot} part={part}/>
+      </section>
+    }
     <tooltips.Tooltips/>
     <toasts.ToastList/>
   </main>

@@ -20,16 +20,22 @@ pub live is_dragging = @draft is not none
 pub live can_undo = @steps.can_undo()
 pub live can_redo = @steps.can_redo()
 
-// Makes a change, as one step for Undo.
+// Makes a change, as one step for Undo. A drag goes on through it, since the press that begins a
+// drag is often what makes a field hand in its text.
 pub fn change(make_change: fn(edit Song)) {
-  var changed = copy @song
+  var changed = copy @saved
   make_change(edit changed)
-  open(changed)
+  save(changed)
+  drag(make_change)
 }
 
 // Puts another song in place of this one, which Undo can bring back.
 pub fn open(next: Song) {
+  save(next)
   @draft = none
+}
+
+fn save(next: Song) {
   if next == @saved { return }
   @steps.record(@saved)
   @slot.set(next)

@@ -58,6 +58,30 @@ pub fn Loop.write(edit self, note: Note) {
 // Removes every note that overlaps `span`.
 pub fn Loop.erase(edit self, span: Note) { @notes.retain(note => not note.overlaps(span)) }
 
+// The loop after a drag along one row. A drag that starts on a note erases. Any other lays down a
+// run of drum hits or one long note, and a click writes a note of up to `usual_length`.
+pub fn Loop.brushed(self, row: Size, from: Size, to: Size, usual_length: Size) -> Loop {
+  span = Note { row, step: min(from, to), length: (to - from).abs() + 1 }
+  var part = self
+  if @note_at(row, from) is not none {
+    part.erase(span)
+  } else if @role() == :drums {
+    for step in span.step..span.end() { part.write(Note { row, step }) }
+  } else if from == to {
+    part.write(Note { ..span, length: min(usual_length, @room_at(row, from)) })
+  } else {
+    part.write(span)
+  }
+
+  part
+}
+
+// How many steps there are until the row's next note, or the end of the loop.
+fn Loop.room_at(self, row: Size, step: Size) -> Size {
+  later = @notes.filter(note => note.row == row and note.step > step)
+  (later.map(note => note.step).min() else @steps()) - step
+}
+
 // A loop that grows repeats itself to fill the new bars, and one that shrinks is cut short.
 pub fn Loop.resized(self, bars: LoopBars) -> Loop {
   steps = bars * steps_per_bar

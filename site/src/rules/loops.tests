@@ -24,3 +24,10 @@ test "a loop that shrinks is cut short" {
   part = bass_line([Note { row: 0, step: 12, length: 8 }, Note { row: 1, step: 16 }])
   expect part.resized(1).notes == [Note { row: 0, step: 12, length: 4 }]
 }
+
+test "a click's note stops short of the next one, but a drag's takes its place" {
+  part = bass_line([Note { row: 0, step: 6 }])
+  expect part.brushed(0, 4, 4, 8).notes
+    == [Note { row: 0, step: 6 }, Note { row: 0, step: 4, length: 2 }]
+  expect part.brushed(0, 9, 4, 8).notes == [Note { row: 0, step: 4, length: 6 }]
+}

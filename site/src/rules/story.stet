@@ -63,3 +63,13 @@ pub fn appearances(track: Arrangement, part: Loop) -> Text {
     else => "weeks {weeks.join(", ")}"
   }
 }
+
+// A loop's role and the limits on it, such as "Hook. Saved for the peak. Never plays with Verse."
+pub fn terms(song: Song, part: Loop) -> Text {
+  rivals =
+    song.loops.filter(other => song.are_rivals(part.slot, other.slot)).map(other => other.name)
+  var text = "{part.role().label}."
+  if song.reserved == part.slot { text.add(" Saved for the peak.") }
+  if not rivals.is_empty() { text.add(" Never plays with {rivals.join(" or ")}.") }
+  text
+}

@@ -16,6 +16,8 @@
   text-align: start;
 }
 
+.name:hover { background: var(--rule); }
+.name[aria-pressed="true"] { background: var(--ink); color: var(--sheet); }
 .name::before { content: ""; flex: none; width: 11px; height: 11px; border-radius: 50%; background: var(--tint); }
 .name span { flex: 1; overflow: hidden; text-overflow: ellipsis; white-space: nowrap; }
 

@@ -1,5 +1,6 @@
 // The arrangement, with a lane for each loop and a clip for each week that it plays in.
 import icons { Icon }
+import ../selection
 import ../rules/loops { Loop, steps_per_bar }
 import ../rules/story
 import ../studio
@@ -16,11 +17,17 @@ view Lane(part: Loop) {
   live has_rival = studio.song.loops.any(other => studio.song.are_rivals(part.slot, other.slot))
 
   <li class="lane role-{part.role().name}" class.is-reserved={@is_reserved}>
-    <div class="name">
+    <button
+      class="name plain"
+      aria-label="Edit {part.name}"
+      aria-pressed={selection.part?.slot == part.slot}
+      data-tip={story.terms(studio.song, part)}
+      on.click={selection.choose(part.slot)}
+    >
       <span>{part.name}</span>
       if @is_reserved { <Icon name={icons.crown}/> }
       if @has_rival { <Icon name={icons.swords}/> }
-    </div>
+    </button>
     <div
       class="clips"
       role="img"

@@ -1,0 +1,123 @@
+// The grid that a loop's notes are written on, by pointer or by keyboard.
+import ../rules/loops { Loop, steps_per_bar, steps_per_beat }
+import ../rules/score { Strike, sounds_of }
+import ../speaker
+import ../studio
+import ../transport
+
+data Cell { row: Size = 0, step: Size = 0 }
+
+// `before` is the loop as it was when the pointer went down on `from`.
+data Brush { pointer: Int, before: Loop, from: Cell }
+
+pub view Grid(part: Loop, note_length: Size) {
+  var brush: Brush? = none
+  var last_cursor = Cell {}
+  live cursor = nearest_cell(part, @last_cursor.row, @last_cursor.step)
+
+  fn press(event: PointerEvent) {
+    if event.button != 0 or (@brush is not none and studio.is_dragging) { return }
+    from = cell_under(part, event)
+    @brush = Brush { pointer: event.id, before: part, from }
+    @last_cursor = from
+    if not event.touch { preview(part, from) }
+    studio.begin_drag()
+    move(event)
+  }
+
+  fn move(event: PointerEvent) {
+    held = @brush else return
+    if held.pointer != event.id or held.before.bars != part.bars { return }
+    to = cell_under(held.before, event)
+    notes = held.before.brushed(held.from.row, held.from.step, to.step, note_length).notes
+    studio.drag(song => song.put(Loop { ..part, notes }))
+  }
+
+  fn lift(event: PointerEvent, is_kept: Bool) {
+    if @brush?.pointer != event.id { return }
+    @brush = none
+    if is_kept { studio.end_drag() } else { studio.cancel_drag() }
+  }
+
+  fn press_key(event: KeyEvent) {
+    (row, step) = (@cursor.row, @cursor.step)
+    match event.key {
+      "ArrowUp" => @last_cursor = nearest_cell(part, row + 1, step)
+      "ArrowDown" => @last_cursor = nearest_cell(part, row - 1, step)
+      "ArrowRight" => @last_cursor = nearest_cell(part, row, step + 1)
+      "ArrowLeft" => @last_cursor = nearest_cell(part, row, step - 1)
+      "Enter" => {
+        preview(part, @cursor)
+        studio.change(song => song.put(part.brushed(row, step, step, note_length)))
+      }
+      else => return
+    }
+
+    event.prevent_default()
+  }
+
+  <div class="grid" class.roomy={part.role().rows < 10}>
+    <ol aria-hidden="true">
+      for row in reverse 0..part.role().rows { <li>{row_name(part, row)}</li> }
+    </ol>
+    <svg
+      id="grid"
+      viewBox="0 0 {part.steps()} {part.role().rows}"
+      preserveAspectRatio="none"
+      style.min-width="{part.steps()}em"
+      tabindex="0"
+      role="application"
+      aria-label="Notes. The arrows move, and Enter adds or removes a note."
+      on.pointerdown={press(event)}
+      on.pointermove={move(event)}
+      on.pointerup={lift(event, is_kept: true)}
+      on.pointercancel={lift(event, is_kept: false)}
+      on.keydown={press_key(event)}
+    >
+      top_row = part.role().rows - 1
+      <Ruling steps={part.steps()} rows={part.role().rows}/>
+      for index, note in part.notes key index {
+        <rect class="note" x={note.step} y={top_row - note.row} width={note.length} height="1"/>
+      }
+      <rect class="cursor" x={@cursor.step} y={top_row - @cursor.row} width="1" height="1"/>
+    </svg>
+    <p id="cursor" class="sr-only" aria-live="polite">{describe(part, @cursor)}</p>
+  </div>
+}
+
+view Ruling(steps: Int, rows: Int) {
+  for x in 0..steps by 2 * steps_per_beat {
+    <rect class="beat" x={x} width={steps_per_beat} height={rows}/>
+  }
+  for y in 0..=rows { <line x2={steps} y1={y} y2={y}/> }
+  for x in 0..=steps {
+    <line class.barline={x % steps_per_bar == 0} x1={x} x2={x} y2={rows}/>
+  }
+}
+
+fn nearest_cell(part: Loop, row: Int, step: Int) -> Cell {
+  Cell { row: row.clamp(0, part.role().rows - 1), step: step.clamp(0, part.steps() - 1) }
+}
+
+fn cell_under(part: Loop, event: PointerEvent) -> Cell {
+  row = (1.0 - event.y / event.height) * F64(part.role().rows)
+  step = event.x / event.width * F64(part.steps())
+  nearest_cell(part, row.to_int_clamped(), step.to_int_clamped())
+}
+
+fn row_name(part: Loop, row: Size) -> Text {
+  part.role().row_name(row, part.octave, studio.song.home_key)
+}
+
+fn describe(part: Loop, cell: Cell) -> Text {
+  content = if part.note_at(cell.row, cell.step) is none { "empty" } else { "a note" }
+  "{row_name(part, cell.row)}, bar {cell.step / steps_per_bar + 1}, step {cell.step % steps_per_bar + 1}: {content}"
+}
+
+// A new note is sounded, but never over the song, where its loop may have no right to be heard.
+fn preview(part: Loop, cell: Cell) {
+  if transport.is_playing or part.note_at(cell.row, cell.step) is not none { return }
+  for sound in sounds_of(part, cell.row, studio.song.home_key) {
+    speaker.send(:strike(Strike { sound, step: 0, length: 3 }))
+  }
+}

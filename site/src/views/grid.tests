@@ -1,0 +1,75 @@
+import test_tabs { BrowserTab, css }
+import ../rules/song { Song }
+import ../pages { lanes, open_with }
+import ../rules/kits { Kit }
+import ../rules/samples { quintet }
+
+with test_tabs
+
+// Rows are counted from the top here, as the drawing counts them.
+fn brush(tab: BrowserTab, row: Int, from: Int, to: Int) {
+  tab.point_at(css("#grid"), F64(from) + 0.5, F64(row) + 0.5)
+  tab.pointer_down()
+  tab.point_at(css("#grid"), F64(to) + 0.5, F64(row) + 0.5)
+  tab.pointer_up()
+}
+
+// Each note that's drawn, as its row, its step and its length.
+fn notes(tab: BrowserTab) -> List<Text> {
+  List.filled_by(tab.count(css(".note")), index => {
+    note = css(":nth-child({index + 1} of .note)")
+    ["y", "x", "width"].map(name => tab.attribute(note, name) else "?").join(" ")
+  })
+}
+
+test "a loop's notes and measurements are shown when its lane is chosen" {
+  tab = open_with(quintet([30, 96]))
+  tab.click("Edit Chorus")
+  expect notes(tab) == ["7 0 1", "7 4 1", "7 8 1", "7 12 1"]
+  expect tab.texts(css(".grid li"))[7] == "C5"
+  expect tab.texts(css("dd")) == ["4.0 notes a bar", "around C5", "160 points"]
+}
+
+test "the first hits of an empty song put it on the chart, and a second click removes one" {
+  tab = open_with(Song { ..Kit.blank.song(), bars: 8 })
+  brush(tab, 5, 2, 4)
+  expect notes(tab) == ["5 2 1", "5 3 1", "5 4 1"] and lanes(tab)[0] == "##"
+  brush(tab, 5, 3, 3)
+  expect notes(tab) == ["5 2 1", "5 4 1"]
+}
+
+test "a click writes a note of the chosen length, and a drag stops at the end of the loop" {
+  tab = open_with(Kit.blank.song())
+  tab.click("Edit Bass 1")
+  tab.click("1/4")
+  brush(tab, 7, 0, 0)
+  brush(tab, 3, 58, 65)
+  expect notes(tab) == ["7 0 4", "3 58 6"]
+  tab.click("Undo")
+  expect notes(tab) == ["7 0 4"]
+}
+
+test "a field that was left half typed is kept, and so is the note that interrupted it" {
+  tab = open_with(Kit.blank.song())
+  tab.type("Title", "Demo")
+  brush(tab, 5, 0, 1)
+  tab.reload()
+  expect tab.value("Title") == "Demo" and notes(tab) == ["5 0 1", "5 1 1"]
+}
+
+test "a touch that the browser takes over writes nothing" {
+  tab = open_with(Kit.blank.song())
+  tab.finger_down(css("#grid"), 1.5, 1.5)
+  expect notes(tab).size == 1
+  tab.cancel_touch()
+  expect notes(tab).is_empty()
+}
+
+test "notes can be written from the keyboard" {
+  tab = open_with(Kit.blank.song())
+  tab.click("Edit Chords 1")
+  tab.focus(css("#grid"))
+  for name in ["left", "down", "up", "right", "enter"] { tab.press(name) }
+  expect notes(tab) == ["5 1 16"]
+  expect tab.texts(css("#cursor")) == ["Dm, bar 1, step 2: a note"]
+}
