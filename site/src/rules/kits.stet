@@ -154,10 +154,10 @@ fn blank() -> Song {
     title: "Untitled",
     curve: Career.radio_staple.curve(),
     loops: [
-      beat(0, "Drums 1"),
-      four_bars(1, "Bass 1", :round_bass, ""),
-      four_bars(2, "Chords 1", :pad, ""),
-      four_bars(3, "Hook 1", :lead, ""),
+      beat(0, "Drums"),
+      four_bars(1, "Bass", :round_bass, ""),
+      four_bars(2, "Chords", :pad, ""),
+      four_bars(3, "Hook", :lead, ""),
     ],
     reserved: 3,
   }

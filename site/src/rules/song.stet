@@ -2,7 +2,7 @@
 import json { Json }
 import ./curve { Curve }
 import ./harmony { Key }
-import ./loops { Loop, Name, Slot, max_loops, steps_per_bar }
+import ./loops { Loop, Name, Slot, max_loops, max_name_bytes, steps_per_bar }
 
 pub const min_bars = 8
 
@@ -61,6 +61,26 @@ pub fn Song.put(edit self, take part: Loop) {
     place = @loops.count(other => Int(other.role()) <= Int(part.role()))
     @loops.insert(place, part)
   }
+}
+
+// Copies a loop into a free slot. The copy stands in for the original, so the two are rivals.
+pub fn Song.add_variation(edit self, original: Loop, slot: Slot) {
+  rivals = @loops.map(part => part.slot).filter(other => @are_rivals(original.slot, other))
+  @put(Loop { ..original, slot, name: @unused_name(original.name) })
+  @set_rivals(slot, original.slot, true)
+  for rival in rivals { @set_rivals(slot, rival, true) }
+}
+
+// The name itself, or if a loop has that, one such as "Bass 2".
+pub fn Song.unused_name(self, wanted: Str) -> Name {
+  stem = wanted.first_bytes(max_name_bytes - " 99".size)
+  var name: Text = stem, number = 1
+  while @loops.any(part => part.name == name) {
+    number += 1
+    name = "{stem} {number}"
+  }
+
+  name
 }
 
 // Removes a loop and every mention of it, so that the next one in its slot inherits nothing.

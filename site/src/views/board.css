@@ -27,8 +27,15 @@ h2 { min-width: var(--gutter); font-size: 20px; }
   font: italic 800 18px/1.1 var(--font-heading);
 }
 
+footer { display: flex; flex-wrap: wrap; align-items: center; gap: 6px; margin-top: 4px; }
+footer .caption { min-width: calc(var(--gutter) - 6px); padding-left: 6px; }
+footer button { background: color-mix(in srgb, var(--tint) 30%, var(--sheet)); }
+footer button:enabled:hover { background: var(--tint); }
+.hint { margin-left: auto; }
+
 @media (max-width: 760px) {
   .unit { display: none; }
+  footer .caption { width: 100%; }
   .board { padding-inline: 8px; }
   .beside { grid-template-columns: minmax(0, 1fr); }
 }

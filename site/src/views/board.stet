@@ -1,5 +1,8 @@
 // The chart and the lanes, on one time line.
 import icons { Icon }
+import ../rules/instruments { Role }
+import ../selection
+import ../rules/loops { max_loops }
 import ../transport
 import ./weeks { Weeks }
 import ./careers { Careers }
@@ -32,6 +35,7 @@ pub view Board() {
       <Lanes/>
       <Playhead/>
     </div>
+    <NewLoops/>
   </section>
 }
 
@@ -41,4 +45,26 @@ view Playhead() {
   <div class="runway">
     if @percent > 0.0 { <div id="playhead" style.left="{@percent}%"></div> }
   </div>
+}
+
+view NewLoops() {
+  live is_full = studio.song.free_slot() is none
+
+  <footer>
+    <p class="caption">
+      if @is_full { "{max_loops} loops is the limit" } else { "Add a loop" }
+    </p>
+    for role in Role.all {
+      <button
+        class="small role-{role.name}"
+        aria-label="Add a {role.name} loop"
+        disabled={@is_full}
+        on.click={selection.add_loop(role)}
+      >
+        <Icon name={icons.plus}/>
+        {role.label}
+      </button>
+    }
+    <p class="muted hint">"Click a loop's name to edit it below."</p>
+  </footer>
 }

@@ -1,4 +1,5 @@
 // Where one loop is written, and where its measurements are shown.
+import ./inspector { Inspector }
 import ../rules/energy { measure }
 import ../rules/harmony { pitch_name }
 import ../rules/loops { Loop }
@@ -44,6 +45,7 @@ pub view Editor(part: Loop) {
         }
       </footer>
     </div>
+    <Inspector part={part}/>
   </div>
 }
 

@@ -40,7 +40,7 @@ test "the first hits of an empty song put it on the chart, and a second click re
 
 test "a click writes a note of the chosen length, and a drag stops at the end of the loop" {
   tab = open_with(Kit.blank.song())
-  tab.click("Edit Bass 1")
+  tab.click("Edit Bass")
   tab.click("1/4")
   brush(tab, 7, 0, 0)
   brush(tab, 3, 58, 65)
@@ -67,7 +67,7 @@ test "a touch that the browser takes over writes nothing" {
 
 test "notes can be written from the keyboard" {
   tab = open_with(Kit.blank.song())
-  tab.click("Edit Chords 1")
+  tab.click("Edit Chords")
   tab.focus(css("#grid"))
   for name in ["left", "down", "up", "right", "enter"] { tab.press(name) }
   expect notes(tab) == ["5 1 16"]
