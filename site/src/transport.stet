@@ -1,19 +1,23 @@
 // What's playing, and how far it has got.
-import ./rules/loops { steps_per_bar }
+import ./rules/loops { Loop, Slot, steps_per_bar }
 import ./rules/score { Score, seconds_per_step }
+import ./selection
 import ./speaker
 import ./studio
 
 // The playhead moves by the page's own clock, from the step that it was known to be on at `since`.
-// `first_bar` is where this run of the score began.
-data Playback { score: Score, first_bar: Int, step: F64, since: MonotonicTime }
+// `first_bar` is where this run of the score began, and `solo` is a loop that's playing alone.
+data Playback { score: Score, solo: Slot?, first_bar: Int, step: F64, since: MonotonicTime }
 
 var playback: Playback? = none
 
-// In steps.
+// These are in steps. The song keeps its place during a solo.
 pub var position = 0.0
+var solo_position = 0.0
 
 pub live is_playing = @playback is not none
+pub live solo: Slot? = @playback?.solo
+pub live is_playing_song = @is_playing and @solo is none
 pub live song_step = @position.to_int_clamped(0, studio.song.steps() - 1)
 pub live bar = @song_step / steps_per_bar
 pub live week = @bar / studio.song.phrase_bars
@@ -26,7 +30,15 @@ pub fn play_from(phrase: Int) {
 
 // A paused song picks up from the start of its week, so that no part enters halfway through one.
 pub fn play_or_pause() {
-  if @is_playing { pause() } else { play_from(@week) }
+  if @is_playing_song { pause() } else { play_from(@week) }
+}
+
+pub fn solo_or_stop(part: Loop) {
+  if @solo == part.slot {
+    pause()
+  } else {
+    start(Score.solo(studio.saved, part), 0, only: part.slot)
+  }
 }
 
 pub fn pause() {
@@ -34,10 +46,11 @@ pub fn pause() {
   speaker.send(:stop)
 }
 
-fn start(take score: Score, first_bar: Int) {
-  speaker.send(:start(score, first_bar, false))
-  @position = F64(first_bar * steps_per_bar)
-  @playback = Playback { score, first_bar, step: @position, since: Clock.monotonic() }
+fn start(take score: Score, first_bar: Int, only: Slot? = none) {
+  speaker.send(:start(score, first_bar, only is not none))
+  step = F64(first_bar * steps_per_bar)
+  @playback = Playback { score, solo: only, first_bar, step, since: Clock.monotonic() }
+  move_to(step)
 }
 
 // The player says where it is, which is a little ahead of what's being heard.
@@ -59,21 +72,39 @@ task move_playhead {
   loop {
     _ = await Window.next_frame()
     current = @playback else return
-    @position = current.step_at(Clock.monotonic())
+    move_to(current.step_at(Clock.monotonic()))
 
     // The player isn't stopped, so that the last notes can ring out.
-    if @position >= F64(current.score.steps()) {
+    if @is_playing_song and @position >= F64(studio.saved.steps()) {
       @position = 0.0
       @playback = none
     }
   }
 }
 
+fn move_to(step: F64) {
+  if @solo is none { @position = step } else { @solo_position = step }
+}
+
+// How many steps into a loop the sound is, if that loop is being heard.
+pub fn position_in(part: Loop) -> F64? {
+  if @solo == part.slot { return @solo_position.floor_mod(F64(part.steps())) }
+  is_heard = @is_playing_song and studio.track.sections[@week].mix.has(part.slot)
+  if is_heard { @position.floor_mod(F64(part.steps())) } else { none }
+}
+
+// A solo's Stop button is in the loop's editor, so the solo ends when that closes.
+task end_stray_solo {
+  run while @solo is not none and selection.part?.slot != @solo
+
+  pause()
+}
+
 task follow_edits {
   restart on studio.saved
 
   current = copy (@playback else return)
-  score = Score.of(studio.saved)
+  score = saved_score(current.solo) else return pause()
   if score == current.score { return }
   step = current.step_at(Clock.monotonic())
   if current.score.restart_for(score, bar_at(step)) is some(first_bar) {
@@ -82,4 +113,9 @@ task follow_edits {
 
   speaker.send(:swap(score))
   @playback = Playback { ..current, score, step, since: Clock.monotonic() }
+}
+
+fn saved_score(only: Slot?) -> Score? {
+  slot = only else return Score.of(studio.saved)
+  Score.solo(studio.saved, try studio.saved.find(slot))
 }

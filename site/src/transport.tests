@@ -71,3 +71,21 @@ test "the arrow keys go from week to week, and move the wish" {
   for _ in 0..4 { tab.press("up") }
   expect positions(tab) == "71 36 1 36"
 }
+
+test "a loop that's heard alone goes round and round, while the song keeps its place" {
+  tab = open_quintet()
+  tab.click("Play from week 2")
+  tab.click("Hear it alone")
+  wait(5100ms)
+  expect 7.0 < (tab.attribute(css("#needle"), "x1")?.to_float() else 0.0) < 9.5
+  expect tab.is_visible("Play") and clock(tab) == "Bar 5 of 16 · 0:08 / 0:32"
+  tab.click("Stop")
+  expect tab.count(css("#needle")) == 0
+}
+
+test "a solo ends when another loop is opened, or its own is removed" {
+  tab = open_quintet()
+  tab.click("Hear it alone")
+  for label in each(["Edit Root", "Edit Kick"], ["Remove", "Undo"]) { tab.click(label) }
+  expect tab.value("Name") == "Kick" and tab.is_visible("Hear it alone")
+}

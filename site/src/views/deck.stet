@@ -9,12 +9,16 @@ pub view Deck() {
   <div class="deck">
     <button
       class="record plain"
-      class.spinning={transport.is_playing}
-      aria-label={if transport.is_playing { "Pause" } else { "Play" }}
+      class.spinning={transport.is_playing_song}
+      aria-label={if transport.is_playing_song { "Pause" } else { "Play" }}
       on.click={transport.play_or_pause()}
     >
       <span>
-        if transport.is_playing { <Icon name={icons.pause}/> } else { <Icon name={icons.play}/> }
+        if transport.is_playing_song {
+          <Icon name={icons.pause}/>
+        } else {
+          <Icon name={icons.play}/>
+        }
       </span>
     </button>
     <div class="now">

@@ -14,6 +14,8 @@ header {
 
 h2 { font-size: 24px; overflow-wrap: anywhere; }
 
+header button { min-width: 120px; border: 1px solid var(--ink); background: var(--sheet); }
+
 dl { display: flex; gap: 24px; margin: 0 0 0 auto; }
 dl div { display: block; }
 dt.caption { color: var(--ink); font-weight: 400; }

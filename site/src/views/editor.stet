@@ -1,4 +1,6 @@
 // Where one loop is written, and where its measurements are shown.
+import icons { Icon }
+import ../transport
 import ./inspector { Inspector }
 import ../rules/energy { measure }
 import ../rules/harmony { pitch_name }
@@ -20,6 +22,15 @@ pub view Editor(part: Loop) {
   <div class="editor role-{part.role().name}" class.is-reserved={studio.song.reserved == part.slot}>
     <header>
       <h2>{part.name}</h2>
+      <button class="small" on.click={transport.solo_or_stop(part)}>
+        if transport.solo == part.slot {
+          <Icon name={icons.square}/>
+          "Stop"
+        } else {
+          <Icon name={icons.headphones}/>
+          "Hear it alone"
+        }
+      </button>
       <Measurements part={part}/>
     </header>
     <div class="writing">

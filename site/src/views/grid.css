@@ -28,6 +28,7 @@ svg:focus-visible { outline-offset: 0; }
 rect, line { vector-effect: non-scaling-stroke; }
 line { stroke: var(--rule); }
 .barline { stroke: var(--faint-ink); stroke-width: 1.5px; }
+#needle { stroke: var(--pen); stroke-width: 2px; }
 .beat { fill: var(--paper); }
 .note { fill: var(--tint); stroke: var(--ink); stroke-width: 1.5px; }
 

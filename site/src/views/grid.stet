@@ -80,9 +80,16 @@ pub view Grid(part: Loop, note_length: Size) {
         <rect class="note" x={note.step} y={top_row - note.row} width={note.length} height="1"/>
       }
       <rect class="cursor" x={@cursor.step} y={top_row - @cursor.row} width="1" height="1"/>
+      <Needle part={part}/>
     </svg>
     <p id="cursor" class="sr-only" aria-live="polite">{describe(part, @cursor)}</p>
   </div>
+}
+
+view Needle(part: Loop) {
+  if transport.position_in(part) is some(x) {
+    <line id="needle" x1={x} x2={x} y2={part.role().rows}/>
+  }
 }
 
 view Ruling(steps: Int, rows: Int) {
