@@ -1,5 +1,6 @@
 // The buttons that act on the song as a whole.
 import icons { Icon }
+import ../downloads
 import ../studio
 
 pub view Toolbar() {
@@ -21,6 +22,23 @@ pub view Toolbar() {
       on.click={studio.redo()}
     >
       <Icon name={icons.redo_2}/>
+    </button>
+    <button
+      class="ghost"
+      data-tip="Download the notes, with a track for each loop"
+      on.click={downloads.save_midi()}
+    >
+      <Icon name={icons.piano}/>
+      "MIDI"
+    </button>
+    <button
+      class="primary"
+      data-tip="Download the track as a sound file"
+      disabled={downloads.save_wav.running}
+      on.click={downloads.save_wav()}
+    >
+      <Icon name={icons.download}/>
+      if downloads.save_wav.running { "Recording…" } else { "WAV" }
     </button>
   </div>
 }
