@@ -46,6 +46,11 @@ pub fn pause() {
   speaker.send(:stop)
 }
 
+pub fn rewind() {
+  if @is_playing { pause() }
+  @position = 0.0
+}
+
 fn start(take score: Score, first_bar: Int, only: Slot? = none) {
   speaker.send(:start(score, first_bar, only is not none))
   step = F64(first_bar * steps_per_bar)

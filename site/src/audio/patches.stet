@@ -6,11 +6,14 @@ import ./voice { Patch, Voice }
 // A drum rings until it dies away, however short its note is.
 const ringing_seconds = 10.0
 
+// This leaves room for the whole band to play without being squashed by the limiter.
+const volume = 0.8
+
 pub fn voices_for(strike: Strike, seconds_per_step: F64) -> List<Voice> {
   // A note is let go a little early, so that it has faded by the time its step ends.
   seconds = (F64(strike.length) - 0.25) * seconds_per_step
   held_for = if strike.sound is :drum(_) { ringing_seconds } else { seconds }
-  force = F64(strike.velocity) / 110.0
+  force = volume * F64(strike.velocity) / 127.0
   layers(strike.sound, seconds)
     .map(patch => Voice(Patch { ..patch, gain: patch.gain * force }, held_for))
 }
@@ -37,7 +40,7 @@ fn tone(instrument: Instrument, hertz: F64) -> List<Patch> {
   match instrument {
     :kit => []
     :round_bass => [
-      Patch { wave: :fm(1.0), hertz, gain: 0.2, sustain: 0.7 },
+      Patch { wave: :fm(1.0), hertz, gain: 0.16, color: (0.25, 0.14), sustain: 0.7 },
       Patch { wave: :saw, hertz, gain: 0.1, color: (700.0, 320.0), sustain: 0.7 },
     ]
     :saw_bass => [
@@ -46,7 +49,7 @@ fn tone(instrument: Instrument, hertz: F64) -> List<Patch> {
     :pad => widened(Patch {
       wave: :saw,
       hertz,
-      gain: 0.05,
+      gain: 0.06,
       color: (500.0, 1500.0),
       sweep: 0.7,
       attack: 0.15,
@@ -130,15 +133,18 @@ fn widened(patch: Patch) -> List<Patch> {
 
 fn drum(which: Drum) -> List<Patch> {
   match which {
-    :kick => [skin(50.0, gain: 0.7, decay: 0.11, bend: 3.0), hiss(2000.0, gain: 0.08, decay: 0.004)]
+    :kick => [
+      skin(50.0, gain: 0.62, decay: 0.11, bend: 3.0),
+      hiss(2000.0, gain: 0.08, decay: 0.004),
+    ]
     :tom => [skin(98.0, gain: 0.42, decay: 0.13, bend: 0.7)]
     :high_tom => [skin(147.0, gain: 0.38, decay: 0.11, bend: 0.7)]
     :snare => [skin(180.0, gain: 0.28, decay: 0.05, bend: 0.5), hiss(900.0, gain: 0.2, decay: 0.06)]
     :clap => [
       Patch { ..hiss(1100.0, gain: 0.18, decay: 0.045), attack: 0.012, pan: -0.2, room: 0.5 },
     ]
-    :hat => [Patch { ..hiss(12_000.0, gain: 0.1, decay: 0.016), pan: 0.25 }]
-    :open_hat => [Patch { ..hiss(11_000.0, gain: 0.07, decay: 0.08), pan: 0.25 }]
+    :hat => [Patch { ..hiss(12_000.0, gain: 0.16, decay: 0.016), pan: 0.25 }]
+    :open_hat => [Patch { ..hiss(11_000.0, gain: 0.12, decay: 0.08), pan: 0.25 }]
     :crash => [Patch { ..hiss(5000.0, gain: 0.13, decay: 0.5), pan: -0.25, room: 0.5 }]
   }
 }

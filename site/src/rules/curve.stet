@@ -1,4 +1,5 @@
 // The excitement that someone wishes for, from the start of their song to its end.
+import bytes { Bytes }
 import json { Json }
 
 // Excitement is shown as a place on a chart of 100, where level 100 is No. 1.
@@ -13,7 +14,7 @@ pub type Point = Int where 0 <= it < points
 
 pub data Spot { point: Point, level: Level }
 
-pub data Curve is Json { levels: List<Level> } where levels.size == points
+pub data Curve is Json, Bytes { levels: List<Level> } where levels.size == points
 
 pub fn Curve.flat(level: Level) -> Curve { Curve { levels: List.filled(points, level) } }
 

@@ -1,4 +1,5 @@
 // Notes are written as degrees of the song's scale, so every loop is in key with every other.
+import bytes { Bytes }
 import json { Json }
 
 pub const degrees_per_octave = 7
@@ -10,7 +11,7 @@ pub const note_names: List<Text> = ["C", "C♯", "D", "E♭", "E", "F", "F♯", 
 pub type PitchClass = Int where 0 <= it < semitones_per_octave
 
 pub type Scale = major | minor | dorian | mixolydian
-Scale is Json
+Scale is Json, Bytes
 
 table intervals(scale: Scale) -> [Int; 7] {
   :major      => [0, 2, 4, 5, 7, 9, 11]
@@ -19,7 +20,7 @@ table intervals(scale: Scale) -> [Int; 7] {
   :mixolydian => [0, 2, 4, 5, 7, 9, 10]
 }
 
-pub data Key is Json { tonic: PitchClass = 0, scale: Scale = :major }
+pub data Key is Json, Bytes { tonic: PitchClass = 0, scale: Scale = :major }
 
 // How many semitones a degree is above C, where degree 0 is the tonic.
 pub fn Key.semitones(self, degree: Size) -> Int {

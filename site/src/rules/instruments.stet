@@ -1,4 +1,5 @@
 // The instruments that a loop can be played on, and what each row of its grid sounds.
+import bytes { Bytes }
 import json { Json }
 import ./harmony { Key, degrees_per_octave, semitones_per_octave }
 
@@ -21,7 +22,7 @@ pub table Instrument | label: Str       | role: Role {
   lead               | "Big lead"       | :hook
 }
 
-Instrument is Json
+Instrument is Json, Bytes
 
 // `pitch` is the drum's note in General MIDI, and `register` is about how high it sounds. The
 // last two have no row in a loop, since only the arranger plays them.

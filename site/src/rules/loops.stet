@@ -1,5 +1,6 @@
 // A loop is a few bars of notes on a grid of sixteenths. `loop` is a keyword, so a value of this
 // type is called a `part` throughout.
+import bytes { Bytes }
 import json { Json }
 import ./instruments { Instrument, Octave, Role }
 
@@ -20,7 +21,7 @@ pub fn to_name(typed: Str) -> Name? {
 }
 
 // `row` counts from the bottom of the grid. `step` and `length` are in sixteenths.
-pub data Note is Json { row: Size, step: Size, length: Size = 1 } where length >= 1
+pub data Note is Json, Bytes { row: Size, step: Size, length: Size = 1 } where length >= 1
 
 pub fn Note.end(self) -> Int { @step + @length }
 
@@ -28,7 +29,7 @@ pub fn Note.overlaps(self, other: Note) -> Bool {
   @row == other.row and @step < other.end() and other.step < @end()
 }
 
-pub data Loop is Json {
+pub data Loop is Json, Bytes {
   key slot: Slot,
   name: Name,
   instrument: Instrument,

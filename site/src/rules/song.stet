@@ -1,4 +1,5 @@
 // All that someone enters: their loops, their curve, and the length of the track that they want.
+import bytes { Bytes }
 import json { Json }
 import ./curve { Curve }
 import ./harmony { Key }
@@ -18,7 +19,7 @@ pub type Tempo = Int where min_tempo <= it <= max_tempo
 
 // - `rivals`: pairs of loops that must never play together.
 // - `reserved`: the hook that's saved for the peak.
-pub data Song is Json {
+pub data Song is Json, Bytes {
   title: Name,
   curve: Curve,
   bars: SongBars = 64,

@@ -1,5 +1,8 @@
 // The buttons that act on the song as a whole.
 import icons { Icon }
+import widgets/menus
+import ../sharing
+import ../rules/kits { Kit }
 import ../downloads
 import ../studio
 
@@ -22,6 +25,19 @@ pub view Toolbar() {
       on.click={studio.redo()}
     >
       <Icon name={icons.redo_2}/>
+    </button>
+    <menus.Menu class="ghost">
+      view label() {
+        <Icon name={icons.disc_3}/>
+        "New"
+      }
+      for kit in Kit.all {
+        <menus.MenuItem on.click={sharing.open_kit(kit)}>{kit.label}</menus.MenuItem>
+      }
+    </menus.Menu>
+    <button class="ghost" data-tip="Copy a link to this song" on.click={sharing.copy_link()}>
+      <Icon name={icons.link}/>
+      "Share"
     </button>
     <button
       class="ghost"

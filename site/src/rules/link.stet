@@ -1,0 +1,25 @@
+// Packs a whole song into text that fits in a link, so that sharing needs no server.
+import bytes
+import codec
+import ./loops { Loop }
+import ./song { Song }
+
+pub fn pack(song: Song) -> Text { codec.base64_url(bytes.encode(song)) }
+
+// Anyone can write a link, so this refuses a song that the page itself couldn't have made.
+pub fn unpack(packed: Str) -> Song? {
+  song = try bytes.try_decode<Song>(try codec.from_base64_exact(packed, codec.base64_url_safe))
+  if song.loops.all(has_tidy_notes) and names_only_its_own_loops(song) { song } else { none }
+}
+
+fn has_tidy_notes(part: Loop) -> Bool {
+  part.notes.size <= part.role().rows * part.steps()
+    and part.notes.all(note => part.notes.count(other => other.overlaps(note)) == 1)
+}
+
+fn names_only_its_own_loops(song: Song) -> Bool {
+  if song.reserved is some(slot) and song.find(slot)?.role() != :hook { return false }
+  song.rivals.all(
+    ((one, other)) => one != other and song.find(one) is not none and song.find(other) is not none
+  )
+}

@@ -1,0 +1,20 @@
+import ./kits { Kit }
+
+test "a song comes back from its link unchanged" {
+  song = Kit.all[each(0..4)].song()
+  expect unpack(pack(song)) == song
+  expect pack(song).size < 4000
+}
+
+test "a link that's cut short is refused" {
+  packed = pack(Kit.synth_pop.song())
+  for size in 0..packed.size { expect unpack(packed.first_bytes(size)) is none }
+}
+
+test "a link can't stack notes, or name a loop that isn't there" {
+  var song = Kit.synth_pop.song()
+  expect unpack(pack(Song { ..song, reserved: 0 })) is none
+  expect unpack(pack(Song { ..song, rivals: [(0, 9)] })) is none
+  song.loops[0].notes.push(song.loops[0].notes[0])
+  expect unpack(pack(song)) is none
+}

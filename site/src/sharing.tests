@@ -1,0 +1,41 @@
+import test_tabs { css, open_tab }
+import ./pages { lanes, open_with }
+import ./rules/samples { quintet }
+
+with test_tabs
+
+test "a friend who opens a link gets the same track, and keeps their changes to it" {
+  tab = open_with(quintet([30, 46, 65, 96]))
+  tab.click("Share")
+  address = tab.copied() else ""
+  friend = open_tab("/#{address.cut('#').1 else ""}", browser: "friend")
+  expect friend.value("Title") == "Quintet" and lanes(friend) == lanes(tab)
+  friend.type("Title", "Remix")
+  friend.press("enter")
+  friend.reload()
+  expect friend.value("Title") == "Remix" and friend.count(css("dialog")) == 0
+}
+
+test "a link replaces someone's own song only if they agree" {
+  tab = open_with(quintet([30, 96]))
+  tab.visit("/#song={link.pack(Kit.house.song())}")
+  (answer, title) = each(("Cancel", "Quintet"), ("Replace", "Warehouse Sunrise"))
+  tab.click(answer)
+  expect tab.value("Title") == title
+}
+
+test "a broken link leaves the song alone" {
+  tab = open_with(quintet([30, 96]))
+  tab.visit("/#song=AAAA")
+  expect tab.has_text(css(".toast"), "can't be read") and tab.value("Title") == "Quintet"
+}
+
+test "a new kit stops the old song, and Undo brings that back" {
+  tab = open_tab("/")
+  tab.click("Play from week 16")
+  tab.click("New")
+  tab.click("Bedroom soul loops")
+  expect tab.is_visible("Play") and tab.texts(css("#clock")) == ["Bar 1 of 48 · 0:00 / 2:17"]
+  tab.click("Undo")
+  expect tab.value("Title") == "Midnight Request Line"
+}
