@@ -51,7 +51,7 @@ pub fn Role.pitches(self, row: Size, octave: Octave, song_key: Key) -> List<Int>
 }
 
 // Every triad is folded into one octave, so that its voices move by small steps between chords.
-fn triad(root: Size) -> List<Size> {
+pub fn triad(root: Size) -> List<Size> {
   [root % degrees_per_octave, (root + 2) % degrees_per_octave, (root + 4) % degrees_per_octave]
 }
 

@@ -1,5 +1,6 @@
 // Where one loop is written, and where its measurements are shown.
 import icons { Icon }
+import ../rules/guide
 import ../transport
 import ./inspector { Inspector }
 import ../rules/energy { measure }
@@ -41,7 +42,13 @@ pub view Editor(part: Loop) {
             "Click to add a hit, or drag along a row for several. Click one again to remove it."
           </p>
         } else {
-          <p>"Click to add a note, or drag to set its length. Click one again to remove it."</p>
+          <p>
+            "Click to add a note, or drag to set its length. Click one again to remove it."
+            if not guide.chord_tones(studio.song, part).is_empty() {
+              <br/>
+              "The green notes go with your chords."
+            }
+          </p>
           <div class="segmented" role="group" aria-label="Length of a new note">
             for length in NoteLength.all {
               <button

@@ -30,6 +30,7 @@ line { stroke: var(--rule); }
 .barline { stroke: var(--faint-ink); stroke-width: 1.5px; }
 #needle { stroke: var(--pen); stroke-width: 2px; }
 .beat { fill: var(--paper); }
+.guide { fill: #5fbfa02e; }
 .note { fill: var(--tint); stroke: var(--ink); stroke-width: 1.5px; }
 
 .cursor { fill: none; }

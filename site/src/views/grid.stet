@@ -1,4 +1,5 @@
 // The grid that a loop's notes are written on, by pointer or by keyboard.
+import ../rules/guide
 import ../rules/loops { Loop, steps_per_bar, steps_per_beat }
 import ../rules/score { Strike, sounds_of }
 import ../speaker
@@ -76,6 +77,9 @@ pub view Grid(part: Loop, note_length: Size) {
     >
       top_row = part.role().rows - 1
       <Ruling steps={part.steps()} rows={part.role().rows}/>
+      for index, tone in guide.chord_tones(studio.song, part) key index {
+        <rect class="guide" x={tone.step} y={top_row - tone.row} width={tone.length} height="1"/>
+      }
       for index, note in part.notes key index {
         <rect class="note" x={note.step} y={top_row - note.row} width={note.length} height="1"/>
       }

@@ -26,6 +26,7 @@ test "a loop's notes and measurements are shown when its lane is chosen" {
   tab = open_with(quintet([30, 96]))
   tab.click("Edit Chorus")
   expect notes(tab) == ["7 0 1", "7 4 1", "7 8 1", "7 12 1"]
+  expect tab.count(css(".guide")) == 7 and tab.count(css(".guide[y='12']")) == 1
   expect tab.texts(css(".grid li"))[7] == "C5"
   expect tab.texts(css("dd")) == ["4.0 notes a bar", "around C5", "160 points"]
 }
