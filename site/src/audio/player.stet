@@ -42,6 +42,10 @@ pub fn Player.start(edit self, take score: Score, bar: Int = 0, repeats: Bool = 
 fn Player.swap(edit self, take score: Score) {
   sounding_bar = max(0, @next_step - 1) / steps_per_bar
   if @score.restart_for(score, sounding_bar) is some(bar) { return @start(score, bar: bar) }
+
+  // At a faster tempo, a held note would otherwise run on into a phrase that belongs to its rival.
+  factor = F64(@score.tempo) / F64(score.tempo)
+  for edit voice in @voices { voice.stretch(factor) }
   @score = score
 }
 

@@ -70,3 +70,14 @@ test "an edit starts the phrase again only if it changes who plays in that phras
   player.obey(:swap(Score.of(quintet([65, 65, 100]))))
   expect player.position == 4.0 * 16.0
 }
+
+test "a held note still ends on its step if the tempo goes up" {
+  held = one_note(:tone(:saw_bass, 40), length: 16)
+  var player = Player()
+  player.start(Score { ..held, tempo: 75 })
+  _ = loudest(edit player, 2)
+  player.obey(:swap(held))
+  _ = loudest(edit player, 14)
+  expect loudest(edit player, 2) > 0.1
+  expect loudest(edit player, 1) < 0.001
+}

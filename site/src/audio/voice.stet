@@ -70,6 +70,9 @@ pub fn Voice.choke(edit self) {
   @release.rate = Fade(0.003).rate
 }
 
+// Lengthens or shortens what's left of the note.
+pub fn Voice.stretch(edit self, factor: F64) { @held_for = @age + (@held_for - @age) * factor }
+
 pub fn Voice.is_over(self) -> Bool { @loudness() < 0.001 }
 
 fn Voice.loudness(self) -> F64 {
