@@ -64,6 +64,9 @@ pub fn keep_in_step(step: F64, seconds_ahead: F64) {
     playback.step = step - seconds_ahead / seconds_per_step(playback.score.tempo)
     playback.since = Clock.monotonic()
   }
+
+  // A hidden tab gets no frames, but its song still has to end.
+  if not Window.is_visible() { advance() }
 }
 
 fn Playback.step_at(self, now: MonotonicTime) -> F64 {
@@ -76,14 +79,19 @@ task move_playhead {
 
   loop {
     _ = await Window.next_frame()
-    current = @playback else return
-    move_to(current.step_at(Clock.monotonic()))
+    advance()
+  }
+}
 
-    // The player isn't stopped, so that the last notes can ring out.
-    if @is_playing_song and @position >= F64(studio.saved.steps()) {
-      @position = 0.0
-      @playback = none
-    }
+fn advance() {
+  current = @playback else return
+  end = F64(current.score.steps())
+  move_to(current.step_at(Clock.monotonic()))
+
+  // The player isn't stopped, so that the last notes can ring out.
+  if @is_playing_song and @position >= end {
+    @position = 0.0
+    @playback = none
   }
 }
 
