@@ -1,3 +1,4 @@
+import ./samples { stairs }
 import ./arrangement { arrange }
 
 test "each kit follows each career to within six places, on average" {
@@ -21,4 +22,9 @@ test "the reserved hook stays for as long as the song is near the top" {
   track = arrange(Kit.synth_pop.song())
   expect track.sections[track.peak..].map(section => section.mix.has(7))
     == [true, true, true, false, false]
+}
+
+test "a long quiet stretch doesn't flicker between two loops that measure alike" {
+  quiet = arrange(Song { ..Kit.synth_pop.song(), curve: stairs([12, 100]) }).sections[..8]
+  expect quiet.all(section => section.mix == quiet[0].mix)
 }

@@ -53,8 +53,9 @@ fn imbalance(song: Song, mix: Mix, level: Int) -> Int {
   has_harmony = playing.has(:bass) or playing.has(:chords)
   missing = [Role.drums, Role.bass, Role.chords].count(role => not playing.has(role))
 
-  // The louder the mix, the more it needs its whole rhythm section.
-  missing * max(0, level - 25) * 2 + if has_harmony { 0 } else { 50 }
+  // The louder the mix, the more it needs its whole rhythm section, and a tune on top.
+  tuneless = if playing.has(:hook) { 0 } else { max(0, level - 45) }
+  missing * max(0, level - 25) * 2 + tuneless + if has_harmony { 0 } else { 50 }
 }
 
 // Once the reserved hook has been heard, a big section would be a letdown without it.
@@ -80,7 +81,7 @@ fn shortlist(allowed: [Candidate], wish: Int, ceiling: Int) -> List<Candidate> {
 fn move_cost(from: Candidate, to: Candidate, wished_rise: Int) -> Int {
   changes = from.mix.changes_to(to.mix)
   goes_wrong_way = wished_rise.abs() > 3 and (to.level - from.level) * wished_rise < 0
-  churn = if changes == 0 { 20 } else { 2 * changes * changes }
+  churn = if changes == 0 { 12 } else { 4 * changes * changes }
   churn + if goes_wrong_way { wrong_way_cost } else { 0 }
 }
 
