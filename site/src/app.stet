@@ -1,6 +1,7 @@
 import widgets/dialog
 import widgets/toasts
 import widgets/tooltips
+import ./views/liner_notes { LinerNotes }
 import ./selection
 import ./views/editor { Editor }
 import ./views/settings { Settings }
@@ -13,7 +14,7 @@ view Page() {
   <main class="light" on.keydown={commands.press(event)}>
     <header>
       <h1>"Draw a " <em>"hit’s"</em> " career"</h1>
-      <p>"Four good bars and no song? Draw its climb up the chart, and hear the whole track."</p>
+      <p>"Four good bars and no song? Draw its climb up the chart."</p>
       <Toolbar/>
     </header>
     <div class="controls"><Deck/><Settings/></div>
@@ -23,6 +24,7 @@ view Page() {
         <Editor key={part.slot} part={part}/>
       </section>
     }
+    <LinerNotes/>
     <tooltips.Tooltips/>
     <toasts.ToastList/>
     <dialog.ConfirmDialog/>

@@ -5,7 +5,7 @@ import ./studio
 
 type Action = play_or_pause | undo | redo | cancel_drag
 
-live commands: List<Command<Action>> = [
+pub live all: List<Command<Action>> = [
   Command { id: Action.play_or_pause, label: "Play or pause", keys: "space" },
   Command { id: Action.undo, label: "Undo", keys: "mod+z" },
   Command { id: Action.redo, label: "Redo", keys: "mod+shift+z" },
@@ -16,7 +16,7 @@ var listener = Listener()
 
 pub fn press(event: KeyEvent) {
   if event.key == " " and (event.repeat or is_control_focused()) { return }
-  chosen = @listener.press(event, @commands) else return
+  chosen = @listener.press(event, @all) else return
   match chosen {
     :play_or_pause => transport.play_or_pause()
     :undo => studio.undo()

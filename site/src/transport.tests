@@ -13,7 +13,7 @@ fn open_quintet() -> BrowserTab {
 
 fn clock(tab: BrowserTab) -> Text { tab.texts(css("#clock")).join("") }
 
-fn news(tab: BrowserTab) -> Text { tab.texts(css("#news")).join("") }
+fn news(tab: BrowserTab) -> Text { tab.texts(css("#headline, #news")).join(". ") }
 
 test "the clock and the playhead follow the song, which rewinds after its last bar" {
   tab = open_quintet()

@@ -18,15 +18,20 @@ pub fn career(track: Arrangement) -> Text {
     + "in week {track.peak + 1} of {sections.size}. On average it's {average} places from your line."
 }
 
-// What happens in one week, such as "Week 2: up 16 to No. 55. In: Root."
+// Such as "Week 2: up 16 to No. 55".
+pub fn headline(track: Arrangement, week: Size) -> Text {
+  "Week {week + 1}: {movement(track, week)}"
+}
+
+// Who enters and leaves in a week, such as "In: Chorus. Out: Verse."
 pub fn news(song: Song, track: Arrangement, week: Size) -> Text {
-  now = track.sections[week]
+  now = track.sections[week].mix
   before = if week == 0 { Mix.silence() } else { track.sections[week - 1].mix }
-  var text = "Week {week + 1}: {movement(track, week)}."
-  if newcomers(song, before, now.mix) is some(names) { text.add(" In: {names}.") }
-  if newcomers(song, now.mix, before) is some(names) { text.add(" Out: {names}.") }
-  if track.has_fill(week) { text.add(" Here comes a fill!") }
-  text
+  var items = List<Text>()
+  if newcomers(song, before, now) is some(names) { items.push("In: {names}.") }
+  if newcomers(song, now, before) is some(names) { items.push("Out: {names}.") }
+  if track.has_fill(week) { items.push("Here comes a fill!") }
+  items.join(" ")
 }
 
 fn movement(track: Arrangement, week: Size) -> Text {

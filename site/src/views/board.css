@@ -33,6 +33,15 @@ footer button { background: color-mix(in srgb, var(--tint) 30%, var(--sheet)); }
 footer button:enabled:hover { background: var(--tint); }
 .hint { margin-left: auto; }
 
+/* Room is kept for the sentence to wrap, so that it can't move the chart from under the pen. */
+@media (max-width: 1200px) {
+  #career { min-height: 2lh; }
+}
+
+@media (max-width: 420px) {
+  #career { min-height: 3lh; }
+}
+
 @media (max-width: 760px) {
   .unit { display: none; }
   footer .caption { width: 100%; }

@@ -3,6 +3,7 @@
 button {
   display: flex;
   align-items: center;
+  justify-content: start;
   gap: 6px;
   padding: 5px 6px;
   border: 1px solid var(--rule);

@@ -68,5 +68,6 @@ polyline { fill: none; stroke-linecap: round; stroke-linejoin: round; vector-eff
 
 @media (max-width: 760px) {
   .gridline span { right: auto; left: 0; translate: 0 -100%; }
+  .gridline:not(:first-child) span { display: none; }
   .position { padding: 0; font-size: 11px; }
 }

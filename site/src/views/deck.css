@@ -29,6 +29,7 @@
 
 .now { flex: 1; min-width: 0; }
 #clock { font-variant-numeric: tabular-nums; }
+#headline { font: 800 24px/1.15 var(--font-heading); white-space: nowrap; }
 
 /* Its height is fixed, so that a longer sentence can't move the chart from under the pen. */
 #news { height: 2.6em; overflow-y: auto; line-height: 1.3; }
@@ -41,5 +42,6 @@
 @keyframes spin { to { rotate: 1turn; } }
 
 @media (max-width: 760px) {
+  #headline { font-size: 17px; }
   #news { height: 3.9em; }
 }

@@ -26,6 +26,7 @@ pub view Deck() {
         "Bar {transport.bar + 1} of {studio.song.bars} · "
         "{story.clock(studio.song, transport.song_step)} / {story.clock(studio.song, studio.song.steps())}"
       </p>
+      <p id="headline">{story.headline(studio.track, transport.week)}</p>
       <p id="news">{story.news(studio.song, studio.track, transport.week)}</p>
       if speaker.is_unavailable {
         <p role="alert" class="danger">

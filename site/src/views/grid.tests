@@ -28,7 +28,7 @@ test "a loop's notes and measurements are shown when its lane is chosen" {
   expect notes(tab) == ["7 0 1", "7 4 1", "7 8 1", "7 12 1"]
   expect tab.count(css(".guide")) == 7 and tab.count(css(".guide[y='12']")) == 1
   expect tab.texts(css(".grid li"))[7] == "C5"
-  expect tab.texts(css("dd")) == ["4.0 notes a bar", "around C5", "160 points"]
+  expect tab.texts(css("#editor dd")) == ["4.0 notes a bar", "around C5", "160 points"]
 }
 
 test "the first hits of an empty song put it on the chart, and a second click removes one" {

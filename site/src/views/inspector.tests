@@ -32,7 +32,7 @@ test "a longer loop measures the same, and a higher one measures more" {
   tab.type("Sound", "Bell")
   tab.type("Octave", "High")
   expect tab.count(css(".note")) == 16 and tab.value("Sound") == "bell"
-  expect tab.texts(css("dd")) == ["4.0 notes a bar", "around C6", "180 points"]
+  expect tab.texts(css("#editor dd")) == ["4.0 notes a bar", "around C6", "180 points"]
 }
 
 test "a name that's left half typed goes to its own loop, and a blank one is ignored" {

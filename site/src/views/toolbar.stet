@@ -7,7 +7,7 @@ import ../downloads
 import ../studio
 
 pub view Toolbar() {
-  <div class="row" role="group" aria-label="Song" style.gap="4px">
+  <div class="toolbar" role="group" aria-label="Song">
     <button
       class="ghost icon"
       aria-label="Undo"

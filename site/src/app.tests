@@ -1,0 +1,26 @@
+import test_tabs { css, open_tab }
+import ./pages { drag_line }
+
+with test_tabs
+
+test "the page fits a phone" {
+  tab = open_tab("/")
+  tab.resize(360, 740)
+  tab.click("Edit Big chorus")
+  expect not tab.overflows_horizontally(css("html"))
+}
+
+test "the chart stays put while the words above it change" {
+  tab = open_tab("/")
+  tab.resize(each(340, 390, 620, 860, 1280), 1100)
+  before = tab.bounding_box(css("#curve"))
+  drag_line(tab, (2, 1), (190, 1))
+  expect tab.bounding_box(css("#curve")) == before
+}
+
+test "nothing that's done at random breaks the page" {
+  set_time_limit(120s)
+  tab = open_tab("/")
+  tab.set_frame_rate(2)
+  tab.run_random_steps(80)
+}
