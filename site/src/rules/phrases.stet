@@ -20,6 +20,10 @@ pub fn at(song: Song, index: Size) -> Phrase {
 pub fn under(song: Song, point: Point) -> Size {
   claim result < count(song)
 
+  // The point is as far along the curve as some moment of that phrase is along the song.
+  claim result * song.phrase_bars * points <= point * song.bars
+  claim point * song.bars < (result + 1) * song.phrase_bars * points
+
   point * song.bars / points / song.phrase_bars
 }
 

@@ -34,6 +34,11 @@ pub fn Score.of(song: Song) -> Score {
 
   claim result.bars.size == song.bars
 
+  // Every note is from a loop that the arrangement has in that phrase.
+  claim every number, bar in result.bars {
+    every it in bar.played { arrange(song).sections[number / phrase].mix.has(it.slot) }
+  }
+
   // No note is held past the end of its phrase, or of the song.
   claim every number, bar in result.bars {
     every it in bar.played {
