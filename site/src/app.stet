@@ -1,14 +1,14 @@
 import widgets/dialog
 import widgets/toasts
 import widgets/tooltips
-import ./views/liner_notes { LinerNotes }
-import ./selection
-import ./views/editor { Editor }
-import ./views/settings { Settings }
-import ./views/deck { Deck }
 import ./commands
-import ./views/toolbar { Toolbar }
+import ./selection
 import ./views/board { Board }
+import ./views/deck { Deck }
+import ./views/editor { Editor }
+import ./views/liner_notes { LinerNotes }
+import ./views/settings { Settings }
+import ./views/toolbar { Toolbar }
 
 view Page() {
   <main class="light" on.keydown={commands.press(event)}>

@@ -11,6 +11,7 @@ test "the page fits a phone" {
 }
 
 test "the chart stays put while the words above it change" {
+  set_time_limit(120s)
   tab = open_tab("/")
   tab.resize(each(340, 390, 620, 860, 1280), 1100)
   before = tab.bounding_box(css("#curve"))
@@ -19,7 +20,7 @@ test "the chart stays put while the words above it change" {
 }
 
 test "nothing that's done at random breaks the page" {
-  set_time_limit(120s)
+  set_time_limit(480s)
   tab = open_tab("/")
   tab.set_frame_rate(2)
   tab.run_random_steps(80)

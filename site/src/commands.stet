@@ -1,7 +1,7 @@
 // The keys that work anywhere on the page.
 import widgets/shortcuts { Command, Listener }
-import ./transport
 import ./studio
+import ./transport
 
 type Action = play_or_pause | undo | redo | cancel_drag
 

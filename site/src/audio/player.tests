@@ -1,5 +1,5 @@
-import ../rules/samples { quintet }
 import ../rules/instruments { Drum, Instrument }
+import ../rules/samples { quintet }
 import ../rules/score { Bar, Sound }
 
 // At 150 beats a minute, a step is a tenth of a second.

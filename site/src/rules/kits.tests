@@ -1,5 +1,5 @@
-import ./samples { stairs }
 import ./arrangement { arrange }
+import ./samples { stairs }
 
 test "each kit follows each career to within six places, on average" {
   song = Song {

@@ -1,8 +1,8 @@
 // Tells an arrangement's story, as a chart column would.
-import ./mixes { Mix }
 import ./arrangement { Arrangement }
 import ./curve { chart_position }
 import ./loops { Loop, steps_per_beat }
+import ./mixes { Mix }
 import ./song { Song }
 
 pub fn place(level: Int) -> Text {

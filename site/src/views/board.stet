@@ -1,15 +1,15 @@
 // The chart and the lanes, on one time line.
 import icons { Icon }
 import ../rules/instruments { Role }
-import ../selection
 import ../rules/loops { max_loops }
-import ../transport
-import ./weeks { Weeks }
-import ./careers { Careers }
 import ../rules/story
+import ../selection
 import ../studio
+import ../transport
+import ./careers { Careers }
 import ./chart { Chart }
 import ./lanes { Lanes }
+import ./weeks { Weeks }
 
 pub view Board() {
   <section class="board sheet-of-paper" aria-label="The chart">

@@ -1,8 +1,8 @@
 // The buttons that draw a ready-made curve.
-import ../transport
 import ../rules/careers { Career }
 import ../rules/curve { points, top_level }
 import ../studio
+import ../transport
 import ./chart { outline }
 
 pub view Careers() {

@@ -1,10 +1,10 @@
 // The chart, where the energy that was measured stands against the curve that was wished for.
-import ../transport
-import ../rules/phrases
 import ../rules/arrangement { Section }
 import ../rules/curve { Curve, Point, Spot, chart_position, points, top_level }
 import ../rules/energy { measure }
+import ../rules/phrases
 import ../studio
+import ../transport
 
 const marked_positions = [1, 20, 40, 60, 80]
 

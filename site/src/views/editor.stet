@@ -1,13 +1,13 @@
 // Where one loop is written, and where its measurements are shown.
 import icons { Icon }
-import ../rules/guide
-import ../transport
-import ./inspector { Inspector }
 import ../rules/energy { measure }
+import ../rules/guide
 import ../rules/harmony { pitch_name }
 import ../rules/loops { Loop }
 import ../studio
+import ../transport
 import ./grid { Grid }
+import ./inspector { Inspector }
 
 table NoteLength | label: Str | steps: Size {
   sixteenth      | "1/16"     | 1

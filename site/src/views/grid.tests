@@ -1,8 +1,8 @@
 import test_tabs { BrowserTab, css }
-import ../rules/song { Song }
 import ../pages { lanes, open_with }
 import ../rules/kits { Kit }
 import ../rules/samples { quintet }
+import ../rules/song { Song }
 
 with test_tabs
 

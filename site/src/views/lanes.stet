@@ -1,8 +1,8 @@
 // The arrangement, with a lane for each loop and a clip for each week that it plays in.
 import icons { Icon }
-import ../selection
 import ../rules/loops { Loop, steps_per_bar }
 import ../rules/story
+import ../selection
 import ../studio
 
 pub view Lanes() {

@@ -1,9 +1,9 @@
 // The buttons that act on the song as a whole.
 import icons { Icon }
 import widgets/menus
-import ../sharing
-import ../rules/kits { Kit }
 import ../downloads
+import ../rules/kits { Kit }
+import ../sharing
 import ../studio
 
 pub view Toolbar() {
