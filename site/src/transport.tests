@@ -89,3 +89,11 @@ test "a solo ends when another loop is opened, or its own is removed" {
   for label in each(["Edit Root", "Edit Kick"], ["Remove", "Undo"]) { tab.click(label) }
   expect tab.value("Name") == "Kick" and tab.is_visible("Hear it alone")
 }
+
+test "the grid has a needle only in the weeks that its loop plays in" {
+  tab = open_quintet()
+  tab.click("Play from week 2")
+  expect tab.count(css("#needle")) == 0
+  tab.click("Play from week 3")
+  expect tab.count(css("#needle")) == 1
+}

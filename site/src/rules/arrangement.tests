@@ -55,3 +55,10 @@ test "nothing earlier is as big as the peak, if anything smaller could play" (se
     expect track.sections[..track.peak].all(section => section.level < top)
   }
 }
+
+test "a climb of 18 is the smallest that gets a fill" {
+  var track = arrange(quintet([30, 46, 65]))
+  track.sections[1].level = 48
+  track.sections[2].level = 65
+  expect track.has_fill(0) and not track.has_fill(1)
+}

@@ -40,3 +40,19 @@ test "a song with no notes says what to do" {
   expect tab.texts(css("#career")) == ["Nothing to chart yet. Give a loop some notes."]
   expect tab.count(css(".clips small", text: "No notes yet")) == 4
 }
+
+test "a column's bands are in proportion to its loops' energies" {
+  tab = open_with(quintet([30, 96]))
+  heights = tab.bounding_boxes(css(".peak i")).map(band => band.height)
+  expect heights.map(height => (height / heights[0] * 90.0).round()) == [90.0, 70.0, 135.0, 160.0]
+}
+
+test "a clip shows its loop's notes in each of its bars, with low notes at the bottom" {
+  tab = open_with(quintet([30, 96]))
+  expect tab.attribute(css(".lane:nth-child(2) .clip path"), "d") == "M0 8h8M16 8h8M32 8h8M48 8h8"
+}
+
+test "a week's tip gives its first bar and the wish, and not what was measured" {
+  tab = open_with(quintet([30, 96]))
+  expect tab.attribute("Play from week 2", "data-tip") == "Play from bar 5. You wished for No. 5."
+}
