@@ -1,9 +1,10 @@
 // Songs for the tests to share.
 import ./curve { Curve, Level, Spot }
-import ./instruments { Instrument }
+import ./harmony { Key }
+import ./instruments { Instrument, Octave }
 import ./loops { Loop, LoopBars, Note, Slot }
 import ./notation { hits, line }
-import ./song { PhraseBars, Song, SongBars }
+import ./song { PhraseBars, Song, SongBars, Tempo }
 
 // A curve that holds each level for an equal share of the song.
 pub fn stairs(levels: [Level]) -> Curve {
@@ -31,13 +32,23 @@ pub fn quintet(wishes: [Level]) -> Song {
   }
 }
 
-pub type Few = Int where 0 <= it <= 6
-pub data LoopSeed { slot: Slot, instrument: Instrument, bars: LoopBars, notes: Few, stride: u8 }
+// Each of these is wrapped to fit the loop that the note is written in.
+pub data NoteSeed { row: u8, bar: u8, step: u8, length: u8 }
+
+pub data LoopSeed {
+  slot: Slot,
+  instrument: Instrument,
+  bars: LoopBars,
+  octave: Octave,
+  notes: List<NoteSeed>,
+}
 
 // Plain values that a test can generate, each of which stands for a song.
 pub data SongSeed {
   bars: SongBars,
   phrase_bars: PhraseBars,
+  tempo: Tempo,
+  home_key: Key,
   loops: List<LoopSeed>,
   rivals: List<(Slot, Slot)>,
   reserved: Slot?,
@@ -50,6 +61,8 @@ pub fn SongSeed.song(self) -> Song {
     curve: Curve.flat(30),
     bars: @bars,
     phrase_bars: @phrase_bars,
+    tempo: @tempo,
+    home_key: @home_key,
     rivals: @rivals,
     reserved: @reserved,
   }
@@ -60,14 +73,13 @@ pub fn SongSeed.song(self) -> Song {
 }
 
 fn LoopSeed.part(self) -> Loop {
-  var part = Loop { slot: @slot, name: "", instrument: @instrument, bars: @bars }
-  for n in 0..@notes {
-    place = n * Int(@stride)
-    step = place % part.steps()
+  var part = Loop { slot: @slot, name: "", instrument: @instrument, bars: @bars, octave: @octave }
+  for seed in @notes {
+    step = (Int(seed.bar) * 16 + Int(seed.step)) % part.steps()
     part.write(Note {
-      row: place % part.role().rows,
+      row: Int(seed.row) % part.role().rows,
       step,
-      length: min(1 + Int(@stride), part.steps() - step),
+      length: min(1 + Int(seed.length), part.steps() - step),
     })
   }
 

@@ -1,30 +1,40 @@
+import ./kits { Kit }
+import ./model { Heard }
 import ./samples { SongSeed, quintet }
 
-// The steps of the whole song on which a loop starts a note.
-fn onsets(score: Score, slot: Slot) -> Set<Int> {
-  var steps = Set<Int>()
+// The notes that carry a loop's slot, in the model's terms.
+fn heard(score: Score, part: Loop) -> List<Heard> {
+  var notes = List<Heard>()
   for number, bar in score.bars {
-    for it in bar.played {
-      if it.slot == slot { steps.add(number * 16 + it.strike.step) }
+    for it in bar.played.filter(it => it.slot == part.slot) {
+      (instrument, pitch) = match it.strike.sound {
+        :tone(which, height) => (which, height)
+        :drum(drum) => (Instrument.kit, drum.pitch)
+        :riser => panic("no loop plays a riser")
+      }
+
+      expect instrument == part.instrument
+      (start, velocity) = (number * 16 + it.strike.step, it.strike.velocity)
+      notes.push(Heard { start, pitch, end: start + it.strike.length, velocity })
     }
   }
 
-  steps
+  notes.sorted()
 }
 
 test "a loop plays all of its notes for the whole of a phrase, or none of them" (seed: SongSeed) {
   song = seed.song()
   (track, score) = (arrange(song), Score.of(song))
   for part in song.loops {
-    var expected = Set<Int>()
-    for step in 0..song.bars * 16 {
-      is_playing = track.sections[step / 16 / song.phrase_bars].mix.has(part.slot)
-      if is_playing and part.notes.any(note => note.step == step % part.steps()) {
-        expected.add(step)
-      }
-    }
+    expect heard(score, part) == model.notes_of(song, track, part)
+  }
+}
 
-    expect onsets(score, part.slot) == expected
+test "each kit's loops are played as they're written" {
+  song = each(Kit.synth_pop, Kit.bedroom_soul, Kit.house).song()
+  (track, score) = (arrange(song), Score.of(song))
+  for part in song.loops {
+    expect heard(score, part) == model.notes_of(song, track, part)
   }
 }
 
