@@ -30,7 +30,7 @@ The proofs are about calls that return, so they don't rule out a panic. The meas
 - **The peak** is the week under the highest point of the line. If the line climbs to that height twice, it's the later time. The hook enters at the start of that week, and may come back afterward. A flat line peaks in week 1.
 - **A loop's energy** is 40 points, plus 10 for each note in an average bar, plus 20 for each octave that its average pitch is above C1. No. 1 is the fullest mix that the peak can have.
 - **A fill** takes the bar before any measured climb of 18 places or more, and a crash follows it. It's laid over the loops, so no part leaves for it.
-- **A song** has 8 to 192 bars, in phrases of 4 or 8. If they don't divide, the last phrase is short.
+- **A song** has 8 to 192 bars, in phrases of 4 or 8. If they don't divide, the last phrase is short. A loop whose first note would come too late for it skips the empty bars that it begins with, so that it's still heard.
 - **A loop** has 1, 2 or 4 bars, and keeps to the song's scale. A song has up to ten.
 - **The rules are about notes.** A note's release and the reverb can ring briefly into the next week. "Hear it alone" isn't the song, so it plays the reserved hook at any time.
 - **A week starts again** after a pause, or if an edit changes who plays in it, so that nothing enters halfway through.

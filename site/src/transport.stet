@@ -102,8 +102,10 @@ fn move_to(step: F64) {
 // How many steps into a loop the sound is, if that loop is being heard.
 pub fn position_in(part: Loop) -> F64? {
   if @solo == part.slot { return @solo_position.floor_mod(F64(part.steps())) }
-  is_heard = @is_playing_song and studio.track.sections[@week].mix.has(part.slot)
-  if is_heard { @position.floor_mod(F64(part.steps())) } else { none }
+  section = studio.track.sections[@week]
+  if not @is_playing_song or not section.mix.has(part.slot) { return none }
+  skipped = part.entry_bar(section.phrase.bars) * steps_per_bar
+  (@position + F64(skipped)).floor_mod(F64(part.steps()))
 }
 
 // A solo's Stop button is in the loop's editor, so the solo ends when that closes.

@@ -1,6 +1,6 @@
 import test_tabs { BrowserTab, css, wait }
 import ./pages { drag_line, open_with, positions }
-import ./rules/samples { quintet }
+import ./rules/samples { late_hook, quintet }
 
 with test_tabs
 
@@ -96,4 +96,12 @@ test "the grid has a needle only in the weeks that its loop plays in" {
   expect tab.count(css("#needle")) == 0
   tab.click("Play from week 3")
   expect tab.count(css("#needle")) == 1
+}
+
+test "the needle and the clip skip the rest that a short last week skips" {
+  tab = open_with(late_hook())
+  tab.click("Edit Chorus")
+  tab.click("Play from week 3")
+  expect tab.attribute(css("#needle"), "x1")?.to_float()?.floor() == 32.0
+  expect tab.attribute(css(".lane:nth-child(5) .clip path"), "d") == "M4 8h4M12 6h12"
 }

@@ -44,6 +44,14 @@ pub fn Loop.steps(self) -> Size { @bars * steps_per_bar }
 
 pub fn Loop.has_notes(self) -> Bool { not @notes.is_empty() }
 
+// Which of its own bars a loop begins a week with. That's its first, unless the week is so short
+// that it would be over before the loop's first note.
+pub fn Loop.entry_bar(self, week_bars: Int) -> Size {
+  first_note = @notes.min_by(note => note.step) else return 0
+  rests = first_note.step / steps_per_bar
+  if rests < week_bars { 0 } else { rests }
+}
+
 pub fn Loop.note_at(self, row: Size, step: Size) -> Note? {
   @notes.first_where(note => note.overlaps(Note { row, step }))
 }

@@ -15,8 +15,15 @@ pub fn notes_of(song: Song, track: Arrangement, part: Loop) -> List<Heard> {
     if not section.mix.has(part.slot) { continue }
     first = week * song.phrase_bars * 16
     last = min(first + song.phrase_bars * 16, song.bars * 16)
+
+    // A loop that wouldn't be heard in a short week skips the empty bars that it begins with.
+    var skipped = 0
+    if part.has_notes() and part.notes.all(note => first + note.step >= last) {
+      while part.notes.all(note => note.step >= skipped + 16) { skipped += 16 }
+    }
+
     for note in part.notes {
-      var start = first + note.step
+      var start = first + note.step - skipped
       while start < last {
         velocity = [110, 84, 100, 84][start % 4]
         for pitch in pitches(part, note.row, song.home_key) {

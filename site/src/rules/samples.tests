@@ -32,6 +32,19 @@ pub fn quintet(wishes: [Level]) -> Song {
   }
 }
 
+// The peak is a last week of one bar, and the reserved hook rests until its third bar.
+pub fn late_hook() -> Song {
+  var song = Song { ..quintet([30, 30, 30]), bars: 9 }
+  song.curve.nudge(180, 192, 70)
+  song.loops[4] = Loop {
+    ..song.loops[4],
+    bars: 4,
+    notes: [Note { row: 7, step: 36, length: 4 }, Note { row: 9, step: 44, length: 12 }],
+  }
+
+  song
+}
+
 // Each of these is wrapped to fit the loop that the note is written in.
 pub data NoteSeed { row: u8, bar: u8, step: u8, length: u8 }
 

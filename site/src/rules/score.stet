@@ -5,7 +5,7 @@ import ./harmony { Key }
 import ./instruments { Drum, Instrument }
 import ./loops { Loop, Note, Slot, steps_per_bar, steps_per_beat }
 import ./mixes { Mix }
-import ./phrases
+import ./phrases { Phrase }
 import ./song { PhraseBars, Song, Tempo }
 import ./transitions
 
@@ -110,31 +110,35 @@ fn write_bar(song: Song, track: Arrangement, number: Size) -> Bar {
   }
 
   if bars_left == 1 and track.has_fill(index) { added.append(transitions.fill()) }
-  Bar { played: play_mix(song, section.mix, number, bars_left), added }
+  Bar { played: play_mix(song, section.mix, section.phrase, number), added }
 }
 
-fn play_mix(song: Song, mix: Mix, number: Size, bars_left: Int) -> List<Played> {
+fn play_mix(song: Song, mix: Mix, phrase: Phrase, number: Size) -> List<Played> {
   claim every it in result {
-    mix.has(it.slot) and it.strike.step + it.strike.length <= bars_left * steps_per_bar
+    mix.has(it.slot)
+      and it.strike.step + it.strike.length <= (phrase.start + phrase.bars - number) * steps_per_bar
   }
 
+  bars_done = number - phrase.start
   var played = List<Played>()
   for part in song.loops {
-    if mix.has(part.slot) { played.append(play(part, song.home_key, number, bars_left)) }
+    if not mix.has(part.slot) { continue }
+    own_bar = (part.entry_bar(phrase.bars) + bars_done) % part.bars
+    played.append(play(part, song.home_key, own_bar, phrase.bars - bars_done))
   }
 
   played
 }
 
-// What a loop plays in one bar of the song. A long note is cut off when the bars run out.
-fn play(part: Loop, song_key: Key, number: Size, bars_left: Int) -> List<Played> {
+// What a loop plays in one of its own bars. A long note is cut off when the bars run out.
+fn play(part: Loop, song_key: Key, own_bar: Int, bars_left: Int) -> List<Played> {
   claim every it in result {
     it.slot == part.slot and it.strike.step + it.strike.length <= bars_left * steps_per_bar
   }
 
   var played = List<Played>()
   for note in part.notes {
-    if note.step / steps_per_bar != number % part.bars { continue }
+    if note.step / steps_per_bar != own_bar { continue }
     step = note.step % steps_per_bar
     length = min(note.length, bars_left * steps_per_bar - step)
     for sound in sounds_of(part, note.row, song_key) {

@@ -1,6 +1,6 @@
 import ./kits { Kit }
 import ./model { Heard }
-import ./samples { SongSeed, quintet }
+import ./samples { SongSeed, late_hook, quintet }
 
 // The notes that carry a loop's slot, in the model's terms.
 fn heard(score: Score, part: Loop) -> List<Heard> {
@@ -59,4 +59,22 @@ test "a long chord is cut off where the song ends" {
   expect score.bars[8].strikes().map(strike => strike.length) == [12, 12, 12]
   expect score.bars[8].strikes().map(strike => strike.sound)
     == [:tone(:pad, 60), :tone(:pad, 64), :tone(:pad, 67)]
+}
+
+test "a hook that begins with a rest is still heard at a peak in a short last week" {
+  song = late_hook()
+  expect heard(Score.of(song), song.loops[4]).map(note => (note.start, note.end))
+    == [(8 * 16 + 4, 8 * 16 + 8), (8 * 16 + 12, 9 * 16)]
+}
+
+test "a loop is heard in every week that it's in, wherever its note is and however short the week" {
+  for bars in 8..=16 {
+    for step in 0..64 {
+      part = Loop { slot: 0, name: "", instrument: :bell, bars: 4, notes: [Note { row: 0, step }] }
+      song = Song { ..quintet([50, 50]), bars, phrase_bars: 8, loops: [part] }
+      notes = heard(Score.of(song), part)
+      expect notes == model.notes_of(song, arrange(song), part)
+      expect notes.any(note => note.start >= (bars - 1) / 8 * 8 * 16)
+    }
+  }
 }

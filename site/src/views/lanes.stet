@@ -60,10 +60,12 @@ view Clip(part: Loop, bars: Int) {
 
 // A dash for each note, repeated for as long as the clip lasts.
 fn note_marks(part: Loop, bars: Int) -> Text {
+  skipped = part.entry_bar(bars) * steps_per_bar
   var path = ""
   for repeat in 0..bars.ceil_div(part.bars) {
     for note in part.notes {
-      path.add("M{note.step + repeat * part.steps()} {part.role().rows - note.row}h{note.length}")
+      step = note.step + repeat * part.steps() - skipped
+      path.add("M{step} {part.role().rows - note.row}h{note.length}")
     }
   }
 
