@@ -47,6 +47,14 @@ pub fn Loop.has_notes(self) -> Bool { not @notes.is_empty() }
 // Which of its own bars a loop begins a week with. That's its first, unless the week is so short
 // that it would be over before the loop's first note.
 pub fn Loop.entry_bar(self, week_bars: Int) -> Size {
+  spec is_in_time = any note in @notes { note.step < week_bars * steps_per_bar }
+  claim if is_in_time or @notes.is_empty() {
+    result == 0
+  } else {
+    every note in @notes { note.step / steps_per_bar >= result }
+      and any note in @notes { note.step / steps_per_bar == result }
+  }
+
   first_note = @notes.min_by(note => note.step) else return 0
   rests = first_note.step / steps_per_bar
   if rests < week_bars { 0 } else { rests }

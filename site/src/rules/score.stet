@@ -39,6 +39,22 @@ pub fn Score.of(song: Song) -> Score {
     every it in bar.played { arrange(song).sections[number / phrase].mix.has(it.slot) }
   }
 
+  // A note's slot tells the truth. It's one of that loop's own notes, in its place.
+  claim every number, bar in result.bars {
+    every it in bar.played {
+      any part in song.loops { is_from(part, song.home_key, cue(song, part, number), it) }
+    }
+  }
+
+  // A loop that's in a phrase plays all of its notes, in every bar of that phrase.
+  claim every number, bar in result.bars {
+    every part in song.loops {
+      if arrange(song).sections[number / phrase].mix.has(part.slot) {
+        has_all_of(part, song.home_key, cue(song, part, number), bar.played)
+      }
+    }
+  }
+
   // No note is held past the end of its phrase, or of the song.
   claim every number, bar in result.bars {
     every it in bar.played {
@@ -68,6 +84,51 @@ pub fn Score.of(song: Song) -> Score {
     phrase_bars: song.phrase_bars,
     mixes: track.sections.map(section => section.mix),
   }
+}
+
+spec fn is_phrase_of(song: Song, number: Int, phrase: Phrase) -> Bool {
+  phrase.start == number / song.phrase_bars * song.phrase_bars
+    and phrase.start + phrase.bars == min(phrase.start + song.phrase_bars, song.bars)
+}
+
+// Which of a loop's own bars falls in some bar of the song, and how many bars the phrase has left.
+spec data Cue { own_bar: Int, bars_left: Int }
+
+spec fn cue(song: Song, part: Loop, number: Int) -> Cue {
+  start = number / song.phrase_bars * song.phrase_bars
+  end = min(start + song.phrase_bars, song.bars)
+  Cue {
+    own_bar: (part.entry_bar(end - start) + number - start) % part.bars,
+    bars_left: end - number,
+  }
+}
+
+spec fn is_from(part: Loop, song_key: Key, at: Cue, it: Played) -> Bool {
+  it.slot == part.slot and any note in part.notes {
+    note.step / steps_per_bar == at.own_bar
+      and sounds_of(part, note.row, song_key).has(it.strike.sound)
+      and keeps_time(note, at, it.strike)
+  }
+}
+
+spec fn has_all_of(part: Loop, song_key: Key, at: Cue, played: [Played]) -> Bool {
+  every note in part.notes {
+    if note.step / steps_per_bar == at.own_bar {
+      every sound in sounds_of(part, note.row, song_key) {
+        any it in played {
+          it.slot == part.slot and it.strike.sound == sound and keeps_time(note, at, it.strike)
+        }
+      }
+    }
+  }
+}
+
+// A strike begins on its note's step, loud enough to hear, and lasts until the note or the phrase
+// is over.
+spec fn keeps_time(note: Note, at: Cue, strike: Strike) -> Bool {
+  strike.step == note.step % steps_per_bar
+    and strike.length == min(note.length, at.bars_left * steps_per_bar - strike.step)
+    and 64 <= strike.velocity <= 127
 }
 
 spec fn are_at_peace(song: Song, bar: Bar, other_bar: Bar) -> Bool {
@@ -101,6 +162,10 @@ pub fn Score.solo(song: Song, part: Loop) -> Score {
 }
 
 fn write_bar(song: Song, track: Arrangement, number: Size) -> Bar {
+  spec week = track.sections[number / song.phrase_bars]
+  proved require number / song.phrase_bars < track.sections.size
+  proved require is_phrase_of(song, number, week.phrase)
+
   index = number / song.phrase_bars
   section = track.sections[index]
   bars_left = section.phrase.start + section.phrase.bars - number
@@ -114,6 +179,17 @@ fn write_bar(song: Song, track: Arrangement, number: Size) -> Bar {
 }
 
 fn play_mix(song: Song, mix: Mix, phrase: Phrase, number: Size) -> List<Played> {
+  proved require is_phrase_of(song, number, phrase)
+  claim every it in result {
+    any part in song.loops { is_from(part, song.home_key, cue(song, part, number), it) }
+  }
+
+  claim every part in song.loops {
+    if mix.has(part.slot) {
+      has_all_of(part, song.home_key, cue(song, part, number), result)
+    }
+  }
+
   claim every it in result {
     mix.has(it.slot)
       and it.strike.step + it.strike.length <= (phrase.start + phrase.bars - number) * steps_per_bar
@@ -132,6 +208,8 @@ fn play_mix(song: Song, mix: Mix, phrase: Phrase, number: Size) -> List<Played> 
 
 // What a loop plays in one of its own bars. A long note is cut off when the bars run out.
 fn play(part: Loop, song_key: Key, own_bar: Int, bars_left: Int) -> List<Played> {
+  claim every it in result { is_from(part, song_key, Cue { own_bar, bars_left }, it) }
+  claim has_all_of(part, song_key, Cue { own_bar, bars_left }, result)
   claim every it in result {
     it.slot == part.slot and it.strike.step + it.strike.length <= bars_left * steps_per_bar
   }
@@ -153,6 +231,15 @@ fn play(part: Loop, song_key: Key, own_bar: Int, bars_left: Int) -> List<Played>
 }
 
 pub fn sounds_of(part: Loop, row: Size, song_key: Key) -> List<Sound> {
+  claim result.size == if part.role() == :chords { 3 } else { 1 }
+  claim every sound in result {
+    match sound {
+      :tone(instrument, _) => instrument == part.instrument and instrument != :kit
+      :drum(drum) => part.instrument == :kit and Int(drum) == row
+      :riser => false
+    }
+  }
+
   if part.role() == :drums { return [:drum(Drum.all[row])] }
   part.role().pitches(row, part.octave, song_key).map(pitch => Sound.tone(part.instrument, pitch))
 }
