@@ -33,6 +33,9 @@ pub fn arrange(song: Song) -> Arrangement {
         }
   }
 
+  // A section names no loop that's missing, or that has nothing to play.
+  claim every section in result.sections { is_playable(song, section.mix) }
+
   // Rivals never play together.
   claim every section in result.sections { keeps_rivals_apart(song, section.mix) }
 
@@ -66,12 +69,22 @@ pub fn arrange(song: Song) -> Arrangement {
 
 // Whatever the search proposes, the mix that's played is within the rules.
 fn vetted(song: Song, proposed: Mix, place: Place) -> Mix {
+  claim is_playable(song, result)
   claim keeps_rivals_apart(song, result)
   claim if place == :before_peak and song.reserved is some(hook) { not result.has(hook) }
   claim if place == :peak and song.peak_hook() is some(hook) { result.has(hook) }
   claim if has_everyday_loop(song) { is_audible(song, result) }
 
-  if mixes.is_allowed(song, proposed, place) { proposed } else { mixes.simplest(song, place) }
+  mix = proposed.without_blanks(song)
+  if mixes.is_allowed(song, mix, place) { mix } else { mixes.simplest(song, place) }
+}
+
+spec fn is_playable(song: Song, mix: Mix) -> Bool {
+  every slot: Slot {
+    if mix.has(slot) {
+      any part in song.loops { part.slot == slot and part.has_notes() }
+    }
+  }
 }
 
 spec fn keeps_rivals_apart(song: Song, mix: Mix) -> Bool {
@@ -82,7 +95,7 @@ spec fn keeps_rivals_apart(song: Song, mix: Mix) -> Bool {
   }
 }
 
-spec fn has_everyday_loop(song: Song) -> Bool {
+pub spec fn has_everyday_loop(song: Song) -> Bool {
   any part in song.loops { part.has_notes() and song.reserved != part.slot }
 }
 

@@ -15,6 +15,16 @@ pub fn Mix.plus(self, slot: Slot) -> Mix {
   Mix { bits: @bits | bit(slot) }
 }
 
+// The same mix, less any slot that has no loop or no notes.
+pub fn Mix.without_blanks(self, song: Song) -> Mix {
+  var mix = Mix.silence()
+  for part in song.loops {
+    if part.has_notes() and @has(part.slot) { mix = mix.plus(part.slot) }
+  }
+
+  mix
+}
+
 // How many loops enter or leave between two mixes.
 pub fn Mix.changes_to(self, next: Mix) -> Int { (@bits ^ next.bits).count_ones() }
 

@@ -50,7 +50,13 @@ fn pitches(part: Loop, row: Int, song_key: Key) -> List<Int> {
 
 // Each scale is the major one's pattern of tones and semitones, begun at a different place.
 fn climb(song_key: Key, degrees: Int) -> Int {
-  mode = match song_key.scale { :major => 0; :dorian => 1; :mixolydian => 4; :minor => 5 }
+  mode = match song_key.scale {
+    :major => 0
+    :dorian => 1
+    :mixolydian => 4
+    :minor => 5
+  }
+
   var semitones = 0
   for degree in 0..degrees { semitones += [2, 2, 1, 2, 2, 2, 1][(mode + degree) % 7] }
   semitones

@@ -1,6 +1,6 @@
 // Writes an arrangement out note by note. Playback and every export are made from a score, so the
 // claims here are about the notes that someone hears.
-import ./arrangement { Arrangement, arrange }
+import ./arrangement { Arrangement, arrange, has_everyday_loop }
 import ./harmony { Key }
 import ./instruments { Drum, Instrument }
 import ./loops { Loop, Note, Slot, steps_per_bar, steps_per_beat }
@@ -33,6 +33,8 @@ pub fn Score.of(song: Song) -> Score {
   spec phrase = song.phrase_bars
 
   claim result.bars.size == song.bars
+  claim result.tempo == song.tempo and result.phrase_bars == phrase
+  claim result.mixes == arrange(song).sections.map(section => section.mix)
 
   // Every note is from a loop that the arrangement has in that phrase.
   claim every number, bar in result.bars {
@@ -77,12 +79,73 @@ pub fn Score.of(song: Song) -> Score {
     }
   }
 
+  // The loops that are heard in a phrase are exactly those of its mix.
+  claim every week, mix in result.mixes {
+    every slot: Slot { is_heard(result, slot, week) == mix.has(slot) }
+  }
+
+  // The reserved hook sounds under the top of the curve, if it has a note anywhere.
+  claim every part in song.loops {
+    if song.reserved == part.slot and not part.notes.is_empty() {
+      is_heard(result, part.slot, phrases.under(song, song.curve.summit()))
+    }
+  }
+
+  // No phrase is silent, if any loop but the reserved one has a note.
+  claim if has_everyday_loop(song) {
+    every number in 0..song.bars {
+      any slot: Slot { is_heard(result, slot, number / phrase) }
+    }
+  }
+
   track = arrange(song)
-  Score {
+  score = Score {
     tempo: song.tempo,
     bars: List.filled_by(song.bars, number => write_bar(song, track, number)),
     phrase_bars: song.phrase_bars,
     mixes: track.sections.map(section => section.mix),
+  }
+
+  prove every week, mix in score.mixes {
+    every part in song.loops {
+      if mix.has(part.slot) and part.has_notes() { is_heard(score, part.slot, week) }
+    }
+  } by {
+    is_heard_in_time(song, score, part, week)
+  }
+
+  score
+}
+
+// However short a phrase is, some note of a loop comes round before it's over.
+proof fn is_heard_in_time(song: Song, score: Score, part: Loop, week: Size) {
+  spec start = week * song.phrase_bars
+
+  require score.bars.size == song.bars and score.phrase_bars == song.phrase_bars
+  require start < song.bars and part.has_notes()
+  require every number, bar in score.bars {
+    if number / song.phrase_bars == week {
+      has_all_of(part, song.home_key, cue(song, part, number), bar.played)
+    }
+  }
+
+  claim is_heard(score, part.slot, week)
+
+  bars = min(song.phrase_bars, song.bars - start)
+  if part.notes.min_by(note => note.step) is some(first) {
+    number = start + first.step / steps_per_bar - part.entry_bar(bars)
+    prove start <= number < start + bars
+    prove number / song.phrase_bars == week
+    prove cue(song, part, number).own_bar == first.step / steps_per_bar
+    prove sounds_of(part, first.row, song.home_key)
+      .has(sounds_of(part, first.row, song.home_key)[0])
+    prove any it in score.bars[number].played { it.slot == part.slot }
+  }
+}
+
+spec fn is_heard(score: Score, slot: Slot, week: Int) -> Bool {
+  any number, bar in score.bars {
+    number / score.phrase_bars == week and any it in bar.played { it.slot == slot }
   }
 }
 
@@ -231,6 +294,8 @@ fn play(part: Loop, song_key: Key, own_bar: Int, bars_left: Int) -> List<Played>
 }
 
 pub fn sounds_of(part: Loop, row: Size, song_key: Key) -> List<Sound> {
+  require row < part.role().rows
+  claim never panics
   claim result.size == if part.role() == :chords { 3 } else { 1 }
   claim every sound in result {
     match sound {
