@@ -33,6 +33,8 @@ pub fn arrange(song: Song) -> Arrangement {
         }
   }
 
+  claim every section in result.sections { section.level == Meter(song).level(section.mix) }
+
   // A section names no loop that's missing, or that has nothing to play.
   claim every section in result.sections { is_playable(song, section.mix) }
 

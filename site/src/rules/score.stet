@@ -98,6 +98,14 @@ pub fn Score.of(song: Song) -> Score {
     }
   }
 
+  // What the arranger adds can't be taken for a loop, and it stays inside its bar.
+  claim every bar in result.bars {
+    every strike in bar.added { is_percussion(strike) }
+  }
+
+  // A fill comes before every big jump and a crash after it, and nothing is added anywhere else.
+  claim every number, bar in result.bars { marks_jumps(song, arrange(song), number, bar.added) }
+
   track = arrange(song)
   score = Score {
     tempo: song.tempo,
@@ -194,6 +202,26 @@ spec fn keeps_time(note: Note, at: Cue, strike: Strike) -> Bool {
     and 64 <= strike.velocity <= 127
 }
 
+pub spec fn is_percussion(strike: Strike) -> Bool {
+  strike.sound is :drum(_) | :riser
+    and 0 <= strike.step < strike.step + strike.length <= steps_per_bar
+}
+
+spec fn marks_jumps(song: Song, track: Arrangement, number: Int, added: [Strike]) -> Bool {
+  (is_after, is_before) = (jumps_at(song, track, number), jumps_at(song, track, number + 1))
+  added.any(strike => strike.sound == :riser) == is_before
+    and added.any(strike => strike.sound == :drum(:crash) and strike.step == 0) == is_after
+    and (is_before or added.size == if is_after { 1 } else { 0 })
+}
+
+// Whether this bar begins a phrase that measures at least 18 places above the one before.
+spec fn jumps_at(song: Song, track: Arrangement, number: Int) -> Bool {
+  week = number / song.phrase_bars
+  0 < number < song.bars
+    and number % song.phrase_bars == 0
+    and track.sections[week].level - track.sections[week - 1].level >= 18
+}
+
 spec fn are_at_peace(song: Song, bar: Bar, other_bar: Bar) -> Bool {
   every one in bar.played {
     every other in other_bar.played {
@@ -226,8 +254,10 @@ pub fn Score.solo(song: Song, part: Loop) -> Score {
 
 fn write_bar(song: Song, track: Arrangement, number: Size) -> Bar {
   spec week = track.sections[number / song.phrase_bars]
-  proved require number / song.phrase_bars < track.sections.size
+  proved require number < song.bars and track.sections.size == song.bars.ceil_div(song.phrase_bars)
   proved require is_phrase_of(song, number, week.phrase)
+  claim every strike in result.added { is_percussion(strike) }
+  claim marks_jumps(song, track, number, result.added)
 
   index = number / song.phrase_bars
   section = track.sections[index]
