@@ -1,6 +1,6 @@
 // Plays a score, sample by sample. The speakers and a saved WAV both get their sound from here.
 import ../rules/loops { steps_per_bar }
-import ../rules/score { Score, Strike, seconds_per_step }
+import ../rules/score { Score, Strike, is_same_week, seconds_per_step }
 import ./patches
 import ./reverb { Reverb }
 import ./voice { Voice, seconds_per_frame }
@@ -40,7 +40,16 @@ pub fn Player.start(edit self, take score: Score, bar: Int = 0, repeats: Bool = 
 // Carries on in an edited score. The page has already asked whether that needs a restart, but the
 // player is ahead of it, and may have reached the next phrase.
 fn Player.swap(edit self, take score: Score) {
-  sounding_bar = max(0, @next_step - 1) / steps_per_bar
+  // The edit is taken up from a phrase's first step, unless it leaves this phrase's players alone.
+  spec week = (old @position).to_int_clamped(0) / steps_per_bar / (old score).phrase_bars
+  claim @score == old score
+  claim if is_same_week(old @score, @score, week) {
+    @next_step == old @next_step
+  } else {
+    @next_step % (@score.phrase_bars * steps_per_bar) == 0
+  }
+
+  sounding_bar = @position.to_int_clamped(0) / steps_per_bar
   if @score.restart_for(score, sounding_bar) is some(bar) { return @start(score, bar: bar) }
 
   // At a faster tempo, a held note would otherwise run on into a phrase that belongs to its rival.

@@ -1,6 +1,9 @@
 import ../rules/instruments { Drum, Instrument }
+import ../rules/loops { Loop }
+import ../rules/notation { line }
 import ../rules/samples { quintet }
 import ../rules/score { Bar, Sound }
+import ../rules/song { Song }
 
 // At 150 beats a minute, a step is a tenth of a second.
 const frames_per_step = 4410
@@ -80,4 +83,29 @@ test "a held note still ends on its step if the tempo goes up" {
   _ = loudest(edit player, 14)
   expect loudest(edit player, 2) > 0.1
   expect loudest(edit player, 1) < 0.001
+}
+
+test "a held note ends with the song, if that's cut short in the middle of its week" {
+  drone = Loop {
+    slot: 0,
+    name: "",
+    instrument: :saw_bass,
+    bars: 2,
+    notes: line("7" + "-".repeat(31)),
+  }
+
+  song = Song { ..quintet([50, 50, 50]), tempo: 150, loops: [drone] }
+  var player = Player()
+  player.start(Score.of(song), bar: 8)
+  _ = loudest(edit player, 2)
+  player.obey(:swap(Score.of(Song { ..song, bars: 9 })))
+  expect loudest(edit player, 17) > 0.1
+  expect loudest(edit player, 1) < 0.001
+}
+
+test "an edit that comes before a week's first sample is judged by that week" {
+  var player = Player()
+  player.start(Score.of(quintet([30, 46, 100])), bar: 4)
+  player.obey(:swap(Score.of(quintet([65, 46, 100]))))
+  expect player.position == 4.0 * 16.0
 }

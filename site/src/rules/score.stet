@@ -34,6 +34,7 @@ pub fn Score.of(song: Song) -> Score {
 
   claim result.bars.size == song.bars
   claim result.tempo == song.tempo and result.phrase_bars == phrase
+  claim result.mixes.size == song.bars.ceil_div(phrase)
   claim result.mixes == arrange(song).sections.map(section => section.mix)
 
   // Every note is from a loop that the arrangement has in that phrase.
@@ -233,14 +234,48 @@ spec fn are_at_peace(song: Song, bar: Bar, other_bar: Bar) -> Bool {
 // A song may be edited while this bar of it is playing. If carrying on in the new score would make
 // a part enter or leave in the middle of a phrase, this gives the bar to go back to.
 pub fn Score.restart_for(self, next: Score, bar: Size) -> Size? {
-  claim if result is some(first) { first % next.phrase_bars == 0 }
-
-  phrase = bar / next.phrase_bars
-  if @phrase_bars == next.phrase_bars and @mixes.get(phrase) == next.mixes.get(phrase) {
-    return none
+  spec week = bar / next.phrase_bars
+  claim (result is none) == is_same_week(self, next, week)
+  claim if result is some(first) {
+    first % next.phrase_bars == 0
+      and if week < next.mixes.size { first <= bar < first + next.phrase_bars } else { first == 0 }
   }
 
+  phrase = bar / next.phrase_bars
+  if @phrase_bars == next.phrase_bars and @lineup(phrase) == next.lineup(phrase) { return none }
   if phrase < next.mixes.size { phrase * next.phrase_bars } else { 0 }
+}
+
+// Who plays in a phrase, and the bar that they stop at. A note that's already sounding was cut to
+// fit that bar, so it matters as much as the mix does.
+fn Score.lineup(self, phrase: Size) -> (Mix, Int)? {
+  (try @mixes.get(phrase), min((phrase + 1) * @phrase_bars, @bars.size))
+}
+
+pub spec fn is_same_week(one: Score, other: Score, week: Int) -> Bool {
+  end = (week + 1) * one.phrase_bars
+  one.phrase_bars == other.phrase_bars
+    and one.mixes.get(week) == other.mixes.get(week)
+    and (week >= one.mixes.size or min(end, one.bars.size) == min(end, other.bars.size))
+}
+
+// If a song carries on through an edit, its week ends where it would have, and the same loops are
+// heard in it. So nothing enters halfway through, and nobody joins a rival who's still sounding.
+pub proof fn carrying_on_changes_nobody(song: Song, edited: Song, bar: Size) {
+  spec week = bar / song.phrase_bars
+  spec end = (week + 1) * song.phrase_bars
+
+  require bar < song.bars
+
+  claim if Score.of(song) returns playing {
+    if Score.of(edited) returns next {
+      if playing.restart_for(next, bar) is none {
+        edited.phrase_bars == song.phrase_bars
+          and min(end, edited.bars) == min(end, song.bars)
+          and every slot: Slot { is_heard(next, slot, week) == is_heard(playing, slot, week) }
+      }
+    }
+  }
 }
 
 // One loop by itself, to listen to while it's being written.
