@@ -33,6 +33,7 @@ The proofs are about calls that return, so they don't rule out a panic. The meas
 - **A song** has 8 to 192 bars, in phrases of 4 or 8. If they don't divide, the last phrase is short. A loop whose first note would come too late for it skips the empty bars that it begins with, so that it's still heard.
 - **A loop** has 1, 2 or 4 bars, and keeps to the song's scale. A song has up to ten.
 - **The rules are about notes.** A note's release and the reverb can ring briefly into the next week. "Hear it alone" isn't the song, so it plays the reserved hook at any time.
+- **In the MIDI file,** if two chords overlap and share a pitch, the later strikes it again and holds it until both are over.
 - **A week starts again** after a pause, or if an edit changes who plays in it or how long it is, so that nothing enters or leaves halfway through.
 
 ## The code

@@ -30,6 +30,9 @@ table program(instrument: Instrument) -> u8 {
 
 data Message { step: Int, bytes: List<u8> }
 
+// A key that's held down from one step until another.
+data Press { pitch: u8, velocity: u8, start: Int, end: Int }
+
 pub fn encode(song: Song) -> List<u8> {
   score = Score.of(song)
   var file = List<u8>()
@@ -66,7 +69,7 @@ fn loop_messages(score: Score, part: Loop) -> List<Message> {
 }
 
 fn notes(score: Score, channel: u8, strikes_in: fn(Bar) -> List<Strike>) -> List<Message> {
-  var messages = List<Message>()
+  var presses = List<Press>()
   for number, bar in score.bars {
     for strike in strikes_in(bar) {
       pitch = match strike.sound {
@@ -75,14 +78,41 @@ fn notes(score: Score, channel: u8, strikes_in: fn(Bar) -> List<Strike>) -> List
         :riser => continue
       }
 
-      step = number * steps_per_bar + strike.step
-      messages.push(Message { step, bytes: [note_on + channel, pitch, u8(strike.velocity)] })
-      messages.push(Message { step: step + strike.length, bytes: [note_off + channel, pitch, 0] })
+      start = number * steps_per_bar + strike.step
+      presses.push(Press {
+        pitch,
+        velocity: u8(strike.velocity),
+        start,
+        end: start + strike.length,
+      })
     }
+  }
+
+  var messages = List<Message>()
+  for it in one_at_a_time(presses) {
+    messages.push(Message { step: it.start, bytes: [note_on + channel, it.pitch, it.velocity] })
+    messages.push(Message { step: it.end, bytes: [note_off + channel, it.pitch, 0] })
   }
 
   // Within a step, old notes have to end before new ones begin.
   messages.sorted_by(message => (message.step, message.bytes[0]))
+}
+
+// Chords that overlap may share a pitch, and in MIDI the first one to let go would end both. So the
+// later note takes over the key, and holds it for as long as either needs it.
+fn one_at_a_time(presses: [Press]) -> List<Press> {
+  var apart = List<Press>()
+  for press in presses.sorted_by(it => (it.pitch, it.start)) {
+    var end = press.end
+    if apart.last() is some(held) and held.pitch == press.pitch and press.start < held.end {
+      end = max(end, held.end)
+      if held.start == press.start { apart.pop() } else { apart[apart.size - 1].end = press.start }
+    }
+
+    apart.push(Press { ..press, end })
+  }
+
+  apart
 }
 
 fn track(name: Str, messages: List<Message>, steps: Int) -> List<u8> {

@@ -1,6 +1,11 @@
 import codec
+import ../rules/arrangement { arrange }
+import ../rules/kits { Kit }
 import ../rules/loops { Note }
-import ../rules/samples { SongSeed, quintet }
+import ../rules/model { Heard }
+import ../rules/notation { line }
+import ../rules/samples { SongSeed, late_hook, quintet }
+import ./midi_reader { Track, read_tracks }
 
 // These examples are from the MIDI standard.
 expect [0, 0x7f, 0x80, 0x3fff, 0x4000].map(number => codec.hex(quantity(number)))
@@ -43,4 +48,99 @@ test "any song's tracks fill its file exactly" (seed: SongSeed) {
   }
 
   expect end == file.size
+}
+
+// A keyboard has one key for each pitch. It's struck whenever a note begins, and stays down until
+// it's struck again or no note has that pitch.
+fn on_a_keyboard(written: [Heard]) -> List<Heard> {
+  var keys = Set<Heard>()
+  for pitch in Set.of(written.map(note => note.pitch)) {
+    same = written.filter(note => note.pitch == pitch)
+    for note in same {
+      var end = note.end
+      while same.any(other => other.start < end < other.end) { end += 1 }
+      next_start = same.filter(other => other.start > note.start).map(other => other.start).min()
+      keys.add(Heard { ..note, end: min(end, next_start else end) })
+    }
+  }
+
+  keys.keys().sorted()
+}
+
+fn expect_own_notes(song: Song, tracks: [Track]) {
+  expect tracks.map(it => it.name) == [song.title] + song.loops.map(part => part.name) + ["Fills"]
+  expect tracks[0].microseconds_per_beat == 60_000_000 / song.tempo and tracks[0].notes.is_empty()
+  plan = arrange(song)
+  for index, part in song.loops {
+    own = tracks[index + 1]
+    expect own.notes == on_a_keyboard(model.notes_of(song, plan, part))
+
+    // Drums share the tenth channel, and any other loop has one to itself.
+    expect own.channels.size == 1 and own.channels.has(9) == (part.instrument == :kit)
+    expect own.channels.has(9) or tracks.count(other => other.channels == own.channels) == 1
+  }
+}
+
+// This goes by the file and the song, and never asks for the arrangement.
+fn expect_the_rules(song: Song, tracks: [Track]) {
+  (week_steps, end) = (song.phrase_bars * 16, song.bars * 16)
+  for it in tracks {
+    expect it.end == end
+    expect it.notes.all(note => note.start / week_steps == (note.end - 1) / week_steps)
+  }
+
+  peak = song.curve.summit() * song.bars / 192 / song.phrase_bars
+  has_more_than_the_hook = song.loops.any(part => part.has_notes() and song.reserved != part.slot)
+  for week in 0..end.ceil_div(week_steps) {
+    var heard = List<Int>()
+    for index, part in song.loops {
+      is_heard = tracks[index + 1].notes.any(note => note.start / week_steps == week)
+      if is_heard { heard.push(part.slot) }
+      if song.reserved == part.slot and week <= peak {
+        expect is_heard == (week == peak and part.has_notes())
+      }
+    }
+
+    expect not song.rivals.any(
+      ((one, other)) => one != other and heard.has(one) and heard.has(other)
+    )
+    if has_more_than_the_hook { expect not heard.is_empty() }
+  }
+}
+
+test "each track of a drawn song has its own loop's notes, and keeps the rules" (seed: SongSeed) {
+  song = seed.song()
+  tracks = read_tracks(encode(song))
+  expect_own_notes(song, tracks)
+  expect_the_rules(song, tracks)
+}
+
+test "so does each track of a kit, up to the longest song" {
+  kit = each(Kit.synth_pop, Kit.bedroom_soul, Kit.house).song()
+  song = each(kit, Song { ..kit, bars: 192, phrase_bars: 8 }, Song { ..kit, bars: 13 })
+  tracks = read_tracks(encode(song))
+  expect_own_notes(song, tracks)
+  expect_the_rules(song, tracks)
+}
+
+test "a hook that begins with a rest is in the file, though the peak is a short week" {
+  tracks = read_tracks(encode(late_hook()))
+  expect tracks[5].notes.map(note => (note.start, note.pitch)) == [(132, 72), (140, 76)]
+}
+
+test "the fills' track has the roll and the crash, and each loop's has its sound" {
+  tracks = read_tracks(encode(quintet([30, 96])))
+  expect tracks[1..6].map(it => it.program) == [some(0), some(33), some(89), some(80), some(81)]
+  expect tracks[6].channels == Set.of([9])
+  expect tracks[6].notes.map(note => note.start) == [56, 57, 58, 59, 60, 61, 62, 63, 64]
+  expect tracks[6].notes.map(note => note.pitch) == [38, 38, 38, 38, 50, 50, 45, 45, 49]
+}
+
+test "a short chord over a long one doesn't cut off the pitches that they share" {
+  // C major lasts for the bar, and A minor is played on its second beat.
+  notes = line("0--- ---- ---- ----") + line(".... 5---")
+  song = Song { ..quintet([50, 50]), loops: [Loop { slot: 0, name: "", instrument: :pad, notes }] }
+  first_bar = read_tracks(encode(song))[1].notes.filter(note => note.start < 16)
+  expect first_bar.map(note => (note.pitch, note.start, note.end))
+    == [(60, 0, 4), (64, 0, 4), (67, 0, 16), (60, 4, 16), (64, 4, 16), (69, 4, 8)]
 }
