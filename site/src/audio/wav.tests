@@ -1,5 +1,6 @@
 import ../rules/notation { line }
 import ../rules/samples { quintet }
+import ../rules/score { Bar, Strike }
 import ../rules/song { Song }
 
 // At 180 beats a minute, a bar takes a second and a third.
@@ -14,7 +15,7 @@ test "a recording is exactly as long as the song's bars, and ends in silence" {
   expect file.le32(file.size - 4) == 0
 }
 
-test "rewriting the reserved hook changes no sample before the peak" {
+test "a new rhythm for the reserved hook, of the same energy, changes no sample before the peak" {
   set_time_limit(120s)
   var song = Song { ..quintet([30, 96]), tempo: 180 }
   first_take = encode(Score.of(song))
@@ -23,4 +24,37 @@ test "rewriting the reserved hook changes no sample before the peak" {
   peak = 44 + 4 * bytes_per_bar
   expect first_take[..peak] == second_take[..peak]
   expect first_take[peak..peak + bytes_per_bar] != second_take[peak..peak + bytes_per_bar]
+}
+
+test "at any tempo, a recording ends on the last whole frame of its bars" {
+  set_time_limit(120s)
+
+  // Three bars take 720 / tempo seconds, which is a whole number of frames only at 60.
+  (tempo, frames) = each((60, 529_200), (61, 520_524), (97, 327_340), (179, 177_385))
+  file = encode(Score { tempo, bars: List.filled(3, Bar { played: [] }) })
+  expect file.size == 44 + frames * 4
+  expect file.le32(4) == u32(file.size - 8) and file.le32(40) == u32(frames * 4)
+}
+
+test "a song's last note is on time, though its steps aren't whole frames" {
+  set_time_limit(120s)
+  var score = Score { tempo: 179, bars: List.filled(24, Bar { played: [] }) }
+  score.bars[23].added.push(Strike { sound: :drum(:snare), step: 15 })
+
+  // Step 383 comes after 383 * 15 / 179 seconds, which is 1,415,388.3 frames.
+  first_sound = encode(score)[44..].find_where(byte => byte != 0) else panic("it's silent")
+  expect first_sound / 4 == 1_415_389
+}
+
+test "the reserved hook is in no sample before the peak, and is heard as soon as that begins" {
+  set_time_limit(120s)
+  score = Score.of(Song { ..quintet([30, 96]), tempo: 179 })
+  var unhooked = copy score
+  for edit bar in unhooked.bars { bar.played.retain(it => it.slot != 4) }
+  (whole, rest) = (encode(score), encode(unhooked))
+
+  // Four bars are 236,514 frames, rounded up.
+  peak = 44 + 236_514 * 4
+  expect whole[..peak] == rest[..peak]
+  expect whole[peak..peak + 40 * 4] != rest[peak..peak + 40 * 4]
 }
