@@ -3,12 +3,15 @@ import widgets/toasts
 import widgets/tooltips
 import ./commands
 import ./selection
+import ./speaker { AsReported, Monitor }
 import ./views/board { Board }
 import ./views/deck { Deck }
 import ./views/editor { Editor }
 import ./views/liner_notes { LinerNotes }
 import ./views/settings { Settings }
 import ./views/toolbar { Toolbar }
+
+with Monitor = AsReported {}
 
 view Page() {
   <main class="light" on.keydown={commands.press(event)}>

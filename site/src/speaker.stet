@@ -7,6 +7,20 @@ import ./transport
 
 const lead = 80ms
 
+// In a page test the worker makes no sound, so its player never moves. Through this port a test
+// can give the same orders to a player of its own, and say where that one is.
+pub port Monitor {
+  position_after(orders: List<Order>, reported: F64) within forever -> F64
+}
+
+pub data AsReported {}
+
+pub AsReported is Monitor {
+  fn position_after(self, _orders: List<Order>, reported: F64) -> Monitor.position_after {
+    :ok(reported)
+  }
+}
+
 // A browser allows sound only after a click or a key press, so this is made for the first order.
 var audio: AudioContext? = none
 var orders: List<Order> = []
@@ -49,10 +63,12 @@ task deliver_orders {
   loop {
     await until transport.is_playing or not @orders.is_empty()
     batch = replace(edit @orders, [])
-    position = await player.run((edit it) => {
+    reported = await player.run((edit it) => {
       for order in batch { it.obey(order) }
       it.position
     })
+
+    :ok(position) = await Monitor.position_after(batch, reported) else return
 
     // A position is news only if the player is moving, and no order is about to move it.
     if batch.is_empty() and @orders.is_empty() and position > last_position {

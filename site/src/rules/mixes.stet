@@ -2,8 +2,8 @@
 import ./loops { Slot }
 import ./song { Song }
 
-// Bit n is set if the loop in slot n plays.
-pub type Mix { bits: u16 }
+// Bit n is set if the loop in slot n plays. That's public only so that a page test can be sent one.
+pub data Mix { bits: u16 }
 
 pub fn Mix.silence() -> Mix { Mix { bits: 0 } }
 

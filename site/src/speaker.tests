@@ -1,0 +1,116 @@
+import test_tabs { BrowserTab, css, wait }
+import ./pages { open_with }
+import ./rules/samples { quintet }
+import ./rules/score { Score }
+import ./rules/song { Song }
+
+// A player that says it's at `step`, and moves on by `stride` each time that it's asked. The page
+// asks about every 30 ms.
+type Scripted { step: F64 = 0.0, stride: F64 = 0.0 }
+
+Scripted is Monitor {
+  fn position_after(edit self, _orders: List<Order>, _reported: F64) -> Monitor.position_after {
+    @step += @stride
+    :ok(@step)
+  }
+}
+
+// It lasts 32 seconds, and a second has eight steps.
+fn song() -> Song { quintet([30, 46, 96, 65]) }
+
+fn play_from_week(week: Int) -> BrowserTab {
+  tab = open_with(song())
+  tab.set_frame_rate(20)
+  tab.click("Play from week {week}")
+  wait(200ms)
+  tab
+}
+
+// How many seconds into the song the playhead is drawn.
+fn playhead(tab: BrowserTab) -> F64 {
+  style = tab.attribute(css("#playhead"), "style") else panic("there's no playhead")
+  percent = style.replace("left: ", "").replace("%;", "").to_float() else panic("{style}")
+  percent * 32.0 / 100.0
+}
+
+fn orders_given() -> List<Order> {
+  Monitor.position_after.calls.flat_map(call => call.args.orders)
+}
+
+test "the playhead goes where the player is, less the sound that's yet to be heard"
+    with test_tabs, Monitor = Scripted { step: 100.0, stride: 0.0001 } {
+  set_time_limit(120s)
+  tab = play_from_week(2)
+
+  // Step 100 is at 12.5 s. The lead is 80 ms and the device's own, and the news is up to 30 ms old.
+  expect 12.3 < playhead(tab) < 12.46
+
+  // This player hardly moves, so the page's own clock mustn't carry the playhead on.
+  wait(400ms)
+  expect 12.3 < playhead(tab) < 12.46
+}
+
+test "the lead never puts the playhead in the week before the one that was asked for"
+    with test_tabs, Monitor = Scripted { step: 64.0, stride: 0.0001 } {
+  set_time_limit(120s)
+  tab = play_from_week(2)
+  expect playhead(tab) == 8.0 and tab.has_text(css("#headline"), "Week 2")
+}
+
+test "the page keeps its own time while the player isn't moving"
+    with test_tabs, Monitor = Scripted { step: 100.0 } {
+  set_time_limit(120s)
+  tab = play_from_week(2)
+  expect 8.1 < playhead(tab) < 8.3
+}
+
+test "a song ends in a hidden tab when the player gets there, and its last notes ring out"
+    with test_tabs, Monitor = Scripted { step: 230.0, stride: 1.0 } {
+  set_time_limit(120s)
+  tab = play_from_week(4)
+  tab.hide()
+
+  // The song has 256 steps, which this player reaches some 800 ms after it starts.
+  wait(400ms)
+  expect tab.count(css(".record.spinning")) == 1
+  wait(500ms)
+  expect tab.count(css(".record.spinning")) == 0
+  expect tab.texts(css("#clock")) == ["Bar 1 of 16 · 0:00 / 0:32"]
+  expect orders_given() == [:start(Score.of(song()), 12, false)]
+}
+
+test "the player hears of every edit, and starts the week again if its loops have changed"
+    with test_tabs, Monitor = Scripted { step: 170.0, stride: 0.0001 } {
+  set_time_limit(120s)
+  tab = play_from_week(3)
+  tab.type("Key", "D")
+  wait(100ms)
+  tab.click("Pad")
+  wait(100ms)
+  tab.click("Pause")
+  wait(100ms)
+
+  var in_d = song()
+  in_d.home_key.tonic = 2
+  var with_rivals = copy in_d
+  with_rivals.set_rivals(0, 2, true)
+  expect orders_given() == [
+    :start(Score.of(song()), 8, false),
+    :swap(Score.of(in_d)),
+    :start(Score.of(with_rivals), 8, false),
+    :stop,
+  ]
+}
+
+test "a new note of the reserved hook is sounded, but never over the song"
+    with test_tabs, Monitor = Scripted {} {
+  set_time_limit(120s)
+  tab = play_from_week(1)
+  is_paused = each(false, true)
+  if is_paused { tab.click("Pause") }
+  tab.click("Edit Chorus")
+  tab.press_in(css("#grid"), "enter")
+  wait(100ms)
+  expect tab.count(css(".note")) == 5
+  expect orders_given().count(order => order is :strike(_)) == if is_paused { 1 } else { 0 }
+}
