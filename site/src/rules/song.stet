@@ -55,6 +55,9 @@ pub fn Song.free_slot(self) -> Slot? {
 
 // Adds a loop among those of its role, or replaces the one that has its slot.
 pub fn Song.put(edit self, take part: Loop) {
+  claim @loops.has(old part)
+  claim @rivals == old @rivals and @reserved == old @reserved
+
   // allow(slow-guard): A song has ten loops at most.
   if @loops.find_where(other => other.slot == part.slot) is some(index) {
     @loops[index] = part
@@ -86,6 +89,12 @@ pub fn Song.unused_name(self, wanted: Str) -> Name {
 
 // Removes a loop and every mention of it, so that the next one in its slot inherits nothing.
 pub fn Song.remove(edit self, slot: Slot) {
+  claim @loops == (old @loops).filter(part => part.slot != slot)
+  claim @reserved == if old @reserved == slot { none } else { old @reserved }
+  claim every pair: (Slot, Slot) {
+    @rivals.has(pair) == ((old @rivals).has(pair) and pair.0 != slot and pair.1 != slot)
+  }
+
   @loops.retain(part => part.slot != slot)
   @rivals.retain(((one, other)) => one != slot and other != slot)
 
@@ -99,6 +108,13 @@ pub fn Song.are_rivals(self, one: Slot, other: Slot) -> Bool {
 
 pub fn Song.set_rivals(edit self, one: Slot, other: Slot, are_rivals: Bool) {
   claim @are_rivals(one, other) == are_rivals
+  claim every pair: (Slot, Slot) {
+    if pair != (one, other) and pair != (other, one) {
+      @rivals.has(pair) == (old @rivals).has(pair)
+    }
+  }
+
+  claim @reserved == old @reserved
 
   @rivals.retain(pair => pair != (one, other) and pair != (other, one))
   if are_rivals { @rivals.push((one, other)) }
