@@ -13,26 +13,38 @@ It's written in Stet, whose pages are experimental, and has been tried only in C
 
 ## The rules
 
-These are proved for every song, about the arrangement and the score that's written from it. Playback, the WAV and the MIDI file all come from that score.
+These are proved for every song, about the notes of its score. Playback, the WAV and the MIDI file all come from that score.
 
 | Rule | What's proved | What's only tested |
 |-|-|-|
-| The song has exactly the requested bars. | The sections run without a gap to the last bar, and the score has that many. | The length of the files. |
-| Parts enter and leave only on phrase boundaries. | Each section starts on a boundary and has one set of loops. Only their notes are in it, and none is held past its end. | That a loop in a section plays all of its notes there. |
-| Rivals never play together. | No phrase has notes from two rivals. | |
-| The reserved hook is never heard before the peak. | It has no note before the phrase that's under the curve's highest point. If it has notes, it's in that phrase's section. | That rewriting it changes no earlier sample of the WAV. |
-| The rules leave no holes. | If any loop but the reserved one has notes, every section has a loop with notes. | |
+| The song has exactly the requested bars. | The score has that many, at the song's tempo. At any tempo, the WAV is as long as those bars to the last whole frame, and its header says so. | The MIDI file's length, and that playing stops at the end, even in a hidden tab. |
+| Parts enter and leave only on phrase boundaries. | In each week, a loop either plays every note that comes round, or none. No note is held past the end of its week. | That the synthesizer starts and ends each note on time. |
+| A loop plays what was written. | Each note under a loop's name is one of that loop's own, on its instrument and its step, and as long as it was written unless the week ends first. | Which pitch a row stands for, how hard a note is struck, and that none is doubled. |
+| Rivals never play together. | No week has notes from two rivals. | |
+| The reserved hook is never heard before the peak. | It has no note before the week that's under the curve's highest point. If it has any notes, at least one is played in that week, however short the week is. | That it's in no earlier sample of the WAV or of the live sound. |
+| The rules leave no holes. | If any loop but the reserved one has notes, a loop plays a note in every week. A single bar may still be empty. | |
+| A fill comes before a big jump. | There's a fill before every measured climb of 18 places or more, and a crash after it. Nothing is added anywhere else, and what's added is only drums and noise, which begin and end in their bar. | The measurements, and the fill's pattern. |
+| An edit lets nobody in halfway through a week. | The player carries on only if the edited week has the same loops and ends on the same bar. Otherwise it goes to the start of a week. | That the page passes each edit to the player, and that a restart silences the old notes. |
 
-The proofs are about calls that return, so they don't rule out a panic. The measurements, how closely the curve is followed, the fills, the synthesizer, the files, the links and all that the page shows are only tested. A page test can't run the worker that feeds the speakers, so that was checked by hand, by measuring its output in Chromium. Nobody has judged the sound by ear.
+It's also proved that changing a loop, removing one, or marking two as rivals leaves the other rivalries and the reserved hook as they were, unless that hook is the one removed.
+
+The proofs are about calls that return, so they don't rule out a panic. That each note fits its loop's grid, and that no two loops share a slot, are checked at run time where they aren't proved, as when a song is read from a link or from storage.
+
+All the rest is only tested: how closely the curve is followed, the synthesizer, the links and all that the page shows.
+
+- **The notes** of drawn songs are compared with a plain model, in rules/model.tests. So are the notes that are read back from their MIDI files, where the rules are checked again. No music program has opened one.
+- **The playhead** is tested against a scripted player, since the worker makes no sound in a page test.
+- **The real worker** is run by test/built-page.mjs, which listens to one song in Chromium and downloads the longest WAV. Nobody has judged the sound by ear.
 
 ## What the brief left open
 
-- **The peak** is the week under the highest point of the line. If the line climbs to that height twice, it's the later time. The hook enters at the start of that week, and may come back afterward. A flat line peaks in week 1.
+- **The peak** is the week under the highest point of the line. If the line climbs to that height twice, it's the later time. The hook enters in that week, and may come back afterward. A flat line peaks in week 1.
 - **A loop's energy** is 40 points, plus 10 for each note in an average bar, plus 20 for each octave that its average pitch is above C1. No. 1 is the fullest mix that the peak can have.
 - **A fill** takes the bar before any measured climb of 18 places or more, and a crash follows it. It's laid over the loops, so no part leaves for it.
 - **A song** has 8 to 192 bars, in phrases of 4 or 8. If they don't divide, the last phrase is short. A loop whose first note would come too late for it skips the empty bars that it begins with, so that it's still heard.
 - **A loop** has 1, 2 or 4 bars, and keeps to the song's scale. A song has up to ten.
-- **The rules are about notes.** A note's release and the reverb can ring briefly into the next week. "Hear it alone" isn't the song, so it plays the reserved hook at any time.
+- **The rules are about notes.** A note's release and the reverb can ring briefly into the next week. "Hear it alone" isn't the song, so it plays the reserved hook at any time, as does writing one of its notes while nothing is playing.
+- **The rules know a loop by its slot.** So a variation of the reserved hook is another loop, which may play earlier, and a loop whose notes or sound are changed carries on in the middle of its week.
 - **In the MIDI file,** if two chords overlap and share a pitch, the later strikes it again and holds it until both are over.
 - **A week starts again** after a pause, or if an edit changes who plays in it or how long it is, so that nothing enters or leaves halfway through.
 

@@ -285,9 +285,9 @@ pub fn Score.solo(song: Song, part: Loop) -> Score {
 }
 
 fn write_bar(song: Song, track: Arrangement, number: Size) -> Bar {
-  spec week = track.sections[number / song.phrase_bars]
   proved require number < song.bars and track.sections.size == song.bars.ceil_div(song.phrase_bars)
-  proved require is_phrase_of(song, number, week.phrase)
+  proved require is_phrase_of(song, number, track.sections[number / song.phrase_bars].phrase)
+
   claim every strike in result.added { is_percussion(strike) }
   claim marks_jumps(song, track, number, result.added)
 
