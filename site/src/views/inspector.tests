@@ -1,5 +1,6 @@
 import test_tabs { css }
 import ../pages { lanes, open_with }
+import ../rules/kits { Kit }
 import ../rules/samples { quintet }
 
 with test_tabs
@@ -71,4 +72,13 @@ test "every loop can be removed, and Undo brings one back" {
   expect tab.count(css("#editor")) == 0
   tab.click("Undo")
   expect tab.value("Name") == "Chorus" and tab.is_checked("Save this hook for the peak")
+}
+
+test "a variation of the reserved hook waits for the peak, while it has the same tune" {
+  tab = open_with(Kit.synth_pop.song())
+  tab.click("Edit Big chorus")
+  tab.click("Make a variation")
+  expect tab.texts(css(".lane button"))[8] == "Big chorus 2"
+  expect tab.has_text(css("#career"), "in week 12 of 16")
+  expect lanes(tab)[8].starts_with(".".repeat(11))
 }
