@@ -60,6 +60,18 @@ pub fn Loop.entry_bar(self, week_bars: Int) -> Size {
   if rests < week_bars { 0 } else { rests }
 }
 
+// Two loops have the same tune if, as they go round, they strike the same rows on the same steps.
+// A listener would know it on another sound, in another octave, or with its notes held longer.
+pub spec fn is_same_tune(one: Loop, other: Loop) -> Bool {
+  one.role() == other.role() and every row: Size {
+    every step in 0..4 * steps_per_bar { one.strikes(row, step) == other.strikes(row, step) }
+  }
+}
+
+fn Loop.strikes(self, row: Size, step: Size) -> Bool {
+  @notes.any(note => note.row == row and note.step == step % @steps())
+}
+
 pub fn Loop.note_at(self, row: Size, step: Size) -> Note? {
   @notes.first_where(note => note.overlaps(Note { row, step }))
 }

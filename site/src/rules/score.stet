@@ -3,7 +3,7 @@
 import ./arrangement { Arrangement, arrange, has_everyday_loop }
 import ./harmony { Key }
 import ./instruments { Drum, Instrument }
-import ./loops { Loop, Note, Slot, steps_per_bar, steps_per_beat }
+import ./loops { Loop, Note, Slot, is_same_tune, steps_per_bar, steps_per_beat }
 import ./mixes { Mix }
 import ./phrases { Phrase }
 import ./song { PhraseBars, Song, Tempo }
@@ -77,6 +77,17 @@ pub fn Score.of(song: Song) -> Score {
   claim every number, bar in result.bars {
     every it in bar.played {
       if song.reserved == it.slot { number / phrase >= phrases.under(song, song.curve.summit()) }
+    }
+  }
+
+  // Nor is its tune heard before then from any other loop.
+  claim every hook in song.loops {
+    every part in song.loops {
+      if song.reserved == hook.slot and is_same_tune(part, hook) {
+        every week in 0..phrases.under(song, song.curve.summit()) {
+          not is_heard(result, part.slot, week)
+        }
+      }
     }
   }
 

@@ -78,3 +78,19 @@ test "a loop is heard in every week that it's in, wherever its note is and howev
     }
   }
 }
+
+test "no copy of the reserved hook is heard early, on any sound, in any octave, at any length" {
+  var song = each(Kit.synth_pop.song(), Kit.house.song(), quintet([30, 70, 85, 96]))
+  hook = copy song.loops[song.loops.size - 1]
+  expect song.reserved == hook.slot
+  twin = Loop {
+    ..hook.resized(4),
+    slot: 9,
+    instrument: each(Instrument.lead, Instrument.bell),
+    octave: each(-1, 0, 1),
+  }
+
+  song.put(twin)
+  peak_step = phrases.peak(song) * song.phrase_bars * 16
+  expect heard(Score.of(song), twin).all(note => note.start >= peak_step)
+}
