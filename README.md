@@ -21,8 +21,8 @@ These are proved for every song, about the notes of its score. Playback, the WAV
 | Parts enter and leave only on phrase boundaries. | In each week, a loop either plays every note that comes round, or none. No note is held past the end of its week. | That the synthesizer starts and ends each note on time. |
 | A loop plays what was written. | Each note under a loop's name is one of that loop's own, on its instrument and its step, and as long as it was written unless the week ends first. | Which pitch a row stands for, how hard a note is struck, and that none is doubled. |
 | Rivals never play together. | No week has notes from two rivals. | |
-| The reserved hook is never heard before the peak. | It has no note before the week that's under the curve's highest point. If it has any notes, at least one is played in that week, however short the week is. | That it's in no earlier sample of the WAV or of the live sound. |
-| The rules leave no holes. | If any loop but the reserved one has notes, a loop plays a note in every week. A single bar may still be empty. | |
+| The reserved hook is never heard before the peak. | It has no note before the week that's under the curve's highest point, and nor has any loop with the same tune. If it has any notes, at least one is played in that week, however short the week is. | That it's in no earlier sample of the WAV or of the live sound. |
+| The rules leave no holes. | If any loop has a tune that isn't the reserved one, a loop plays a note in every week. A single bar may still be empty. | |
 | A fill comes before a big jump. | There's a fill before every measured climb of 18 places or more, and a crash after it. Nothing is added anywhere else, and what's added is only drums and noise, which begin and end in their bar. | The measurements, and the fill's pattern. |
 | An edit lets nobody in halfway through a week. | The player carries on only if the edited week has the same loops and ends on the same bar. Otherwise it goes to the start of a week. | That the page passes each edit to the player, and that a restart silences the old notes. |
 
@@ -44,7 +44,8 @@ All the rest is only tested: how closely the curve is followed, the synthesizer,
 - **A song** has 8 to 192 bars, in phrases of 4 or 8. If they don't divide, the last phrase is short. A loop whose first note would come too late for it skips the empty bars that it begins with, so that it's still heard.
 - **A loop** has 1, 2 or 4 bars, and keeps to the song's scale. A song has up to ten.
 - **The rules are about notes.** A note's release and the reverb can ring briefly into the next week. "Hear it alone" isn't the song, so it plays the reserved hook at any time, as does writing one of its notes while nothing is playing.
-- **The rules know a loop by its slot.** So a variation of the reserved hook is another loop, which may play earlier, and a loop whose notes or sound are changed carries on in the middle of its week.
+- **A copy of the reserved hook** waits for the peak too. That's any hook whose notes begin on the same rows and steps, whatever its sound, its octave or their lengths. Once a note is added, moved or removed, it's another tune, and may play earlier.
+- **A loop whose notes or sound are changed** carries on in the middle of its week.
 - **In the MIDI file,** if two chords overlap and share a pitch, the later strikes it again and holds it until both are over.
 - **A week starts again** after a pause, or if an edit changes who plays in it or how long it is, so that nothing enters or leaves halfway through.
 

@@ -90,7 +90,7 @@ fn expect_the_rules(song: Song, tracks: [Track]) {
   }
 
   peak = song.curve.summit() * song.bars / 192 / song.phrase_bars
-  has_more_than_the_hook = song.loops.any(part => part.has_notes() and song.reserved != part.slot)
+  has_more_than_the_hook = song.loops.any(part => part.has_notes() and not song.is_held_back(part))
   for week in 0..end.ceil_div(week_steps) {
     var heard = List<Int>()
     for index, part in song.loops {

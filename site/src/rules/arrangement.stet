@@ -1,5 +1,5 @@
 // Turns a song into a track. The claims on `arrange` are the rules that every track keeps.
-import ./loops { Slot }
+import ./loops { Loop, Slot, is_same_tune }
 import ./meter { Meter }
 import ./mixes { Mix, Place }
 import ./phrases { Phrase }
@@ -47,6 +47,7 @@ pub fn arrange(song: Song) -> Arrangement {
     every index in 0..result.peak { not result.sections[index].mix.has(hook) }
   }
 
+  claim every index in 0..result.peak { keeps_the_secret(song, result.sections[index].mix) }
   claim every part in song.loops {
     if song.reserved == part.slot and part.has_notes() {
       result.sections[result.peak].mix.has(part.slot)
@@ -74,11 +75,12 @@ fn vetted(song: Song, proposed: Mix, place: Place) -> Mix {
   claim is_playable(song, result)
   claim keeps_rivals_apart(song, result)
   claim if place == :before_peak and song.reserved is some(hook) { not result.has(hook) }
+  claim if place == :before_peak { keeps_the_secret(song, result) }
   claim if place == :peak and song.peak_hook() is some(hook) { result.has(hook) }
   claim if has_everyday_loop(song) { is_audible(song, result) }
 
-  mix = proposed.without_blanks(song)
-  if mixes.is_allowed(song, mix, place) { mix } else { mixes.simplest(song, place) }
+  mix = proposed.only_free(song, place)
+  if mixes.holds_together(song, mix, place) { mix } else { mixes.simplest(song, place) }
 }
 
 spec fn is_playable(song: Song, mix: Mix) -> Bool {
@@ -97,8 +99,16 @@ spec fn keeps_rivals_apart(song: Song, mix: Mix) -> Bool {
   }
 }
 
+spec fn has_reserved_tune(song: Song, part: Loop) -> Bool {
+  any hook in song.loops { song.reserved == hook.slot and is_same_tune(part, hook) }
+}
+
+spec fn keeps_the_secret(song: Song, mix: Mix) -> Bool {
+  every part in song.loops { not (mix.has(part.slot) and has_reserved_tune(song, part)) }
+}
+
 pub spec fn has_everyday_loop(song: Song) -> Bool {
-  any part in song.loops { part.has_notes() and song.reserved != part.slot }
+  any part in song.loops { part.has_notes() and not has_reserved_tune(song, part) }
 }
 
 spec fn is_audible(song: Song, mix: Mix) -> Bool {

@@ -9,6 +9,9 @@ pub const steps_per_bar = 16
 pub const max_loops = 10
 pub const max_name_bytes = 160
 
+// In steps. Every loop comes round a whole number of times in this many.
+const longest_loop = 4 * steps_per_bar
+
 // A loop's number within its song.
 pub type Slot = Int where 0 <= it < max_loops
 
@@ -64,8 +67,31 @@ pub fn Loop.entry_bar(self, week_bars: Int) -> Size {
 // A listener would know it on another sound, in another octave, or with its notes held longer.
 pub spec fn is_same_tune(one: Loop, other: Loop) -> Bool {
   one.role() == other.role() and every row: Size {
-    every step in 0..4 * steps_per_bar { one.strikes(row, step) == other.strikes(row, step) }
+    every step in 0..longest_loop { one.strikes(row, step) == other.strikes(row, step) }
   }
+}
+
+pub fn Loop.has_tune_of(self, other: Loop) -> Bool {
+  claim result == is_same_tune(self, other)
+
+  @role() == other.role() and @is_doubled_by(other) and other.is_doubled_by(self)
+}
+
+// Whether the other loop strikes every one of this loop's notes, each time that it comes round.
+fn Loop.is_doubled_by(self, other: Loop) -> Bool {
+  claim result == every row: Size {
+    every step in 0..longest_loop {
+      if @strikes(row, step) { other.strikes(row, step) }
+    }
+  }
+
+  for step in 0..longest_loop {
+    if @notes.any(note => note.step == step % @steps() and not other.strikes(note.row, step)) {
+      return false
+    }
+  }
+
+  true
 }
 
 fn Loop.strikes(self, row: Size, step: Size) -> Bool {

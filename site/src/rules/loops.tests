@@ -31,3 +31,11 @@ test "a click's note stops short of the next one, but a drag's takes its place" 
     == [Note { row: 0, step: 6 }, Note { row: 0, step: 4, length: 2 }]
   expect part.brushed(0, 9, 4, 8).notes == [Note { row: 0, step: 4, length: 6 }]
 }
+
+test "a tune is its rows and steps, however long the loop or its notes are" {
+  part = bass_line([Note { row: 0, step: 0 }, Note { row: 2, step: 20 }])
+  held = [Note { row: 2, step: 20, length: 8 }, Note { row: 0, step: 0, length: 4 }]
+  expect part.has_tune_of(part.resized(4)) and part.has_tune_of(bass_line(held))
+  expect not part.has_tune_of(part.resized(1)) and not part.resized(1).has_tune_of(part)
+  expect not part.has_tune_of(Loop { ..part, instrument: :lead })
+}

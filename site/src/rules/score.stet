@@ -103,7 +103,7 @@ pub fn Score.of(song: Song) -> Score {
     }
   }
 
-  // No phrase is silent, if any loop but the reserved one has a note.
+  // No phrase is silent, if any loop has a tune that isn't the reserved one.
   claim if has_everyday_loop(song) {
     every number in 0..song.bars {
       any slot: Slot { is_heard(result, slot, number / phrase) }

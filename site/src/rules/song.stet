@@ -120,6 +120,11 @@ pub fn Song.set_rivals(edit self, one: Slot, other: Slot, are_rivals: Bool) {
   if are_rivals { @rivals.push((one, other)) }
 }
 
+// The reserved hook has to wait for the peak, and so does any loop that would give its tune away.
+pub fn Song.is_held_back(self, part: Loop) -> Bool {
+  @loops.any(hook => @reserved == hook.slot and part.has_tune_of(hook))
+}
+
 // The reserved hook, unless it has no notes to play.
 pub fn Song.peak_hook(self) -> Slot? {
   slot = try @reserved

@@ -74,7 +74,12 @@ pub fn terms(song: Song, part: Loop) -> Text {
   rivals =
     song.loops.filter(other => song.are_rivals(part.slot, other.slot)).map(other => other.name)
   var text = "{part.role().label}."
-  if song.reserved == part.slot { text.add(" Saved for the peak.") }
+  if song.reserved == part.slot {
+    text.add(" Saved for the peak.")
+  } else if part.has_notes() and song.is_held_back(part) {
+    text.add(" It has the saved hook's tune, so it waits for the peak too.")
+  }
+
   if not rivals.is_empty() { text.add(" Never plays with {rivals.join(" or ")}.") }
   text
 }

@@ -81,4 +81,11 @@ test "a variation of the reserved hook waits for the peak, while it has the same
   expect tab.texts(css(".lane button"))[8] == "Big chorus 2"
   expect tab.has_text(css("#career"), "in week 12 of 16")
   expect lanes(tab)[8].starts_with(".".repeat(11))
+  expect tab.attribute("Edit Big chorus 2", "data-tip")
+    == "Hook. It has the saved hook's tune, so it waits for the peak too. "
+      + "Never plays with Verse tune or Big chorus."
+
+  // With a note of its own, it's another tune.
+  tab.press_in(css("#grid"), "enter")
+  expect lanes(tab)[8][..11].has('#')
 }
