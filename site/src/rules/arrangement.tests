@@ -62,3 +62,12 @@ test "a climb of 18 is the smallest that gets a fill" {
   track.sections[2].level = 65
   expect track.has_fill(0) and not track.has_fill(1)
 }
+
+test "a week after the peak doesn't outdo it, though the hook's rivals add up to more" {
+  var song = quintet([30, 100, 99, 99])
+  for slot in 0..4 { song.set_rivals(slot, 4, true) }
+
+  // The chorus has to play alone, so the peak has 160 points.
+  meter = Meter(song)
+  expect arrange(song).sections.map(section => meter.energy(section.mix)).max() == 160
+}
