@@ -1,3 +1,4 @@
+import ./energy
 import ./samples { SongSeed, quintet }
 
 fn lineups(song: Song) -> List<Text> {
@@ -70,4 +71,33 @@ test "a week after the peak doesn't outdo it, though the hook's rivals add up to
   // The chorus has to play alone, so the peak has 160 points.
   meter = Meter(song)
   expect arrange(song).sections.map(section => meter.energy(section.mix)).max() == 160
+}
+
+// This goes by the loops' own points, and not by the meter.
+test "the chart draws every week to one scale, whoever the hook's rivals are" (
+  seed: SongSeed,
+  hook_index: u8,
+  friends: List<Slot>,
+) {
+  var song = seed.song()
+  if song.loops.is_empty() { return }
+  hook = song.loops[hook_index % song.loops.size].slot
+  song.reserved = hook
+  for slot in 0..10 {
+    song.set_rivals(slot, hook, slot != hook and not friends.has(slot))
+  }
+
+  weeks = arrange(song).sections.map(section => {
+    playing = song.loops.filter(part => section.mix.has(part.slot))
+    (section.level, playing.sum(part => energy.measure(part, song.home_key).energy))
+  })
+
+  for (level, points) in weeks {
+    expect level <= 100
+
+    // A level is rounded up, by less than one place.
+    for (other_level, other_points) in weeks {
+      expect (other_level - 1) * points <= level * other_points
+    }
+  }
 }
