@@ -39,7 +39,7 @@ All the rest is only tested: how closely the curve is followed, the synthesizer,
 ## What the brief left open
 
 - **The peak** is the week under the highest point of the line. If the line climbs to that height twice, it's the later time. The hook enters in that week, and may come back afterward. A flat line peaks in week 1.
-- **A loop's energy** is 40 points, plus 10 for each note in an average bar, plus 20 for each octave that its average pitch is above C1. No. 1 is the fullest mix that the peak can have.
+- **A loop's energy** is 40 points, plus 10 for each note in an average bar, plus 20 for each octave that its average pitch is above C1. No. 1 is the fullest mix that the peak can have. If the hook's rivalries make that smaller than any loop that could play before it, No. 1 is the smallest such loop, and the peak is drawn below it.
 - **A fill** takes the bar before any measured climb of 18 places or more, and a crash follows it. It's laid over the loops, so no part leaves for it.
 - **A song** has 8 to 192 bars, in phrases of 4 or 8. If they don't divide, the last phrase is short. A loop whose first note would come too late for it skips the empty bars that it begins with, so that it's still heard.
 - **A loop** has 1, 2 or 4 bars, and keeps to the song's scale. A song has up to ten.

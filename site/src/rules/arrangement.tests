@@ -101,3 +101,12 @@ test "the chart draws every week to one scale, whoever the hook's rivals are" (
     }
   }
 }
+
+test "a peak that has to be smaller than the week before it is drawn smaller" {
+  var song = Song { ..quintet([30, 100]), rivals: [(2, 3)], reserved: 3 }
+  for slot in [0, 1, 4] { song.remove(slot) }
+
+  // The pad has 135 points, and the verse has 120.
+  expect lineups(song) == ["Pad", "Verse"]
+  expect arrange(song).sections.map(section => section.level) == [100, 89]
+}

@@ -3,9 +3,10 @@ import ./curve { top_level }
 import ./energy { measure }
 import ./loops { Slot }
 import ./mixes { Mix }
+import ./phrases
 import ./song { Song }
 
-// `fullest` is the most energy that the peak can have, which is what it takes to reach No. 1.
+// `fullest` is the energy that it takes to reach No. 1, which is the most that the peak can have.
 pub type Meter { energies: List<(Slot, Int)>, fullest: Int }
 
 pub fn Meter.new(song: Song) -> Meter {
@@ -15,6 +16,10 @@ pub fn Meter.new(song: Song) -> Meter {
     meter.fullest = max(meter.fullest, meter.energy(mix))
   }
 
+  // If the hook's rivals all outweigh the peak, the weeks before it still have to fit on the chart.
+  openers = song.loops.filter(part => mixes.is_free(song, part, :before_peak))
+  least = openers.map(part => meter.energy(Mix.silence().plus(part.slot))).min()
+  if phrases.peak(song) > 0 and least is some(energy) { meter.fullest = max(meter.fullest, energy) }
   meter
 }
 
@@ -22,7 +27,5 @@ pub fn Meter.energy(self, mix: Mix) -> Int {
   @energies.sum(((slot, energy)) => if mix.has(slot) { energy } else { 0 })
 }
 
-// From 0 for silence, up to 100.
-pub fn Meter.level(self, mix: Mix) -> Int {
-  min(top_level, (@energy(mix) * top_level).ceil_div(@fullest))
-}
+// It's 0 for silence and 100 for No. 1. A mix that would outdo any peak measures more than that.
+pub fn Meter.level(self, mix: Mix) -> Int { (@energy(mix) * top_level).ceil_div(@fullest) }
