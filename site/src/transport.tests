@@ -1,6 +1,9 @@
 import test_tabs { BrowserTab, css, wait }
 import ./pages { drag_line, open_with, positions }
+import ./rules/careers { Career }
+import ./rules/kits { Kit }
 import ./rules/samples { late_hook, quintet }
+import ./rules/song { Song }
 
 with test_tabs
 
@@ -104,4 +107,17 @@ test "the needle and the clip skip the rest that a short last week skips" {
   tab.click("Play from week 3")
   expect tab.attribute(css("#needle"), "x1")?.to_float()?.floor() == 32.0
   expect tab.attribute(css(".lane:nth-child(5) .clip path"), "d") == "M4 8h4M12 6h12"
+}
+
+test "an undo that brings back another kit starts the week again, though it uses the same slots" {
+  set_time_limit(120s)
+  house = Song { ..Kit.house.song(), curve: Career.radio_staple.curve() }
+  expect Score.of(house).mixes[2] == Score.of(Kit.synth_pop.song()).mixes[2]
+  tab = open_with(house)
+  tab.set_frame_rate(5)
+  for label in ["New", "Synth-pop loops", "Replace", "Play from week 3"] { tab.click(label) }
+  wait(2500ms)
+  expect clock(tab).starts_with("Bar 10 of 64")
+  tab.click("Undo")
+  expect clock(tab).starts_with("Bar 9 of 80")
 }
