@@ -284,6 +284,26 @@ pub proof fn carrying_on_changes_nobody(song: Song, edited: Song, bar: Size) {
       }
     }
   }
+
+  // They're the same loops, and not just others in the same slots.
+  claim if Score.of(song) returns playing {
+    if Score.of(edited) returns next {
+      if playing.restart_for(next, bar) is none {
+        every part in song.loops {
+          if is_heard(playing, part.slot, week) { lives_on(part, edited.loops) }
+        }
+      }
+    }
+  }
+}
+
+// An edit may change a loop's name or its notes, but one that has neither is another loop.
+spec fn lives_on(part: Loop, edited: [Loop]) -> Bool {
+  any other in edited {
+    other.slot == part.slot
+      and other.role() == part.role()
+      and (other.name == part.name or other.notes == part.notes)
+  }
 }
 
 // One loop by itself, to listen to while it's being written.
