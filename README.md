@@ -45,7 +45,7 @@ All the rest is only tested: how closely the curve is followed, the synthesizer,
 - **A loop** has 1, 2 or 4 bars, and keeps to the song's scale. A song has up to ten.
 - **The rules are about notes.** A note's release and the reverb can ring briefly into the next week. "Hear it alone" isn't the song, so it plays the reserved hook at any time, as does writing one of its notes while nothing is playing.
 - **A copy of the reserved hook** waits for the peak too. That's any hook whose notes begin on the same rows and steps, whatever its sound, its octave or their lengths. Once a note is added, moved or removed, it's another tune, and may play earlier.
-- **A loop whose notes or sound are changed** carries on in the middle of its week.
+- **A loop that's edited** carries on in the middle of its week. It counts as the same loop if it keeps its slot, its role, and either its name or its notes. So Undo restarts the week when it brings back another kit.
 - **In the MIDI file,** if two chords overlap and share a pitch, the later strikes it again and holds it until both are over.
 - **A week starts again** after a pause, or if an edit changes who plays in it or how long it is, so that nothing enters or leaves halfway through.
 

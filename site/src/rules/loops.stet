@@ -63,6 +63,13 @@ pub fn Loop.entry_bar(self, week_bars: Int) -> Size {
   if rests < week_bars { 0 } else { rests }
 }
 
+// One edit can rename a loop or rewrite it, but can't do both.
+pub fn Loop.is_edit_of(self, earlier: Loop) -> Bool {
+  @slot == earlier.slot
+    and @role() == earlier.role()
+    and (@name == earlier.name or @notes == earlier.notes)
+}
+
 // Two loops have the same tune if, as they go round, they strike the same rows on the same steps.
 // A listener would know it on another sound, in another octave, or with its notes held longer.
 pub spec fn is_same_tune(one: Loop, other: Loop) -> Bool {

@@ -22,8 +22,15 @@ pub data Bar { played: List<Played>, added: List<Strike> = [] }
 
 pub fn Bar.strikes(self) -> List<Strike> { @played.map(it => it.strike) + @added }
 
-// `mixes` has each phrase's mix, and is empty unless the score is a whole song's.
-pub data Score { tempo: Tempo, bars: List<Bar>, phrase_bars: PhraseBars = 4, mixes: List<Mix> = [] }
+// `mixes` has each phrase's mix, and `loops` has the loops that those name. Both are empty unless
+// the score is a whole song's.
+pub data Score {
+  tempo: Tempo,
+  bars: List<Bar>,
+  phrase_bars: PhraseBars = 4,
+  mixes: List<Mix> = [],
+  loops: List<Loop> = [],
+}
 
 pub fn Score.steps(self) -> Int { @bars.size * steps_per_bar }
 
@@ -36,6 +43,7 @@ pub fn Score.of(song: Song) -> Score {
   claim result.tempo == song.tempo and result.phrase_bars == phrase
   claim result.mixes.size == song.bars.ceil_div(phrase)
   claim result.mixes == arrange(song).sections.map(section => section.mix)
+  claim result.loops == song.loops
 
   // Every note is from a loop that the arrangement has in that phrase.
   claim every number, bar in result.bars {
@@ -124,6 +132,7 @@ pub fn Score.of(song: Song) -> Score {
     bars: List.filled_by(song.bars, number => write_bar(song, track, number)),
     phrase_bars: song.phrase_bars,
     mixes: track.sections.map(section => section.mix),
+    loops: song.loops,
   }
 
   prove every week, mix in score.mixes {
@@ -250,7 +259,8 @@ pub fn Score.restart_for(self, next: Score, bar: Size) -> Size? {
   }
 
   phrase = bar / next.phrase_bars
-  if @phrase_bars == next.phrase_bars and @lineup(phrase) == next.lineup(phrase) { return none }
+  has_same_slots = @phrase_bars == next.phrase_bars and @lineup(phrase) == next.lineup(phrase)
+  if has_same_slots and @keeps_loops(next, phrase) { return none }
   if phrase < next.mixes.size { phrase * next.phrase_bars } else { 0 }
 }
 
@@ -260,11 +270,20 @@ fn Score.lineup(self, phrase: Size) -> (Mix, Int)? {
   (try @mixes.get(phrase), min((phrase + 1) * @phrase_bars, @bars.size))
 }
 
+// Undo or another tab can put a whole other song in this one's place, with loops in the same slots.
+fn Score.keeps_loops(self, next: Score, phrase: Size) -> Bool {
+  mix = @mixes.get(phrase) else return true
+  @loops.all(part => not mix.has(part.slot) or next.loops.any(other => other.is_edit_of(part)))
+}
+
 pub spec fn is_same_week(one: Score, other: Score, week: Int) -> Bool {
   end = (week + 1) * one.phrase_bars
   one.phrase_bars == other.phrase_bars
     and one.mixes.get(week) == other.mixes.get(week)
     and (week >= one.mixes.size or min(end, one.bars.size) == min(end, other.bars.size))
+    and every part in one.loops {
+      if week < one.mixes.size and one.mixes[week].has(part.slot) { lives_on(part, other.loops) }
+    }
 }
 
 // If a song carries on through an edit, its week ends where it would have, and the same loops are
