@@ -43,6 +43,7 @@ function eavesdrop() {
     const samples = new Float32Array(ear.fftSize);
     const began = this.context.currentTime;
     connect.call(this, ear);
+    window.context = this.context;
     window.seconds_played = () => this.context.currentTime - began;
     window.is_sounding = () => (ear.getFloatTimeDomainData(samples), samples.some((it) => Math.abs(it) > 0.002));
     return connect.call(this, target);
@@ -121,8 +122,18 @@ try {
   assert.ok((await evaluate("seconds_played()")) >= 8 * seconds_per_bar - 0.2, "the song ended too soon");
   await until("!is_sounding()");
 
-  // The largest file that the page can make: 192 bars at 60 beats a minute, which is 768 seconds.
+  // The browser suspends the sound, as for a phone call, for longer than the song has left.
+  const click = (label) => evaluate(`document.querySelector("[aria-label='${label}']").click()`);
+  const shows = (label) => `document.querySelector("[aria-label='${label}']") !== null`;
   await call("Target.activateTarget", { targetId });
+  await click("Play from week 2");
+  await until("is_sounding() && Boolean(context.suspend())");
+  await sleep(5 * seconds_per_bar * 1000);
+  assert.ok(await evaluate(shows("Pause")), "the page ended a song that the player is still in");
+  await evaluate("context.resume()");
+  await until(`${shows("Play")} && !is_sounding()`);
+
+  // The largest file that the page can make: 192 bars at 60 beats a minute, which is 768 seconds.
   await call("Browser.setDownloadBehavior", { behavior: "allow", downloadPath: profile });
   await open({ ...song, bars: 192, tempo: 60 });
   await evaluate(`[...document.querySelectorAll("button")].find((it) => it.textContent === "WAV").click()`);
