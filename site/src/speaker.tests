@@ -57,11 +57,20 @@ test "the lead never puts the playhead in the week before the one that was asked
   expect playhead(tab) == 8.0 and tab.has_text(css("#headline"), "Week 2")
 }
 
-test "the page keeps its own time while the player isn't moving"
-    with test_tabs, Monitor = Scripted { step: 100.0 } {
+test "the page waits for a player that stands still, wherever that is"
+    with test_tabs, Monitor = Scripted { step: each(192.0, 207.0) } {
   set_time_limit(120s)
-  tab = play_from_week(2)
-  expect 8.1 < playhead(tab) < 8.3
+
+  // The last week has only steps 192 to 207, and would be over in two seconds.
+  tab = open_with(Song { ..song(), bars: 13 })
+  tab.set_frame_rate(5)
+  tab.click("Play from week 4")
+  is_hidden = each(false, true)
+  if is_hidden { tab.hide() }
+  wait(2100ms)
+  if is_hidden { tab.show() }
+  wait(300ms)
+  expect tab.is_visible("Pause") and tab.has_text(css("#clock"), "Bar 13 of 13")
 }
 
 test "a song ends in a hidden tab when the player gets there, and its last notes ring out"
