@@ -17,7 +17,7 @@ These are proved for every song, about the notes of its score. Playback, the WAV
 
 | Rule | What's proved | What's only tested |
 |-|-|-|
-| The song has exactly the requested bars. | The score has that many, at the song's tempo. At any tempo, the WAV is as long as those bars to the last whole frame, and its header says so. | The MIDI file's length, and that playing stops at the end, even in a hidden tab. |
+| The song has exactly the requested bars. | The score has that many, at the song's tempo. At any tempo, the WAV is as long as those bars to the last whole frame, and its header says so. | The MIDI file's length, and that playing stops at the end, even in a hidden tab or after the browser has suspended the sound. |
 | Parts enter and leave only on phrase boundaries. | In each week, a loop either plays every note that comes round, or none. No note is held past the end of its week. | That the synthesizer starts and ends each note on time. |
 | A loop plays what was written. | Each note under a loop's name is one of that loop's own, on its instrument and its step, and as long as it was written unless the week ends first. | Which pitch a row stands for, how hard a note is struck, and that none is doubled. |
 | Rivals never play together. | No week has notes from two rivals. | |

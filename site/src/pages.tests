@@ -1,7 +1,28 @@
 // What the page tests share.
 import json
 import test_tabs { BrowserTab, css, open_blank_tab }
-import ./rules/song { Song }
+import ./audio/player { Order }
+import ./rules/score { seconds_per_step }
+import ./rules/song { Song, Tempo }
+import ./speaker { Monitor }
+
+// The worker's player never moves in a page test. This one takes the same orders, and keeps time by
+// how often it's asked, which is every 30 ms.
+pub type Metronome { step: F64 = 0.0, tempo: Tempo = 120 }
+
+pub fn Metronome.new() -> Metronome { Metronome {} }
+
+pub Metronome is Monitor {
+  fn position_after(edit self, orders: List<Order>, reported: F64) -> Monitor.position_after {
+    @step += 0.03 / seconds_per_step(@tempo)
+    for order in orders {
+      if order is :start(score, _, _) | :swap(score) { @tempo = score.tempo }
+      if order is :start(_, _, _) { @step = reported }
+    }
+
+    :ok(@step)
+  }
+}
 
 pub fn open_with(song: Song) -> BrowserTab {
   tab = open_blank_tab()

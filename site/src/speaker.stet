@@ -59,7 +59,6 @@ task deliver_orders {
   }
 
   node.connect(context.destination)
-  var last_position = 0.0
   loop {
     await until transport.is_playing or not @orders.is_empty()
     batch = replace(edit @orders, [])
@@ -70,12 +69,11 @@ task deliver_orders {
 
     :ok(position) = await Monitor.position_after(batch, reported) else return
 
-    // A position is news only if the player is moving, and no order is about to move it.
-    if batch.is_empty() and @orders.is_empty() and position > last_position {
+    // A position is no news if an order is about to move the player.
+    if @orders.is_empty() {
       transport.keep_in_step(position, F64(lead.ms()) / 1000.0 + context.base_latency)
     }
 
-    last_position = position
     await sleep(20ms)
   }
 }

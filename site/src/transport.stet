@@ -65,8 +65,9 @@ pub fn keep_in_step(step: F64, seconds_ahead: F64) {
     playback.since = Clock.monotonic()
   }
 
-  // A hidden tab gets no frames, but its song still has to end.
+  // A hidden tab gets no frames.
   if not Window.is_visible() { advance() }
+  if @playback?.step is some(heard) { end_if_over(heard) }
 }
 
 fn Playback.step_at(self, now: MonotonicTime) -> F64 {
@@ -85,11 +86,16 @@ task move_playhead {
 
 fn advance() {
   current = @playback else return
-  end = F64(current.score.steps())
   move_to(current.step_at(Clock.monotonic()))
 
-  // The player isn't stopped, so that the last notes can ring out.
-  if @is_playing_song and @position >= end {
+  // The clock runs on while the sound is held up, so it ends the song only if there's no player.
+  if speaker.is_unavailable { end_if_over(@position) }
+}
+
+// The player isn't stopped, so that the last notes can ring out.
+fn end_if_over(step: F64) {
+  current = @playback else return
+  if @is_playing_song and step >= F64(current.score.steps()) {
     @position = 0.0
     @playback = none
   }

@@ -1,9 +1,10 @@
 import test_tabs { BrowserTab, css, wait }
-import ./pages { drag_line, open_with, positions }
+import ./pages { Metronome, drag_line, open_with, positions }
 import ./rules/careers { Career }
 import ./rules/kits { Kit }
 import ./rules/samples { late_hook, quintet }
 import ./rules/song { Song }
+import ./speaker { Monitor }
 
 with test_tabs
 
@@ -18,7 +19,9 @@ fn clock(tab: BrowserTab) -> Text { tab.texts(css("#clock")).join("") }
 
 fn news(tab: BrowserTab) -> Text { tab.texts(css("#headline, #news")).join(". ") }
 
-test "the clock and the playhead follow the song, which rewinds after its last bar" {
+test "the clock and the playhead follow the song, which rewinds after its last bar"
+    with Monitor = Metronome() {
+  set_time_limit(240s)
   tab = open_quintet()
   tab.click("Play from week 4")
   wait(4300ms)
@@ -40,7 +43,8 @@ test "the news tells who enters and leaves in each week" {
   expect news(tab) == "Week 4: down 35 to No. 36. Out: Chorus."
 }
 
-test "Space pauses, and then picks up from the start of the week" {
+test "Space pauses, and then picks up from the start of the week" with Monitor = Metronome() {
+  set_time_limit(120s)
   tab = open_quintet()
   tab.press("space")
   wait(2500ms)
@@ -59,7 +63,8 @@ test "a finished stroke plays at once, from the first week that it touched" {
   expect tab.is_visible("Pause") and clock(tab) == "Bar 5 of 16 · 0:08 / 0:32"
 }
 
-test "an undo that changes who is playing starts the week again" {
+test "an undo that changes who is playing starts the week again" with Monitor = Metronome() {
+  set_time_limit(120s)
   tab = open_quintet()
   drag_line(tab, (48, 65), (95, 65))
   tab.pointer_up()
@@ -75,7 +80,9 @@ test "the arrow keys go from week to week, and move the wish" {
   expect positions(tab) == "71 36 1 36"
 }
 
-test "a loop that's heard alone goes round and round, while the song keeps its place" {
+test "a loop that's heard alone goes round and round, while the song keeps its place"
+    with Monitor = Metronome() {
+  set_time_limit(120s)
   tab = open_quintet()
   tab.click("Play from week 2")
   tab.click("Hear it alone")
@@ -109,7 +116,8 @@ test "the needle and the clip skip the rest that a short last week skips" {
   expect tab.attribute(css(".lane:nth-child(5) .clip path"), "d") == "M4 8h4M12 6h12"
 }
 
-test "an undo that brings back another kit starts the week again, though it uses the same slots" {
+test "an undo that brings back another kit starts the week again, though it uses the same slots"
+    with Monitor = Metronome() {
   set_time_limit(120s)
   house = Song { ..Kit.house.song(), curve: Career.radio_staple.curve() }
   expect Score.of(house).mixes[2] == Score.of(Kit.synth_pop.song()).mixes[2]

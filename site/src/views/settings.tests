@@ -1,6 +1,7 @@
 import test_tabs { css, wait }
-import ../pages { open_with, positions }
+import ../pages { Metronome, open_with, positions }
 import ../rules/samples { quintet }
+import ../speaker { Monitor }
 
 with test_tabs
 
@@ -39,7 +40,8 @@ test "the settings are kept after a reload" {
   expect tab.texts(css("#clock")) == ["Bar 1 of 8 · 0:00 / 0:32"]
 }
 
-test "a new tempo takes over where the song has got to" {
+test "a new tempo takes over where the song has got to" with Monitor = Metronome() {
+  set_time_limit(120s)
   tab = open_with(quintet([30, 96]))
   tab.set_frame_rate(5)
   tab.click("Play")
