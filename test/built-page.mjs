@@ -134,6 +134,18 @@ try {
   await evaluate("context.resume()");
   await until(`${shows("Play")} && !is_sounding()`);
 
+  // The browser refuses to wake the sound, just once. Pause and Play still have to work.
+  await click("Play from week 2");
+  await until("is_sounding()");
+  await evaluate(`context.resume = () => (delete context.resume, Promise.reject(new DOMException("busy")))`);
+  await click("Play from week 2");
+  await until(`document.querySelector(".deck [role=alert]") !== null`);
+  await click("Pause");
+  await until("!is_sounding()");
+  await click("Play from week 2");
+  await wait_for("the sound to come back", () => evaluate("is_sounding()"), 30);
+  await until(`document.querySelector(".deck [role=alert]") === null`);
+
   // The largest file that the page can make: 192 bars at 60 beats a minute, which is 768 seconds.
   await call("Browser.setDownloadBehavior", { behavior: "allow", downloadPath: profile });
   await open({ ...song, bars: 192, tempo: 60 });
