@@ -134,17 +134,19 @@ try {
   await evaluate("context.resume()");
   await until(`${shows("Play")} && !is_sounding()`);
 
-  // The browser refuses to wake the sound, just once. Pause and Play still have to work.
-  await click("Play from week 2");
-  await until("is_sounding()");
-  await evaluate(`context.resume = () => (delete context.resume, Promise.reject(new DOMException("busy")))`);
-  await click("Play from week 2");
-  await until(`document.querySelector(".deck [role=alert]") !== null`);
-  await click("Pause");
-  await until("!is_sounding()");
-  await click("Play from week 2");
-  await wait_for("the sound to come back", () => evaluate("is_sounding()"), 30);
-  await until(`document.querySelector(".deck [role=alert]") === null`);
+  // The browser refuses to wake the sound at any one press. Every press after it still has to work.
+  const presses = ["Play from week 2", "Play from week 2", "Pause"];
+  const warns = `document.querySelector(".deck [role=alert]") !== null`;
+  for (const refused of presses.keys()) {
+    for (const [index, label] of [...presses, ...presses].entries()) {
+      if (index === refused) {
+        await evaluate(`context.resume = () => (delete context.resume, Promise.reject(new DOMException()))`);
+      }
+
+      await click(label);
+      await until(`is_sounding() === ${label !== "Pause"} && (${warns}) === ${index === refused}`);
+    }
+  }
 
   // The largest file that the page can make: 192 bars at 60 beats a minute, which is 768 seconds.
   await call("Browser.setDownloadBehavior", { behavior: "allow", downloadPath: profile });
