@@ -27,6 +27,9 @@ var orders: List<Order> = []
 
 pub var is_unavailable = false
 
+// The browser wouldn't wake the sound the last time that it was asked, but it may the next.
+pub var is_refused = false
+
 pub fn send(take order: Order) {
   if not window.supports("AudioContext") { @is_unavailable = true }
   if @is_unavailable { return }
@@ -40,7 +43,8 @@ action wake() {
   restart if running
 
   context = @audio else return
-  await context.resume() catch _ { @is_unavailable = true }
+  @is_refused = false
+  await context.resume() catch _ { @is_refused = true }
 }
 
 task deliver_orders {

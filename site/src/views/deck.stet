@@ -32,6 +32,8 @@ pub view Deck() {
         <p role="alert" class="danger">
           "This browser won't play the sound. It needs Web Audio, on an https page."
         </p>
+      } else if speaker.is_refused {
+        <p role="alert" class="danger">"The browser won't start the sound just now. Try again."</p>
       }
     </div>
   </div>
