@@ -18,3 +18,8 @@ test "a link can't stack notes, or name a loop that isn't there" {
   song.loops[0].notes.push(song.loops[0].notes[0])
   expect unpack(pack(song)) is none
 }
+
+test "a link can't repeat a rivalry until the page freezes" {
+  song = Kit.synth_pop.song()
+  expect unpack(pack(Song { ..song, rivals: List.filled(1000, song.rivals[0]) })) is none
+}
