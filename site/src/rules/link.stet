@@ -8,6 +8,11 @@ pub fn pack(song: Song) -> Text { codec.base64_url(bytes.encode(song)) }
 
 // Anyone can write a link, so this refuses a song that the page itself couldn't have made.
 pub fn unpack(packed: Str) -> Song? {
+  // No list in it is longer than ten loops can need. They make 45 pairs, and a grid has 960 cells.
+  claim if result is some(found) {
+    found.rivals.size <= 45 and every part in found.loops { part.notes.size <= 960 }
+  }
+
   song = try bytes.try_decode<Song>(try codec.from_base64_exact(packed, codec.base64_url_safe))
   if song.loops.all(has_tidy_notes) and names_only_its_own_loops(song) { song } else { none }
 }
