@@ -26,7 +26,7 @@ These are proved for every song, about the notes of its score. Playback, the WAV
 | A fill comes before a big jump. | There's a fill before every measured climb of 18 places or more, and a crash after it. Nothing is added anywhere else, and what's added is only drums and noise, which begin and end in their bar. | The measurements, and the fill's pattern. |
 | An edit lets nobody in halfway through a week. | The player carries on only if the edited week has the same loops and ends on the same bar. Otherwise it goes to the start of a week. | That the page passes each edit to the player, and that a restart silences the old notes. |
 
-It's also proved that changing a loop, removing one, or marking two as rivals leaves the other rivalries and the reserved hook as they were, unless that hook is the one removed.
+It's also proved that changing a loop, removing one, or marking two as rivals leaves the other rivalries and the reserved hook as they were, unless that hook is the one removed. And a link is never opened if it has more than 45 rivalries, or a loop with more than 960 notes. That the page's own links do open is only tested.
 
 The proofs are about calls that return, so they don't rule out a panic. That each note fits its loop's grid, and that no two loops share a slot, are checked at run time where they aren't proved, as when a song is read from a link or from storage.
 

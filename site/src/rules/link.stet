@@ -1,7 +1,7 @@
 // Packs a whole song into text that fits in a link, so that sharing needs no server.
 import bytes
 import codec
-import ./loops { Loop }
+import ./loops { Loop, max_loops }
 import ./song { Song }
 
 pub fn pack(song: Song) -> Text { codec.base64_url(bytes.encode(song)) }
@@ -14,6 +14,7 @@ pub fn unpack(packed: Str) -> Song? {
   }
 
   song = try bytes.try_decode<Song>(try codec.from_base64_exact(packed, codec.base64_url_safe))
+  if song.rivals.size > max_loops * (max_loops - 1) / 2 { return none }
   if song.loops.all(has_tidy_notes) and names_only_its_own_loops(song) { song } else { none }
 }
 

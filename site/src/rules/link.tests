@@ -23,3 +23,15 @@ test "a link can't repeat a rivalry until the page freezes" {
   song = Kit.synth_pop.song()
   expect unpack(pack(Song { ..song, rivals: List.filled(1000, song.rivals[0]) })) is none
 }
+
+test "a link holds ten loops that are all rivals" {
+  var song = Kit.synth_pop.song()
+  for slot in 8..10 { song.add_variation(copy song.loops[0], slot) }
+  for one in 0..10 {
+    for other in 0..10 {
+      if one != other { song.set_rivals(one, other, true) }
+    }
+  }
+
+  expect song.rivals.size == 45 and unpack(pack(song)) == song
+}
