@@ -74,3 +74,11 @@ test "notes can be written from the keyboard" {
   expect notes(tab) == ["5 1 16"]
   expect tab.texts(css("#cursor")) == ["Dm, bar 1, step 2: a note"]
 }
+
+test "a dotted note can be written from the keyboard" {
+  tab = open_with(Kit.blank.song())
+  tab.click("Edit Bass")
+  tab.focus(css("#grid"))
+  for name in ["enter", "shift+right"] { tab.press(name) }
+  expect notes(tab) == ["14 0 3"]
+}
