@@ -82,3 +82,21 @@ test "a dotted note can be written from the keyboard" {
   for name in ["enter", "shift+right"] { tab.press(name) }
   expect notes(tab) == ["14 0 3"]
 }
+
+test "the keyboard can write a note of any length that a drag can" {
+  set_time_limit(120s)
+  tab = open_with(Kit.blank.song())
+  tab.click("Edit Chords")
+  tab.type("Length", "2 bars")
+
+  // Enter writes a chord of one bar, and the keys take it down to a step and up to the whole loop.
+  tab.press_in(css("#grid"), "enter")
+  var length = 16
+  for (name, change, presses) in [("shift+left", -1, 16), ("shift+right", 1, 32)] {
+    for _ in 0..presses {
+      tab.press(name)
+      length = (length + change).clamp(1, 32)
+      expect notes(tab) == ["6 0 {length}"]
+    }
+  }
+}
