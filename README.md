@@ -9,7 +9,7 @@ It's written in Stet, whose pages are experimental, and has been tried only in C
 - **Drag across the chart.** The columns show the arrangement's measured energy against your red line. Let go, and it plays from the first week that you touched. A week is one phrase.
 - **Click a loop's name** to write its notes, mark its rivals, or save a hook for the peak. **New** has three kits of loops and an empty one.
 - **WAV** and **MIDI** download the track, and **Share** copies a link that holds the whole song. The browser keeps one song between visits.
-- **With a keyboard,** Up and Down on a week's number move its wish. The arrows and Enter write notes on the grid.
+- **With a keyboard,** Up and Down on a week's number move its wish. The arrows and Enter write notes on the grid, and Shift with Left or Right sets a note's length.
 
 ## The rules
 

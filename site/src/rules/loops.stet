@@ -138,6 +138,15 @@ pub fn Loop.brushed(self, row: Size, from: Size, to: Size, usual_length: Size) -
   part
 }
 
+// The loop with one of its notes made longer or shorter, as far as there's room. A drum's hit has
+// no length to change.
+pub fn Loop.stretched(self, note: Note, change: Int) -> Loop {
+  length = (note.length + change).clamp(1, @room_at(note.row, note.step))
+  var part = self
+  if @role() != :drums and length != note.length { part.write(Note { ..note, length }) }
+  part
+}
+
 // How many steps there are until the row's next note, or the end of the loop.
 fn Loop.room_at(self, row: Size, step: Size) -> Size {
   later = @notes.filter(note => note.row == row and note.step > step)

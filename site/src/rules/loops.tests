@@ -39,3 +39,12 @@ test "a tune is its rows and steps, however long the loop or its notes are" {
   expect not part.has_tune_of(part.resized(1)) and not part.resized(1).has_tune_of(part)
   expect not part.has_tune_of(Loop { ..part, instrument: :lead })
 }
+
+test "a note that's stretched stops at the next one, and a drum's hit stays as it is" {
+  (first, next) = (Note { row: 0, step: 4 }, Note { row: 0, step: 6 })
+  part = bass_line([first, next])
+  expect part.stretched(first, 5).notes == [next, Note { ..first, length: 2 }]
+  expect part.stretched(first, -1) == part
+  beat = Loop { ..part, instrument: :kit }
+  expect beat.stretched(first, 1) == beat
+}

@@ -44,6 +44,8 @@ pub view Editor(part: Loop) {
         } else {
           <p>
             "Click to add a note, or drag to set its length. Click one again to remove it."
+            <br/>
+            "With keys, Enter adds one, and Shift with ← or → sets its length."
             if not guide.chord_tones(studio.song, part).is_empty() {
               <br/>
               "The green notes go with your chords."

@@ -45,6 +45,8 @@ pub view Grid(part: Loop, note_length: Size) {
     match event.key {
       "ArrowUp" => @last_cursor = nearest_cell(part, row + 1, step)
       "ArrowDown" => @last_cursor = nearest_cell(part, row - 1, step)
+      "ArrowRight" if event.shift => stretch(1)
+      "ArrowLeft" if event.shift => stretch(-1)
       "ArrowRight" => @last_cursor = nearest_cell(part, row, step + 1)
       "ArrowLeft" => @last_cursor = nearest_cell(part, row, step - 1)
       "Enter" => {
@@ -55,6 +57,13 @@ pub view Grid(part: Loop, note_length: Size) {
     }
 
     event.prevent_default()
+  }
+
+  // The cursor goes to the note's start, so that a note that shrinks stays under it.
+  fn stretch(change: Int) {
+    note = part.note_at(@cursor.row, @cursor.step) else return
+    @last_cursor = Cell { row: note.row, step: note.step }
+    studio.change(song => song.put(part.stretched(note, change)))
   }
 
   <div class="grid" class.roomy={part.role().rows < 10}>
@@ -68,7 +77,7 @@ pub view Grid(part: Loop, note_length: Size) {
       style.min-width="{part.steps()}em"
       tabindex="0"
       role="application"
-      aria-label="Notes. The arrows move, and Enter adds or removes a note."
+      aria-label="Notes. The arrows move, Enter adds or removes a note, and Shift with Left or Right sets its length."
       on.pointerdown={press(event)}
       on.pointermove={move(event)}
       on.pointerup={lift(event, is_kept: true)}
