@@ -100,3 +100,17 @@ test "the keyboard can write a note of any length that a drag can" {
     }
   }
 }
+
+test "the keyboard's cursor stays in sight on a grid that's too wide for the window" {
+  set_time_limit(120s)
+  tab = open_with(Kit.blank.song())
+  tab.resize(640, 800)
+  tab.click("Edit Bass")
+  tab.focus(css("#grid"))
+  for name in ["right", "left"] {
+    for _ in 0..63 { tab.press(name) }
+    (frame, labels) = (tab.bounding_box(css(".grid")), tab.bounding_box(css(".grid ol")))
+    cell = tab.bounding_box(css(".cursor"))
+    expect labels.x + labels.width <= cell.x + cell.width / 2.0 <= frame.x + frame.width
+  }
+}
