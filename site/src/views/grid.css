@@ -1,4 +1,8 @@
 .grid { position: relative; display: flex; overflow-x: auto; padding: 2px 2px 2px 0; user-select: none; --height: 300px; }
+
+/* The cursor is scrolled clear of the rows' names, which stay put. */
+.grid { scroll-padding-left: 58px; }
+
 .roomy { --height: 230px; }
 
 ol {

@@ -57,6 +57,7 @@ pub view Grid(part: Loop, note_length: Size) {
     }
 
     event.prevent_default()
+    Window.scroll_into_view("grid-cursor")
   }
 
   // The cursor goes to the note's start, so that a note that shrinks stays under it.
@@ -92,7 +93,14 @@ pub view Grid(part: Loop, note_length: Size) {
       for index, note in part.notes key index {
         <rect class="note" x={note.step} y={top_row - note.row} width={note.length} height="1"/>
       }
-      <rect class="cursor" x={@cursor.step} y={top_row - @cursor.row} width="1" height="1"/>
+      <rect
+        id="grid-cursor"
+        class="cursor"
+        x={@cursor.step}
+        y={top_row - @cursor.row}
+        width="1"
+        height="1"
+      />
       <Needle part={part}/>
     </svg>
     <p id="cursor" class="sr-only" aria-live="polite">{describe(part, @cursor)}</p>
