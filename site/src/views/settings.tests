@@ -59,3 +59,10 @@ test "a song that's cut short behind the playhead starts again" {
   tab.press("enter")
   expect tab.has_text(css("#clock"), "Bar 1 of 8") and tab.is_visible("Pause")
 }
+
+test "a title that's still being typed is kept through a reload" {
+  tab = open_with(quintet([30, 96]))
+  tab.type("Title", "Demo")
+  tab.reload()
+  expect tab.value("Title") == "Demo"
+}
