@@ -66,3 +66,16 @@ test "a title that's still being typed is kept through a reload" {
   tab.reload()
   expect tab.value("Title") == "Demo"
 }
+
+test "whatever is typed in any field is kept when the page goes" {
+  set_time_limit(120s)
+  fields = css("input:not([type=checkbox])")
+  labels = ["Title", "Bars", "Tempo", "Name"]
+  tab = open_with(quintet([30, 96]))
+  expect tab.count(fields) == labels.size
+  for label in labels {
+    tab.type(label, "99")
+    tab.reload()
+    expect tab.value(label) == "99"
+  }
+}
