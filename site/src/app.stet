@@ -13,6 +13,14 @@ import ./views/toolbar { Toolbar }
 
 with Monitor = AsReported {}
 
+// A field hands in its text when the focus leaves it, which doesn't happen if the whole page goes.
+task keep_typing {
+  loop {
+    await Window.wait_for(["pagehide"])
+    for (id, _) in Window.find(".fields input:focus", "id") { Window.report_change(id) }
+  }
+}
+
 view Page() {
   <main class="light" on.keydown={commands.press(event)}>
     <header>

@@ -43,6 +43,7 @@ view Sound(part: Loop) {
     <label class="name">
       <span class="caption">"Name"</span>
       <input
+        id="name"
         maxlength="40"
         value={part.name}
         on.change={update(Loop { ..part, name: to_name(value) else part.name })}

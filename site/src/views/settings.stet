@@ -10,6 +10,7 @@ pub view Settings() {
     <label class="title">
       <span class="caption">"Title"</span>
       <input
+        id="title"
         maxlength="40"
         value={studio.song.title}
         on.change={studio.change(song => song.title = to_name(value) else song.title)}
@@ -70,6 +71,13 @@ view NumberField(label: Str, number: Int, least: Int, most: Int, on.choose: Int)
 
   <label class="count">
     <span class="caption">{label}</span>
-    <input type="number" min={least} max={most} value="{number}" on.change={read_typed(value)}/>
+    <input
+      id="count-{label}"
+      type="number"
+      min={least}
+      max={most}
+      value="{number}"
+      on.change={read_typed(value)}
+    />
   </label>
 }

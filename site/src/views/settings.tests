@@ -1,4 +1,4 @@
-import test_tabs { css, wait }
+import test_tabs { css, open_tab, wait }
 import ../pages { Metronome, open_with, positions }
 import ../rules/samples { quintet }
 import ../speaker { Monitor }
@@ -78,4 +78,15 @@ test "whatever is typed in any field is kept when the page goes" {
     tab.reload()
     expect tab.value(label) == "99"
   }
+}
+
+test "a tab that's closed with the focus in a field doesn't undo another tab's change to it" {
+  tab = open_with(quintet([30, 96]))
+  tab.focus("Title")
+  other = open_tab("/")
+  other.type("Title", "Remix")
+  other.press("enter")
+  tab.close()
+  other.reload()
+  expect other.value("Title") == "Remix"
 }
