@@ -51,7 +51,7 @@ fn offer(song: Song) {
   if not Kit.all.any(kit => kit.song() == studio.saved) {
     is_sure = await dialog.confirm(
       "Replace “{studio.saved.title}” with “{song.title}”?",
-      detail: "Undo can bring it back until you leave the page. To keep it for good, share it and save the link.",
+      detail: "Undo can bring it back, but only for a while. To keep it for good, share it and save the link.",
       accept: "Replace",
     )
     if not is_sure { return }

@@ -10,7 +10,7 @@ const ringing_seconds = 10.0
 const volume = 0.8
 
 pub fn voices_for(strike: Strike, seconds_per_step: F64) -> List<Voice> {
-  // A note is let go a little early, so that it has faded by the time its step ends.
+  // A note is let go a little early, so that it's already fading when its step ends.
   seconds = (F64(strike.length) - 0.25) * seconds_per_step
   held_for = if strike.sound is :drum(_) { ringing_seconds } else { seconds }
   force = volume * F64(strike.velocity) / 127.0
