@@ -4,11 +4,18 @@ Draw a song's excitement as a climb up the weekly chart, and the page arranges y
 
 It's written in Stet, whose pages are experimental, and has been tried only in Chromium. To run it, use `stet run --watch`, and open the address that it prints. If you host it, the sound needs https.
 
+## Questions for the owner
+
+1. **Should a near copy of the reserved hook wait for the peak?** An exact copy does. One that differs by a single note may play earlier, and a listener would still know it. The alternative is to let people save several hooks, and to save a variation along with its original.
+2. **May a rival ring into the next week?** The rules are about notes. A note that ends with its week is heard over the next one: at 120 beats a minute it has between half and all of its level for the first sixteenth, and a tenth or less after a beat. The alternative is to choke a loop and the reverb when its rival enters, which would sound abrupt.
+3. **In a short last week, may a loop be out of step with the chords?** One that begins with a rest skips ahead there, by up to three bars, so that it's heard. The alternative is to leave it out, and to move the peak back a week if it's the reserved hook.
+4. **Must the song outlast a browser's crash?** It's saved at every change, but a browser that's killed can lose up to a minute of those. Stet's `:unsent` storage would keep them, but saved songs would have to move there, and an older version of the page wouldn't find them.
+
 ## Using it
 
 - **Drag across the chart.** The columns show the arrangement's measured energy against your red line. Let go, and it plays from the first week that you touched. A week is one phrase.
 - **Click a loop's name** to write its notes, mark its rivals, or save a hook for the peak. **New** has three kits of loops and an empty one.
-- **WAV** and **MIDI** download the track, and **Share** copies a link that holds the whole song. The browser keeps one song between visits.
+- **WAV** and **MIDI** download the track, and **Share** copies a link that holds the whole song. The browser keeps one song between visits. Undo goes back 200 changes, and starts afresh after a reload or a change in another tab.
 - **With a keyboard,** Up and Down on a week's number move its wish. The arrows and Enter write notes on the grid, and Shift with Left or Right sets a note's length.
 
 ## The rules
@@ -26,11 +33,11 @@ These are proved for every song, about the notes of its score. Playback, the WAV
 | A fill comes before a big jump. | There's a fill before every measured climb of 18 places or more, and a crash after it. Nothing is added anywhere else, and what's added is only drums and noise, which begin and end in their bar. | The measurements, and the fill's pattern. |
 | An edit lets nobody in halfway through a week. | The player carries on only if the edited week has the same loops and ends on the same bar. Otherwise it goes to the start of a week. | That the page passes each edit to the player, and that a restart silences the old notes. |
 
-It's also proved that changing a loop, removing one, or marking two as rivals leaves the other rivalries and the reserved hook as they were, unless that hook is the one removed. And a link is never opened if it has more than 45 rivalries, or a loop with more than 960 notes. That the page's own links do open is only tested.
+It's also proved that changing a loop, removing one, or marking two as rivals leaves the other rivalries and the reserved hook as they were, unless that hook is the one removed. And a song that's read from a link has at most 45 rivalries, and 960 notes in each loop. That the page's own links can be read is only tested.
 
 The proofs are about calls that return, so they don't rule out a panic. That each note fits its loop's grid, and that no two loops share a slot, are checked at run time where they aren't proved, as when a song is read from a link or from storage.
 
-All the rest is only tested: how closely the curve is followed, the synthesizer, the links and all that the page shows.
+All the rest is only tested: how closely the curve is followed, that every week is charted to one scale, the synthesizer, the rest of the links and all that the page shows.
 
 - **The notes** of drawn songs are compared with a plain model, in rules/model.tests. So are the notes that are read back from their MIDI files, where the rules are checked again. No music program has opened one.
 - **The playhead** is tested against a scripted player, since the worker makes no sound in a page test.
@@ -47,6 +54,8 @@ All the rest is only tested: how closely the curve is followed, the synthesizer,
 - **A copy of the reserved hook** waits for the peak too. That's any hook whose notes begin on the same rows and steps, whatever its sound, its octave or their lengths. Once a note is added, moved or removed, it's another tune, and may play earlier.
 - **A loop that's edited** carries on in the middle of its week. It counts as the same loop if it keeps its slot, its role, and either its name or its notes. So Undo restarts the week when it brings back another kit.
 - **In the MIDI file,** if two chords overlap and share a pitch, the later strikes it again and holds it until both are over.
+- **If the browser suspends the sound,** the playhead waits for it.
+- **If the saved song can't be read,** the page opens with the first kit. The old text is kept in the browser's storage, under "song.unread".
 - **A week starts again** after a pause, or if an edit changes who plays in it or how long it is, so that nothing enters or leaves halfway through.
 
 ## The code
