@@ -74,8 +74,12 @@ pub fn Loop.is_edit_of(self, earlier: Loop) -> Bool {
 // A listener would know it on another sound, in another octave, or with its notes held longer.
 pub spec fn is_same_tune(one: Loop, other: Loop) -> Bool {
   one.role() == other.role() and every row: Size {
-    every step in 0..longest_loop { one.strikes(row, step) == other.strikes(row, step) }
+    every step in 0..64 { begins_note(one, row, step) == begins_note(other, row, step) }
   }
+}
+
+spec fn begins_note(part: Loop, row: Int, step: Int) -> Bool {
+  any note in part.notes { note.row == row and note.step == step % (part.bars * 16) }
 }
 
 pub fn Loop.has_tune_of(self, other: Loop) -> Bool {
