@@ -1,5 +1,5 @@
 import test_tabs { css, open_tab }
-import ./pages { lanes, open_with }
+import ./pages { lanes, open_with, positions }
 import ./rules/samples { quintet }
 
 with test_tabs
@@ -38,4 +38,30 @@ test "a new kit stops the old song, and Undo brings that back" {
   expect tab.is_visible("Play") and tab.texts(css("#clock")) == ["Bar 1 of 48 · 0:00 / 2:17"]
   tab.click("Undo")
   expect tab.value("Title") == "Midnight Request Line"
+}
+
+// An earlier version of the page wrote these. Don't write them afresh, as people still have them.
+const opening_text: Str = embed "golden/opening.json"
+const opening_link: Str = embed "golden/opening.link"
+const variation_link: Str = embed "golden/variation.link"
+
+test "a song that an earlier version saved or shared is arranged as it was" {
+  tab = open_with(quintet([30, 96]))
+  if each(true, false) {
+    tab.store(:local, "song", opening_text)
+    tab.reload()
+  } else {
+    tab.visit("/#{opening_link}")
+    tab.click("Replace")
+  }
+
+  expect positions(tab) == "81 68 68 52 30 30 52 52 52 68 47 1 1 13 52 78"
+  expect lanes(tab)[6..8] == ["...######.......", "...........###.."]
+  expect tab.count(css(".toast")) == 0
+}
+
+test "a variation that an earlier version shared still plays where it did" {
+  tab = open_tab("/#{variation_link}")
+  expect positions(tab) == "81 68 68 52 30 29 51 51 51 68 47 1 1 13 52 78"
+  expect lanes(tab)[6..9] == ["...##...........", "...........###..", ".....####......."]
 }
