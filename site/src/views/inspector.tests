@@ -1,4 +1,4 @@
-import test_tabs { css }
+import test_tabs { BrowserTab, css, open_tab }
 import ../pages { lanes, open_with }
 import ../rules/kits { Kit }
 import ../rules/samples { quintet }
@@ -88,4 +88,24 @@ test "a variation of the reserved hook waits for the peak, while it has the same
   // With a note of its own, it's another tune.
   tab.press_in(css("#grid"), "enter")
   expect lanes(tab)[8][..11].has('#')
+}
+
+// Gives the opening song's Big chorus a variation that lacks its last note.
+fn open_with_another_ending() -> BrowserTab {
+  tab = open_tab("/")
+  tab.click("Edit Big chorus")
+  tab.click("Make a variation")
+  notes = tab.count(css(".note"))
+  tab.point_at(css("#grid"), 62.5, 6.5)
+  tab.pointer_down()
+  tab.pointer_up()
+  expect tab.value("Name") == "Big chorus 2" and tab.count(css(".note")) == notes - 1
+  tab
+}
+
+test "another ending for the reserved hook doesn't give it away" {
+  set_time_limit(120s)
+  tab = open_with_another_ending()
+  expect lanes(tab)[8][..11] == "..........."
+  expect lanes(tab)[7][..12] == "...........#"
 }
