@@ -65,6 +65,7 @@ pub data SongSeed {
   loops: List<LoopSeed>,
   rivals: List<(Slot, Slot)>,
   reserved: Slot?,
+  ticked: List<Slot>,
   strokes: List<(Spot, Spot)>,
 }
 
@@ -81,6 +82,7 @@ pub fn SongSeed.song(self) -> Song {
   }
 
   for seed in @loops { song.put(seed.part()) }
+  song.ticked = @ticked.filter(slot => song.find(slot)?.role() == :hook)
   for (from, to) in @strokes { song.curve.draw(from, to) }
   song
 }

@@ -99,6 +99,13 @@ pub fn Score.of(song: Song) -> Score {
     }
   }
 
+  // A ticked hook has no note before then either, whether or not any hook is reserved.
+  claim every number, bar in result.bars {
+    every it in bar.played {
+      if song.ticked.has(it.slot) { number / phrase >= phrases.under(song, song.curve.summit()) }
+    }
+  }
+
   // The loops that are heard in a phrase are exactly those of its mix.
   claim every week, mix in result.mixes {
     every slot: Slot { is_heard(result, slot, week) == mix.has(slot) }

@@ -18,7 +18,8 @@ pub type PhraseBars = Int where it == 4 or it == 8
 pub type Tempo = Int where min_tempo <= it <= max_tempo
 
 // - `rivals`: pairs of loops that must never play together.
-// - `reserved`: the hook that's saved for the peak.
+// - `reserved`: the hook that's saved for the peak, which the page shows with a crown.
+// - `ticked`: the other hooks that are marked "Not before the peak".
 pub data Song is Json, Bytes {
   title: Name,
   curve: Curve,
@@ -29,6 +30,7 @@ pub data Song is Json, Bytes {
   loops: List<Loop> = [],
   rivals: List<(Slot, Slot)> = [],
   reserved: Slot? = none,
+  ticked: List<Slot> = [],
 } where have_own_slots(loops)
 
 fn have_own_slots(parts: [Loop]) -> Bool {
