@@ -90,7 +90,7 @@ fn expect_the_rules(song: Song, tracks: [Track]) {
   }
 
   peak = song.curve.summit() * song.bars / 192 / song.phrase_bars
-  has_more_than_the_hook = song.loops.any(part => part.has_notes() and not song.is_held_back(part))
+  has_loop_to_open_with = song.loops.any(part => part.has_notes() and not song.is_held_back(part))
   for week in 0..end.ceil_div(week_steps) {
     var heard = List<Int>()
     for index, part in song.loops {
@@ -105,7 +105,7 @@ fn expect_the_rules(song: Song, tracks: [Track]) {
     expect not song.rivals.any(
       ((one, other)) => one != other and heard.has(one) and heard.has(other)
     )
-    if has_more_than_the_hook { expect not heard.is_empty() }
+    if has_loop_to_open_with { expect not heard.is_empty() }
   }
 }
 

@@ -58,3 +58,13 @@ test "the reserved hook is in no sample before the peak, and is heard as soon as
   expect whole[..peak] == rest[..peak]
   expect whole[peak..peak + 40 * 4] != rest[peak..peak + 40 * 4]
 }
+
+test "a ticked hook is in no sample before the peak" {
+  set_time_limit(120s)
+  score = Score.of(Song { ..quintet([99, 100]), tempo: 180, reserved: none, ticked: [3, 4] })
+  var unhooked = copy score
+  for edit bar in unhooked.bars { bar.played.retain(it => it.slot < 3) }
+  (whole, rest) = (encode(score), encode(unhooked))
+  peak = 44 + 4 * bytes_per_bar
+  expect whole[..peak] == rest[..peak] and whole != rest
+}

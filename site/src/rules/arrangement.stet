@@ -41,7 +41,7 @@ pub fn arrange(song: Song) -> Arrangement {
   // Rivals never play together.
   claim every section in result.sections { keeps_rivals_apart(song, section.mix) }
 
-  // The reserved hook is never heard before the peak, and is always heard at it.
+  // No ticked hook is heard before the peak. Nor is the reserved one, which is always heard at it.
   claim result.peak == phrases.peak(song)
   claim if song.reserved is some(hook) {
     every index in 0..result.peak { not result.sections[index].mix.has(hook) }
@@ -57,6 +57,13 @@ pub fn arrange(song: Song) -> Arrangement {
   // Keeping those rules never leaves a hole in the song, if there's anything else to play.
   claim if has_everyday_loop(song) {
     every section in result.sections { is_audible(song, section.mix) }
+  }
+
+  // From the peak on, nothing has to wait.
+  claim if song.loops.any(part => part.has_notes()) {
+    every index in result.peak..result.sections.size {
+      is_audible(song, result.sections[index].mix)
+    }
   }
 
   meter = Meter(song)
@@ -78,6 +85,9 @@ fn vetted(song: Song, proposed: Mix, place: Place) -> Mix {
   claim if place == :before_peak { keeps_the_secret(song, result) }
   claim if place == :peak and song.peak_hook() is some(hook) { result.has(hook) }
   claim if has_everyday_loop(song) { is_audible(song, result) }
+  claim if place != :before_peak and song.loops.any(part => part.has_notes()) {
+    is_audible(song, result)
+  }
 
   mix = proposed.only_free(song, place)
   if mixes.holds_together(song, mix, place) { mix } else { mixes.simplest(song, place) }
@@ -99,16 +109,17 @@ spec fn keeps_rivals_apart(song: Song, mix: Mix) -> Bool {
   }
 }
 
-spec fn has_reserved_tune(song: Song, part: Loop) -> Bool {
-  any hook in song.loops { song.reserved == hook.slot and is_same_tune(part, hook) }
+spec fn has_to_wait(song: Song, part: Loop) -> Bool {
+  song.ticked.has(part.slot)
+    or any hook in song.loops { song.reserved == hook.slot and is_same_tune(part, hook) }
 }
 
 spec fn keeps_the_secret(song: Song, mix: Mix) -> Bool {
-  every part in song.loops { not (mix.has(part.slot) and has_reserved_tune(song, part)) }
+  every part in song.loops { not (mix.has(part.slot) and has_to_wait(song, part)) }
 }
 
 pub spec fn has_everyday_loop(song: Song) -> Bool {
-  any part in song.loops { part.has_notes() and not has_reserved_tune(song, part) }
+  any part in song.loops { part.has_notes() and not has_to_wait(song, part) }
 }
 
 spec fn is_audible(song: Song, mix: Mix) -> Bool {

@@ -1,5 +1,5 @@
 import ./energy
-import ./samples { SongSeed, quintet }
+import ./samples { SongSeed, quintet, stairs }
 
 fn lineups(song: Song) -> List<Text> {
   arrange(song).sections.map(section => {
@@ -109,4 +109,22 @@ test "a peak that has to be smaller than the week before it is drawn smaller" {
   // The pad has 135 points, and the verse has 120.
   expect lineups(song) == ["Pad", "Verse"]
   expect arrange(song).sections.map(section => section.level) == [100, 89]
+}
+
+test "a ticked hook waits for the peak, wherever that is and though no hook is reserved" {
+  var song = Song { ..quintet([99, 99, 100, 99]), reserved: none, ticked: [4] }
+  expect lineups(song).map(names => names.contains("Chorus")) == [false, false, true, true]
+  song.curve = stairs([99, 100, 99, 99])
+  expect lineups(song).map(names => names.contains("Chorus")) == [false, true, true, true]
+}
+
+test "a song whose loops all have to wait is silent until the peak" {
+  var song = Song { ..quintet([20, 100, 75]), ticked: [3] }
+  for slot in 0..3 { song.remove(slot) }
+  expect lineups(song) == ["", "Chorus", "Verse"]
+}
+
+test "from the peak on, a tick makes no difference to what may play" (seed: SongSeed) {
+  (song, place) = (seed.song(), each(Place.peak, Place.after_peak))
+  expect mixes.all_allowed(song, place) == mixes.all_allowed(Song { ..song, ticked: [] }, place)
 }

@@ -118,10 +118,17 @@ pub fn Score.of(song: Song) -> Score {
     }
   }
 
-  // No phrase is silent, if any loop has a tune that isn't the reserved one.
+  // No phrase is silent, if any loop that isn't ticked has a tune that isn't the reserved one.
   claim if has_everyday_loop(song) {
     every number in 0..song.bars {
       any slot: Slot { is_heard(result, slot, number / phrase) }
+    }
+  }
+
+  // Even if every loop has to wait, none is silent from the peak on.
+  claim if song.loops.any(part => part.has_notes()) {
+    every week in phrases.under(song, song.curve.summit())..result.mixes.size {
+      any slot: Slot { is_heard(result, slot, week) }
     }
   }
 

@@ -58,7 +58,7 @@ pub fn Song.free_slot(self) -> Slot? {
 // Adds a loop among those of its role, or replaces the one that has its slot.
 pub fn Song.put(edit self, take part: Loop) {
   claim @loops.has(old part)
-  claim @rivals == old @rivals and @reserved == old @reserved
+  claim @rivals == old @rivals and @reserved == old @reserved and @ticked == old @ticked
 
   // allow(slow-guard): A song has ten loops at most.
   if @loops.find_where(other => other.slot == part.slot) is some(index) {
@@ -69,8 +69,17 @@ pub fn Song.put(edit self, take part: Loop) {
   }
 }
 
-// Copies a loop into a free slot. The copy stands in for the original, so the two are rivals.
+// Copies a loop into a free slot. The copy stands in for the original, so the two are rivals, and
+// it's ticked if the original is reserved or ticked.
 pub fn Song.add_variation(edit self, original: Loop, slot: Slot) {
+  claim @ticked.has(slot) == (old @reserved == original.slot or (old @ticked).has(original.slot))
+  claim every other: Slot {
+    if other != slot { @ticked.has(other) == (old @ticked).has(other) }
+  }
+
+  claim @reserved == old @reserved
+
+  @set_ticked(slot, @reserved == original.slot or @ticked.has(original.slot))
   rivals = @loops.map(part => part.slot).filter(other => @are_rivals(original.slot, other))
   @put(Loop { ..original, slot, name: @unused_name(original.name) })
   @set_rivals(slot, original.slot, true)
@@ -97,7 +106,12 @@ pub fn Song.remove(edit self, slot: Slot) {
     @rivals.has(pair) == ((old @rivals).has(pair) and pair.0 != slot and pair.1 != slot)
   }
 
+  claim every other: Slot {
+    @ticked.has(other) == ((old @ticked).has(other) and other != slot)
+  }
+
   @loops.retain(part => part.slot != slot)
+  @set_ticked(slot, false)
   @rivals.retain(((one, other)) => one != slot and other != slot)
 
   // allow(slow-guard): A song has ten loops at most.
@@ -116,15 +130,26 @@ pub fn Song.set_rivals(edit self, one: Slot, other: Slot, are_rivals: Bool) {
     }
   }
 
-  claim @reserved == old @reserved
+  claim @reserved == old @reserved and @ticked == old @ticked
 
   @rivals.retain(pair => pair != (one, other) and pair != (other, one))
   if are_rivals { @rivals.push((one, other)) }
 }
 
-// The reserved hook has to wait for the peak, and so does any loop that would give its tune away.
+pub fn Song.set_ticked(edit self, slot: Slot, is_ticked: Bool) {
+  claim every other: Slot {
+    @ticked.has(other) == if other == slot { is_ticked } else { (old @ticked).has(other) }
+  }
+
+  claim identical(self, Song { ..old self, ticked: @ticked })
+
+  @ticked.retain(other => other != slot)
+  if is_ticked { @ticked.push(slot) }
+}
+
+// A ticked hook has to wait for the peak. So does the reserved one, and any loop with its tune.
 pub fn Song.is_held_back(self, part: Loop) -> Bool {
-  @loops.any(hook => @reserved == hook.slot and part.has_tune_of(hook))
+  @ticked.has(part.slot) or @loops.any(hook => @reserved == hook.slot and part.has_tune_of(hook))
 }
 
 // The reserved hook, unless it has no notes to play.

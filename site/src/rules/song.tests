@@ -27,3 +27,15 @@ test "a loop that's removed leaves nothing for the next one in its slot" {
   expect song.free_slot() == 0
   expect song.rivals == [(1, 2)] and song.reserved is none
 }
+
+test "a variation is ticked if its original is reserved or ticked" {
+  (original, ticked) = each<(Song, List<Slot>)>(
+    (trio(), []),
+    (Song { ..trio(), reserved: 0 }, [3]),
+    (Song { ..trio(), ticked: [0] }, [0, 3]),
+  )
+
+  var song = original
+  song.add_variation(copy song.loops[2], 3)
+  expect song.ticked == ticked
+}

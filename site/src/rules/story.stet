@@ -76,6 +76,8 @@ pub fn terms(song: Song, part: Loop) -> Text {
   var text = "{part.role().label}."
   if song.reserved == part.slot {
     text.add(" Saved for the peak.")
+  } else if song.ticked.has(part.slot) {
+    text.add(" It waits for the peak.")
   } else if part.has_notes() and song.is_held_back(part) {
     text.add(" It has the saved hook's tune, so it waits for the peak too.")
   }

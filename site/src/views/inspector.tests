@@ -2,6 +2,7 @@ import test_tabs { BrowserTab, css, open_tab }
 import ../pages { lanes, open_with }
 import ../rules/kits { Kit }
 import ../rules/samples { quintet }
+import ../rules/song { Song }
 
 with test_tabs
 
@@ -74,10 +75,11 @@ test "every loop can be removed, and Undo brings one back" {
   expect tab.value("Name") == "Chorus" and tab.is_checked("Save this hook for the peak")
 }
 
-test "a variation of the reserved hook waits for the peak, while it has the same tune" {
-  tab = open_with(Kit.synth_pop.song())
-  tab.click("Edit Big chorus")
-  tab.click("Make a variation")
+test "an unticked copy of the reserved hook waits for the peak, while it has the same tune" {
+  var song = Kit.synth_pop.song()
+  song.add_variation(copy song.loops[7], 8)
+  tab = open_with(Song { ..song, ticked: [] })
+  tab.click("Edit Big chorus 2")
   expect tab.texts(css(".lane button"))[8] == "Big chorus 2"
   expect tab.has_text(css("#career"), "in week 12 of 16")
   expect lanes(tab)[8].starts_with(".".repeat(11))
