@@ -13,8 +13,17 @@ pub fn unpack(packed: Str) -> Song? {
     found.rivals.size <= 45 and every part in found.loops { part.notes.size <= 960 }
   }
 
+  // Each tick has a box that can clear it, so none is left for a later loop to inherit.
+  claim if result is some(found) {
+    found.ticked.size <= 10 and every slot in found.ticked {
+      found.reserved != slot
+        and any part in found.loops { part.slot == slot and part.role() == :hook }
+    }
+  }
+
   song = try bytes.try_decode<Song>(try codec.from_base64_exact(packed, codec.base64_url_safe))
   if song.rivals.size > max_loops * (max_loops - 1) / 2 { return none }
+  if song.ticked.size > max_loops { return none }
   if song.loops.all(has_tidy_notes) and names_only_its_own_loops(song) { song } else { none }
 }
 
@@ -25,6 +34,10 @@ fn has_tidy_notes(part: Loop) -> Bool {
 
 fn names_only_its_own_loops(song: Song) -> Bool {
   if song.reserved is some(slot) and song.find(slot)?.role() != :hook { return false }
+  if song.ticked.any(slot => song.reserved == slot or song.find(slot)?.role() != :hook) {
+    return false
+  }
+
   song.rivals.all(
     ((one, other)) => one != other and song.find(one) is not none and song.find(other) is not none
   )

@@ -1,4 +1,5 @@
 import ./kits { Kit }
+import ./loops { Slot }
 
 test "a song comes back from its link unchanged" {
   song = Kit.all[each(0..4)].song()
@@ -34,4 +35,16 @@ test "a link holds ten loops that are all rivals" {
   }
 
   expect song.rivals.size == 45 and unpack(pack(song)) == song
+}
+
+test "a link holds a tick on each of ten hooks" {
+  var song = Song { ..Kit.synth_pop.song(), rivals: [], reserved: none }
+  song.loops = List.filled_by(10, slot => Loop { slot, name: "", instrument: :lead })
+  for slot in 0..10 { song.set_ticked(slot, true) }
+  expect song.ticked.size == 10 and unpack(pack(song)) == song
+}
+
+test "a link can't tick the drums, the reserved hook, a missing loop, or one hook without end" {
+  ticked = each<List<Slot>>([0], [7], [9], List.filled(1000, 6))
+  expect unpack(pack(Song { ..Kit.synth_pop.song(), ticked })) is none
 }
