@@ -47,6 +47,14 @@ pub fn lanes(tab: BrowserTab) -> List<Text> {
   })
 }
 
+// The hooks whose "Not before the peak" is ticked. It opens each hook in the editor to find out.
+pub fn ticks(tab: BrowserTab) -> List<Text> {
+  tab.texts(css(".lane.role-hook button")).filter(name => {
+    tab.click("Edit {name}")
+    tab.is_visible("Not before the peak") and tab.is_checked("Not before the peak")
+  })
+}
+
 // Presses on the chart at one point and level, and drags to another without letting go.
 pub fn drag_line(tab: BrowserTab, from: (Int, Int), to: (Int, Int)) {
   tab.point_at(css("#curve"), F64(from.0), F64(100 - from.1))

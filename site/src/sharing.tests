@@ -1,5 +1,5 @@
 import test_tabs { css, open_tab }
-import ./pages { lanes, open_with, positions }
+import ./pages { lanes, open_with, positions, ticks }
 import ./rules/samples { quintet }
 
 with test_tabs
@@ -57,11 +57,12 @@ test "a song that an earlier version saved or shared is arranged as it was" {
 
   expect positions(tab) == "81 68 68 52 30 30 52 52 52 68 47 1 1 13 52 78"
   expect lanes(tab)[6..8] == ["...######.......", "...........###.."]
-  expect tab.count(css(".toast")) == 0
+  expect tab.count(css(".toast")) == 0 and ticks(tab).is_empty()
 }
 
 test "a variation that an earlier version shared still plays where it did" {
   tab = open_tab("/#{variation_link}")
   expect positions(tab) == "81 68 68 52 30 29 51 51 51 68 47 1 1 13 52 78"
   expect lanes(tab)[6..9] == ["...##...........", "...........###..", ".....####......."]
+  expect ticks(tab).is_empty()
 }

@@ -129,3 +129,15 @@ test "an undo that brings back another kit starts the week again, though it uses
   tab.click("Undo")
   expect clock(tab).starts_with("Bar 9 of 80")
 }
+
+test "ticking a hook while it plays before the peak starts the week again without it"
+    with Monitor = Metronome() {
+  set_time_limit(120s)
+  tab = open_with(Kit.synth_pop.song())
+  tab.set_frame_rate(5)
+  for label in ["Edit Verse tune", "Play from week 4"] { tab.click(label) }
+  wait(2500ms)
+  expect clock(tab).starts_with("Bar 14 of 64") and tab.count(css("#needle")) == 1
+  tab.click("Not before the peak")
+  expect clock(tab).starts_with("Bar 13 of 64") and tab.count(css("#needle")) == 0
+}

@@ -147,6 +147,25 @@ pub fn Song.set_ticked(edit self, slot: Slot, is_ticked: Bool) {
   if is_ticked { @ticked.push(slot) }
 }
 
+// Moves the crown to a hook. If that was ticked, its tick goes to the hook that had the crown.
+pub fn Song.reserve(edit self, slot: Slot) {
+  claim @reserved == slot and not @ticked.has(slot)
+  claim every other: Slot {
+    if other != slot {
+      @ticked.has(other)
+        == ((old @ticked).has(other) or (old @reserved == other and (old @ticked).has(slot)))
+    }
+  }
+
+  claim @loops == old @loops and @rivals == old @rivals
+
+  if @ticked.has(slot) and @reserved is some(former) { @set_ticked(former, true) }
+  @set_ticked(slot, false)
+
+  // allow(slow-guard): A song has ten loops at most.
+  @reserved = slot
+}
+
 // A ticked hook has to wait for the peak. So does the reserved one, and any loop with its tune.
 pub fn Song.is_held_back(self, part: Loop) -> Bool {
   @ticked.has(part.slot) or @loops.any(hook => @reserved == hook.slot and part.has_tune_of(hook))

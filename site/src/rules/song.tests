@@ -39,3 +39,9 @@ test "a variation is ticked if its original is reserved or ticked" {
   song.add_variation(copy song.loops[2], 3)
   expect song.ticked == ticked
 }
+
+test "crowning a ticked hook ticks no other if none had the crown" {
+  var song = Song { ..trio(), ticked: [0] }
+  song.reserve(0)
+  expect song.reserved == 0 and song.ticked.is_empty()
+}

@@ -2,7 +2,7 @@
 
 .fields { display: grid; grid-template-columns: minmax(0, 1fr) 104px; }
 
-fieldset { display: flex; flex-flow: row wrap; gap: 5px; min-width: 0; margin: 0; padding: 0; border: 0; }
+fieldset, .waiting { display: flex; flex-flow: row wrap; gap: 5px; min-width: 0; margin: 0; padding: 0; border: 0; }
 legend { margin-bottom: 5px; padding: 0; }
 
 .chip {

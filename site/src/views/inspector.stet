@@ -9,17 +9,7 @@ pub view Inspector(part: Loop) {
   <div class="inspector">
     <Sound part={part}/>
     <Rivals part={part}/>
-    if part.role() == :hook {
-      <label class="chip is-reserved">
-        <input
-          type="checkbox"
-          checked={studio.song.reserved == part.slot}
-          on.change={reserve(part.slot, checked)}
-        />
-        <Icon name={icons.crown}/>
-        "Save this hook for the peak"
-      </label>
-    }
+    if part.role() == :hook { <Waiting slot={part.slot}/> }
     <div class="row actions">
       <button
         class="small"
@@ -97,10 +87,35 @@ view Rivals(part: Loop) {
   </fieldset>
 }
 
+view Waiting(slot: Slot) {
+  <div class="waiting">
+    <label class="chip is-reserved">
+      <input
+        type="checkbox"
+        checked={studio.song.reserved == slot}
+        on.change={reserve(slot, checked)}
+      />
+      <Icon name={icons.crown}/>
+      "Save this hook for the peak"
+    </label>
+    if studio.song.reserved != slot {
+      <label class="chip">
+        <input
+          type="checkbox"
+          checked={studio.song.ticked.has(slot)}
+          on.change={studio.change(song => song.set_ticked(slot, checked))}
+        />
+        <Icon name={icons.hourglass}/>
+        "Not before the peak"
+      </label>
+    }
+  </div>
+}
+
 fn update(part: Loop) { studio.change(song => song.put(part)) }
 
 fn reserve(slot: Slot, is_reserved: Bool) {
-  studio.change(song => song.reserved = if is_reserved { slot } else { none })
+  studio.change(song => if is_reserved { song.reserve(slot) } else { song.reserved = none })
 }
 
 // The second click of a double click would remove the loop that has just taken this one's place.

@@ -1,5 +1,5 @@
 import test_tabs { BrowserTab, css, open_tab }
-import ../pages { lanes, open_with }
+import ../pages { lanes, open_with, positions, ticks }
 import ../rules/kits { Kit }
 import ../rules/samples { quintet }
 import ../rules/song { Song }
@@ -24,7 +24,7 @@ test "saving another hook for the peak frees the first" {
   tab.click("Save this hook for the peak")
   expect lanes(tab)[3] == "...#"
   tab.click("Edit Chorus")
-  expect not tab.is_checked("Save this hook for the peak")
+  expect not tab.is_checked("Save this hook for the peak") and ticks(tab).is_empty()
 }
 
 test "a longer loop measures the same, and a higher one measures more" {
@@ -105,9 +105,70 @@ fn open_with_another_ending() -> BrowserTab {
   tab
 }
 
-test "another ending for the reserved hook doesn't give it away" {
+fn expect_the_ending_to_wait(tab: BrowserTab) {
+  drawn = lanes(tab)
+  expect drawn[8][..11] == "..........." and drawn[7][..12] == "...........#"
+  expect ticks(tab) == ["Big chorus 2"]
+}
+
+test "another ending for the reserved hook doesn't give it away, after a reload or from a link" {
   set_time_limit(120s)
   tab = open_with_another_ending()
-  expect lanes(tab)[8][..11] == "..........."
-  expect lanes(tab)[7][..12] == "...........#"
+  expect_the_ending_to_wait(tab)
+  tab.reload()
+  expect_the_ending_to_wait(tab)
+  tab.click("Share")
+  address = tab.copied() else ""
+  expect_the_ending_to_wait(open_tab("/#{address.cut('#').1 else ""}", browser: "friend"))
+}
+
+test "another ending plays early once it's unticked, and Undo brings the tick back" {
+  set_time_limit(120s)
+  tab = open_with_another_ending()
+  tab.click("Not before the peak")
+  expect lanes(tab)[8] == ".....####......."
+  tab.click("Undo")
+  expect_the_ending_to_wait(tab)
+}
+
+test "crowning a ticked hook swaps the two, as one change" {
+  set_time_limit(120s)
+  tab = open_with_another_ending()
+  tab.click("Save this hook for the peak")
+  expect not tab.is_visible("Not before the peak")
+  drawn = lanes(tab)
+  expect drawn[7][..11] == "..........." and drawn[8][..12] == "...........#"
+  expect ticks(tab) == ["Big chorus"]
+  tab.click("Undo")
+  expect_the_ending_to_wait(tab)
+}
+
+test "a ticked hook waits without a crown, wherever the peak goes" {
+  set_time_limit(120s)
+  tab = open_tab("/")
+  expect not tab.is_visible("Not before the peak")
+  for label in ["Edit Verse tune", "Not before the peak"] { tab.click(label) }
+  expect lanes(tab)[6..8].all(lane => lane[..11] == "...........")
+  for label in ["Edit Big chorus", "Save this hook for the peak"] { tab.click(label) }
+  expect ticks(tab) == ["Verse tune"] and lanes(tab)[6][..11] == "..........."
+  tab.click("Overnight smash")
+  expect tab.has_text(css("#career"), "in week 3 of 16") and lanes(tab)[6][..2] == ".."
+}
+
+test "if every loop waits, none plays until the peak, and a removed hook leaves no tick" {
+  set_time_limit(120s)
+  tab = open_with_another_ending()
+  for name in tab.texts(css(".lane button"))[..7] {
+    tab.click("Edit {name}")
+    tab.click("Remove")
+  }
+
+  drawn = lanes(tab)
+  expect drawn[0][..12] == "...........#" and drawn[1][..11] == "..........."
+  expect positions(tab).starts_with("– ".repeat(11) + "1 ") and tab.value("Bars") == "64"
+
+  // The new hooks take the lowest free slots, so the last of them has Big chorus 2's.
+  for label in ["Edit Big chorus 2", "Remove"] { tab.click(label) }
+  for _ in 0..8 { tab.click("Add a hook loop") }
+  expect ticks(tab).is_empty()
 }
