@@ -56,3 +56,15 @@ test "a week's tip gives its first bar and the wish, and not what was measured" 
   tab = open_with(quintet([30, 96]))
   expect tab.attribute("Play from week 2", "data-tip") == "Play from bar 5. You wished for No. 5."
 }
+
+test "a hook's lane and its tip say that it waits, while it's ticked" {
+  tab = open_with(quintet([30, 96]))
+  expect tab.count(css(".waits")) == 0
+  for label in ["Edit Verse", "Not before the peak"] { tab.click(label) }
+  expect tab.texts(css(".lane button:has(.waits)")) == ["Verse"]
+  expect tab.attribute("Edit Verse", "data-tip")
+    == "Hook. It waits for the peak. Never plays with Chorus."
+  tab.click("Not before the peak")
+  expect tab.count(css(".waits")) == 0
+  expect tab.attribute("Edit Verse", "data-tip") == "Hook. Never plays with Chorus."
+}

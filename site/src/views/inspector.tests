@@ -86,10 +86,11 @@ test "an unticked copy of the reserved hook waits for the peak, while it has the
   expect tab.attribute("Edit Big chorus 2", "data-tip")
     == "Hook. It has the saved hook's tune, so it waits for the peak too. "
       + "Never plays with Verse tune or Big chorus."
+  expect tab.texts(css(".lane button:has(.waits)")) == ["Big chorus 2"]
 
   // With a note of its own, it's another tune.
   tab.press_in(css("#grid"), "enter")
-  expect lanes(tab)[8][..11].has('#')
+  expect lanes(tab)[8][..11].has('#') and tab.count(css(".waits")) == 0
 }
 
 // Gives the opening song's Big chorus a variation that lacks its last note.

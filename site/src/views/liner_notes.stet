@@ -22,8 +22,8 @@ pub view LinerNotes() {
     <div>
       <h3>"Where the peak is"</h3>
       <p>
-        "It's the gold week, under the top of your line. The crowned hook waits for it. If you "
-        "reach the same height twice, it waits for the second time."
+        "It's the gold week, under the top of your line. The crowned hook waits for it, and so "
+        "does any with an hourglass. If you reach the same height twice, they wait for the second time."
       </p>
     </div>
     <div>
