@@ -4,17 +4,11 @@ Draw a song's excitement as a climb up the weekly chart, and the page arranges y
 
 It's written in Stet, whose pages are experimental, and has been tried only in Chromium. To run it, use `stet run --watch`, and open the address that it prints. If you host it, the sound needs https.
 
-## Questions for the owner
-
-1. **Should a near copy of the reserved hook wait for the peak?** An exact copy does. One that differs by a single note may play earlier, and a listener would still know it. The alternative is to let people save several hooks, and to save a variation along with its original.
-2. **May a rival ring into the next week?** The rules are about notes. A note that ends with its week is heard over the next one: at 120 beats a minute it has between half and all of its level for the first sixteenth, and a tenth or less after a beat. The alternative is to choke a loop and the reverb when its rival enters, which would sound abrupt.
-3. **In a short last week, may a loop be out of step with the chords?** One that begins with a rest skips ahead there, by up to three bars, so that it's heard. The alternative is to leave it out, and to move the peak back a week if it's the reserved hook.
-4. **Must the song outlast a browser's crash?** It's saved at every change, but a browser that's killed can lose up to a minute of those. Stet's `:unsent` storage would keep them, but saved songs would have to move there, and an older version of the page wouldn't find them.
-
 ## Using it
 
 - **Drag across the chart.** The columns show the arrangement's measured energy against your red line. Let go, and it plays from the first week that you touched. A week is one phrase.
-- **Click a loop's name** to write its notes, mark its rivals, or save a hook for the peak. **New** has three kits of loops and an empty one.
+- **Click a loop's name** to write its notes, mark its rivals, or save a hook for the peak, which gives it the crown. **New** has three kits of loops and an empty one.
+- **Tick "Not before the peak"** on any other hook that should wait too, and its lane gets an hourglass. From the peak week on it's an ordinary loop, which may play and needn't. A variation of the crowned hook, or of a ticked one, starts out ticked. Crowning a ticked hook swaps the two.
 - **WAV** and **MIDI** download the track, and **Share** copies a link that holds the whole song. The browser keeps one song between visits. Undo goes back 200 changes, and starts afresh after a reload or a change in another tab.
 - **With a keyboard,** Up and Down on a week's number move its wish. The arrows and Enter write notes on the grid, and Shift with Left or Right sets a note's length.
 
@@ -29,11 +23,12 @@ These are proved for every song, about the notes of its score. Playback, the WAV
 | A loop plays what was written. | Each note under a loop's name is one of that loop's own, on its instrument and its step, and as long as it was written unless the week ends first. | Which pitch a row stands for, how hard a note is struck, and that none is doubled. |
 | Rivals never play together. | No week has notes from two rivals. | |
 | The reserved hook is never heard before the peak. | It has no note before the week that's under the curve's highest point, and nor has any loop with the same tune. If it has any notes, at least one is played in that week, however short the week is. | That it's in no earlier sample of the WAV or of the live sound. |
-| The rules leave no holes. | If any loop has a tune that isn't the reserved one, a loop plays a note in every week. A single bar may still be empty. | |
+| A ticked hook is never heard before the peak. | It has no note before that same week, whether or not any hook is reserved. | That it's in no earlier sample of the WAV or note of the MIDI file, and that from the peak on its tick doesn't keep it out. |
+| The rules leave no holes. | If any loop that has notes doesn't have to wait, a loop plays a note in every week. If they all have to wait, one plays in every week from the peak on. A single bar may still be empty. | |
 | A fill comes before a big jump. | There's a fill before every measured climb of 18 places or more, and a crash after it. Nothing is added anywhere else, and what's added is only drums and noise, which begin and end in their bar. | The measurements, and the fill's pattern. |
 | An edit lets nobody in halfway through a week. | The player carries on only if the edited week has the same loops and ends on the same bar. Otherwise it goes to the start of a week. | That the page passes each edit to the player, and that a restart silences the old notes. |
 
-It's also proved that changing a loop, removing one, or marking two as rivals leaves the other rivalries and the reserved hook as they were, unless that hook is the one removed. And a song that's read from a link has at most 45 rivalries, and 960 notes in each loop. That the page's own links can be read is only tested.
+It's also proved that changing a loop, removing one, or marking two as rivals leaves the other rivalries, the reserved hook and the ticks as they were, except that a removed hook loses its crown or its tick. A variation is ticked just when its original is reserved or ticked. Crowning a hook clears its tick, and ticks the hook that had the crown only if it cleared one. And a song that's read from a link has at most 45 rivalries, 960 notes in each loop, and ten ticks, each on one of its own uncrowned hooks. That the page's own links can be read is only tested, as is that songs and links from before there were ticks still open, and are arranged as they were.
 
 The proofs are about calls that return, so they don't rule out a panic. That each note fits its loop's grid, and that no two loops share a slot, are checked at run time where they aren't proved, as when a song is read from a link or from storage.
 
@@ -48,15 +43,23 @@ All the rest is only tested: how closely the curve is followed, that every week 
 - **The peak** is the week under the highest point of the line. If the line climbs to that height twice, it's the later time. The hook enters in that week, and may come back afterward. A flat line peaks in week 1.
 - **A loop's energy** is 40 points, plus 10 for each note in an average bar, plus 20 for each octave that its average pitch is above C1. No. 1 is the fullest mix that the peak can have. If the hook's rivalries make that smaller than any loop that could play before it, No. 1 is the smallest such loop, and the peak is drawn below it.
 - **A fill** takes the bar before any measured climb of 18 places or more, and a crash follows it. It's laid over the loops, so no part leaves for it.
-- **A song** has 8 to 192 bars, in phrases of 4 or 8. If they don't divide, the last phrase is short. A loop whose first note would come too late for it skips the empty bars that it begins with, so that it's still heard.
+- **A song** has 8 to 192 bars, in phrases of 4 or 8. If they don't divide, the last phrase is short.
 - **A loop** has 1, 2 or 4 bars, and keeps to the song's scale. A song has up to ten.
-- **The rules are about notes.** A note's release and the reverb can ring briefly into the next week. "Hear it alone" isn't the song, so it plays the reserved hook at any time, as does writing one of its notes while nothing is playing.
-- **A copy of the reserved hook** waits for the peak too. That's any hook whose notes begin on the same rows and steps, whatever its sound, its octave or their lengths. Once a note is added, moved or removed, it's another tune, and may play earlier.
+- **"Hear it alone"** isn't the song, so it plays a reserved or ticked hook at any time, as does writing one of its notes while nothing is playing.
+- **A copy of the reserved hook** waits for the peak too, ticked or not, and has an hourglass. That's any hook whose notes begin on the same rows and steps, whatever its sound, its octave or their lengths. Once a note is added, moved or removed, it's another tune, and may play earlier unless it's ticked. A copy of a ticked hook waits only if it's ticked itself.
+- **If every loop with notes has to wait,** the song is silent until the peak, apart from the fill that leads into it.
 - **A loop that's edited** carries on in the middle of its week. It counts as the same loop if it keeps its slot, its role, and either its name or its notes. So Undo restarts the week when it brings back another kit.
 - **In the MIDI file,** if two chords overlap and share a pitch, the later strikes it again and holds it until both are over.
 - **If the browser suspends the sound,** the playhead waits for it.
 - **If the saved song can't be read,** the page opens with the first kit. The old text is kept in the browser's storage, under "song.unread".
 - **A week starts again** after a pause, or if an edit changes who plays in it or how long it is, so that nothing enters or leaves halfway through.
+
+## Limits
+
+- **A note's release and the reverb may ring into the next week,** even over a rival, since the rules are about notes. At 120 beats a minute, a note that ends with its week has between half and all of its level for the next sixteenth, and a tenth or less after a beat.
+- **A loop may skip its empty bars in a short last week.** If its first note would come too late, it skips ahead by up to three bars so that it's heard, and may be out of step with the chords.
+- **A browser that's killed may lose its latest changes,** up to a minute of them, though the song is saved at every change.
+- **A version of the page from before there were ticks** can't read today's links, and drops the ticks from a saved song.
 
 ## The code
 
