@@ -31,3 +31,36 @@ test "a saved song that's cut short gets a notice until that's dismissed, and it
   expect not tab.is_visible(notice) and tab.value("Tempo") == "99"
   expect tab.stored(:local, "song.unread") == text
 }
+
+test "the page shows the saved song or the notice, however the text is damaged and whenever" {
+  set_time_limit(240s)
+  whole = json.encode(quintet([30, 96]))
+  (text, is_readable) = each<(Text, Bool)>(
+    (whole, true),
+    ("", false),
+    ("null", false),
+    (whole.first_bytes(whole.size / 2), false),
+    (whole + "x", false),
+    (whole.replace(`"tempo":120`, `"tempo":999`), false),
+    (whole.replace(`"slot":1`, `"slot":0`), false),
+    (whole.replace(`"lead"`, `"banjo"`), false),
+  )
+
+  // The text is there as the page opens, or another tab writes it over a good song.
+  tab = open_with_text(each(text, whole))
+  if tab.stored(:local, "song") != text { tab.store(:local, "song", text) }
+  expect (tab.value("Title") == "Quintet") == is_readable
+
+  // Carrying on with the fresh song doesn't dismiss the notice.
+  change_tempo(tab)
+  expect tab.texts(css(".toast")).map(it => it.contains(notice))
+    == if is_readable { [] } else { [true] }
+  expect tab.stored(:local, "song.unread") == if is_readable { none } else { some(text) }
+}
+
+test "a first visit has no notice, and nor does the next" {
+  tab = open_tab("/")
+  expect tab.count(css(".toast")) == 0
+  tab.reload()
+  expect tab.count(css(".toast")) == 0
+}
