@@ -51,7 +51,7 @@ All the rest is only tested: how closely the curve is followed, that every week 
 - **A loop that's edited** carries on in the middle of its week. It counts as the same loop if it keeps its slot, its role, and either its name or its notes. So Undo restarts the week when it brings back another kit.
 - **In the MIDI file,** if two chords overlap and share a pitch, the later strikes it again and holds it until both are over.
 - **If the browser suspends the sound,** the playhead waits for it.
-- **If the saved song can't be read,** the page opens with the first kit. The old text is kept in the browser's storage, under "song.unread".
+- **If the saved song can't be read,** the page opens with the first kit, and a notice that stays until it's dismissed. The old text stays in the browser's storage, and moves to "song.unread" at the first change. Until then, each visit has the notice.
 - **A week starts again** after a pause, or if an edit changes who plays in it or how long it is, so that nothing enters or leaves halfway through.
 
 ## Limits

@@ -1,6 +1,7 @@
 // The song that's being worked on, and its history.
 import storage
 import extra/undo as history
+import widgets/toasts
 import ./rules/arrangement { arrange }
 import ./rules/kits { Kit }
 import ./rules/song { Song }
@@ -19,6 +20,18 @@ pub live track = arrange(@song)
 pub live is_dragging = @draft is not none
 pub live can_undo = @steps.can_undo()
 pub live can_redo = @steps.can_redo()
+
+// If another tab spoils the text, this one still has the song that it found, so nothing is lost.
+// Either way, the slot copies that text to "song.unread" at the next save.
+task report_unreadable {
+  run while @slot.is_unreadable and @slot.found is none
+
+  toasts.show(
+    "Your saved song couldn't be read, so this is a fresh one.",
+    kind: :warning,
+    duration: 0s,
+  )
+}
 
 // Makes a change, as one step for Undo. A drag goes on through it, since the press that begins a
 // drag is often what makes a field hand in its text.

@@ -46,15 +46,17 @@ test "the page shows the saved song or the notice, however the text is damaged a
     (whole.replace(`"lead"`, `"banjo"`), false),
   )
 
-  // The text is there as the page opens, or another tab writes it over a good song.
-  tab = open_with_text(each(text, whole))
-  if tab.stored(:local, "song") != text { tab.store(:local, "song", text) }
-  expect (tab.value("Title") == "Quintet") == is_readable
+  // The text is there as the page opens, or another tab writes it once the page has the song.
+  is_late = each(false, true)
+  tab = open_with_text(if is_late { whole } else { text })
+  if is_late { tab.store(:local, "song", text) }
+  has_song = is_readable or is_late
+  expect (tab.value("Title") == "Quintet") == has_song
 
   // Carrying on with the fresh song doesn't dismiss the notice.
   change_tempo(tab)
   expect tab.texts(css(".toast")).map(it => it.contains(notice))
-    == if is_readable { [] } else { [true] }
+    == if has_song { [] } else { [true] }
   expect tab.stored(:local, "song.unread") == if is_readable { none } else { some(text) }
 }
 
