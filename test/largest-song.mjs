@@ -1,6 +1,6 @@
 #!/usr/bin/env node
-// Clicks each career in the largest song, in Chromium, and counts the processor time that it takes.
-// That's compared with the same song with no crown, so a slow or busy machine makes no difference.
+// Clicks each career in the largest songs, in Chromium, and counts the processor time that it takes.
+// That's compared with a song where nothing waits, so a slow or busy machine makes little difference.
 import assert from "node:assert/strict";
 import { in_chromium } from "./chromium.mjs";
 
@@ -14,6 +14,19 @@ const song = {
   home_key: { tonic: 0, scale: "major" },
   loops: Array.from({ length: 10 }, (_, slot) => ({ slot, name: `Hook ${slot}`, instrument: "lead", bars: 4, notes: cells })),
   rivals: [],
+};
+
+// Each of these makes one of the rules look at as much as it can.
+const slots = song.loops.map((part) => part.slot);
+const hardest = {
+  "ten copies of the crowned hook": { ...song, reserved: 0 },
+  "hooks that differ in one late note": {
+    ...song,
+    loops: song.loops.map((part) => ({ ...part, notes: cells.toSpliced(959 - part.slot, 1) })),
+    reserved: 9,
+  },
+  "nine ticked hooks": { ...song, reserved: 0, ticked: slots.slice(1) },
+  "ten rivals": { ...song, reserved: 0, rivals: slots.flatMap((one) => slots.slice(0, one).map((other) => [one, other])) },
 };
 
 await in_chromium(async ({ call, evaluate, until, open, sessionId }) => {
@@ -37,6 +50,13 @@ await in_chromium(async ({ call, evaluate, until, open, sessionId }) => {
 
   await call("Performance.enable", {}, sessionId);
   const usual = await seconds_a_click(song);
-  const crowned = await seconds_a_click({ ...song, reserved: 0 });
-  assert.ok(crowned < 3 * usual, `a click takes ${crowned.toFixed(2)} s, and ${usual.toFixed(2)} s with no crown`);
+  assert.ok(usual < 2, `even when nothing waits, a click takes ${usual.toFixed(2)} s`);
+  const too_slow = [];
+  for (const [name, saved] of Object.entries(hardest)) {
+    const seconds = await seconds_a_click(saved);
+    console.log(`${name}: ${seconds.toFixed(2)} s, against ${usual.toFixed(2)} s`);
+    if (seconds > 3 * usual) too_slow.push(name);
+  }
+
+  assert.deepEqual(too_slow, []);
 });

@@ -1,6 +1,7 @@
 // A loop is a few bars of notes on a grid of sixteenths. `loop` is a keyword, so a value of this
 // type is called a `part` throughout.
 import bytes { Bytes }
+import cost
 import json { Json }
 import ./instruments { Instrument, Octave, Role }
 
@@ -84,6 +85,9 @@ spec fn begins_note(part: Loop, row: Int, step: Int) -> Bool {
 
 pub fn Loop.has_tune_of(self, other: Loop) -> Bool {
   claim result == is_same_tune(self, other)
+
+  // The arranger asks this of every loop in every week, so it can't search for each note in turn.
+  claim cost.steps() <= 4 * (@notes.size + other.notes.size) + 500
 
   @role() == other.role() and @is_doubled_by(other) and other.is_doubled_by(self)
 }
