@@ -89,28 +89,27 @@ pub fn Loop.has_tune_of(self, other: Loop) -> Bool {
   // The arranger asks this of every loop in every week, so it can't search for each note in turn.
   claim cost.steps() <= 4 * (@notes.size + other.notes.size) + 500
 
-  @role() == other.role() and @is_doubled_by(other) and other.is_doubled_by(self)
-}
-
-// Whether the other loop strikes every one of this loop's notes, each time that it comes round.
-fn Loop.is_doubled_by(self, other: Loop) -> Bool {
-  claim result == every row: Size {
-    every step in 0..longest_loop {
-      if @strikes(row, step) { other.strikes(row, step) }
-    }
-  }
-
+  if @role() != other.role() { return false }
+  (own, others) = (@rows_struck(), other.rows_struck())
   for step in 0..longest_loop {
-    if @notes.any(note => note.step == step % @steps() and not other.strikes(note.row, step)) {
-      return false
-    }
+    if own[step % @steps()] != others[step % other.steps()] { return false }
   }
 
   true
 }
 
-fn Loop.strikes(self, row: Size, step: Size) -> Bool {
-  @notes.any(note => note.row == row and note.step == step % @steps())
+// For each of the loop's steps, the rows where a note begins. Bit n stands for row n.
+fn Loop.rows_struck(self) -> List<u16> {
+  claim result.size == @steps()
+  claim every step, rows in result {
+    every row in 0..16 {
+      ((rows >> row) & 1 == 1) == any note in @notes { note.row == row and note.step == step }
+    }
+  }
+
+  var struck = List.filled(@steps(), u16(0))
+  for note in @notes { struck[note.step] |= u16(1) << note.row }
+  struck
 }
 
 pub fn Loop.note_at(self, row: Size, step: Size) -> Note? {
