@@ -25,3 +25,14 @@ test "nothing that's done at random breaks the page" {
   tab.set_frame_rate(2)
   tab.run_random_steps(80)
 }
+
+test "all five careers can be read whole on a phone" {
+  tab = open_tab("/")
+  tab.resize(390, 800)
+  row = tab.bounding_box(css(".careers"))
+  careers = tab.bounding_boxes(css(".careers button"))
+  expect careers.size == 5 and row.x + row.width <= 390.0
+  for box in careers {
+    expect row.x <= box.x and box.x + box.width <= row.x + row.width
+  }
+}
