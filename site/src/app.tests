@@ -36,3 +36,19 @@ test "all five careers can be read whole on a phone" {
     expect row.x <= box.x and box.x + box.width <= row.x + row.width
   }
 }
+
+test "at any width, every control is inside the window, and no group of them scrolls sideways" {
+  set_time_limit(240s)
+  tab = open_tab("/")
+  for label in ["Edit Big chorus", "Make a variation"] { tab.click(label) }
+  for width in [320, 360, 390, 430, 620, 760, 761, 1280] {
+    tab.resize(width, 800)
+    for box in tab.bounding_boxes(css("main :is(button, input, select, label)")) {
+      expect 0.0 <= box.x and box.x + box.width <= F64(width)
+    }
+
+    for group in [".toolbar", ".controls", ".careers", ".ruler", ".lanes", ".inspector"] {
+      expect not tab.overflows_horizontally(css(group))
+    }
+  }
+}
