@@ -20,7 +20,7 @@ svg { flex: none; width: 30px; overflow: visible; }
 polyline { fill: none; stroke: var(--pen); stroke-linejoin: round; stroke-width: 12; }
 
 @media (max-width: 760px) {
-  .careers { flex-direction: row; align-items: center; justify-content: start; margin: 4px 0; overflow-x: auto; }
+  .careers { flex-flow: row wrap; align-items: center; justify-content: start; margin: 4px 0; }
   .caption { display: none; }
-  button { flex: none; }
+  button { flex: 1 0 auto; }
 }
