@@ -168,6 +168,9 @@ test "if every loop waits, none plays until the peak, and a removed hook leaves 
   expect drawn[0][..12] == "...........#" and drawn[1][..11] == "..........."
   expect positions(tab).starts_with("– ".repeat(11) + "1 ") and tab.value("Bars") == "64"
 
+  // The jump from silence still gets its fill.
+  expect drawn[2][..11] == "..........#"
+
   // The new hooks take the lowest free slots, so the last of them has Big chorus 2's.
   for label in ["Edit Big chorus 2", "Remove"] { tab.click(label) }
   for _ in 0..8 { tab.click("Add a hook loop") }
