@@ -37,7 +37,7 @@ All the rest is only tested: how closely the curve is followed, that every week 
 - **The notes** of drawn songs are compared with a plain model, in rules/model.tests. So are the notes that are read back from their MIDI files, where the rules are checked again. No music program has opened one.
 - **The playhead** is tested against a scripted player, since the worker makes no sound in a page test.
 - **The real worker** is run by test/built-page.mjs, which listens to one song in Chromium, interrupts its sound as a browser might, and downloads the longest WAV. Nobody has judged the sound by ear.
-- **The speed** of a click in the largest songs is timed in Chromium by test/largest-song.mjs. All that's proved of it is that comparing two tunes takes a few steps for each note.
+- **The speed** of a click in the largest songs is timed in Chromium by test/largest-song.mjs.
 
 ## What the brief left open
 

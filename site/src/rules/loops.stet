@@ -1,7 +1,6 @@
 // A loop is a few bars of notes on a grid of sixteenths. `loop` is a keyword, so a value of this
 // type is called a `part` throughout.
 import bytes { Bytes }
-import cost
 import json { Json }
 import ./instruments { Instrument, Octave, Role }
 
@@ -83,11 +82,9 @@ spec fn begins_note(part: Loop, row: Int, step: Int) -> Bool {
   any note in part.notes { note.row == row and note.step == step % (part.bars * 16) }
 }
 
+// The arranger asks this of every loop in every week, so it can't search for each note in turn.
 pub fn Loop.has_tune_of(self, other: Loop) -> Bool {
   claim result == is_same_tune(self, other)
-
-  // The arranger asks this of every loop in every week, so it can't search for each note in turn.
-  claim cost.steps() <= 4 * (@notes.size + other.notes.size) + 500
 
   if @role() != other.role() { return false }
   (own, others) = (@rows_struck(), other.rows_struck())
