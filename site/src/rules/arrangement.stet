@@ -59,7 +59,7 @@ pub fn arrange(song: Song) -> Arrangement {
     every section in result.sections { is_audible(song, section.mix) }
   }
 
-  // From the peak on, nothing has to wait.
+  // Even if every loop has to wait, there's no hole from the peak on.
   claim if song.loops.any(part => part.has_notes()) {
     every index in result.peak..result.sections.size {
       is_audible(song, result.sections[index].mix)

@@ -14,7 +14,8 @@ pub view Lanes() {
 
 view Lane(part: Loop) {
   live is_reserved = studio.song.reserved == part.slot
-  live is_waiting = studio.song.ticked.has(part.slot) or (part.has_notes() and studio.song.is_held_back(part))
+  live is_waiting =
+    studio.song.ticked.has(part.slot) or (part.has_notes() and studio.song.is_held_back(part))
   live has_rival = studio.song.loops.any(other => studio.song.are_rivals(part.slot, other.slot))
 
   <li class="lane role-{part.role().name}" class.is-reserved={@is_reserved}>
