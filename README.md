@@ -12,6 +12,28 @@ It's written in Stet, whose pages are experimental, and has been tried only in C
 - **WAV** and **MIDI** download the track, and **Share** copies a link that holds the whole song. The browser keeps one song between visits. Undo goes back 200 changes, and starts afresh after a reload or a change in another tab.
 - **With a keyboard,** Up and Down on a week's number move its wish. The arrows and Enter write notes on the grid, and Shift with Left or Right sets a note's length.
 
+## Marks
+
+Marks overrule the arranger. Each week of a loop's lane can have one: a **pinned** loop plays in that week, and one that's **kept out** doesn't. The arranger chooses the unmarked loops to follow the line. If marks leave a week with nothing that may play, it's silent, though a fill may still lead out of it.
+
+- **Choose Pin or Keep out** under the lanes. A click on a week gives that mark, or clears it if it's there already. A drag along a lane gives or clears in every week that it crosses, as its first week decides. A finger does the same, and a swipe up or down scrolls. With a keyboard, the arrows move about the lanes and Enter marks.
+- **Keep this week** pins every loop that plays in the playhead's week, and keeps the others out of it. **Clear marks** removes them all. Each of these, and each drag, is one step for Undo, and none starts the song.
+- **The old rules come first,** so these marks, and no others, are **set aside**. Such a mark has no effect, but it stays, and counts again as soon as it can. The page counts them under the lanes, and gives each one's reason.
+  1. A pin on a loop with no notes.
+  2. A pin before the peak on a hook that has to wait.
+  3. In the peak week, if the crowned hook has notes, a mark that keeps it out, or a pin on its rival.
+  4. Of a week's other pins, taken from newest to oldest, each whose rival's pin has already been honored.
+- **Marks never move the peak.** No. 1 is as it would be without them, unless they force more energy than that on some week. Then the most that they force on any week is No. 1.
+- **Marks stay with their bars** when the line, Bars or Phrase changes. An eight-bar week obeys the marks of its first four bars, and marking or clearing it covers all eight. Marks beyond the song's end do nothing, and come back if it's lengthened.
+- **They're saved, and travel in links,** with which pin is newer. A removed loop takes its marks with it. A new loop, a variation and a new kit have none.
+
+The ticket for marks left these open:
+
+- **A drag that clears** passes over the weeks that have the other kind of mark. One that gives replaces any mark, and a pin that it crosses becomes the newest.
+- **Thinning out the peak doesn't flatten the song.** The other weeks are held under the level that the peak would have without its marks, so they still follow the line, and may stand above it.
+- **Keeping loops out can force energy too,** since a week isn't left silent while any loop may play. It forces that of the smallest loop that's left.
+- **Marking a short last week** covers only the bars that the song has, so it leaves alone the marks beyond the end. Those aren't counted as set aside, and "Clear marks" removes them too.
+
 ## The rules
 
 These are proved for every song, about the notes of its score. Playback, the WAV and the MIDI file all come from that score.
