@@ -44,6 +44,8 @@ test "a new kit stops the old song, and Undo brings that back" {
 const opening_text: Str = embed "golden/opening.json"
 const opening_link: Str = embed "golden/opening.link"
 const variation_link: Str = embed "golden/variation.link"
+const ticked_text: Str = embed "golden/ticked.json"
+const ticked_link: Str = embed "golden/ticked.link"
 
 test "a song that an earlier version saved or shared is arranged as it was" {
   tab = open_with(quintet([30, 96]))
@@ -65,4 +67,18 @@ test "a variation that an earlier version shared still plays where it did" {
   expect positions(tab) == "81 68 68 52 30 29 51 51 51 68 47 1 1 13 52 78"
   expect lanes(tab)[6..9] == ["...##...........", "...........###..", ".....####......."]
   expect ticks(tab).is_empty()
+}
+
+test "a song that was saved or shared with a tick, before there were marks, still has it" {
+  tab = open_with(quintet([30, 96]))
+  if each(true, false) {
+    tab.store(:local, "song", ticked_text)
+    tab.reload()
+  } else {
+    tab.visit("/#{ticked_link}")
+    tab.click("Replace")
+  }
+
+  expect positions(tab) == "81 68 62 52 31 31 52 52 52 74 52 1 1 13 52 78"
+  expect tab.count(css(".toast")) == 0 and ticks(tab) == ["Verse tune"]
 }

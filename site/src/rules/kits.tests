@@ -28,3 +28,30 @@ test "a long quiet stretch doesn't flicker between two loops that measure alike"
   quiet = arrange(Song { ..Kit.synth_pop.song(), curve: stairs([12, 100]) }).sections[..8]
   expect quiet.all(section => section.mix == quiet[0].mix)
 }
+
+// A line for each kit, career and phrase, as it comes, with a rival for the crowned hook, and with
+// a tick in place of the crown. Each week is its mix and its level.
+fn all_arrangements() -> List<Text> {
+  var lines = List<Text>()
+  for kit in [Kit.synth_pop, Kit.bedroom_soul, Kit.house] {
+    for career in Career.all {
+      for phrase_bars in [4, 8] {
+        usual = Song { ..kit.song(), curve: career.curve(), phrase_bars }
+        hook = usual.reserved else panic("each kit has a crowned hook")
+        with_rival = Song { ..usual, rivals: usual.rivals + [(1, hook)] }
+        for song in [usual, with_rival, Song { ..usual, reserved: none, ticked: [hook] }] {
+          lines.push(arrange(song).sections.map(it => "{it.mix.bits}:{it.level}").join(" "))
+        }
+      }
+    }
+  }
+
+  lines
+}
+
+// The last version without marks wrote this. Don't write it afresh.
+const recorded: Str = embed "../golden/arrangements.txt"
+
+test "a song with no marks is arranged as it was before there were any" {
+  expect all_arrangements() == recorded.lines().map(line => copy line)
+}
