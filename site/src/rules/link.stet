@@ -21,6 +21,13 @@ pub fn unpack(packed: Str) -> Song? {
     }
   }
 
+  // Nor is any mark.
+  claim if result is some(found) {
+    found.marks.size <= 480 and every mark in found.marks {
+      any part in found.loops { part.slot == mark.slot }
+    }
+  }
+
   song = try bytes.try_decode<Song>(try codec.from_base64_exact(packed, codec.base64_url_safe))
   if song.rivals.size > max_loops * (max_loops - 1) / 2 { return none }
   if song.ticked.size > max_loops { return none }
@@ -38,6 +45,7 @@ fn names_only_its_own_loops(song: Song) -> Bool {
     return false
   }
 
+  if song.marks.any(mark => song.find(mark.slot) is none) { return false }
   song.rivals.all(
     ((one, other)) => one != other and song.find(one) is not none and song.find(other) is not none
   )

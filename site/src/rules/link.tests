@@ -1,5 +1,6 @@
 import ./kits { Kit }
 import ./loops { Slot }
+import ./marks { Mark }
 
 test "a song comes back from its link unchanged" {
   song = Kit.all[each(0..4)].song()
@@ -47,4 +48,38 @@ test "a link holds a tick on each of ten hooks" {
 test "a link can't tick the drums, the reserved hook, a missing loop, or one hook without end" {
   ticked = each<List<Slot>>([0], [7], [9], List.filled(1000, 6))
   expect unpack(pack(Song { ..Kit.synth_pop.song(), ticked })) is none
+}
+
+test "a link holds a mark in every cell of the longest song, in the order that they were given" {
+  var song = Song { ..Kit.synth_pop.song(), bars: 192 }
+  for slot in 8..10 { song.add_variation(copy song.loops[0], slot) }
+  for cell in 0..480 {
+    shuffled = cell * 7 % 480
+    song.set_mark(shuffled % 10, shuffled / 10, if cell % 3 == 0 { :kept_out } else { :pinned })
+  }
+
+  expect song.marks.size == 480 and unpack(pack(song)) == song
+  expect pack(song).size < 8000
+}
+
+test "a link can't mark a missing loop, or mark one cell twice" {
+  song = Kit.synth_pop.song()
+  expect unpack(pack(Song { ..song, marks: [Mark { slot: 9, block: 0, kind: :pinned }] })) is none
+
+  // No song can have two marks in a cell, so the second is moved there in the link's bytes.
+  with_second_in = [41, 42].map(block => {
+    marks: List<Mark> = [
+      Mark { slot: 0, block: 40, kind: :pinned },
+      Mark { slot: 0, block, kind: :kept_out },
+    ]
+    bytes.encode(Song { ..song, marks })
+  })
+
+  var forged = copy with_second_in[0]
+  for index, byte in with_second_in[1] {
+    if forged[index] != byte { forged[index] -= 1 }
+  }
+
+  expect unpack(codec.base64_url(with_second_in[0])) is not none
+  expect unpack(codec.base64_url(forged)) is none
 }

@@ -4,6 +4,7 @@ import json { Json }
 import ./curve { Curve }
 import ./harmony { Key }
 import ./loops { Loop, Name, Slot, max_loops, max_name_bytes, steps_per_bar }
+import ./marks { Mark, MarkKind, Marks, bars_per_block }
 
 pub const min_bars = 8
 
@@ -20,6 +21,7 @@ pub type Tempo = Int where min_tempo <= it <= max_tempo
 // - `rivals`: pairs of loops that must never play together.
 // - `reserved`: the hook that's saved for the peak, which the page shows with a crown.
 // - `ticked`: the other hooks that are marked "Not before the peak".
+// - `marks`: where loops are pinned or kept out, even beyond the song's end.
 pub data Song is Json, Bytes {
   title: Name,
   curve: Curve,
@@ -31,6 +33,7 @@ pub data Song is Json, Bytes {
   rivals: List<(Slot, Slot)> = [],
   reserved: Slot? = none,
   ticked: List<Slot> = [],
+  marks: Marks = [],
 } where have_own_slots(loops)
 
 fn have_own_slots(parts: [Loop]) -> Bool {
@@ -59,6 +62,7 @@ pub fn Song.free_slot(self) -> Slot? {
 pub fn Song.put(edit self, take part: Loop) {
   claim @loops.has(old part)
   claim @rivals == old @rivals and @reserved == old @reserved and @ticked == old @ticked
+  claim @marks == old @marks
 
   // allow(slow-guard): A song has ten loops at most.
   if @loops.find_where(other => other.slot == part.slot) is some(index) {
@@ -77,7 +81,7 @@ pub fn Song.add_variation(edit self, original: Loop, slot: Slot) {
     if other != slot { @ticked.has(other) == (old @ticked).has(other) }
   }
 
-  claim @reserved == old @reserved
+  claim @reserved == old @reserved and @marks == old @marks
 
   @set_ticked(slot, @reserved == original.slot or @ticked.has(original.slot))
   rivals = @loops.map(part => part.slot).filter(other => @are_rivals(original.slot, other))
@@ -110,7 +114,10 @@ pub fn Song.remove(edit self, slot: Slot) {
     @ticked.has(other) == ((old @ticked).has(other) and other != slot)
   }
 
+  claim @marks == (old @marks).filter(mark => mark.slot != slot)
+
   @loops.retain(part => part.slot != slot)
+  @marks.retain(mark => mark.slot != slot)
   @set_ticked(slot, false)
   @rivals.retain(((one, other)) => one != slot and other != slot)
 
@@ -130,7 +137,7 @@ pub fn Song.set_rivals(edit self, one: Slot, other: Slot, are_rivals: Bool) {
     }
   }
 
-  claim @reserved == old @reserved and @ticked == old @ticked
+  claim @reserved == old @reserved and @ticked == old @ticked and @marks == old @marks
 
   @rivals.retain(pair => pair != (one, other) and pair != (other, one))
   if are_rivals { @rivals.push((one, other)) }
@@ -157,7 +164,7 @@ pub fn Song.reserve(edit self, slot: Slot) {
     }
   }
 
-  claim @loops == old @loops and @rivals == old @rivals
+  claim @loops == old @loops and @rivals == old @rivals and @marks == old @marks
 
   if @ticked.has(slot) and @reserved is some(former) { @set_ticked(former, true) }
   @set_ticked(slot, false)
@@ -175,4 +182,38 @@ pub fn Song.is_held_back(self, part: Loop) -> Bool {
 pub fn Song.peak_hook(self) -> Slot? {
   slot = try @reserved
   if @loops.any(part => part.slot == slot and part.has_notes()) { slot } else { none }
+}
+
+// A week obeys the marks of its first four bars.
+pub fn Song.first_block(self, week: Size) -> Int { week * @phrase_bars / bars_per_block }
+
+pub fn Song.mark_at(self, slot: Slot, week: Size) -> MarkKind? {
+  @marks.first_where(mark => mark.slot == slot and mark.block == @first_block(week))?.kind
+}
+
+// Gives a loop the newest mark in all the bars of a week, or clears them if `kind` is none.
+pub fn Song.set_mark(edit self, slot: Slot, week: Size, kind: MarkKind?) {
+  claim every mark: Mark {
+    @marks.has(mark)
+      == if mark.slot == slot and is_in_week(self, mark.block * 4, week) {
+        kind == mark.kind
+      } else {
+        (old @marks).has(mark)
+      }
+  }
+
+  claim identical(self, Song { ..old self, marks: @marks })
+
+  (first, end) = (@first_block(week), min(@first_block(week + 1), @bars.ceil_div(bars_per_block)))
+  var marks = @marks.filter(mark => mark.slot != slot or not (first <= mark.block < end))
+  if kind is some(given) {
+    for block in first..end { marks.push(Mark { slot, block, kind: given }) }
+  }
+
+  // allow(slow-guard): A song has 480 marks at most.
+  @marks = marks
+}
+
+spec fn is_in_week(song: Song, bar: Int, week: Int) -> Bool {
+  bar < song.bars and bar / song.phrase_bars == week
 }
