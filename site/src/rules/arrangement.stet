@@ -3,6 +3,7 @@ import ./loops { Loop, Slot, is_same_tune }
 import ./meter { Meter }
 import ./mixes { Mix, Place }
 import ./phrases { Phrase }
+import ./ruling { Ruling }
 import ./search
 import ./song { Song }
 
@@ -67,10 +68,11 @@ pub fn arrange(song: Song) -> Arrangement {
   }
 
   meter = Meter(song)
-  proposed = search.propose(song, meter)
+  rulings = Ruling.all(song)
+  proposed = search.propose(song, meter, rulings)
   peak = phrases.peak(song)
   sections = List.filled_by(phrases.count(song), index => {
-    mix = vetted(song, proposed[index], mixes.place_of(index, peak))
+    mix = vetted(song, proposed[index], mixes.place_of(index, peak), rulings[index])
     Section { phrase: phrases.at(song, index), mix, level: meter.level(mix) }
   })
 
@@ -78,7 +80,7 @@ pub fn arrange(song: Song) -> Arrangement {
 }
 
 // Whatever the search proposes, the mix that's played is within the rules.
-fn vetted(song: Song, proposed: Mix, place: Place) -> Mix {
+fn vetted(song: Song, proposed: Mix, place: Place, marked: Ruling) -> Mix {
   claim is_playable(song, result)
   claim keeps_rivals_apart(song, result)
   claim if place == :before_peak and song.reserved is some(hook) { not result.has(hook) }
@@ -90,7 +92,8 @@ fn vetted(song: Song, proposed: Mix, place: Place) -> Mix {
   }
 
   mix = proposed.only_free(song, place)
-  if mixes.holds_together(song, mix, place) { mix } else { mixes.simplest(song, place) }
+  if mixes.holds_together(song, mix, place) and marked.allows(mix) { return mix }
+  mixes.simplest(song, place, marked.pinned, marked.kept_out)
 }
 
 spec fn is_playable(song: Song, mix: Mix) -> Bool {

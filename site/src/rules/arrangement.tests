@@ -1,5 +1,6 @@
 import ./energy
-import ./samples { SongSeed, quintet, stairs }
+import ./marks { MarkKind }
+import ./samples { MarkSeed, SongSeed, quintet, stairs, with_marks }
 
 fn lineups(song: Song) -> List<Text> {
   arrange(song).sections.map(section => {
@@ -42,9 +43,10 @@ test "loops that are all rivals take turns" {
   expect lineups(song) == ["Root", "Kick", "Chorus"]
 }
 
-test "the search never has to be overruled" (seed: SongSeed) {
-  song = seed.song()
-  expect arrange(song).sections.map(section => section.mix) == search.propose(song, Meter(song))
+test "the search never has to be overruled" (seed: SongSeed, marks: List<MarkSeed>) {
+  song = each(seed.song(), with_marks(seed.song(), marks))
+  expect arrange(song).sections.map(section => section.mix)
+    == search.propose(song, Meter(song), Ruling.all(song))
 }
 
 test "nothing earlier is as big as the peak, if anything smaller could play" (seed: SongSeed) {
@@ -127,4 +129,50 @@ test "a song whose loops all have to wait is silent until the peak" {
 test "from the peak on, a tick makes no difference to what may play" (seed: SongSeed) {
   (song, place) = (seed.song(), each(Place.peak, Place.after_peak))
   expect mixes.all_allowed(song, place) == mixes.all_allowed(Song { ..song, ticked: [] }, place)
+}
+
+fn marked(take song: Song, week: Size, slots: [Slot], kind: MarkKind) -> Song {
+  for slot in slots { song.set_mark(slot, week, kind) }
+  song
+}
+
+fn levels(song: Song) -> List<Int> { arrange(song).sections.map(section => section.level) }
+
+test "the unmarked loops follow the line around a pin, or around one that's kept out" {
+  song = quintet([30, 46, 65, 100])
+  expect lineups(marked(song, 1, [0], :pinned))[1] == "Kick Pad"
+  expect lineups(marked(song, 2, [2], :kept_out))[2] == "Kick Root Verse"
+}
+
+test "a week is silent if all that may play in it is kept out, and no other week is" {
+  song = marked(quintet([30, 46, 65, 100]), 1, [0, 1, 2, 3], :kept_out)
+  expect lineups(song) == ["Pad", "", "Kick Root Pad", "Kick Root Pad Chorus"]
+  expect arrange(song).has_fill(1)
+}
+
+test "a peak that's thinned out or silenced leaves the other weeks following the line" {
+  song = quintet([46, 65, 100, 65])
+  expect levels(marked(song, 2, [0, 1, 2], :kept_out)) == [46, 65, 36, 65]
+  silenced = marked(Song { ..song, reserved: none, ticked: [4] }, 2, [0, 1, 2, 3, 4], :kept_out)
+  expect levels(silenced) == [46, 65, 0, 65] and arrange(silenced).peak == 2
+}
+
+test "keeping loops out sets No. 1, if the smallest that's left outweighs the peak" {
+  // The verse has to play alone at the peak, with 120 points. The chorus has 160.
+  var song = Song { ..quintet([30, 100, 30]), reserved: 3 }
+  for slot in 0..3 { song.set_rivals(slot, 3, true) }
+  expect levels(song) == [59, 100, 59]
+  expect levels(marked(song, 2, [0, 1, 3], :kept_out)) == [52, 89, 100]
+}
+
+test "marks that silence every week before the peak don't change No. 1" {
+  var song = Song { ..quintet([30, 100]), rivals: [(2, 3)], reserved: 3 }
+  for slot in [0, 1, 4] { song.remove(slot) }
+  expect levels(marked(song, 0, [2], :kept_out)) == [0, 89]
+}
+
+test "whatever is proposed, the mix that's played obeys the marks" (bits: u16) {
+  song = marked(marked(quintet([30, 96, 30]), 1, [0, 4], :kept_out), 1, [2, 3], :pinned)
+  mix = vetted(song, Mix { bits }, :peak, Ruling.all(song)[1])
+  expect mix.has(2) and mix.has(4) and not mix.has(0) and not mix.has(3)
 }

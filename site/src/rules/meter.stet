@@ -4,9 +4,11 @@ import ./energy { measure }
 import ./loops { Slot }
 import ./mixes { Mix }
 import ./phrases
+import ./ruling { Ruling }
 import ./song { Song }
 
-// `fullest` is the energy that it takes to reach No. 1, which is the most that the peak can have.
+// `fullest` is the energy that it takes to reach No. 1, which is the most that the peak could have
+// without marks, unless they force more than that on some week.
 pub type Meter { energies: List<(Slot, Int)>, fullest: Int }
 
 pub fn Meter.new(song: Song) -> Meter {
@@ -20,6 +22,16 @@ pub fn Meter.new(song: Song) -> Meter {
   openers = song.loops.filter(part => mixes.is_free(song, part, :before_peak))
   least = openers.map(part => meter.energy(Mix.silence().plus(part.slot))).min()
   if phrases.peak(song) > 0 and least is some(energy) { meter.fullest = max(meter.fullest, energy) }
+
+  // So does the least that each week's marks leave it: its pins, or else its smallest loop.
+  playable = song.loops.filter(part => part.has_notes())
+  for week, marked in Ruling.all(song) {
+    may_play = if week < phrases.peak(song) { openers } else { playable }
+    left = may_play.filter(part => not marked.kept_out.has(part.slot))
+    smallest = left.map(part => meter.energy(Mix.silence().plus(part.slot))).min() else 0
+    meter.fullest = max(meter.fullest, max(meter.energy(marked.pinned), smallest))
+  }
+
   meter
 }
 

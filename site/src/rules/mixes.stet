@@ -15,6 +15,10 @@ pub fn Mix.plus(self, slot: Slot) -> Mix {
   Mix { bits: @bits | bit(slot) }
 }
 
+pub fn Mix.has_all_of(self, other: Mix) -> Bool { (@bits & other.bits) == other.bits }
+
+pub fn Mix.has_any_of(self, other: Mix) -> Bool { (@bits & other.bits) != 0 }
+
 // The same mix, less any slot that has no loop that's free to play in this place.
 pub fn Mix.only_free(self, song: Song, place: Place) -> Mix {
   var mix = Mix.silence()
@@ -60,11 +64,14 @@ pub fn all_allowed(song: Song, place: Place) -> List<Mix> {
   mixes.filter(mix => holds_together(song, mix, place))
 }
 
-// One loop that may play alone in this place, or silence if there's none.
-pub fn simplest(song: Song, place: Place) -> Mix {
-  if place == :peak and song.peak_hook() is some(hook) { return Mix.silence().plus(hook) }
+// The loops that have to play in a week, or else one that may play alone, or else silence.
+pub fn simplest(song: Song, place: Place, pinned: Mix, kept_out: Mix) -> Mix {
+  if place == :peak and song.peak_hook() is some(hook) { return pinned.plus(hook) }
+  if song.loops.any(part => pinned.has(part.slot)) { return pinned }
   for part in song.loops {
-    if is_free(song, part, place) { return Mix.silence().plus(part.slot) }
+    if is_free(song, part, place) and not kept_out.has(part.slot) {
+      return Mix.silence().plus(part.slot)
+    }
   }
 
   Mix.silence()

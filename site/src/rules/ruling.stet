@@ -18,6 +18,11 @@ pub data Ruling {
   set_aside: List<SetAside> = [],
 }
 
+pub fn Ruling.allows(self, mix: Mix) -> Bool {
+  mix.has_all_of(@pinned) and not mix.has_any_of(@kept_out)
+}
+
+// Each week's ruling.
 pub fn Ruling.all(song: Song) -> List<Ruling> {
   peak = phrases.peak(song)
   List.filled_by(phrases.count(song), week => Ruling.of(song, week, mixes.place_of(week, peak)))

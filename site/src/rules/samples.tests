@@ -3,6 +3,7 @@ import ./curve { Curve, Level, Spot }
 import ./harmony { Key }
 import ./instruments { Instrument, Octave }
 import ./loops { Loop, LoopBars, Note, Slot }
+import ./marks { MarkKind }
 import ./notation { hits, line }
 import ./song { PhraseBars, Song, SongBars, Tempo }
 
@@ -54,6 +55,24 @@ pub data LoopSeed {
   bars: LoopBars,
   octave: Octave,
   notes: List<NoteSeed>,
+}
+
+// A run of marks along a lane. Each number is wrapped to fit the song.
+pub data MarkSeed { lane: u8, week: u8, more_weeks: u8, kind: MarkKind }
+
+// The song with those marks, which are given in weeks of four bars, whatever its phrase is.
+pub fn with_marks(song: Song, seeds: [MarkSeed]) -> Song {
+  var marked = Song { ..song, phrase_bars: 4 }
+  if song.loops.is_empty() { return song }
+  weeks = song.bars.ceil_div(4)
+  for seed in seeds {
+    first = Int(seed.week) % weeks
+    for week in first..=first + Int(seed.more_weeks) % (weeks - first) {
+      marked.set_mark(song.loops[seed.lane % song.loops.size].slot, week, seed.kind)
+    }
+  }
+
+  Song { ..marked, phrase_bars: song.phrase_bars }
 }
 
 // Plain values that a test can generate, each of which stands for a song.

@@ -5,6 +5,7 @@ import ./instruments { Role }
 import ./meter { Meter }
 import ./mixes { Mix, Place }
 import ./phrases
+import ./ruling { Ruling }
 import ./song { Song }
 
 // Only this many of the mixes that suit a phrase best are tried in it, so that the search can
@@ -21,27 +22,28 @@ data Candidate { mix: Mix, level: Int, cost: Int }
 // The cheapest way to reach a candidate. `previous` is an index into the phrase before's routes.
 data Route { last: Candidate, cost: Int, previous: Size = 0 }
 
-pub fn propose(song: Song, meter: Meter) -> List<Mix> {
+pub fn propose(song: Song, meter: Meter, rulings: [Ruling]) -> List<Mix> {
   wishes = phrases.of(song).map(phrase => phrase.wish)
   peak = phrases.peak(song)
 
   // The peak chooses first. No other phrase should outdo it, and no earlier one should equal it.
-  climax = shortlist(candidates(song, meter, :peak), wishes[peak], curve.top_level)[0]
+  // That goes by the peak without its marks, so that thinning it out doesn't flatten the whole song.
+  at_peak = candidates(song, meter, :peak)
+  top = shortlist(at_peak, Ruling {}, wishes[peak], curve.top_level)[0].level
+  climax = shortlist(at_peak, rulings[peak], wishes[peak], curve.top_level)[0]
   earlier = candidates(song, meter, :before_peak)
   later = candidates(song, meter, :after_peak)
   shortlists = List.filled_by(wishes.size, index => match mixes.place_of(index, peak) {
-    :before_peak => shortlist(earlier, wishes[index], climax.level - 1)
+    :before_peak => shortlist(earlier, rulings[index], wishes[index], top - 1)
     :peak => List.filled(1, climax)
-    :after_peak => shortlist(later, wishes[index], climax.level)
+    :after_peak => shortlist(later, rulings[index], wishes[index], top)
   })
 
   cheapest_path(shortlists, wishes)
 }
 
 fn candidates(song: Song, meter: Meter, place: Place) -> List<Candidate> {
-  var allowed = mixes.all_allowed(song, place)
-  if allowed.is_empty() { allowed.push(Mix.silence()) }
-  allowed.map(mix => {
+  mixes.all_allowed(song, place).map(mix => {
     level = meter.level(mix)
     Candidate { mix, level, cost: imbalance(song, mix, level) + letdown(song, mix, level, place) }
   })
@@ -64,9 +66,11 @@ fn letdown(song: Song, mix: Mix, level: Int, place: Place) -> Int {
   if place == :after_peak and not mix.has(hook) { max(0, level - 70) * 6 } else { 0 }
 }
 
-fn shortlist(allowed: [Candidate], wish: Int, ceiling: Int) -> List<Candidate> {
+// It has only silence if nothing may play.
+fn shortlist(allowed: [Candidate], marked: Ruling, wish: Int, ceiling: Int) -> List<Candidate> {
   var best = List<Candidate>()
   for candidate in allowed {
+    if not marked.allows(candidate.mix) { continue }
     miss = candidate.level - wish
     cost = candidate.cost + miss * miss + max(0, candidate.level - ceiling) * upstaging_cost
     rank = best.partition_point(other => other.cost <= cost)
@@ -74,6 +78,7 @@ fn shortlist(allowed: [Candidate], wish: Int, ceiling: Int) -> List<Candidate> {
     if best.size > shortlist_size { best.pop() }
   }
 
+  if best.is_empty() { best.push(Candidate { mix: Mix.silence(), level: 0, cost: 0 }) }
   best
 }
 

@@ -9,12 +9,14 @@ pub fn place(level: Int) -> Text {
   if level == 0 { "off the chart" } else { "at No. {chart_position(level)}" }
 }
 
-pub fn career(track: Arrangement) -> Text {
+pub fn career(song: Song, track: Arrangement) -> Text {
   sections = track.sections
-  if sections[track.peak].level == 0 { return "Nothing to chart yet. Give a loop some notes." }
+  if not song.loops.any(part => part.has_notes()) { return "Nothing to chart yet. Give a loop some notes." }
   miss = sections.sum(section => (section.level - section.phrase.wish).abs())
   average = (F64(miss) / F64(sections.size)).to_fixed(1)
-  "Starts {place(sections[0].level)} and peaks {place(sections[track.peak].level)} "
+  top = sections[track.peak].level
+  peak = if top == 0 { "is silent at its peak," } else { "peaks {place(top)}" }
+  "Starts {place(sections[0].level)} and {peak} "
     + "in week {track.peak + 1} of {sections.size}. On average it's {average} places from your line."
 }
 

@@ -15,7 +15,7 @@ pub view Board() {
   <section class="board sheet-of-paper" aria-label="The chart">
     <header>
       <h2>"The chart"</h2>
-      <p id="career">{story.career(studio.track)}</p>
+      <p id="career">{story.career(studio.song, studio.track)}</p>
       <p class="legend">
         <span class="wished">"Your wish"</span><span class="measured">"Measured energy"</span>
       </p>
