@@ -2,9 +2,10 @@ import codec
 import ../rules/arrangement { arrange }
 import ../rules/kits { Kit }
 import ../rules/loops { Note }
+import ../rules/marks { marks_in_force }
 import ../rules/model { Heard }
 import ../rules/notation { line }
-import ../rules/samples { SongSeed, late_hook, quintet }
+import ../rules/samples { MarkSeed, SongSeed, late_hook, quintet, with_marks }
 import ./midi_reader { Track, read_tracks }
 
 // These examples are from the MIDI standard.
@@ -90,7 +91,7 @@ fn expect_the_rules(song: Song, tracks: [Track]) {
   }
 
   peak = song.curve.summit() * song.bars / 192 / song.phrase_bars
-  has_loop_to_open_with = song.loops.any(part => part.has_notes() and not song.is_held_back(part))
+  openers = song.loops.filter(part => part.has_notes() and not song.is_held_back(part))
   for week in 0..end.ceil_div(week_steps) {
     var heard = List<Int>()
     for index, part in song.loops {
@@ -105,12 +106,27 @@ fn expect_the_rules(song: Song, tracks: [Track]) {
     expect not song.rivals.any(
       ((one, other)) => one != other and heard.has(one) and heard.has(other)
     )
-    if has_loop_to_open_with { expect not heard.is_empty() }
+    marks = marks_in_force(song, week)
+    for mark in marks { expect heard.has(mark.slot) == (mark.kind == :pinned) }
+    if openers.any(part => song.mark_at(part.slot, week) != :kept_out) {
+      expect not heard.is_empty()
+    }
   }
 }
 
 test "each track of a drawn song has its own loop's notes, and keeps the rules" (seed: SongSeed) {
   song = seed.song()
+  tracks = read_tracks(encode(song))
+  expect_own_notes(song, tracks)
+  expect_the_rules(song, tracks)
+}
+
+test "so does each track of a song with marks, which it obeys" (
+  seed: SongSeed,
+  marks: List<MarkSeed>,
+) {
+  set_time_limit(120s)
+  song = with_marks(each(seed.song(), Kit.synth_pop.song()), marks)
   tracks = read_tracks(encode(song))
   expect_own_notes(song, tracks)
   expect_the_rules(song, tracks)

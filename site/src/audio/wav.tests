@@ -68,3 +68,18 @@ test "a ticked hook is in no sample before the peak" {
   peak = 44 + 4 * bytes_per_bar
   expect whole[..peak] == rest[..peak] and whole != rest
 }
+
+test "a week whose marks leave it one loop sounds like that loop alone, and with none is silent" {
+  set_time_limit(120s)
+  var song = Song { ..quintet([90, 96]), tempo: 180 }
+  for slot in 0..5 { song.set_mark(slot, 0, :kept_out) }
+
+  // The fill is in the fourth bar.
+  fill = 44 + 3 * bytes_per_bar
+  silent = encode(Score.of(song))
+  expect silent[44..fill].all(byte => byte == 0) and silent[fill..fill + 400].any(byte => byte != 0)
+
+  song.set_mark(1, 0, :pinned)
+  alone = Song { ..song, loops: [song.loops[1]], marks: [] }
+  expect encode(Score.of(song))[..fill] == encode(Score.of(alone))[..fill]
+}

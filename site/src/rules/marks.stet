@@ -18,5 +18,7 @@ pub data Mark is Json, Bytes { slot: Slot, block: Block, kind: MarkKind }
 pub type Marks = List<Mark> where it.size <= max_loops * max_blocks and have_own_cells(it)
 
 fn have_own_cells(marks: [Mark]) -> Bool {
-  marks.all(mark => marks.count(other => other.slot == mark.slot and other.block == mark.block) == 1)
+  marks.all(
+    mark => marks.count(other => other.slot == mark.slot and other.block == mark.block) == 1
+  )
 }
