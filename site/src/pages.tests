@@ -47,6 +47,24 @@ pub fn lanes(tab: BrowserTab) -> List<Text> {
   })
 }
 
+// The element for a week of the loop in this slot. Weeks count from 1 here, as they do on the page.
+pub fn spot(slot: Int, week: Int) -> Text { css("#mark-{slot}-{week - 1}") }
+
+// A loop's marks as they're drawn, with "P" for a pin and "x" for one that keeps it out.
+pub fn marks(tab: BrowserTab, slot: Int) -> Text {
+  List
+    .filled_by(tab.count(css(".position")), week => {
+      classes = tab.attribute(spot(slot, week + 1), "class") else ""
+      if classes.contains("pinned") { "P" } else if classes.contains("kept-out") { "x" } else { "." }
+    })
+    .join("")
+}
+
+// The names of the loops that have a clip in a week.
+pub fn lineup(tab: BrowserTab, week: Int) -> List<Text> {
+  tab.texts(css(".lane:has(.cell:nth-child({week}) > .clip) .name"))
+}
+
 // The hooks whose "Not before the peak" is ticked. It opens each hook in the editor to find out.
 pub fn ticks(tab: BrowserTab) -> List<Text> {
   tab.texts(css(".lane.role-hook button")).filter(name => {

@@ -214,6 +214,12 @@ pub fn Song.set_mark(edit self, slot: Slot, week: Size, kind: MarkKind?) {
   @marks = marks
 }
 
+// What a click or a drag does to one week. One that clears leaves the other kind of mark alone.
+pub fn Song.brush_mark(edit self, slot: Slot, week: Size, kind: MarkKind, is_giving: Bool) {
+  if is_giving { return @set_mark(slot, week, kind) }
+  if (@mark_at(slot, week) else kind) == kind { @set_mark(slot, week, none) }
+}
+
 spec fn is_in_week(song: Song, bar: Int, week: Int) -> Bool {
   bar < song.bars and bar / song.phrase_bars == week
 }

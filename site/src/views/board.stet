@@ -9,6 +9,7 @@ import ../transport
 import ./careers { Careers }
 import ./chart { Chart }
 import ./lanes { Lanes }
+import ./mark_tools { MarkTools }
 import ./weeks { Weeks }
 
 pub view Board() {
@@ -35,6 +36,7 @@ pub view Board() {
       <Lanes/>
       <Playhead/>
     </div>
+    <MarkTools/>
     <NewLoops/>
   </section>
 }

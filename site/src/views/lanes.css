@@ -21,6 +21,7 @@
 .name::before { content: ""; flex: none; width: 11px; height: 11px; border-radius: 50%; background: var(--tint); }
 .name span { flex: 1; overflow: hidden; text-overflow: ellipsis; white-space: nowrap; }
 
+.run { position: relative; }
 .clips { position: relative; display: flex; height: 25px; }
 .clips small { position: absolute; left: 8px; color: var(--faint-ink); line-height: 25px; }
 

@@ -4,6 +4,7 @@ import ../rules/loops { Loop, steps_per_bar }
 import ../rules/story
 import ../selection
 import ../studio
+import ./mark_strip { MarkStrip }
 
 pub view Lanes() {
   <ul class="lanes" aria-label="Loops">
@@ -34,23 +35,32 @@ view Lane(part: Loop) {
       }
       if @has_rival { <Icon name={icons.swords}/> }
     </button>
-    <div
-      class="clips"
-      role="img"
-      aria-label="{part.name} plays in {story.appearances(studio.track, part)}"
-    >
-      for index, section in studio.track.sections key index {
-        <div class="cell" style.flex-grow={section.phrase.bars}>
-          if section.mix.has(part.slot) { <Clip part={part} bars={section.phrase.bars}/> }
-        </div>
-      }
-      if not part.has_notes() {
-        <small>"No notes yet"</small>
-      } else if not studio.track.sections.any(section => section.mix.has(part.slot)) {
-        <small>"This curve has no week for it"</small>
-      }
-    </div>
+    <div class="run"><Clips part={part}/><MarkStrip part={part}/></div>
   </li>
+}
+
+view Clips(part: Loop) {
+  live is_played = studio.track.sections.any(section => section.mix.has(part.slot))
+
+  // If it's marked, the curve may not be to blame.
+  live is_marked = studio.song.marks.any(mark => mark.slot == part.slot)
+
+  <div
+    class="clips"
+    role="img"
+    aria-label="{part.name} plays in {story.appearances(studio.track, part)}"
+  >
+    for index, section in studio.track.sections key index {
+      <div class="cell" style.flex-grow={section.phrase.bars}>
+        if section.mix.has(part.slot) { <Clip part={part} bars={section.phrase.bars}/> }
+      </div>
+    }
+    if not part.has_notes() {
+      <small>"No notes yet"</small>
+    } else if not @is_played and not @is_marked {
+      <small>"This curve has no week for it"</small>
+    }
+  </div>
 }
 
 view Clip(part: Loop, bars: Int) {

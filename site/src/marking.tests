@@ -1,0 +1,188 @@
+// Most of these begin with the opening song, whose loops have these slots.
+import test_tabs { BrowserTab, css, open_tab, wait }
+import ./pages { Metronome, lanes, lineup, marks, open_with, positions, spot }
+import ./rules/samples { quintet }
+import ./rules/song { Song }
+import ./speaker { Monitor }
+
+with test_tabs
+
+const big_beat = 1
+const motor_bass = 3
+const haze = 4
+const stabs = 5
+const verse_tune = 6
+
+// Presses on the first of some weeks, and drags through the rest without letting go.
+fn drag_through(tab: BrowserTab, slot: Int, weeks: [Int]) {
+  for index, week in weeks {
+    tab.point_at(spot(slot, week), 5.0, 5.0)
+    if index == 0 { tab.pointer_down() }
+  }
+}
+
+fn open_shared(tab: BrowserTab) -> BrowserTab {
+  tab.click("Share")
+  address = tab.copied() else ""
+  open_tab("/#{address.cut('#').1 else ""}", browser: "friend")
+}
+
+fn set_bars(tab: BrowserTab, bars: Int) {
+  tab.type("Bars", "{bars}")
+  tab.press("enter")
+}
+
+test "a click gives the chosen mark, or clears it if it's there, and never starts the song" {
+  set_time_limit(120s)
+  tab = open_with(quintet([30, 46, 65, 96]))
+  tab.click(spot(0, 2))
+  expect marks(tab, 0) == ".P.." and lineup(tab, 2) == ["Kick", "Pad"]
+  tab.click("Keep out")
+  for week in [2, 3] { tab.click(spot(0, week)) }
+  expect marks(tab, 0) == ".xx." and lanes(tab)[0] == "...#"
+  for week in [2, 3] { tab.click(spot(0, week)) }
+  expect marks(tab, 0) == "...." and positions(tab) == "71 55 36 1" and tab.is_visible("Play")
+}
+
+test "a variation that's pinned gets the last chorus, also from a link and after a reload" {
+  set_time_limit(120s)
+  tab = open_tab("/")
+  for label in ["Edit Big chorus", "Make a variation"] { tab.click(label) }
+  tab.point_at(css("#grid"), 62.5, 6.5)
+  tab.pointer_down()
+  tab.pointer_up()
+  tab.click(spot(8, 14))
+  friend = open_shared(tab)
+  drawn = lanes(tab)
+  expect [6, 7, 8].map(lane => drawn[lane][13..14]) == [".", ".", "#"] and drawn[7][11..12] == "#"
+  tab.reload()
+  for other in [tab, friend] {
+    expect lanes(other) == drawn and marks(other, 8) == ".............P.."
+  }
+}
+
+test "a drag pins every week that it crosses, as one step for Undo" {
+  set_time_limit(120s)
+  tab = open_tab("/")
+  for name in ["Heartbeat", "Long notes", "Stabs", "Verse tune"] {
+    for label in ["Edit {name}", "Remove"] { tab.click(label) }
+  }
+
+  for slot in [motor_bass, haze] {
+    drag_through(tab, slot, [3, 15])
+    tab.pointer_up()
+  }
+
+  expect lanes(tab)[1..3].all(lane => lane[2..15] == "#############")
+  expect marks(tab, haze) == "..PPPPPPPPPPPPP." and tab.is_visible("Play")
+  tab.click("Undo")
+  expect marks(tab, haze) == "................" and marks(tab, motor_bass) == "..PPPPPPPPPPPPP."
+}
+
+test "a drag's first week decides, and one that clears leaves the other kind alone" {
+  set_time_limit(120s)
+  tab = open_with(quintet([30, 46, 65, 96, 65, 30]))
+  tab.click(spot(0, 2))
+  drag_through(tab, 0, [3, 5, 1, 2])
+  tab.pointer_up()
+  expect marks(tab, 0) == "PPPPP."
+  for target in ["Keep out", spot(0, 3), "Pin"] { tab.click(target) }
+
+  // It stays with its own lane, and may run off the end.
+  drag_through(tab, 0, [2])
+  tab.point_at(spot(1, 6), 180.0, 5.0)
+  tab.pointer_up()
+  expect marks(tab, 0) == "P.x..." and marks(tab, 1) == "......"
+}
+
+test "a short last week is marked where it's drawn" {
+  set_time_limit(120s)
+  tab = open_with(Song { ..quintet([30, 96, 30]), bars: 9 })
+  tab.click(spot(0, 3))
+  tab.point_at(spot(1, 2), tab.bounding_box(spot(1, 2)).width - 3.0, 5.0)
+  tab.pointer_down()
+  tab.pointer_up()
+  expect marks(tab, 0) == "..P" and marks(tab, 1) == ".P."
+}
+
+test "Escape or Undo calls off a drag, and the rest of it marks nothing" {
+  set_time_limit(120s)
+  tab = open_with(quintet([30, 46, 65, 96]))
+  drag_through(tab, 0, [1, 2])
+  expect marks(tab, 0) == "PP.."
+  tab.press(each("escape", "ctrl+z"))
+  tab.point_at(spot(0, 4), 5.0, 5.0)
+  tab.pointer_up()
+  expect marks(tab, 0) == "...." and tab.is_disabled("Undo")
+}
+
+test "marks stay with their bars when Phrase or Bars changes" {
+  set_time_limit(120s)
+  tab = open_tab("/")
+  for target in ["Keep out", spot(haze, 3), spot(haze, 6)] { tab.click(target) }
+  tab.type("Phrase", "8 bars")
+  expect marks(tab, haze) == ".x......"
+  for target in ["Pin", spot(stabs, 8)] { tab.click(target) }
+  tab.type("Phrase", "4 bars")
+  expected: List<Text> = ["..x..x..........", "..............PP"]
+  expect [haze, stabs].map(slot => marks(tab, slot)) == expected
+  set_bars(tab, 32)
+  expect marks(tab, stabs) == "........"
+  set_bars(tab, 64)
+  expect [haze, stabs].map(slot => marks(tab, slot)) == expected
+}
+
+test "pins that outweigh the fullest peak are No. 1, and the peak stays where it was" {
+  set_time_limit(120s)
+  tab = open_tab("/")
+  for label in ["Edit Big chorus", "Big beat"] { tab.click(label) }
+  for slot in [big_beat, motor_bass, haze, stabs, verse_tune] { tab.click(spot(slot, 5)) }
+  places = tab.texts(css(".position"))
+  expect places[4] == "1" and places[11] == "21" and lanes(tab)[7][..12] == "...........#"
+  expect tab.has_text(css("#career"), "peaks at No. 21 in week 12 of 16")
+}
+
+test "a mark starts the week again if it changes who's playing, and otherwise the song carries on"
+    with Monitor = Metronome() {
+  set_time_limit(120s)
+  tab = open_with(quintet([30, 46, 96, 65]))
+  tab.set_frame_rate(5)
+  tab.click("Play from week 2")
+  wait(2500ms)
+  tab.click(spot(2, 2))
+  expect tab.has_text(css("#clock"), "Bar 6 of 16")
+  tab.click(spot(0, 2))
+  expect tab.has_text(css("#clock"), "Bar 5 of 16") and tab.is_visible("Pause")
+}
+
+test "a finger marks by a tap or along a lane, but a swipe up the page only scrolls" {
+  set_time_limit(120s)
+  tab = open_tab("/")
+  tab.resize(390, 800)
+  tab.tap(spot(haze, 1))
+  tab.finger_down(spot(haze, 3), 5.0, 5.0)
+  tab.finger_move(spot(haze, 9), 5.0, 5.0)
+  tab.finger_up()
+  expect marks(tab, haze) == "P.PPPPPPP......."
+
+  tab.finger_down(spot(haze, 12), 5.0, 5.0)
+  before = tab.bounding_box(css(".lanes")).y
+  tab.finger_move(spot(haze, 12), 5.0, -150.0)
+  tab.finger_up()
+  expect marks(tab, haze) == "P.PPPPPPP......."
+    and tab.bounding_box(css(".lanes")).y < before - 50.0
+  tab.click("Undo")
+  expect marks(tab, haze) == "P..............."
+}
+
+test "a second finger marks nothing, and a touch that's interrupted leaves no mark" {
+  set_time_limit(120s)
+  tab = open_with(quintet([30, 46, 65, 96]))
+  tab.finger_down(spot(0, 1), 5.0, 5.0)
+  tab.finger_move(spot(0, 2), 5.0, 5.0)
+  tab.finger_down(spot(1, 4), 5.0, 5.0, finger: 2)
+  tab.finger_up(finger: 2)
+  expect marks(tab, 0) == "PP.." and marks(tab, 1) == "...."
+  tab.cancel_touch()
+  expect marks(tab, 0) == "...." and tab.is_disabled("Undo")
+}

@@ -1,0 +1,28 @@
+/* A finger marks along a lane, and still scrolls across it. */
+.strip { position: absolute; inset: 0; display: flex; cursor: pointer; touch-action: pan-y pinch-zoom; user-select: none; }
+
+.spot {
+  position: relative;
+  display: flex;
+  flex-basis: 0;
+  align-items: center;
+  justify-content: center;
+  min-width: 0;
+  container-type: inline-size;
+}
+
+/* Each kind has a pattern as well as an icon, for weeks that are too narrow to hold one. */
+.spot::before { content: ""; position: absolute; inset: 0 1px; border-radius: 3px; }
+.pinned::before { border: 2px solid var(--ink); }
+.kept-out::before { background: repeating-linear-gradient(135deg, #1d1a1770 0 1px, transparent 1px 5px); }
+
+.spot .kind { position: relative; width: 17px; height: 17px; padding: 2px; border-radius: 50%; background: var(--sheet); }
+.pinned .kind { background: var(--ink); color: var(--sheet); }
+
+@container (width < 18px) {
+  .spot .kind { display: none; }
+}
+
+@media (hover: hover) {
+  .spot:hover::before { background-color: #1d1a171f; }
+}

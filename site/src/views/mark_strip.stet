@@ -1,0 +1,33 @@
+// A loop's marks, which lie over its lane and are given there.
+import icons { Icon }
+import ../marking
+import ../rules/loops { Loop }
+import ../rules/marks { MarkKind }
+import ../studio
+
+pub view MarkStrip(part: Loop) {
+  <div
+    class="strip"
+    on.pointerdown={marking.press(event, part.slot)}
+    on.pointermove={marking.move(event)}
+    on.pointerup={marking.lift(event, is_kept: true)}
+    on.pointercancel={marking.lift(event, is_kept: false)}
+  >
+    for week, section in studio.track.sections key week {
+      kind = studio.song.mark_at(part.slot, week)
+      <div
+        id="mark-{part.slot}-{week}"
+        class="spot"
+        class.pinned={kind == :pinned}
+        class.kept-out={kind == :kept_out}
+        style.flex-grow={section.phrase.bars}
+      >
+        if kind is some(given) { <MarkIcon kind={given}/> }
+      </div>
+    }
+  </div>
+}
+
+pub view MarkIcon(kind: MarkKind) {
+  <Icon class="kind" name={if kind == :pinned { icons.pin } else { icons.ban }}/>
+}
