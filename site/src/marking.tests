@@ -7,11 +7,15 @@ import ./speaker { Monitor }
 
 with test_tabs
 
+const heartbeat = 0
 const big_beat = 1
 const motor_bass = 3
 const haze = 4
 const stabs = 5
 const verse_tune = 6
+const big_chorus = 7
+
+const opening_places = "81 68 68 52 30 30 52 52 52 68 47 1 1 13 52 78"
 
 // Presses on the first of some weeks, and drags through the rest without letting go.
 fn drag_through(tab: BrowserTab, slot: Int, weeks: [Int]) {
@@ -26,6 +30,9 @@ fn open_shared(tab: BrowserTab) -> BrowserTab {
   address = tab.copied() else ""
   open_tab("/#{address.cut('#').1 else ""}", browser: "friend")
 }
+
+// The count of the marks that are set aside, and then their reasons.
+fn asides(tab: BrowserTab) -> List<Text> { tab.texts(css("#set-aside, #reasons li")) }
 
 fn set_bars(tab: BrowserTab, bars: Int) {
   tab.type("Bars", "{bars}")
@@ -185,4 +192,65 @@ test "a second finger marks nothing, and a touch that's interrupted leaves no ma
   expect marks(tab, 0) == "PP.." and marks(tab, 1) == "...."
   tab.cancel_touch()
   expect marks(tab, 0) == "...." and tab.is_disabled("Undo")
+}
+
+test "marks that break the old rules are set aside with their reasons, until the peak moves" {
+  set_time_limit(120s)
+  tab = open_tab("/")
+  for target in [
+    spot(big_chorus, 11),
+    "Keep out",
+    spot(big_chorus, 12),
+    "Pin",
+    spot(verse_tune, 12),
+  ] {
+    tab.click(target)
+  }
+
+  expect asides(tab) == [
+    "3 marks are set aside",
+    "Big chorus, week 11: pinned, but set aside. It has to wait for the peak.",
+    "Verse tune, week 12: pinned, but set aside. Its rival, Big chorus, is crowned and plays at the peak.",
+    "Big chorus, week 12: kept out, but set aside. The crowned hook always plays at the peak.",
+  ]
+
+  expect tab.attribute(spot(big_chorus, 11), "data-tip") == asides(tab)[1]
+  expect marks(tab, big_chorus) == "..........!!...." and tab.count(css(".warns")) == 3
+  expect positions(tab) == opening_places
+
+  tab.click("Overnight smash")
+  expect asides(tab) == ["No marks are set aside"] and marks(tab, big_chorus) == "..........Px...."
+  expect lineup(tab, 11).has("Big chorus")
+  expect lineup(tab, 12).has("Verse tune") and not lineup(tab, 12).has("Big chorus")
+}
+
+test "of two rivals' pins the newer plays, also from a link, and both do once they're friends" {
+  set_time_limit(120s)
+  tab = open_tab("/")
+  for slot in [heartbeat, big_beat] { tab.click(spot(slot, 2)) }
+  for other in [tab, open_shared(tab)] {
+    expect lineup(other, 2).has("Big beat") and not lineup(other, 2).has("Heartbeat")
+    expect asides(other) == [
+      "1 mark is set aside",
+      "Heartbeat, week 2: pinned, but set aside. Its rival, Big beat, has a newer pin.",
+    ]
+  }
+
+  for _ in 0..2 { tab.click(spot(heartbeat, 2)) }
+  tab.reload()
+  expect lineup(tab, 2).has("Heartbeat") and not lineup(tab, 2).has("Big beat")
+  expect marks(tab, big_beat) == ".!.............."
+  tab.click("Big beat")
+  expect lineup(tab, 2)[..2] == ["Heartbeat", "Big beat"] and asides(tab).size == 1
+}
+
+test "a new loop has no marks, and a pin on it counts from its first note" {
+  set_time_limit(120s)
+  tab = open_with(quintet([30, 96]))
+  for target in [spot(0, 2), "Remove", "Add a drums loop"] { tab.click(target) }
+  expect marks(tab, 0) == ".."
+  tab.click(spot(0, 1))
+  expect asides(tab)[1] == "Drums, week 1: pinned, but set aside. It has no notes."
+  tab.press_in(css("#grid"), "enter")
+  expect marks(tab, 0) == "P." and lineup(tab, 1).has("Drums")
 }

@@ -4,6 +4,7 @@ import extra/undo as history
 import widgets/toasts
 import ./rules/arrangement { arrange }
 import ./rules/kits { Kit }
+import ./rules/ruling { Ruling }
 import ./rules/song { Song }
 
 live slot = storage.slot("song", Kit.synth_pop.song(), on.outside_change: forget_history())
@@ -16,6 +17,7 @@ var draft: Song? = none
 pub live saved: Song = @slot.value
 pub live song: Song = @draft else @saved
 pub live track = arrange(@song)
+pub live rulings = Ruling.all(@song)
 
 pub live is_dragging = @draft is not none
 pub live can_undo = @steps.can_undo()

@@ -22,6 +22,10 @@ pub fn Ruling.allows(self, mix: Mix) -> Bool {
   mix.has_all_of(@pinned) and not mix.has_any_of(@kept_out)
 }
 
+pub fn Ruling.reason_for(self, slot: Slot) -> Reason? {
+  @set_aside.first_where(it => it.mark.slot == slot)?.reason
+}
+
 // Each week's ruling.
 pub fn Ruling.all(song: Song) -> List<Ruling> {
   peak = phrases.peak(song)

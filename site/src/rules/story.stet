@@ -1,8 +1,10 @@
 // Tells an arrangement's story, as a chart column would.
 import ./arrangement { Arrangement }
 import ./curve { chart_position }
-import ./loops { Loop, steps_per_beat }
+import ./loops { Loop, Slot, steps_per_beat }
+import ./marks { MarkKind }
 import ./mixes { Mix }
+import ./ruling { Reason }
 import ./song { Song }
 
 pub fn place(level: Int) -> Text {
@@ -87,3 +89,28 @@ pub fn terms(song: Song, part: Loop) -> Text {
   if not rivals.is_empty() { text.add(" Never plays with {rivals.join(" or ")}.") }
   text
 }
+
+// Such as "Bass, week 3: kept out." `reason` is why the mark is set aside, if it is.
+pub fn marking(song: Song, slot: Slot, week: Size, kind: MarkKind?, reason: Reason?) -> Text {
+  state = match kind {
+    some(:pinned) => "pinned"
+    some(:kept_out) => "kept out"
+    none => "no mark"
+  }
+
+  text = "{name_of(song, slot)}, week {week + 1}: {state}"
+  if reason is some(why) { "{text}, but set aside. {excuse(song, why)}" } else { "{text}." }
+}
+
+fn excuse(song: Song, reason: Reason) -> Text {
+  match reason {
+    :no_notes => "It has no notes."
+    :has_to_wait => "It has to wait for the peak."
+    :is_crowned => "The crowned hook always plays at the peak."
+    :crowned_rival(rival) => "Its rival, {name_of(song, rival)}, is crowned and plays at the peak."
+    :newer_rival(rival) => "Its rival, {name_of(song, rival)}, has a newer pin."
+  }
+}
+
+// Only a saved song that was edited by hand can mark a loop that isn't there.
+fn name_of(song: Song, slot: Slot) -> Text { song.find(slot)?.name else "A missing loop" }

@@ -19,8 +19,16 @@
 .spot .kind { position: relative; width: 17px; height: 17px; padding: 2px; border-radius: 50%; background: var(--sheet); }
 .pinned .kind { background: var(--ink); color: var(--sheet); }
 
+.set-aside::before { border: 2px dotted var(--pen); background: none; }
+.set-aside .kind { background: none; color: var(--faint-ink); }
+.spot .warns { position: relative; width: 15px; height: 15px; color: var(--pen); fill: var(--sheet); }
+
+@container (width < 38px) {
+  .set-aside .kind { display: none; }
+}
+
 @container (width < 18px) {
-  .spot .kind { display: none; }
+  .spot :is(.kind, .warns) { display: none; }
 }
 
 @media (hover: hover) {

@@ -3,6 +3,7 @@ import icons { Icon }
 import ../marking
 import ../rules/loops { Loop }
 import ../rules/marks { MarkKind }
+import ../rules/story
 import ../studio
 
 pub view MarkStrip(part: Loop) {
@@ -15,14 +16,19 @@ pub view MarkStrip(part: Loop) {
   >
     for week, section in studio.track.sections key week {
       kind = studio.song.mark_at(part.slot, week)
+      reason = studio.rulings[week].reason_for(part.slot)
+      label = story.marking(studio.song, part.slot, week, kind, reason)
       <div
         id="mark-{part.slot}-{week}"
         class="spot"
         class.pinned={kind == :pinned}
         class.kept-out={kind == :kept_out}
+        class.set-aside={reason is not none}
         style.flex-grow={section.phrase.bars}
+        data-tip={if kind is none { none } else { some(label) }}
       >
         if kind is some(given) { <MarkIcon kind={given}/> }
+        if reason is not none { <Icon class="warns" name={icons.triangle_alert}/> }
       </div>
     }
   </div>

@@ -1,6 +1,9 @@
 // The controls for marks, under the lanes.
+import icons { Icon }
 import ../marking
 import ../rules/marks { MarkKind }
+import ../rules/story
+import ../studio
 import ./mark_strip { MarkIcon }
 
 pub view MarkTools() {
@@ -15,5 +18,31 @@ pub view MarkTools() {
       }
     </div>
     <p class="muted hint">"Click or drag along a lane to mark its weeks, and again to clear them."</p>
+  </div>
+  <SetAside/>
+}
+
+// A tip is no use to a finger, so the reasons are written out here too.
+view SetAside() {
+  live count = studio.rulings.sum(ruling => ruling.set_aside.size)
+
+  <div class="asides">
+    <p id="set-aside" role="status">
+      if @count > 0 {
+        <Icon name={icons.triangle_alert}/>
+        "{@count.with_noun("mark is", "marks are")} set aside"
+      } else if not studio.song.marks.is_empty() {
+        "No marks are set aside"
+      }
+    </p>
+    if @count > 0 {
+      <ul id="reasons" tabindex="0" aria-labelledby="set-aside">
+        for week, ruling in studio.rulings key week {
+          for it in ruling.set_aside key it.mark.slot {
+            <li>{story.marking(studio.song, it.mark.slot, week, it.mark.kind, it.reason)}</li>
+          }
+        }
+      </ul>
+    }
   </div>
 }
