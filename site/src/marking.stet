@@ -13,6 +13,11 @@ var stroke: Stroke? = none
 
 pub fn choose(chosen: MarkKind) { @kind = chosen }
 
+pub fn toggle(slot: Slot, week: Size) {
+  is_giving = studio.song.mark_at(slot, week) != @kind
+  studio.change(song => song.brush_mark(slot, week, @kind, is_giving))
+}
+
 pub fn press(event: PointerEvent, slot: Slot) {
   if event.button != 0 or (@stroke is not none and studio.is_dragging) { return }
   week = week_under(event)

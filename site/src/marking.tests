@@ -254,3 +254,24 @@ test "a new loop has no marks, and a pin on it counts from its first note" {
   tab.press_in(css("#grid"), "enter")
   expect marks(tab, 0) == "P." and lineup(tab, 1).has("Drums")
 }
+
+test "the arrows move about the lanes in the order that they're drawn, and Enter marks" {
+  set_time_limit(120s)
+  song = quintet([30, 46, 65, 96])
+  tab = open_with(Song { ..song, loops: [0, 2, 1].map(index => copy song.loops[index]) })
+  tab.press_in("Edit Kick", "tab")
+  for name in ["left", "up", "right", "enter", "down", "end", "right", "enter"] { tab.press(name) }
+  expect marks(tab, 0) == ".P.." and marks(tab, 2) == "...P"
+  expect tab.attribute(css(":focus"), "aria-label") == "Pad, week 4: pinned."
+  for name in ["enter", "tab", "tab"] { tab.press(name) }
+  expect marks(tab, 2) == "...."
+  expect tab.attribute(css(":focus"), "aria-label") == "Root, week 4: no mark."
+  expect tab.is_visible("Play")
+
+  // Tab still stops in each lane once that week has gone.
+  set_bars(tab, 8)
+  tab.press_in("Keep out", "enter")
+  tab.press_in("Edit Kick", "tab")
+  tab.press("enter")
+  expect marks(tab, 0) == ".x"
+}

@@ -11,6 +11,8 @@
   container-type: inline-size;
 }
 
+.spot:focus-visible { z-index: 1; outline: 3px solid var(--pen); outline-offset: 0; }
+
 /* Each kind has a pattern as well as an icon, for weeks that are too narrow to hold one. */
 .spot::before { content: ""; position: absolute; inset: 0 1px; border-radius: 3px; }
 .pinned::before { border: 2px solid var(--ink); }
