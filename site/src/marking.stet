@@ -2,6 +2,7 @@
 import ./rules/loops { Slot }
 import ./rules/marks { MarkKind }
 import ./studio
+import ./transport
 
 // The mark that a click gives.
 pub var kind = MarkKind.pinned
@@ -17,6 +18,14 @@ pub fn toggle(slot: Slot, week: Size) {
   is_giving = studio.song.mark_at(slot, week) != @kind
   studio.change(song => song.brush_mark(slot, week, @kind, is_giving))
 }
+
+pub fn keep_this_week() {
+  week = transport.week
+  mix = studio.track.sections[week].mix
+  studio.change(song => song.keep_week(week, mix))
+}
+
+pub fn clear_all() { studio.change(song => song.marks = []) }
 
 pub fn press(event: PointerEvent, slot: Slot) {
   if event.button != 0 or (@stroke is not none and studio.is_dragging) { return }

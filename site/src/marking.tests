@@ -275,3 +275,49 @@ test "the arrows move about the lanes in the order that they're drawn, and Enter
   tab.press("enter")
   expect marks(tab, 0) == ".x"
 }
+
+test "a week with every loop kept out has only its fill, until the marks are cleared" {
+  set_time_limit(120s)
+  tab = open_tab("/")
+  expect tab.is_disabled("Clear marks")
+  tab.click("Keep out")
+  for slot in 0..8 { tab.click(spot(slot, 11)) }
+  expect tab.texts(css(".position"))[10..12] == ["–", "1"] and lineup(tab, 11).is_empty()
+  expect lanes(tab)[8][9..11] == ".#" and tab.has_text(css("#clock"), "of 64")
+  tab.click("Clear marks")
+  expect positions(tab) == opening_places and tab.count(css(".kept-out")) == 0
+  tab.click("Undo")
+  expect tab.count(css(".kept-out")) == 8 and tab.is_visible("Play")
+}
+
+test "a week that's kept lasts through another line, and is one step for Undo" {
+  set_time_limit(120s)
+  tab = open_tab("/")
+  for label in ["Play from week 5", "Pause", "Keep this week"] { tab.click(label) }
+  expect tab.is_visible("Play")
+    and tab.count(css(".pinned")) == 5
+    and tab.count(css(".kept-out")) == 3
+  tab.click("Slow burner")
+  expect lineup(tab, 5) == ["Heartbeat", "Long notes", "Haze", "Stabs", "Verse tune"]
+  expect tab.texts(css(".position"))[4] == "30" and tab.has_text(css("#career"), "in week 14 of 16")
+  for _ in 0..2 { tab.click("Undo") }
+  expect tab.count(css(".pinned, .kept-out")) == 0 and tab.is_disabled("Undo")
+}
+
+test "Clear marks removes those beyond the song's end too, and a new kit has none" {
+  set_time_limit(120s)
+  tab = open_tab("/")
+  tab.click(spot(haze, 16))
+  set_bars(tab, 32)
+  for label in each(["Clear marks"], ["New", "House loops", "Replace"]) { tab.click(label) }
+  set_bars(tab, 64)
+  expect marks(tab, haze) == "................"
+}
+
+test "a peak that marks have silenced isn't taken for a song with no notes" {
+  var song = Song { ..quintet([30, 96]), reserved: none }
+  for slot in 0..5 { song.set_mark(slot, 1, :kept_out) }
+  tab = open_with(song)
+  expect tab.has_text(css("#career"), "Starts at No. 71 and peaks in silence in week 2 of 2.")
+  expect tab.texts(css(".clips small")).is_empty()
+}

@@ -108,3 +108,16 @@ test "so is a kit, with more rivals" (
   song = Song { ..kit, curve: career.curve(), phrase_bars, rivals: kit.rivals + rivals }
   expect_the_model(with_marks(song, marks))
 }
+
+test "a week that's kept stays as it is, with nothing set aside" (
+  seed: SongSeed,
+  marks: List<MarkSeed>,
+  chosen: u8,
+) {
+  var song = with_marks(each(seed.song(), Kit.synth_pop.song()), marks)
+  before = arrange(song).sections
+  week = Int(chosen) % before.size
+  song.keep_week(week, before[week].mix)
+  expect arrange(song).sections[week] == before[week]
+  expect Ruling.all(song)[week].set_aside.is_empty()
+}

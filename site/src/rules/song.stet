@@ -5,6 +5,7 @@ import ./curve { Curve }
 import ./harmony { Key }
 import ./loops { Loop, Name, Slot, max_loops, max_name_bytes, steps_per_bar }
 import ./marks { Mark, MarkKind, Marks, bars_per_block }
+import ./mixes { Mix }
 
 pub const min_bars = 8
 
@@ -218,6 +219,13 @@ pub fn Song.set_mark(edit self, slot: Slot, week: Size, kind: MarkKind?) {
 pub fn Song.brush_mark(edit self, slot: Slot, week: Size, kind: MarkKind, is_giving: Bool) {
   if is_giving { return @set_mark(slot, week, kind) }
   if (@mark_at(slot, week) else kind) == kind { @set_mark(slot, week, none) }
+}
+
+// Pins the loops of a mix into a week, and keeps the others out of it.
+pub fn Song.keep_week(edit self, week: Size, mix: Mix) {
+  for slot in @loops.map(part => part.slot) {
+    @set_mark(slot, week, if mix.has(slot) { :pinned } else { :kept_out })
+  }
 }
 
 spec fn is_in_week(song: Song, bar: Int, week: Int) -> Bool {

@@ -17,8 +17,7 @@ pub fn career(song: Song, track: Arrangement) -> Text {
   miss = sections.sum(section => (section.level - section.phrase.wish).abs())
   average = (F64(miss) / F64(sections.size)).to_fixed(1)
   top = sections[track.peak].level
-  peak = if top == 0 { "is silent at its peak," } else { "peaks {place(top)}" }
-  "Starts {place(sections[0].level)} and {peak} "
+  "Starts {place(sections[0].level)} and peaks {if top == 0 { "in silence" } else { place(top) }} "
     + "in week {track.peak + 1} of {sections.size}. On average it's {average} places from your line."
 }
 

@@ -1,6 +1,6 @@
 footer {
   display: grid;
-  grid-template-columns: repeat(auto-fit, minmax(230px, 1fr));
+  grid-template-columns: repeat(auto-fit, minmax(min(340px, 100%), 1fr));
   gap: 14px 28px;
   margin-top: 14px;
   padding-top: 12px;

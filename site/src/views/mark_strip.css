@@ -22,7 +22,7 @@
 .pinned .kind { background: var(--ink); color: var(--sheet); }
 
 .set-aside::before { border: 2px dotted var(--pen); background: none; }
-.set-aside .kind { background: none; color: var(--faint-ink); }
+.set-aside .kind { background: var(--sheet); color: var(--faint-ink); }
 .spot .warns { position: relative; width: 15px; height: 15px; color: var(--pen); fill: var(--sheet); }
 
 @container (width < 38px) {

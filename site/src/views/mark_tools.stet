@@ -4,6 +4,7 @@ import ../marking
 import ../rules/marks { MarkKind }
 import ../rules/story
 import ../studio
+import ../transport
 import ./mark_strip { MarkIcon }
 
 pub view MarkTools() {
@@ -17,6 +18,18 @@ pub view MarkTools() {
         </button>
       }
     </div>
+    <button
+      class="small"
+      data-tip="Pin what plays in week {transport.week + 1}, where the playhead is, and keep the rest out"
+      on.click={marking.keep_this_week()}
+    >
+      <Icon name={icons.lock}/>
+      "Keep this week"
+    </button>
+    <button class="small" disabled={studio.song.marks.is_empty()} on.click={marking.clear_all()}>
+      <Icon name={icons.eraser}/>
+      "Clear marks"
+    </button>
     <p class="muted hint">"Click or drag along a lane to mark its weeks, and again to clear them."</p>
   </div>
   <SetAside/>
