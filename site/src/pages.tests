@@ -57,7 +57,13 @@ pub fn marks(tab: BrowserTab, slot: Int) -> Text {
     .filled_by(tab.count(css(".position")), week => {
       classes = tab.attribute(spot(slot, week + 1), "class") else ""
       if classes.contains("set-aside") { return "!" }
-      if classes.contains("pinned") { "P" } else if classes.contains("kept-out") { "x" } else { "." }
+      if classes.contains("pinned") {
+        "P"
+      } else if classes.contains("kept-out") {
+        "x"
+      } else {
+        "."
+      }
     })
     .join("")
 }

@@ -27,7 +27,8 @@ pub fn propose(song: Song, meter: Meter, rulings: [Ruling]) -> List<Mix> {
   peak = phrases.peak(song)
 
   // The peak chooses first. No other phrase should outdo it, and no earlier one should equal it.
-  // That goes by the peak without its marks, so that thinning it out doesn't flatten the whole song.
+  // That goes by the peak without its marks, so that thinning it out doesn't flatten the whole
+  // song.
   at_peak = candidates(song, meter, :peak)
   top = shortlist(at_peak, Ruling {}, wishes[peak], curve.top_level)[0].level
   climax = shortlist(at_peak, rulings[peak], wishes[peak], curve.top_level)[0]
@@ -78,7 +79,10 @@ fn shortlist(allowed: [Candidate], marked: Ruling, wish: Int, ceiling: Int) -> L
     if best.size > shortlist_size { best.pop() }
   }
 
-  if best.is_empty() { best.push(Candidate { mix: Mix.silence(), level: 0, cost: 0 }) }
+  if best.is_empty() {
+    best.push(Candidate { mix: Mix.silence(), level: 0, cost: 0 })
+  }
+
   best
 }
 

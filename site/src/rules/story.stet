@@ -13,7 +13,10 @@ pub fn place(level: Int) -> Text {
 
 pub fn career(song: Song, track: Arrangement) -> Text {
   sections = track.sections
-  if not song.loops.any(part => part.has_notes()) { return "Nothing to chart yet. Give a loop some notes." }
+  if not song.loops.any(part => part.has_notes()) {
+    return "Nothing to chart yet. Give a loop some notes."
+  }
+
   miss = sections.sum(section => (section.level - section.phrase.wish).abs())
   average = (F64(miss) / F64(sections.size)).to_fixed(1)
   top = sections[track.peak].level

@@ -12,7 +12,10 @@ var last_cursor: Size = 0
 live cursor = min(@last_cursor, studio.track.sections.size - 1)
 
 pub view MarkStrip(part: Loop) {
-  <div role="grid" aria-label="Marks on {part.name}. The arrows move, and Enter gives or clears one.">
+  <div
+    role="grid"
+    aria-label="Marks on {part.name}. The arrows move, and Enter gives or clears one."
+  >
     <div
       class="strip"
       role="row"

@@ -30,7 +30,9 @@ pub view MarkTools() {
       <Icon name={icons.eraser}/>
       "Clear marks"
     </button>
-    <p class="muted hint">"Click or drag along a lane to mark its weeks, and again to clear them."</p>
+    <p class="muted hint">
+      "Click or drag along a lane to mark its weeks, and again to clear them."
+    </p>
   </div>
   <SetAside/>
 }
