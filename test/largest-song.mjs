@@ -1,6 +1,7 @@
 #!/usr/bin/env node
 // Clicks each career in the largest songs, in Chromium, and counts the processor time that it takes.
 // That's compared with a song where nothing waits, so a slow or busy machine makes little difference.
+// With a mark in every cell, a click on a career, on a lane or on a button has under a second.
 import assert from "node:assert/strict";
 import { in_chromium } from "./chromium.mjs";
 
@@ -27,6 +28,21 @@ const hardest = {
   },
   "nine ticked hooks": { ...song, reserved: 0, ticked: slots.slice(1) },
   "ten rivals": { ...song, reserved: 0, rivals: slots.flatMap((one) => slots.slice(0, one).map((other) => [one, other])) },
+};
+
+const marked = (kind_of) =>
+  Array.from({ length: 480 }, (_, cell) => ({ slot: cell % 10, block: Math.floor(cell / 10), kind: kind_of(cell) }));
+const pins = marked(() => "pinned");
+const fully_marked = {
+  "every cell pinned": { ...song, marks: pins },
+  "every cell pinned, with a crown": { ...hardest["hooks that differ in one late note"], marks: pins },
+  "every cell pinned, on chords": {
+    ...song,
+    loops: song.loops.map((part) => ({ ...part, instrument: "pad", notes: cells.filter((cell) => cell.row < 7) })),
+    marks: pins,
+  },
+  "most pins set aside": { ...hardest["ten rivals"], marks: pins },
+  "pinned and kept out in turn": { ...song, marks: marked((cell) => (cell % 3 ? "pinned" : "kept_out")) },
 };
 
 await in_chromium(async ({ call, evaluate, until, open, sessionId }) => {
@@ -56,6 +72,40 @@ await in_chromium(async ({ call, evaluate, until, open, sessionId }) => {
     const seconds = await seconds_a_click(saved);
     console.log(`${name}: ${seconds.toFixed(2)} s, against ${usual.toFixed(2)} s`);
     if (seconds > 3 * usual) too_slow.push(name);
+  }
+
+  // A real click, until its frame has been drawn. The song is playing, since a career starts it.
+  async function seconds_to_answer(element) {
+    await evaluate(`${element}.scrollIntoView({ block: "center" })`);
+    const { x, y, width, height } = JSON.parse(await evaluate(`JSON.stringify(${element}.getBoundingClientRect())`));
+    const saved = await evaluate("localStorage.song");
+    const before = await seconds_used();
+    for (const type of ["mousePressed", "mouseReleased"]) {
+      const event = { type, x: x + width / 2, y: y + height / 2, button: "left", clickCount: 1 };
+      await call("Input.dispatchMouseEvent", event, sessionId);
+    }
+
+    await evaluate("window.is_drawn = false; requestAnimationFrame(() => setTimeout(() => (window.is_drawn = true)))");
+    await until("window.is_drawn");
+    const seconds = (await seconds_used()) - before;
+    assert.notEqual(await evaluate("localStorage.song"), saved, `${element} changed nothing`);
+    return seconds;
+  }
+
+  // The first of these is in the week that's playing, which has to start again.
+  const spots = [0, 20, 47].map((week) => `document.querySelector("#mark-4-${week}")`);
+  const button = (label) => `[...document.querySelectorAll("button")].find((it) => it.textContent === "${label}")`;
+  const buttons = [button("Keep this week"), button("Clear marks"), `document.querySelector("[aria-label=Undo]")`];
+  for (const [name, saved] of Object.entries(fully_marked)) {
+    const career = await seconds_a_click(saved);
+    await evaluate(`${button("Keep out")}.click()`);
+    const times = [];
+    for (const element of [...spots, ...buttons]) times.push(await seconds_to_answer(element));
+    console.log(`${name}: ${[career, ...times].map((it) => it.toFixed(2)).join(", ")} s`);
+
+    // Any one click may meet the garbage collector on a busy machine, so the slowest is allowed two.
+    times.sort((one, other) => other - one);
+    if (career > 1 || times[1] > 1 || times[0] > 2) too_slow.push(name);
   }
 
   assert.deepEqual(too_slow, []);

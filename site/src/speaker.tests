@@ -85,7 +85,7 @@ test "a song ends in a hidden tab when the player gets there, and its last notes
   wait(500ms)
   expect tab.count(css(".record.spinning")) == 0
   expect tab.texts(css("#clock")) == ["Bar 1 of 16 · 0:00 / 0:32"]
-  expect orders_given() == [:start(Score.of(song()), 12, false)]
+  expect orders_given() == [:start(Frozen.of(Score.of(song())), 12, false)]
 }
 
 test "the player hears of every edit, and starts the week again if its loops have changed"
@@ -104,9 +104,9 @@ test "the player hears of every edit, and starts the week again if its loops hav
   var with_rivals = copy in_d
   with_rivals.set_rivals(0, 2, true)
   expect orders_given() == [
-    :start(Score.of(song()), 8, false),
-    :swap(Score.of(in_d)),
-    :start(Score.of(with_rivals), 8, false),
+    :start(Frozen.of(Score.of(song())), 8, false),
+    :swap(Frozen.of(Score.of(in_d))),
+    :start(Frozen.of(Score.of(with_rivals)), 8, false),
     :stop,
   ]
 }

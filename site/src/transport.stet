@@ -1,13 +1,22 @@
 // What's playing, and how far it has got.
 import ./rules/loops { Loop, Slot, steps_per_bar }
 import ./rules/score { Score, seconds_per_step }
+import ./rules/song { Song }
 import ./selection
 import ./speaker
 import ./studio
 
 // The playhead moves by the page's own clock, from the step that it was known to be on at `since`.
 // `first_bar` is where this run of the score began, and `solo` is a loop that's playing alone.
-data Playback { score: Score, solo: Slot?, first_bar: Int, step: F64, since: MonotonicTime }
+// `song` is what the score was written from.
+data Playback {
+  song: Song,
+  score: Frozen<Score>,
+  solo: Slot?,
+  first_bar: Int,
+  step: F64,
+  since: MonotonicTime,
+}
 
 var playback: Playback? = none
 
@@ -25,7 +34,7 @@ pub live week = @bar / studio.song.phrase_bars
 fn bar_at(step: F64) -> Int { step.to_int_clamped(0) / steps_per_bar }
 
 pub fn play_from(phrase: Int) {
-  start(Score.of(studio.saved), phrase * studio.saved.phrase_bars)
+  start(Frozen.of(Score.of(studio.saved)), phrase * studio.saved.phrase_bars)
 }
 
 // A paused song picks up from the start of its week, so that no part enters halfway through one.
@@ -37,7 +46,7 @@ pub fn solo_or_stop(part: Loop) {
   if @solo == part.slot {
     pause()
   } else {
-    start(Score.solo(studio.saved, part), 0, only: part.slot)
+    start(Frozen.of(Score.solo(studio.saved, part)), 0, only: part.slot)
   }
 }
 
@@ -51,10 +60,18 @@ pub fn rewind() {
   @position = 0.0
 }
 
-fn start(take score: Score, first_bar: Int, only: Slot? = none) {
+fn start(take score: Frozen<Score>, first_bar: Int, only: Slot? = none) {
   speaker.send(:start(score, first_bar, only is not none))
   step = F64(first_bar * steps_per_bar)
-  @playback = Playback { score, solo: only, first_bar, step, since: Clock.monotonic() }
+  @playback = Playback {
+    song: studio.saved,
+    score,
+    solo: only,
+    first_bar,
+    step,
+    since: Clock.monotonic(),
+  }
+
   move_to(step)
 }
 
@@ -125,15 +142,18 @@ task follow_edits {
   restart on studio.saved
 
   current = copy (@playback else return)
-  score = saved_score(current.solo) else return pause()
+
+  // An edit that starts the song has had its score written already.
+  if current.song == studio.saved { return }
+  score = Frozen.of(saved_score(current.solo) else return pause())
   if score == current.score { return }
   step = current.step_at(Clock.monotonic())
-  if current.score.restart_for(score, bar_at(step)) is some(first_bar) {
+  if current.score.restart_for(score.value, bar_at(step)) is some(first_bar) {
     return start(score, first_bar)
   }
 
   speaker.send(:swap(score))
-  @playback = Playback { ..current, score, step, since: Clock.monotonic() }
+  @playback = Playback { ..current, song: studio.saved, score, step, since: Clock.monotonic() }
 }
 
 fn saved_score(only: Slot?) -> Score? {

@@ -17,12 +17,18 @@ pub type Player {
 
 pub fn Player.new() -> Player { Player {} }
 
-pub type Order = start(score: Score, bar: Int, repeats: Bool) | swap(Score) | strike(Strike) | stop
+// The page keeps the score that it sends. It's shared, since a large one takes half a second to
+// copy.
+pub type Order =
+  | start(score: Frozen<Score>, bar: Int, repeats: Bool)
+  | swap(Frozen<Score>)
+  | strike(Strike)
+  | stop
 
 pub fn Player.obey(edit self, order: Order) {
   match order {
-    :start(score, bar, repeats) => @start(score, bar: bar, repeats: repeats)
-    :swap(score) => @swap(score)
+    :start(score, bar, repeats) => @start(score.value, bar: bar, repeats: repeats)
+    :swap(score) => @swap(score.value)
     :strike(strike) => @strike(strike)
     :stop => @stop()
   }

@@ -68,9 +68,9 @@ test "stopping ends a held note" {
 test "an edit starts the phrase again only if it changes who plays in that phrase" {
   var player = Player()
   player.start(Score.of(quintet([30, 46, 100])), bar: 6)
-  player.obey(:swap(Score.of(quintet([65, 46, 100]))))
+  player.obey(:swap(Frozen.of(Score.of(quintet([65, 46, 100])))))
   expect player.position == 6.0 * 16.0
-  player.obey(:swap(Score.of(quintet([65, 65, 100]))))
+  player.obey(:swap(Frozen.of(Score.of(quintet([65, 65, 100])))))
   expect player.position == 4.0 * 16.0
 }
 
@@ -79,7 +79,7 @@ test "a held note still ends on its step if the tempo goes up" {
   var player = Player()
   player.start(Score { ..held, tempo: 75 })
   _ = loudest(edit player, 2)
-  player.obey(:swap(held))
+  player.obey(:swap(Frozen.of(held)))
   _ = loudest(edit player, 14)
   expect loudest(edit player, 2) > 0.1
   expect loudest(edit player, 1) < 0.001
@@ -98,7 +98,7 @@ test "a held note ends with the song, if that's cut short in the middle of its w
   var player = Player()
   player.start(Score.of(song), bar: 8)
   _ = loudest(edit player, 2)
-  player.obey(:swap(Score.of(Song { ..song, bars: 9 })))
+  player.obey(:swap(Frozen.of(Score.of(Song { ..song, bars: 9 }))))
   expect loudest(edit player, 17) > 0.1
   expect loudest(edit player, 1) < 0.001
 }
@@ -106,6 +106,6 @@ test "a held note ends with the song, if that's cut short in the middle of its w
 test "an edit that comes before a week's first sample is judged by that week" {
   var player = Player()
   player.start(Score.of(quintet([30, 46, 100])), bar: 4)
-  player.obey(:swap(Score.of(quintet([65, 46, 100]))))
+  player.obey(:swap(Frozen.of(Score.of(quintet([65, 46, 100])))))
   expect player.position == 4.0 * 16.0
 }
