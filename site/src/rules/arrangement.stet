@@ -1,9 +1,9 @@
 // Turns a song into a track. The claims on `arrange` are the rules that every track keeps.
 import ./loops { Loop, Slot, is_same_tune }
 import ./meter { Meter }
-import ./mixes { Mix, Place }
+import ./mixes { Mix }
 import ./phrases { Phrase }
-import ./ruling { Ruling }
+import ./ruling { Ruling, can_be_obeyed, is_marked, may_play }
 import ./search
 import ./song { Song }
 
@@ -55,16 +55,14 @@ pub fn arrange(song: Song) -> Arrangement {
     }
   }
 
-  // Keeping those rules never leaves a hole in the song, if there's anything else to play.
-  claim if has_everyday_loop(song) {
-    every section in result.sections { is_audible(song, section.mix) }
+  // Every mark that isn't set aside is obeyed.
+  claim every index, section in result.sections {
+    keeps_the_marks(Ruling.of(song, index), section.mix)
   }
 
-  // Even if every loop has to wait, there's no hole from the peak on.
-  claim if song.loops.any(part => part.has_notes()) {
-    every index in result.peak..result.sections.size {
-      is_audible(song, result.sections[index].mix)
-    }
+  // Keeping those rules never leaves a hole, if any loop may play there and isn't kept out.
+  claim every index, section in result.sections {
+    if has_loop_left(song, index) { is_audible(song, section.mix) }
   }
 
   meter = Meter(song)
@@ -72,7 +70,7 @@ pub fn arrange(song: Song) -> Arrangement {
   proposed = search.propose(song, meter, rulings)
   peak = phrases.peak(song)
   sections = List.filled_by(phrases.count(song), index => {
-    mix = vetted(song, proposed[index], mixes.place_of(index, peak), rulings[index])
+    mix = vetted(song, proposed[index], index, rulings[index])
     Section { phrase: phrases.at(song, index), mix, level: meter.level(mix) }
   })
 
@@ -80,20 +78,34 @@ pub fn arrange(song: Song) -> Arrangement {
 }
 
 // Whatever the search proposes, the mix that's played is within the rules.
-fn vetted(song: Song, proposed: Mix, place: Place, marked: Ruling) -> Mix {
+fn vetted(song: Song, proposed: Mix, week: Size, marked: Ruling) -> Mix {
+  spec peak = phrases.peak(song)
+
+  proved require can_be_obeyed(song, week, marked)
+
   claim is_playable(song, result)
   claim keeps_rivals_apart(song, result)
-  claim if place == :before_peak and song.reserved is some(hook) { not result.has(hook) }
-  claim if place == :before_peak { keeps_the_secret(song, result) }
-  claim if place == :peak and song.peak_hook() is some(hook) { result.has(hook) }
-  claim if has_everyday_loop(song) { is_audible(song, result) }
-  claim if place != :before_peak and song.loops.any(part => part.has_notes()) {
-    is_audible(song, result)
+  claim if week < peak and song.reserved is some(hook) { not result.has(hook) }
+  claim if week < peak { keeps_the_secret(song, result) }
+  claim if week == peak and song.peak_hook() is some(hook) { result.has(hook) }
+  claim keeps_the_marks(marked, result)
+  claim every slot: Slot {
+    if may_play(song, slot, week) and not marked.kept_out.has(slot) { is_audible(song, result) }
+  }
+
+  place = mixes.place_of(week, phrases.peak(song))
+  prove every part in song.loops {
+    may_play(song, part.slot, week) == mixes.is_free(song, part, place)
   }
 
   mix = proposed.only_free(song, place)
-  if mixes.holds_together(song, mix, place) and marked.allows(mix) { return mix }
-  mixes.simplest(song, place, marked.pinned, marked.kept_out)
+  is_sound = mixes.holds_together(song, mix, place) and marked.allows(mix)
+  chosen = if is_sound { mix } else { mixes.simplest(song, place, marked.pinned, marked.kept_out) }
+  prove every slot: Slot {
+    if chosen.has(slot) { may_play(song, slot, week) }
+  }
+
+  chosen
 }
 
 spec fn is_playable(song: Song, mix: Mix) -> Bool {
@@ -104,7 +116,7 @@ spec fn is_playable(song: Song, mix: Mix) -> Bool {
   }
 }
 
-spec fn keeps_rivals_apart(song: Song, mix: Mix) -> Bool {
+pub spec fn keeps_rivals_apart(song: Song, mix: Mix) -> Bool {
   every one: Slot {
     every other: Slot {
       if one != other and song.are_rivals(one, other) { not (mix.has(one) and mix.has(other)) }
@@ -112,7 +124,7 @@ spec fn keeps_rivals_apart(song: Song, mix: Mix) -> Bool {
   }
 }
 
-spec fn has_to_wait(song: Song, part: Loop) -> Bool {
+pub spec fn has_to_wait(song: Song, part: Loop) -> Bool {
   song.ticked.has(part.slot)
     or any hook in song.loops { song.reserved == hook.slot and is_same_tune(part, hook) }
 }
@@ -121,8 +133,17 @@ spec fn keeps_the_secret(song: Song, mix: Mix) -> Bool {
   every part in song.loops { not (mix.has(part.slot) and has_to_wait(song, part)) }
 }
 
-pub spec fn has_everyday_loop(song: Song) -> Bool {
-  any part in song.loops { part.has_notes() and not has_to_wait(song, part) }
+spec fn keeps_the_marks(marked: Ruling, mix: Mix) -> Bool {
+  every slot: Slot {
+    if mix.has(slot) { not marked.kept_out.has(slot) } else { not marked.pinned.has(slot) }
+  }
+}
+
+pub spec fn has_loop_left(song: Song, week: Int) -> Bool {
+  opaque
+  any slot: Slot {
+    may_play(song, slot, week) and not is_marked(song, slot, week, :kept_out)
+  }
 }
 
 spec fn is_audible(song: Song, mix: Mix) -> Bool {

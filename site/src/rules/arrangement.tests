@@ -1,5 +1,6 @@
 import ./energy
 import ./marks { MarkKind }
+import ./mixes { Place }
 import ./samples { MarkSeed, SongSeed, quintet, stairs, with_marks }
 
 fn lineups(song: Song) -> List<Text> {
@@ -173,6 +174,6 @@ test "marks that silence every week before the peak don't change No. 1" {
 
 test "whatever is proposed, the mix that's played obeys the marks" (bits: u16) {
   song = marked(marked(quintet([30, 96, 30]), 1, [0, 4], :kept_out), 1, [2, 3], :pinned)
-  mix = vetted(song, Mix { bits }, :peak, Ruling.all(song)[1])
+  mix = vetted(song, Mix { bits }, 1, Ruling.all(song)[1])
   expect mix.has(2) and mix.has(4) and not mix.has(0) and not mix.has(3)
 }

@@ -22,3 +22,11 @@ fn have_own_cells(marks: [Mark]) -> Bool {
     mark => marks.count(other => other.slot == mark.slot and other.block == mark.block) == 1
   )
 }
+
+pub proof fn are_in_own_cells(marks: Marks) {
+  claim every later, mark in marks {
+    every earlier in 0..later {
+      marks[earlier].slot != mark.slot or marks[earlier].block != mark.block
+    }
+  }
+}

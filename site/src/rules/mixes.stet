@@ -21,6 +21,10 @@ pub fn Mix.has_any_of(self, other: Mix) -> Bool { (@bits & other.bits) != 0 }
 
 // The same mix, less any slot that has no loop that's free to play in this place.
 pub fn Mix.only_free(self, song: Song, place: Place) -> Mix {
+  claim every slot: Slot {
+    if result.has(slot) { has_free_loop(song, slot, place) }
+  }
+
   var mix = Mix.silence()
   for part in song.loops {
     if @has(part.slot) and is_free(song, part, place) { mix = mix.plus(part.slot) }
@@ -42,6 +46,10 @@ pub fn place_of(phrase: Int, peak: Int) -> Place {
 
 pub fn is_free(song: Song, part: Loop, place: Place) -> Bool {
   part.has_notes() and not (place == :before_peak and song.is_held_back(part))
+}
+
+pub spec fn has_free_loop(song: Song, slot: Slot, place: Place) -> Bool {
+  any part in song.loops { part.slot == slot and is_free(song, part, place) }
 }
 
 // Whether some loops that are each free to play make a mix together.

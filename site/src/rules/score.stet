@@ -1,11 +1,12 @@
 // Writes an arrangement out note by note. Playback and every export are made from a score, so the
 // claims here are about the notes that someone hears.
-import ./arrangement { Arrangement, arrange, has_everyday_loop }
+import ./arrangement { Arrangement, arrange, has_loop_left }
 import ./harmony { Key }
 import ./instruments { Drum, Instrument }
 import ./loops { Loop, Note, Slot, is_same_tune, steps_per_bar, steps_per_beat }
 import ./mixes { Mix }
 import ./phrases { Phrase }
+import ./ruling { Ruling, is_for, is_marked, may_play }
 import ./song { PhraseBars, Song, Tempo }
 import ./transitions
 
@@ -118,20 +119,6 @@ pub fn Score.of(song: Song) -> Score {
     }
   }
 
-  // No phrase is silent, if any loop that isn't ticked has a tune that isn't the reserved one.
-  claim if has_everyday_loop(song) {
-    every number in 0..song.bars {
-      any slot: Slot { is_heard(result, slot, number / phrase) }
-    }
-  }
-
-  // Even if every loop has to wait, none is silent from the peak on.
-  claim if song.loops.any(part => part.has_notes()) {
-    every week in phrases.under(song, song.curve.summit())..result.mixes.size {
-      any slot: Slot { is_heard(result, slot, week) }
-    }
-  }
-
   // What the arranger adds can't be taken for a loop, and it stays inside its bar.
   claim every bar in result.bars {
     every strike in bar.added { is_percussion(strike) }
@@ -158,6 +145,48 @@ pub fn Score.of(song: Song) -> Score {
   }
 
   score
+}
+
+// What's heard in each week of a song that may have marks.
+pub proof fn marks_are_obeyed(song: Song, week: Size) {
+  require week < phrases.count(song)
+
+  // Every mark that isn't set aside is obeyed.
+  claim if Score.of(song) returns score {
+    every mark in song.marks {
+      if is_for(song, mark, week)
+          and not Ruling.of(song, week).set_aside.any(it => it.mark == mark) {
+        is_heard(score, mark.slot, week) == (mark.kind == :pinned)
+      }
+    }
+  }
+
+  // The week isn't silent, if any loop that may play in it isn't kept out of it.
+  claim if Score.of(song) returns score {
+    if has_loop_left(song, week) {
+      any slot: Slot { is_heard(score, slot, week) }
+    }
+  }
+
+  // However marks are set aside, a loop that's kept out is heard only as the peak's crowned hook.
+  claim if Score.of(song) returns score {
+    every slot: Slot {
+      if is_marked(song, slot, week, :kept_out) and is_heard(score, slot, week) {
+        song.reserved == slot and week == phrases.peak(song)
+      }
+    }
+  }
+
+  // And a pinned loop that may play is missing only if one of its rivals is heard in its place.
+  claim if Score.of(song) returns score {
+    every slot: Slot {
+      if is_marked(song, slot, week, :pinned) and may_play(song, slot, week) {
+        is_heard(score, slot, week) or any rival: Slot {
+          song.are_rivals(rival, slot) and is_heard(score, rival, week)
+        }
+      }
+    }
+  }
 }
 
 // However short a phrase is, some note of a loop comes round before it's over.

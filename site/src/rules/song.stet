@@ -203,6 +203,10 @@ pub fn Song.set_mark(edit self, slot: Slot, week: Size, kind: MarkKind?) {
       }
   }
 
+  // The other marks are all older than it, and keep their order.
+  spec others =
+    (old @marks).filter(mark => mark.slot != slot or not is_in_week(old self, mark.block * 4, week))
+  claim others.size <= @marks.size and @marks[..others.size] == others
   claim identical(self, Song { ..old self, marks: @marks })
 
   (first, end) = (@first_block(week), min(@first_block(week + 1), @bars.ceil_div(bars_per_block)))
