@@ -47,7 +47,9 @@ test "at any width, every control is inside the window, and no group of them scr
       expect 0.0 <= box.x and box.x + box.width <= F64(width)
     }
 
-    for group in [".toolbar", ".controls", ".careers", ".ruler", ".lanes", ".inspector"] {
+    for group in [
+      ".toolbar", ".controls", ".careers", ".ruler", ".lanes", ".mark-tools", ".inspector",
+    ] {
       expect not tab.overflows_horizontally(css(group))
     }
   }

@@ -321,3 +321,20 @@ test "a peak that marks have silenced isn't taken for a song with no notes" {
   expect tab.has_text(css("#career"), "Starts at No. 71 and peaks in silence in week 2 of 2.")
   expect tab.texts(css(".clips small")).is_empty()
 }
+
+test "a tip that hangs over a lane doesn't take the click that's meant for it" {
+  set_time_limit(120s)
+  tab = open_tab("/")
+  tab.resize(1280, 900)
+  for slot in [heartbeat, big_beat] { tab.click(spot(slot, 2)) }
+  (owner, below) =
+    each<(Text, Int)>((spot(heartbeat, 2), big_beat), ("Play from week 3", heartbeat))
+  tab.hover(owner)
+  wait(1s)
+  (tip, under) = (tab.bounding_box(css("[role=tooltip]")), tab.bounding_box(spot(below, 3)))
+  expect tip.y < under.y + 10.0 < tip.y + tip.height and tip.x < under.x + 10.0 < tip.x + tip.width
+  tab.point_at(spot(below, 3), 10.0, 10.0)
+  tab.pointer_down()
+  tab.pointer_up()
+  expect marks(tab, below)[2..] == "P............."
+}

@@ -110,3 +110,11 @@ test "a week carries on if one of its loops is renamed, rewritten or given anoth
   edited.put(part)
   expect Score.of(song).restart_for(Score.of(edited), 6) == restart
 }
+
+test "a week with every loop kept out has no sound but the fill in its last bar" {
+  var song = Kit.synth_pop.song()
+  for slot in 0..8 { song.set_mark(slot, 10, :kept_out) }
+  bars = Score.of(song).bars
+  expect bars.size == 64 and bars[39].added.is_empty()
+  expect bars[40..44].map(bar => bar.strikes()) == [[], [], [], transitions.fill()]
+}
