@@ -9,6 +9,7 @@ It's written in Stet, whose pages are experimental, and has been tried only in C
 - **Drag across the chart.** The columns show the arrangement's measured energy against your red line. Let go, and it plays from the first week that you touched. A week is one phrase.
 - **Click a loop's name** to write its notes, mark its rivals, or save a hook for the peak, which gives it the crown. **New** has three kits of loops and an empty one.
 - **Tick "Not before the peak"** on any other hook that should wait too, and its lane gets an hourglass. From the peak week on it's an ordinary loop, which may play and needn't. A variation of the crowned hook, or of a ticked one, starts out ticked. Crowning a ticked hook swaps the two.
+- **Click or drag along a lane** to pin its loop into those weeks, or keep it out. See [Marks](#marks).
 - **WAV** and **MIDI** download the track, and **Share** copies a link that holds the whole song. The browser keeps one song between visits. Undo goes back 200 changes, and starts afresh after a reload or a change in another tab.
 - **With a keyboard,** Up and Down on a week's number move its wish. The arrows and Enter write notes on the grid, and Shift with Left or Right sets a note's length.
 
@@ -16,9 +17,9 @@ It's written in Stet, whose pages are experimental, and has been tried only in C
 
 Marks overrule the arranger. Each week of a loop's lane can have one: a **pinned** loop plays in that week, and one that's **kept out** doesn't. The arranger chooses the unmarked loops to follow the line. If marks leave a week with nothing that may play, it's silent, though a fill may still lead out of it.
 
-- **Choose Pin or Keep out** under the lanes. A click on a week gives that mark, or clears it if it's there already. A drag along a lane gives or clears in every week that it crosses, as its first week decides. A finger does the same, and a swipe up or down scrolls. With a keyboard, the arrows move about the lanes and Enter marks.
+- **Choose Pin or Keep out** under the lanes. A click on a week gives that mark, or clears it if it's there already. A drag along a lane gives or clears in every week that it crosses, as its first week decides. A finger does the same, and a swipe up or down scrolls. With a keyboard, the arrows move about the lanes and Enter marks, and Space still plays.
 - **Keep this week** pins every loop that plays in the playhead's week, and keeps the others out of it. **Clear marks** removes them all. Each of these, and each drag, is one step for Undo, and none starts the song.
-- **The old rules come first,** so these marks, and no others, are **set aside**. Such a mark has no effect, but it stays, and counts again as soon as it can. The page counts them under the lanes, and gives each one's reason.
+- **The old rules come first,** so these marks, and no others, are **set aside**. Such a mark has no effect, but it stays, and counts again as soon as it can. It has a dotted edge and a warning sign, where a pin has a solid edge and a week that's kept out is hatched. The page counts them under the lanes, and gives each one's reason.
   1. A pin on a loop with no notes.
   2. A pin before the peak on a hook that has to wait.
   3. In the peak week, if the crowned hook has notes, a mark that keeps it out, or a pin on its rival.
@@ -36,7 +37,7 @@ The ticket for marks left these open:
 
 ## The rules
 
-These are proved for every song, about the notes of its score. Playback, the WAV and the MIDI file all come from that score.
+These are proved for every song, whatever its marks, about the notes of its score. Playback, the WAV and the MIDI file all come from that score.
 
 | Rule | What's proved | What's only tested |
 |-|-|-|
@@ -46,25 +47,27 @@ These are proved for every song, about the notes of its score. Playback, the WAV
 | Rivals never play together. | No week has notes from two rivals. | |
 | The reserved hook is never heard before the peak. | It has no note before the week that's under the curve's highest point, and nor has any loop with the same tune. If it has any notes, at least one is played in that week, however short the week is. | That it's in no earlier sample of the WAV or of the live sound. |
 | A ticked hook is never heard before the peak. | It has no note before that same week, whether or not any hook is reserved. | That it's in no earlier sample of the WAV or note of the MIDI file, and that from the peak on its tick doesn't keep it out. |
-| The rules leave no holes. | If any loop that has notes doesn't have to wait, a loop plays a note in every week. If they all have to wait, one plays in every week from the peak on. A single bar may still be empty. | |
+| Marks are obeyed. | The marks that are set aside are just those of the four rules above. For any other, a pinned loop has a note in that week, and one that's kept out has none. So a loop that's kept out is heard only as the crowned hook at the peak, and a pinned one that may play is missing only if a rival is heard instead. | That the WAV and the MIDI file obey them, which reason is given, and that a mark that's set aside has no effect. |
+| The rules leave no holes. | A loop plays a note in every week, unless each loop there has no notes, still has to wait, or is kept out. A single bar may still be empty. | |
 | A fill comes before a big jump. | There's a fill before every measured climb of 18 places or more, and a crash after it. Nothing is added anywhere else, and what's added is only drums and noise, which begin and end in their bar. | The measurements, and the fill's pattern. |
 | An edit lets nobody in halfway through a week. | The player carries on only if the edited week has the same loops and ends on the same bar. Otherwise it goes to the start of a week. | That the page passes each edit to the player, and that a restart silences the old notes. |
 
-It's also proved that changing a loop, removing one, or marking two as rivals leaves the other rivalries, the reserved hook and the ticks as they were, except that a removed hook loses its crown or its tick. A variation is ticked just when its original is reserved or ticked. Crowning a hook clears its tick, and ticks the hook that had the crown only if it cleared one. And a song that's read from a link has at most 45 rivalries, 960 notes in each loop, and ten ticks, each on one of its own uncrowned hooks. That the page's own links can be read is only tested, as is that songs and links from before there were ticks still open, and are arranged as they were.
+It's also proved that changing a loop, removing one, or marking two as rivals leaves the other rivalries, the reserved hook and the ticks as they were, except that a removed hook loses its crown or its tick. A variation is ticked just when its original is reserved or ticked. Crowning a hook clears its tick, and ticks the hook that had the crown only if it cleared one. Marking or clearing a week changes just that loop's marks in that week's bars, and leaves the others in their order, as older. A removed loop's marks go, and changing a loop, making a variation, crowning a hook or setting a rivalry changes none. And a song that's read from a link has at most 45 rivalries, 960 notes in each loop, ten ticks, each on one of its own uncrowned hooks, and 480 marks, each on one of its own loops. That the page's own links can be read is only tested, as is that songs and links from before there were ticks or marks still open, and that a song with no marks is arranged as it was.
 
-The proofs are about calls that return, so they don't rule out a panic. That each note fits its loop's grid, and that no two loops share a slot, are checked at run time where they aren't proved, as when a song is read from a link or from storage.
+The proofs are about calls that return, so they don't rule out a panic. That each note fits its loop's grid, that no two loops share a slot, and that no two marks share a cell, are checked at run time where they aren't proved, as when a song is read from a link or from storage.
 
-All the rest is only tested: how closely the curve is followed, that every week is charted to one scale, the synthesizer, the rest of the links and all that the page shows.
+All the rest is only tested: how closely the curve is followed, that every week is charted to one scale, where No. 1 is, what a drag or "Keep this week" marks, the synthesizer, the rest of the links and all that the page shows.
 
 - **The notes** of drawn songs are compared with a plain model, in rules/model.tests. So are the notes that are read back from their MIDI files, where the rules are checked again. No music program has opened one.
+- **The marks** of drawn songs are compared with a model that tries every set of loops in every week, in rules/marks.tests.
 - **The playhead** is tested against a scripted player, since the worker makes no sound in a page test.
 - **The real worker** is run by test/built-page.mjs, which listens to one song in Chromium, interrupts its sound as a browser might, and downloads the longest WAV. Nobody has judged the sound by ear.
-- **The speed** of a click in the largest songs is timed in Chromium by test/largest-song.mjs.
+- **The speed** of a click in the largest songs, with no marks and with one in every cell, is timed in Chromium by test/largest-song.mjs.
 
 ## What the brief left open
 
 - **The peak** is the week under the highest point of the line. If the line climbs to that height twice, it's the later time. The hook enters in that week, and may come back afterward. A flat line peaks in week 1.
-- **A loop's energy** is 40 points, plus 10 for each note in an average bar, plus 20 for each octave that its average pitch is above C1. No. 1 is the fullest mix that the peak can have. If the hook's rivalries make that smaller than any loop that could play before it, No. 1 is the smallest such loop, and the peak is drawn below it.
+- **A loop's energy** is 40 points, plus 10 for each note in an average bar, plus 20 for each octave that its average pitch is above C1. Unless marks force more, No. 1 is the fullest mix that the peak could have without them. If the hook's rivalries make that smaller than any loop that could play before it, No. 1 is the smallest such loop, and the peak is drawn below it.
 - **A fill** takes the bar before any measured climb of 18 places or more, and a crash follows it. It's laid over the loops, so no part leaves for it.
 - **A song** has 8 to 192 bars, in phrases of 4 or 8. If they don't divide, the last phrase is short.
 - **A loop** has 1, 2 or 4 bars, and keeps to the song's scale. A song has up to ten.
@@ -82,13 +85,14 @@ All the rest is only tested: how closely the curve is followed, that every week 
 - **A note's release and the reverb may ring into the next week,** even over a rival, since the rules are about notes. At 120 beats a minute, a note that ends with its week has between half and all of its level for the next sixteenth, and a tenth or less after a beat.
 - **A loop may skip its empty bars in a short last week.** If its first note would come too late, it skips ahead by up to three bars so that it's heard, and may be out of step with the chords.
 - **A browser that's killed may lose its latest changes,** up to a minute of them, though the song is saved at every change.
-- **A version of the page from before there were ticks** can't read today's links, and drops the ticks from a saved song.
+- **A version of the page from before there were marks** can't read today's links, and drops the marks from a saved song. One from before there were ticks drops those too.
+- **A long song's weeks are narrow on a phone,** about 7 pixels at 192 bars. Marks there have their edges and hatching but no icons, and are easier to give in eight-bar weeks.
 
 ## The code
 
 In site/src:
 
-- rules/ has no vars or views. search.stet proposes a mix for each week, arrangement.stet holds it to the rules, and score.stet writes out the notes.
+- rules/ has no vars or views. ruling.stet decides which marks are set aside, search.stet proposes a mix for each week, arrangement.stet holds it to the rules, and score.stet writes out the notes.
 - audio/ is the synthesizer and the two file formats, which are plain functions too.
 - views/ draws the page, and the files beside app.stet hold its state.
 
