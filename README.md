@@ -10,6 +10,7 @@ It's written in Stet, whose pages are experimental, and has been tried only in C
 - **Click a loop's name** to write its notes, mark its rivals, or save a hook for the peak, which gives it the crown. **New** has three kits of loops and an empty one.
 - **Tick "Not before the peak"** on any other hook that should wait too, and its lane gets an hourglass. From the peak week on it's an ordinary loop, which may play and needn't. A variation of the crowned hook, or of a ticked one, starts out ticked. Crowning a ticked hook swaps the two.
 - **Click or drag along a lane** to pin its loop into those weeks, or keep it out. See [Marks](#marks).
+- **Choose a Swing,** beside Tempo, for a shuffle. See [Swing](#swing).
 - **WAV** and **MIDI** download the track, and **Share** copies a link that holds the whole song. The browser keeps one song between visits. Undo goes back 200 changes, and starts afresh after a reload or a change in another tab.
 - **With a keyboard,** Up and Down on a week's number move its wish. The arrows and Enter write notes on the grid, and Shift with Left or Right sets a note's length.
 
@@ -34,6 +35,28 @@ The ticket for marks left these open:
 - **Thinning out the peak doesn't flatten the song.** The other weeks are held under the level that the peak would have without its marks, so they still follow the line, and may stand above it.
 - **Keeping loops out can force energy too,** since a week isn't left silent while any loop may play. It forces that of the smallest loop that's left.
 - **Marking a short last week** covers only the bars that the song has, so it leaves alone the marks beyond the end. Those aren't counted as set aside, and "Clear marks" removes them too.
+
+## Swing
+
+Swing makes the second and fourth sixteenth of every beat late.
+
+| Swing | Late by |
+|-|-|
+| Off | nothing |
+| Light | a sixth of a sixteenth |
+| Medium | a third of a sixteenth |
+| Hard | half of a sixteenth |
+
+- **It moves every note that begins on one of those sixteenths,** in every loop and in the fills. A late note keeps its pitch, its loudness and its length, so it ends late too. A note that begins on the first or third stays as it is.
+- **It's the same** in playback, "Hear it alone", the WAV and the MIDI file. The grid and the lanes still show what was written.
+- **It never changes the arrangement:** a loop's energy, a week's place, who plays in a week, or where the fills are. With Swing Off, a song sounds exactly as it did before there was swing.
+- **Changing it** is one step for Undo, and doesn't start the song. One that's playing carries on, and has the new swing within two sixteenths.
+- **It's saved, and travels in links.** Every kit starts with it Off, and so do old saves and links.
+
+A late note is shorter than it was written in two places:
+
+- **At the end of a week.** The ticket for swing asks that a late note keep its length, but no note may be held past the end of its week, where it could play over a rival or outlast the song. That rule comes first. So a late note that was written to last until its week ends still ends there, and loses as much as it's late by. Over any other bar line it keeps its length, as it always does in "Hear it alone", which has no weeks.
+- **In the MIDI file, if its own pitch is struck again before it's over.** A key has to come up before it can go down again, so the next note takes it over, on time. In the page's own sound, both are heard in full.
 
 ## The rules
 
