@@ -1,5 +1,5 @@
 import test_tabs { css, open_tab }
-import ./pages { lanes, open_with, positions, ticks }
+import ./pages { lanes, marks, open_with, positions, ticks }
 import ./rules/samples { quintet }
 
 with test_tabs
@@ -46,6 +46,8 @@ const opening_link: Str = embed "golden/opening.link"
 const variation_link: Str = embed "golden/variation.link"
 const ticked_text: Str = embed "golden/ticked.json"
 const ticked_link: Str = embed "golden/ticked.link"
+const marked_text: Str = embed "golden/marked.json"
+const marked_link: Str = embed "golden/marked.link"
 
 test "a song that an earlier version saved or shared is arranged as it was" {
   tab = open_with(quintet([30, 96]))
@@ -81,4 +83,18 @@ test "a song that was saved or shared with a tick, before there were marks, stil
 
   expect positions(tab) == "81 68 62 52 31 31 52 52 52 74 52 1 1 13 52 78"
   expect tab.count(css(".toast")) == 0 and ticks(tab) == ["Verse tune"]
+}
+
+test "a song that was saved or shared with marks, before there was swing, still has them" {
+  tab = open_with(quintet([30, 96]))
+  if each(true, false) {
+    tab.store(:local, "song", marked_text)
+    tab.reload()
+  } else {
+    tab.visit("/#{marked_link}")
+    tab.click("Replace")
+  }
+
+  expect marks(tab, 4) == ".x.............." and marks(tab, 5) == "P..............."
+  expect tab.count(css(".toast")) == 0
 }

@@ -1,4 +1,5 @@
 import codec
+import sha256 { sha256 }
 import ../rules/arrangement { arrange }
 import ../rules/kits { Kit }
 import ../rules/loops { Note }
@@ -160,4 +161,15 @@ test "a short chord over a long one doesn't cut off the pitches that they share"
   first_bar = read_tracks(encode(song))[1].notes.filter(note => note.start < 16)
   expect first_bar.map(note => (note.pitch, note.start, note.end))
     == [(60, 0, 4), (64, 0, 4), (67, 0, 16), (60, 4, 16), (64, 4, 16), (69, 4, 8)]
+}
+
+// The last version without swing gave these digests. Don't work them out afresh.
+test "each kit's file is byte for byte as it was before there was swing" {
+  (kit, digest) = each(
+    (Kit.synth_pop, "727adb31fdff2ad0"),
+    (Kit.bedroom_soul, "949a010318dd9669"),
+    (Kit.house, "05db3a114d8f3e0b"),
+  )
+
+  expect codec.hex(sha256(encode(kit.song()))[..8]) == digest
 }

@@ -1,3 +1,6 @@
+import codec
+import sha256 { sha256 }
+import ../rules/kits { Kit }
 import ../rules/notation { line }
 import ../rules/samples { quintet }
 import ../rules/score { Bar, Strike }
@@ -82,4 +85,17 @@ test "a week whose marks leave it one loop sounds like that loop alone, and with
   song.set_mark(1, 0, :pinned)
   alone = Song { ..song, loops: [song.loops[1]], marks: [] }
   expect encode(Score.of(song))[..fill] == encode(Score.of(alone))[..fill]
+}
+
+// The last version without swing gave these digests. Don't work them out afresh.
+test "each kit's recording, with its fill, is byte for byte as it was before there was swing" {
+  set_time_limit(120s)
+  (kit, digest) = each(
+    (Kit.synth_pop, "193c3a10b903ee73"),
+    (Kit.bedroom_soul, "d8d66687b84847d4"),
+    (Kit.house, "bd1d89e93f7bd5d3"),
+  )
+
+  file = encode(Score.of(Song { ..kit.song(), bars: 9, tempo: 179 }))
+  expect codec.hex(sha256(file)[..8]) == digest
 }
