@@ -55,3 +55,5 @@ const recorded: Str = embed "../golden/arrangements.txt"
 test "a song with no marks is arranged as it was before there were any" {
   expect all_arrangements() == recorded.lines().map(line => copy line)
 }
+
+expect Kit.all.all(kit => kit.song().swing == :off)

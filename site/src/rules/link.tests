@@ -1,6 +1,7 @@
 import ./kits { Kit }
 import ./loops { Slot }
 import ./marks { Mark }
+import ./swing { Swing }
 
 test "a song comes back from its link unchanged" {
   song = Kit.all[each(0..4)].song()
@@ -82,4 +83,9 @@ test "a link can't mark a missing loop, or mark one cell twice" {
 
   expect unpack(codec.base64_url(with_second_in[0])) is not none
   expect unpack(codec.base64_url(forged)) is none
+}
+
+test "a link holds the swing" {
+  song = Song { ..Kit.house.song(), swing: Swing.all[each(0..4)] }
+  expect unpack(pack(song)) == song
 }

@@ -6,6 +6,7 @@ import ./loops { Loop, LoopBars, Note, Slot }
 import ./marks { MarkKind }
 import ./notation { hits, line }
 import ./song { PhraseBars, Song, SongBars, Tempo }
+import ./swing { Swing }
 
 // A curve that holds each level for an equal share of the song.
 pub fn stairs(levels: [Level]) -> Curve {
@@ -80,6 +81,7 @@ pub data SongSeed {
   bars: SongBars,
   phrase_bars: PhraseBars,
   tempo: Tempo,
+  swing: Swing,
   home_key: Key,
   loops: List<LoopSeed>,
   rivals: List<(Slot, Slot)>,
@@ -95,6 +97,7 @@ pub fn SongSeed.song(self) -> Song {
     bars: @bars,
     phrase_bars: @phrase_bars,
     tempo: @tempo,
+    swing: @swing,
     home_key: @home_key,
     rivals: @rivals,
     reserved: @reserved,

@@ -8,6 +8,7 @@ import ./mixes { Mix }
 import ./phrases { Phrase }
 import ./ruling { Ruling, is_for, is_marked, may_play }
 import ./song { PhraseBars, Song, Tempo }
+import ./swing { Swing, ticks_per_step }
 import ./transitions
 
 pub type Sound = tone(instrument: Instrument, pitch: Int) | drum(Drum) | riser
@@ -24,9 +25,11 @@ pub data Bar { played: List<Played>, added: List<Strike> = [] }
 pub fn Bar.strikes(self) -> List<Strike> { @played.map(it => it.strike) + @added }
 
 // `mixes` has each phrase's mix, and `loops` has the loops that those name. Both are empty unless
-// the score is a whole song's.
+// the score is a whole song's. `bars` has the notes as they were written, and `swing` moves them as
+// they're played.
 pub data Score {
   tempo: Tempo,
+  swing: Swing = :off,
   bars: List<Bar>,
   phrase_bars: PhraseBars = 4,
   mixes: List<Mix> = [],
@@ -34,6 +37,15 @@ pub data Score {
 }
 
 pub fn Score.steps(self) -> Int { @bars.size * steps_per_bar }
+
+// How many ticks a strike lasts, if it begins on the tick `start`. A late one has its whole length,
+// unless that would hold it past the end of its week. A loop that's heard alone has no weeks.
+pub fn Score.ticks_held(self, strike: Strike, start: Int) -> Int {
+  whole = strike.length * ticks_per_step
+  ticks_per_bar = steps_per_bar * ticks_per_step
+  (_, end_bar) = @lineup(start / ticks_per_bar / @phrase_bars) else return whole
+  min(whole, end_bar * ticks_per_bar - start)
+}
 
 pub fn seconds_per_step(tempo: Tempo) -> F64 { 60.0 / F64(tempo * steps_per_beat) }
 
@@ -130,6 +142,7 @@ pub fn Score.of(song: Song) -> Score {
   track = arrange(song)
   score = Score {
     tempo: song.tempo,
+    swing: song.swing,
     bars: List.filled_by(song.bars, number => write_bar(song, track, number)),
     phrase_bars: song.phrase_bars,
     mixes: track.sections.map(section => section.mix),
@@ -374,7 +387,7 @@ pub fn Score.solo(song: Song, part: Loop) -> Score {
     played: play(part, song.home_key, number, part.bars - number),
   })
 
-  Score { tempo: song.tempo, bars }
+  Score { tempo: song.tempo, swing: song.swing, bars }
 }
 
 fn write_bar(song: Song, track: Arrangement, number: Size) -> Bar {

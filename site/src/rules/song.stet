@@ -6,6 +6,7 @@ import ./harmony { Key }
 import ./loops { Loop, Name, Slot, max_loops, max_name_bytes, steps_per_bar }
 import ./marks { Mark, MarkKind, Marks, bars_per_block }
 import ./mixes { Mix }
+import ./swing { Swing }
 
 pub const min_bars = 8
 
@@ -35,6 +36,7 @@ pub data Song is Json, Bytes {
   reserved: Slot? = none,
   ticked: List<Slot> = [],
   marks: Marks = [],
+  swing: Swing = :off,
 } where have_own_slots(loops)
 
 fn have_own_slots(parts: [Loop]) -> Bool {
