@@ -1,6 +1,7 @@
 // How each instrument and drum sounds.
 import ../rules/instruments { Drum, Instrument }
 import ../rules/score { Sound, Strike }
+import ../rules/swing { ticks_per_step }
 import ./voice { Patch, Voice }
 
 // A drum rings until it dies away, however short its note is.
@@ -9,9 +10,9 @@ const ringing_seconds = 10.0
 // This leaves room for the whole band to play without being squashed by the limiter.
 const volume = 0.8
 
-pub fn voices_for(strike: Strike, seconds_per_step: F64) -> List<Voice> {
+pub fn voices_for(strike: Strike, ticks_held: Int, seconds_per_step: F64) -> List<Voice> {
   // A note is let go a little early, so that it's already fading when its step ends.
-  seconds = (F64(strike.length) - 0.25) * seconds_per_step
+  seconds = (F64(ticks_held) / F64(ticks_per_step) - 0.25) * seconds_per_step
   held_for = if strike.sound is :drum(_) { ringing_seconds } else { seconds }
   force = volume * F64(strike.velocity) / 127.0
   layers(strike.sound, seconds)

@@ -1,16 +1,20 @@
 // Plays a score, sample by sample. The speakers and a saved WAV both get their sound from here.
 import ../rules/loops { steps_per_bar }
 import ../rules/score { Score, Strike, is_same_week, seconds_per_step }
+import ../rules/swing { ticks_per_step }
 import ./patches
 import ./reverb { Reverb }
 import ./voice { Voice, seconds_per_frame }
 
 // `position` is in steps. It goes on counting past the end of the score, or round and round it.
+// `next_tick` is when `next_step` is due. A new swing leaves it alone, since a step that had been
+// waiting could then be overdue, and its notes would run past the end of their week.
 pub type Player {
   pub readonly position: F64 = 0.0,
   score: Score = Score { tempo: 120, bars: [] },
   repeats: Bool = false,
   next_step: Int = 0,
+  next_tick: Int = 0,
   voices: List<Voice> = [],
   reverb: Reverb = Reverb(),
 }
@@ -29,7 +33,7 @@ pub fn Player.obey(edit self, order: Order) {
   match order {
     :start(score, bar, repeats) => @start(score.value, bar: bar, repeats: repeats)
     :swap(score) => @swap(score.value)
-    :strike(strike) => @strike(strike)
+    :strike(strike) => @strike(strike, strike.length * ticks_per_step)
     :stop => @stop()
   }
 }
@@ -40,6 +44,7 @@ pub fn Player.start(edit self, take score: Score, bar: Int = 0, repeats: Bool = 
   @score = score
   @repeats = repeats
   @next_step = bar * steps_per_bar
+  @next_tick = @score.swing.start_of(@next_step)
   @position = F64(@next_step)
 }
 
@@ -66,15 +71,15 @@ fn Player.swap(edit self, take score: Score) {
 
 fn Player.stop(edit self) { @start(Score { tempo: @score.tempo, bars: [] }) }
 
-fn Player.strike(edit self, strike: Strike) {
-  @voices.append(patches.voices_for(strike, seconds_per_step(@score.tempo)))
+fn Player.strike(edit self, strike: Strike, ticks_held: Int) {
+  @voices.append(patches.voices_for(strike, ticks_held, seconds_per_step(@score.tempo)))
 }
 
 // Fills a block with the next frames, each of which is a left sample and then a right one.
 pub fn Player.fill(edit self, edit block: [F32]) {
   steps_per_frame = seconds_per_frame / seconds_per_step(@score.tempo)
   for frame in 0..block.size / 2 {
-    if @position >= F64(@next_step) { @play_step() }
+    if @position >= F64(@next_tick) / F64(ticks_per_step) { @play_step() }
     @position += steps_per_frame
     (left, right) = @next_frame()
     block[2 * frame] = F32(left)
@@ -86,10 +91,12 @@ pub fn Player.fill(edit self, edit block: [F32]) {
 
 fn Player.play_step(edit self) {
   step = if @repeats { @next_step % @score.steps() } else { @next_step }
+  start = @next_tick
   @next_step += 1
+  @next_tick = @score.swing.start_of(@next_step)
   strikes = @score.bars.get(step / steps_per_bar)?.strikes() else return
   for strike in strikes {
-    if strike.step == step % steps_per_bar { @strike(strike) }
+    if strike.step == step % steps_per_bar { @strike(strike, @score.ticks_held(strike, start)) }
   }
 }
 

@@ -2,9 +2,11 @@ import codec
 import sha256 { sha256 }
 import ../rules/kits { Kit }
 import ../rules/notation { line }
-import ../rules/samples { quintet }
+import ../rules/samples { quintet, shuffle }
 import ../rules/score { Bar, Strike }
 import ../rules/song { Song }
+import ../rules/swing { Swing }
+import ./ear { hat_times, left_of }
 
 // At 180 beats a minute, a bar takes a second and a third.
 const bytes_per_bar = 58_800 * 4
@@ -98,4 +100,30 @@ test "each kit's recording, with its fill, is byte for byte as it was before the
 
   file = encode(Score.of(Song { ..kit.song(), bars: 9, tempo: 179 }))
   expect codec.hex(sha256(file)[..8]) == digest
+}
+
+test "the second and fourth hats of every bar are as late as the swing says" {
+  set_time_limit(120s)
+  (swing, tempo, first_bar) = each(
+    (Swing.off, 120, [0, 125, 250, 375]),
+    (Swing.light, 120, [0, 146, 250, 396]),
+    (Swing.medium, 120, [0, 167, 250, 417]),
+    (Swing.hard, 60, [0, 375, 500, 875]),
+  )
+
+  file = encode(Score.of(Song { ..shuffle(swing), tempo }))
+  expect hat_times(left_of(file))
+    == List.filled_by(32, hat => hat / 4 * 240_000 / tempo + first_bar[hat % 4])
+}
+
+test "a song with no note on a second or fourth sixteenth is the same with any swing" {
+  set_time_limit(120s)
+  var song = shuffle(:off)
+  for slot in 0..2 {
+    song.loops[slot].notes.retain(note => note.step != 1 and note.step != 3)
+  }
+
+  straight = encode(Score.of(song))
+  expect hat_times(left_of(straight)).size == 16
+  for swing in Swing.all { expect encode(Score.of(Song { ..song, swing })) == straight }
 }

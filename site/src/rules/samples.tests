@@ -2,6 +2,7 @@
 import ./curve { Curve, Level, Spot }
 import ./harmony { Key }
 import ./instruments { Instrument, Octave }
+import ./kits { Kit }
 import ./loops { Loop, LoopBars, Note, Slot }
 import ./marks { MarkKind }
 import ./notation { hits, line }
@@ -42,6 +43,19 @@ pub fn late_hook() -> Song {
     ..song.loops[4],
     bars: 4,
     notes: [Note { row: 7, step: 36, length: 4 }, Note { row: 9, step: 44, length: 12 }],
+  }
+
+  song
+}
+
+// Eight bars at 120, with a hat on each of the first four sixteenths and two bass notes, of which
+// the first is on a sixteenth that swings. Both loops are pinned in both weeks.
+pub fn shuffle(swing: Swing) -> Song {
+  var song = Song { ..Kit.blank.song(), bars: 8, tempo: 120, swing }
+  song.loops[0].notes = hits(["", "", "", "", "xxxx"])
+  song.loops[1].notes = line("...7 -... 7--.")
+  for slot in 0..2 {
+    for week in 0..2 { song.set_mark(slot, week, :pinned) }
   }
 
   song
