@@ -3,8 +3,8 @@ import ../rules/instruments { Instrument }
 import ../rules/loops { Loop, steps_per_bar, steps_per_beat }
 import ../rules/score { Bar, Score, Strike }
 import ../rules/song { Song }
+import ../rules/swing { ticks_per_step }
 
-const ticks_per_step = 24
 const drum_channel = 9
 
 const note_off = 0x80
@@ -28,9 +28,9 @@ table program(instrument: Instrument) -> u8 {
   :lead       => 81
 }
 
-data Message { step: Int, bytes: List<u8> }
+data Message { tick: Int, bytes: List<u8> }
 
-// A key that's held down from one step until another.
+// A key that's held down from one tick until another.
 data Press { pitch: u8, velocity: u8, start: Int, end: Int }
 
 pub fn encode(song: Song) -> List<u8> {
@@ -60,7 +60,7 @@ fn loop_messages(score: Score, part: Loop) -> List<Message> {
   own_channel = if part.slot < drum_channel { part.slot } else { part.slot + 1 }
   channel = u8(if part.role() == :drums { drum_channel } else { own_channel })
   var messages: List<Message> = [
-    Message { step: 0, bytes: [program_change + channel, program(part.instrument)] },
+    Message { tick: 0, bytes: [program_change + channel, program(part.instrument)] },
   ]
   messages.append(
     notes(score, channel, bar => bar.played.filter(it => it.slot == part.slot).map(it => it.strike))
@@ -78,28 +78,29 @@ fn notes(score: Score, channel: u8, strikes_in: fn(Bar) -> List<Strike>) -> List
         :riser => continue
       }
 
-      start = number * steps_per_bar + strike.step
+      start = score.swing.start_of(number * steps_per_bar + strike.step)
       presses.push(Press {
         pitch,
         velocity: u8(strike.velocity),
         start,
-        end: start + strike.length,
+        end: start + score.ticks_held(strike, start),
       })
     }
   }
 
   var messages = List<Message>()
   for it in one_at_a_time(presses) {
-    messages.push(Message { step: it.start, bytes: [note_on + channel, it.pitch, it.velocity] })
-    messages.push(Message { step: it.end, bytes: [note_off + channel, it.pitch, 0] })
+    messages.push(Message { tick: it.start, bytes: [note_on + channel, it.pitch, it.velocity] })
+    messages.push(Message { tick: it.end, bytes: [note_off + channel, it.pitch, 0] })
   }
 
-  // Within a step, old notes have to end before new ones begin.
-  messages.sorted_by(message => (message.step, message.bytes[0]))
+  // Within a tick, old notes have to end before new ones begin.
+  messages.sorted_by(message => (message.tick, message.bytes[0]))
 }
 
 // Chords that overlap may share a pitch, and in MIDI the first one to let go would end both. So the
-// later note takes over the key, and holds it for as long as either needs it.
+// later note takes over the key, and holds it for as long as either needs it. The same goes for a
+// late note that runs into the next one on its row.
 fn one_at_a_time(presses: [Press]) -> List<Press> {
   var apart = List<Press>()
   for press in presses.sorted_by(it => (it.pitch, it.start)) {
@@ -117,10 +118,11 @@ fn one_at_a_time(presses: [Press]) -> List<Press> {
 
 fn track(name: Str, messages: List<Message>, steps: Int) -> List<u8> {
   var body = List<u8>(), now = 0
-  for message in [meta(0, track_name, name)] + messages + [meta(steps, end_of_track, [])] {
-    body.append(quantity((message.step - now) * ticks_per_step))
+  end = meta(steps * ticks_per_step, end_of_track, [])
+  for message in [meta(0, track_name, name)] + messages + [end] {
+    body.append(quantity(message.tick - now))
     body.extend(message.bytes)
-    now = message.step
+    now = message.tick
   }
 
   var chunk = List<u8>()
@@ -129,8 +131,8 @@ fn track(name: Str, messages: List<Message>, steps: Int) -> List<u8> {
   chunk + body
 }
 
-fn meta(step: Int, kind: u8, content: [u8]) -> Message {
-  Message { step, bytes: concat([[0xff, kind], quantity(content.size), content]) }
+fn meta(tick: Int, kind: u8, content: [u8]) -> Message {
+  Message { tick, bytes: concat([[0xff, kind], quantity(content.size), content]) }
 }
 
 // A number in groups of seven bits, where the top bit of a byte says that another follows.

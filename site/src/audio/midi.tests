@@ -6,7 +6,8 @@ import ../rules/loops { Note }
 import ../rules/marks { marks_in_force }
 import ../rules/model { Heard }
 import ../rules/notation { line }
-import ../rules/samples { MarkSeed, SongSeed, late_hook, quintet, with_marks }
+import ../rules/samples { MarkSeed, SongSeed, late_hook, quintet, shuffle, with_marks }
+import ../rules/swing { Swing }
 import ./midi_reader { Track, read_tracks }
 
 // These examples are from the MIDI standard.
@@ -69,13 +70,16 @@ fn on_a_keyboard(written: [Heard]) -> List<Heard> {
   keys.keys().sorted()
 }
 
+// Times are in sixths of a sixteenth, which is 24 to the beat.
+fn swung_tracks(song: Song) -> List<Track> { read_tracks(encode(song), per_beat: 24) }
+
 fn expect_own_notes(song: Song, tracks: [Track]) {
   expect tracks.map(it => it.name) == [song.title] + song.loops.map(part => part.name) + ["Fills"]
   expect tracks[0].microseconds_per_beat == 60_000_000 / song.tempo and tracks[0].notes.is_empty()
   plan = arrange(song)
   for index, part in song.loops {
     own = tracks[index + 1]
-    expect own.notes == on_a_keyboard(model.notes_of(song, plan, part))
+    expect own.notes == on_a_keyboard(model.swung(song, model.notes_of(song, plan, part)))
 
     // Drums share the tenth channel, and any other loop has one to itself.
     expect own.channels.size == 1 and own.channels.has(9) == (part.instrument == :kit)
@@ -85,18 +89,18 @@ fn expect_own_notes(song: Song, tracks: [Track]) {
 
 // This goes by the file and the song, and never asks for the arrangement.
 fn expect_the_rules(song: Song, tracks: [Track]) {
-  (week_steps, end) = (song.phrase_bars * 16, song.bars * 16)
+  (week_length, end) = (song.phrase_bars * 96, song.bars * 96)
   for it in tracks {
     expect it.end == end
-    expect it.notes.all(note => note.start / week_steps == (note.end - 1) / week_steps)
+    expect it.notes.all(note => note.start / week_length == (note.end - 1) / week_length)
   }
 
   peak = song.curve.summit() * song.bars / 192 / song.phrase_bars
   openers = song.loops.filter(part => part.has_notes() and not song.is_held_back(part))
-  for week in 0..end.ceil_div(week_steps) {
+  for week in 0..end.ceil_div(week_length) {
     var heard = List<Int>()
     for index, part in song.loops {
-      is_heard = tracks[index + 1].notes.any(note => note.start / week_steps == week)
+      is_heard = tracks[index + 1].notes.any(note => note.start / week_length == week)
       if is_heard { heard.push(part.slot) }
       if song.ticked.has(part.slot) and week < peak { expect not is_heard }
       if song.reserved == part.slot and week <= peak {
@@ -117,7 +121,7 @@ fn expect_the_rules(song: Song, tracks: [Track]) {
 
 test "each track of a drawn song has its own loop's notes, and keeps the rules" (seed: SongSeed) {
   song = seed.song()
-  tracks = read_tracks(encode(song))
+  tracks = swung_tracks(song)
   expect_own_notes(song, tracks)
   expect_the_rules(song, tracks)
 }
@@ -128,15 +132,20 @@ test "so does each track of a song with marks, which it obeys" (
 ) {
   set_time_limit(120s)
   song = with_marks(each(seed.song(), Kit.synth_pop.song()), marks)
-  tracks = read_tracks(encode(song))
+  tracks = swung_tracks(song)
   expect_own_notes(song, tracks)
   expect_the_rules(song, tracks)
 }
 
 test "so does each track of a kit, up to the longest song" {
-  kit = each(Kit.synth_pop, Kit.bedroom_soul, Kit.house).song()
+  set_time_limit(120s)
+  kit = Song {
+    ..each(Kit.synth_pop, Kit.bedroom_soul, Kit.house).song(),
+    swing: each(Swing.off, Swing.hard),
+  }
+
   song = each(kit, Song { ..kit, bars: 192, phrase_bars: 8 }, Song { ..kit, bars: 13 })
-  tracks = read_tracks(encode(song))
+  tracks = swung_tracks(song)
   expect_own_notes(song, tracks)
   expect_the_rules(song, tracks)
 }
@@ -172,4 +181,34 @@ test "each kit's file is byte for byte as it was before there was swing" {
   )
 
   expect codec.hex(sha256(encode(kit.song()))[..8]) == digest
+}
+
+test "the hats of every bar are where the swing puts them" {
+  (swing, places) = each(
+    (Swing.off, [0, 6, 12, 18]),
+    (Swing.light, [0, 7, 12, 19]),
+    (Swing.medium, [0, 8, 12, 20]),
+    (Swing.hard, [0, 9, 12, 21]),
+  )
+
+  expect swung_tracks(shuffle(swing))[1].notes.map(note => note.start)
+    == List.filled_by(32, hat => hat / 4 * 96 + places[hat % 4])
+}
+
+test "a late note ends late too, and one that begins on time also ends on time" {
+  (swing, first) = each((Swing.off, (18, 30)), (Swing.hard, (21, 33)))
+  expect swung_tracks(shuffle(swing))[2].notes[..2].map(note => (note.start, note.end))
+    == [first, (48, 66)]
+}
+
+test "a fill swings, and its last drum still ends with its bar" {
+  fills = swung_tracks(Song { ..quintet([30, 96]), swing: :medium })[6].notes
+  expect fills.map(note => note.start - 3 * 96) == [48, 56, 60, 68, 72, 80, 84, 92, 96]
+  expect fills[7].end == 4 * 96
+}
+
+test "a late note gives up its key to the next of its pitch, but plays on under any other" {
+  bass = Loop { slot: 0, name: "", instrument: :saw_bass, notes: line(".77. .79.") }
+  notes = swung_tracks(Song { ..quintet([50, 50]), swing: :hard, loops: [bass] })[1].notes
+  expect notes[..4].map(note => (note.start, note.end)) == [(9, 12), (12, 18), (33, 39), (36, 42)]
 }

@@ -2,7 +2,6 @@
 // could take in more than one way, such as a key that's pressed while it's down.
 import ../rules/model { Heard }
 
-// `end` and the notes' times are in sixteenths.
 pub data Track {
   name: Text = "",
   channels: Set<Int> = Set(),
@@ -39,26 +38,27 @@ fn Cursor.text(edit self, size: Size) -> Text {
   @bytes[@at - size..@at].utf8() else panic("it isn't text")
 }
 
-pub fn read_tracks(file: [u8]) -> List<Track> {
+// Times are counted in this many parts of a beat, and each has to be a whole number of them.
+pub fn read_tracks(file: [u8], per_beat: Int = 4) -> List<Track> {
   var cursor = Cursor { bytes: file }
   expect cursor.text(4) == "MThd" and cursor.number(4) == 6 and cursor.number(2) == 1
   count = cursor.number(2)
   ticks_per_beat = cursor.number(2)
   var tracks = List<Track>()
-  for _ in 0..count { tracks.push(cursor.track(ticks_per_beat)) }
+  for _ in 0..count { tracks.push(cursor.track(ticks_per_beat, per_beat)) }
   expect cursor.at == file.size
   tracks
 }
 
-fn Cursor.track(edit self, ticks_per_beat: Int) -> Track {
+fn Cursor.track(edit self, ticks_per_beat: Int, per_beat: Int) -> Track {
   expect @text(4) == "MTrk"
   size = @number(4)
   end = @at + size
   var track = Track {}, held = Map<Int, Heard>(), now = 0
   while track.end is none {
     ticks = @quantity()
-    expect ticks * 4 % ticks_per_beat == 0
-    now += ticks * 4 / ticks_per_beat
+    expect ticks * per_beat % ticks_per_beat == 0
+    now += ticks * per_beat / ticks_per_beat
     status = @byte()
     if status != 0xff { track.channels.add(status % 16) }
     match status / 16 {

@@ -5,7 +5,8 @@ import ./harmony { Key }
 import ./loops { Loop }
 import ./song { Song }
 
-// `start` and `end` are in sixteenths from the start of the song, and `pitch` is MIDI's.
+// `start` and `end` are in sixteenths from the start of the song, or in sixths of one once they've
+// been swung. `pitch` is MIDI's.
 pub data Heard { start: Int, pitch: Int, end: Int, velocity: Int }
 Heard is Ordered
 
@@ -36,6 +37,22 @@ pub fn notes_of(song: Song, track: Arrangement, part: Loop) -> List<Heard> {
   }
 
   heard.sorted()
+}
+
+// When the written notes are played, in sixths of a sixteenth.
+pub fn swung(song: Song, written: [Heard]) -> List<Heard> {
+  sixths = match song.swing {
+    :off => 0
+    :light => 1
+    :medium => 2
+    :hard => 3
+  }
+
+  written.map(note => {
+    late = [0, sixths, 0, sixths][note.start % 4]
+    ends_week = note.end % (song.phrase_bars * 16) == 0 or note.end == song.bars * 16
+    Heard { ..note, start: note.start * 6 + late, end: note.end * 6 + if ends_week { 0 } else { late } }
+  })
 }
 
 fn pitches(part: Loop, row: Int, song_key: Key) -> List<Int> {
