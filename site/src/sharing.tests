@@ -1,6 +1,6 @@
 import test_tabs { css, open_tab }
 import ./pages { lanes, marks, open_with, positions, ticks }
-import ./rules/samples { quintet }
+import ./rules/samples { quintet, shuffle }
 
 with test_tabs
 
@@ -38,6 +38,21 @@ test "a new kit stops the old song, and Undo brings that back" {
   expect tab.is_visible("Play") and tab.texts(css("#clock")) == ["Bar 1 of 48 · 0:00 / 2:17"]
   tab.click("Undo")
   expect tab.value("Title") == "Midnight Request Line"
+}
+
+test "the swing is saved and shared, a new kit has none, and Undo brings it back" {
+  set_time_limit(120s)
+  tab = open_with(shuffle(:off))
+  tab.type("Swing", "Light")
+  tab.reload()
+  expect tab.value("Swing") == "light"
+  tab.click("Share")
+  friend = open_tab("/#{(tab.copied() else "").cut('#').1 else ""}", browser: "friend")
+  expect friend.value("Swing") == "light"
+  for label in ["New", "House loops", "Replace"] { tab.click(label) }
+  expect tab.value("Title") == "Warehouse Sunrise" and tab.value("Swing") == "off"
+  tab.click("Undo")
+  expect tab.value("Title") == "Untitled" and tab.value("Swing") == "light"
 }
 
 // An earlier version of the page wrote these. Don't write them afresh, as people still have them.
@@ -85,8 +100,9 @@ test "a song that was saved or shared with a tick, before there were marks, stil
   expect tab.count(css(".toast")) == 0 and ticks(tab) == ["Verse tune"]
 }
 
-test "a song that was saved or shared with marks, before there was swing, still has them" {
-  tab = open_with(quintet([30, 96]))
+test "a song that was saved or shared with marks, before there was swing, has them and no swing" {
+  set_time_limit(120s)
+  tab = open_with(shuffle(:hard))
   if each(true, false) {
     tab.store(:local, "song", marked_text)
     tab.reload()
@@ -96,5 +112,5 @@ test "a song that was saved or shared with marks, before there was swing, still 
   }
 
   expect marks(tab, 4) == ".x.............." and marks(tab, 5) == "P..............."
-  expect tab.count(css(".toast")) == 0
+  expect tab.count(css(".toast")) == 0 and tab.value("Swing") == "off"
 }

@@ -51,7 +51,11 @@ pub fn swung(song: Song, written: [Heard]) -> List<Heard> {
   written.map(note => {
     late = [0, sixths, 0, sixths][note.start % 4]
     ends_week = note.end % (song.phrase_bars * 16) == 0 or note.end == song.bars * 16
-    Heard { ..note, start: note.start * 6 + late, end: note.end * 6 + if ends_week { 0 } else { late } }
+    Heard {
+      ..note,
+      start: note.start * 6 + late,
+      end: note.end * 6 + if ends_week { 0 } else { late },
+    }
   })
 }
 

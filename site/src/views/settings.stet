@@ -1,8 +1,9 @@
-// The song's title, length, tempo and key.
+// The song's title, length, tempo, swing and key.
 import widgets/toasts
 import ../rules/harmony { PitchClass, Scale, note_names }
 import ../rules/loops { to_name }
 import ../rules/song { PhraseBars, max_bars, max_tempo, min_bars, min_tempo }
+import ../rules/swing { Swing }
 import ../studio
 
 pub view Settings() {
@@ -30,6 +31,12 @@ pub view Settings() {
       most={max_tempo}
       on.choose={studio.change(song => song.tempo = value)}
     />
+    <label>
+      <span class="caption">"Swing"</span>
+      <select value={studio.song.swing} on.change={studio.change(song => song.swing = value)}>
+        for swing in Swing.all { <option value={swing.name}>{swing.label}</option> }
+      </select>
+    </label>
     <label>
       <span class="caption">"Phrase"</span>
       <select

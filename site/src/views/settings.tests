@@ -1,6 +1,7 @@
-import test_tabs { css, open_tab, wait }
-import ../pages { Metronome, open_with, positions }
-import ../rules/samples { quintet }
+import test_tabs { BrowserTab, css, open_tab, wait }
+import ../pages { Metronome, lanes, open_with, positions }
+import ../rules/samples { quintet, shuffle }
+import ../rules/score { Score }
 import ../speaker { Monitor }
 
 with test_tabs
@@ -89,4 +90,64 @@ test "a tab that's closed with the focus in a field doesn't undo another tab's c
   tab.close()
   other.reload()
   expect other.value("Title") == "Remix"
+}
+
+test "choosing a swing is one step for Undo, starts nothing, and moves nothing that's drawn" {
+  set_time_limit(120s)
+  tab = open_tab("/")
+  tab.click("Edit Big beat")
+  expect tab.value("Swing") == "off"
+  expect tab.texts(css("label:has([value=off]) option")) == ["Off", "Light", "Medium", "Hard"]
+  before = drawn(tab)
+  tab.type("Swing", "Hard")
+  expect tab.value("Swing") == "hard" and tab.is_visible("Play") and drawn(tab) == before
+  tab.click("Undo")
+  expect tab.value("Swing") == "off" and tab.is_disabled("Undo")
+}
+
+// The chart's places, the lanes, a clip's notes, and the editor's energy and notes.
+fn drawn(tab: BrowserTab) -> List<Text> {
+  notes = List.filled_by(tab.count(css(".note")), index => {
+    tab.attribute(css(":nth-child({index + 1} of .note)"), "x") else panic("it has no place")
+  })
+
+  clip = tab.attribute(css(".lane:nth-child(2) .cell:nth-child(12) .clip path"), "d")
+  [positions(tab), clip else panic("it has no clip")]
+    + lanes(tab)
+    + tab.texts(css("#editor dd"))
+    + notes
+}
+
+test "a new swing takes over where the song has got to, and so does its Undo"
+    with Monitor = Metronome() {
+  set_time_limit(120s)
+  tab = open_with(shuffle(:off))
+  tab.set_frame_rate(5)
+  tab.click("Play")
+  wait(4300ms)
+  tab.type("Swing", "Medium")
+  wait(200ms)
+  expect tab.has_text(css("#clock"), "Bar 3 of 8") and tab.is_visible("Pause")
+  tab.click("Undo")
+  wait(200ms)
+  expect tab.has_text(css("#clock"), "Bar 3 of 8") and tab.value("Swing") == "off"
+  (straight, swung) = (Frozen.of(Score.of(shuffle(:off))), Frozen.of(Score.of(shuffle(:medium))))
+  expect Monitor.position_after.calls.flat_map(call => call.args.orders)
+    == [:start(straight, 0, false), :swap(swung), :swap(straight)]
+}
+
+test "a loop that's heard alone has the swing, and carries on with a new one"
+    with Monitor = Metronome() {
+  set_time_limit(120s)
+  tab = open_with(shuffle(:hard))
+  tab.set_frame_rate(5)
+  tab.click("Hear it alone")
+  wait(200ms)
+  tab.type("Swing", "Light")
+  wait(200ms)
+  solo = Score.solo(shuffle(:off), shuffle(:off).loops[0])
+  expect Monitor.position_after.calls.flat_map(call => call.args.orders) == [
+    :start(Frozen.of(Score { ..solo, swing: :hard }), 0, true),
+    :swap(Frozen.of(Score { ..solo, swing: :light })),
+  ]
 }
