@@ -8,7 +8,7 @@ import ./mixes { Mix }
 import ./phrases { Phrase }
 import ./ruling { Ruling, is_for, is_marked, may_play }
 import ./song { PhraseBars, Song, Tempo }
-import ./swing { Swing, ticks_per_step }
+import ./swing { Swing, lateness, ticks_per_step }
 import ./transitions
 
 pub type Sound = tone(instrument: Instrument, pitch: Int) | drum(Drum) | riser
@@ -41,6 +41,8 @@ pub fn Score.steps(self) -> Int { @bars.size * steps_per_bar }
 // How many ticks a strike lasts, if it begins on the tick `start`. A late one has its whole length,
 // unless that would hold it past the end of its week. A loop that's heard alone has no weeks.
 pub fn Score.ticks_held(self, strike: Strike, start: Int) -> Int {
+  claim if @mixes.is_empty() { result == strike.length * ticks_per_step }
+
   whole = strike.length * ticks_per_step
   ticks_per_bar = steps_per_bar * ticks_per_step
   (_, end_bar) = @lineup(start / ticks_per_bar / @phrase_bars) else return whole
@@ -53,7 +55,7 @@ pub fn Score.of(song: Song) -> Score {
   spec phrase = song.phrase_bars
 
   claim result.bars.size == song.bars
-  claim result.tempo == song.tempo and result.phrase_bars == phrase
+  claim result.tempo == song.tempo and result.swing == song.swing and result.phrase_bars == phrase
   claim result.mixes.size == song.bars.ceil_div(phrase)
   claim result.mixes == arrange(song).sections.map(section => section.mix)
   claim result.loops == song.loops
@@ -200,6 +202,51 @@ pub proof fn marks_are_obeyed(song: Song, week: Size) {
       }
     }
   }
+}
+
+// When the notes of a song's bar are played, whatever its swing.
+pub proof fn notes_swing_within_their_week(song: Song, number: Size) {
+  require number < song.bars
+
+  claim if Score.of(song) returns score {
+    every it in score.bars[number].played { is_swung(song, score, number, it.strike) }
+  }
+
+  claim if Score.of(song) returns score {
+    every strike in score.bars[number].added { is_swung(song, score, number, strike) }
+  }
+
+  // No swing takes a note into a week that may be its rival's, or past the end of the song.
+  claim if Score.of(song) returns score {
+    every it in score.bars[number].played { stays_in_week(song, score, number, it.strike) }
+  }
+
+  claim if Score.of(song) returns score {
+    every strike in score.bars[number].added { stays_in_week(song, score, number, strike) }
+  }
+}
+
+// A strike is as late as the swing says. It has its whole length, unless it was written to last
+// until its week ends, and then it loses just what it's late by.
+spec fn is_swung(song: Song, score: Score, number: Int, strike: Strike) -> Bool {
+  step = number * steps_per_bar + strike.step
+  late = lateness(song.swing, strike.step)
+  lost = if step + strike.length == week_end(song, number) { late } else { 0 }
+  start = score.swing.start_of(step)
+  start == step * ticks_per_step + late
+    and score.ticks_held(strike, start) == strike.length * ticks_per_step - lost
+}
+
+// A strike begins in its own bar and lasts for some time, but not beyond its week or the song.
+spec fn stays_in_week(song: Song, score: Score, number: Int, strike: Strike) -> Bool {
+  start = score.swing.start_of(number * steps_per_bar + strike.step)
+  start / (steps_per_bar * ticks_per_step) == number
+    and start < start + score.ticks_held(strike, start) <= week_end(song, number) * ticks_per_step
+}
+
+// The step on which this bar's week ends.
+spec fn week_end(song: Song, number: Int) -> Int {
+  min((number / song.phrase_bars + 1) * song.phrase_bars, song.bars) * steps_per_bar
 }
 
 // However short a phrase is, some note of a loop comes round before it's over.
@@ -383,6 +430,8 @@ spec fn lives_on(part: Loop, edited: [Loop]) -> Bool {
 
 // One loop by itself, to listen to while it's being written.
 pub fn Score.solo(song: Song, part: Loop) -> Score {
+  claim result.swing == song.swing and result.mixes.is_empty()
+
   bars = List.filled_by(part.bars, number => Bar {
     played: play(part, song.home_key, number, part.bars - number),
   })

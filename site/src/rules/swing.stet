@@ -15,6 +15,19 @@ pub table Swing | label: Str | ticks_late: Int {
 Swing is Json, Bytes
 
 // The tick on which the notes of a step begin. Both count from the start of the score.
-pub fn Swing.start_of(self, step: Int) -> Int {
+pub fn Swing.start_of(self, step: Size) -> Int {
+  claim result == step * ticks_per_step + lateness(self, step)
+
   step * ticks_per_step + if step % 2 == 1 { @ticks_late } else { 0 }
+}
+
+// How many ticks late a step is, in the words of README.md.
+pub spec fn lateness(swing: Swing, step: Int) -> Int {
+  if step % 4 == 0 or step % 4 == 2 { return 0 }
+  match swing {
+    :off => 0
+    :light => ticks_per_step / 6
+    :medium => ticks_per_step / 3
+    :hard => ticks_per_step / 2
+  }
 }
