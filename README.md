@@ -60,13 +60,14 @@ A late note is shorter than it was written in two places:
 
 ## The rules
 
-These are proved for every song, whatever its marks, about the notes of its score. Playback, the WAV and the MIDI file all come from that score.
+These are proved for every song, whatever its marks and its swing, about the notes of its score. Playback, the WAV and the MIDI file all come from that score.
 
 | Rule | What's proved | What's only tested |
 |-|-|-|
 | The song has exactly the requested bars. | The score has that many, at the song's tempo. At any tempo, the WAV is as long as those bars to the last whole frame, and its header says so. | The MIDI file's length, and that playing stops at the end, even in a hidden tab or after the browser has suspended the sound. |
-| Parts enter and leave only on phrase boundaries. | In each week, a loop either plays every note that comes round, or none. No note is held past the end of its week. | That the synthesizer starts and ends each note on time. |
-| A loop plays what was written. | Each note under a loop's name is one of that loop's own, on its instrument and its step, and as long as it was written unless the week ends first. | Which pitch a row stands for, how hard a note is struck, and that none is doubled. |
+| Parts enter and leave only on phrase boundaries. | In each week, a loop either plays every note that comes round, or none. No note is held past the end of its week, even a late one. | That the synthesizer starts and ends each note on time. |
+| A loop plays what was written. | Each note under a loop's name is one of that loop's own, on its instrument and its step, which only swing moves it from, and as long as it was written unless the week ends first. | Which pitch a row stands for, how hard a note is struck, and that none is doubled. |
+| Swing makes the second and fourth sixteenths late. | The score times each note of a loop or a fill just as late as the table says, and any other on its step. Each has its whole length, except that one written to last until its week ends still ends there. A loop that's heard alone has the song's swing, and none of its notes is shortened by it. | That the player, the WAV and the MIDI file keep to those times, even as the swing is changed. That swing changes no energy, place, week's loops or fill. That with Swing Off, three kits' WAVs and MIDI files are byte for byte as they were. |
 | Rivals never play together. | No week has notes from two rivals. | |
 | The reserved hook is never heard before the peak. | It has no note before the week that's under the curve's highest point, and nor has any loop with the same tune. If it has any notes, at least one is played in that week, however short the week is. | That it's in no earlier sample of the WAV or of the live sound. |
 | A ticked hook is never heard before the peak. | It has no note before that same week, whether or not any hook is reserved. | That it's in no earlier sample of the WAV or note of the MIDI file, and that from the peak on its tick doesn't keep it out. |
@@ -75,13 +76,13 @@ These are proved for every song, whatever its marks, about the notes of its scor
 | A fill comes before a big jump. | There's a fill before every measured climb of 18 places or more, and a crash after it. Nothing is added anywhere else, and what's added is only drums and noise, which begin and end in their bar. | The measurements, and the fill's pattern. |
 | An edit lets nobody in halfway through a week. | The player carries on only if the edited week has the same loops and ends on the same bar. Otherwise it goes to the start of a week. | That the page passes each edit to the player, and that a restart silences the old notes. |
 
-It's also proved that changing a loop, removing one, or marking two as rivals leaves the other rivalries, the reserved hook and the ticks as they were, except that a removed hook loses its crown or its tick. A variation is ticked just when its original is reserved or ticked. Crowning a hook clears its tick, and ticks the hook that had the crown only if it cleared one. Marking or clearing a week changes just that loop's marks in that week's bars, and leaves the others in their order, as older. A removed loop's marks go, and changing a loop, making a variation, crowning a hook or setting a rivalry changes none. And a song that's read from a link has at most 45 rivalries, 960 notes in each loop, ten ticks, each on one of its own uncrowned hooks, and 480 marks, each on one of its own loops. That the page's own links can be read is only tested, as is that songs and links from before there were ticks or marks still open, and that a song with no marks is arranged as it was.
+It's also proved that changing a loop, removing one, or marking two as rivals leaves the other rivalries, the reserved hook and the ticks as they were, except that a removed hook loses its crown or its tick. A variation is ticked just when its original is reserved or ticked. Crowning a hook clears its tick, and ticks the hook that had the crown only if it cleared one. Marking or clearing a week changes just that loop's marks in that week's bars, and leaves the others in their order, as older. A removed loop's marks go, and changing a loop, making a variation, crowning a hook or setting a rivalry changes none. And a song that's read from a link has at most 45 rivalries, 960 notes in each loop, ten ticks, each on one of its own uncrowned hooks, and 480 marks, each on one of its own loops. That the page's own links can be read is only tested, as is that songs and links from before there were ticks, marks or swing still open, and that a song with no marks is arranged as it was.
 
 The proofs are about calls that return, so they don't rule out a panic. That each note fits its loop's grid, that no two loops share a slot, and that no two marks share a cell, are checked at run time where they aren't proved, as when a song is read from a link or from storage.
 
 All the rest is only tested: how closely the curve is followed, that every week is charted to one scale, where No. 1 is, what a drag or "Keep this week" marks, the synthesizer, the rest of the links and all that the page shows.
 
-- **The notes** of drawn songs are compared with a plain model, in rules/model.tests. So are the notes that are read back from their MIDI files, where the rules are checked again. No music program has opened one.
+- **The notes** of drawn songs are compared with a plain model, in rules/model.tests. So are the notes that are read back from their MIDI files, with their swing, where the rules are checked again. No music program has opened one.
 - **The marks** of drawn songs are compared with a model that tries every set of loops in every week, in rules/marks.tests.
 - **The playhead** is tested against a scripted player, since the worker makes no sound in a page test.
 - **The real worker** is run by test/built-page.mjs, which listens to one song in Chromium, interrupts its sound as a browser might, and downloads the longest WAV. Nobody has judged the sound by ear.
@@ -108,14 +109,14 @@ All the rest is only tested: how closely the curve is followed, that every week 
 - **A note's release and the reverb may ring into the next week,** even over a rival, since the rules are about notes. At 120 beats a minute, a note that ends with its week has between half and all of its level for the next sixteenth, and a tenth or less after a beat.
 - **A loop may skip its empty bars in a short last week.** If its first note would come too late, it skips ahead by up to three bars so that it's heard, and may be out of step with the chords.
 - **A browser that's killed may lose its latest changes,** up to a minute of them, though the song is saved at every change.
-- **A version of the page from before there were marks** can't read today's links, and drops the marks from a saved song. One from before there were ticks drops those too.
+- **A version of the page from before there was swing** can't read today's links, and drops the swing from a saved song. One from before there were marks or ticks drops those too.
 - **A long song's weeks are narrow on a phone,** about 7 pixels at 192 bars. Marks there have their edges and hatching but no icons, and are easier to give in eight-bar weeks.
 
 ## The code
 
 In site/src:
 
-- rules/ has no vars or views. ruling.stet decides which marks are set aside, search.stet proposes a mix for each week, arrangement.stet holds it to the rules, and score.stet writes out the notes.
+- rules/ has no vars or views. ruling.stet decides which marks are set aside, search.stet proposes a mix for each week, arrangement.stet holds it to the rules, score.stet writes out the notes, and swing.stet says when each begins.
 - audio/ is the synthesizer and the two file formats, which are plain functions too.
 - views/ draws the page, and the files beside app.stet hold its state.
 
