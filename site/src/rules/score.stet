@@ -224,6 +224,30 @@ pub proof fn notes_swing_within_their_week(song: Song, number: Size) {
   claim if Score.of(song) returns score {
     every strike in score.bars[number].added { stays_in_week(song, score, number, strike) }
   }
+
+  if Score.of(song) returns score {
+    prove every it in score.bars[number].played {
+      is_swung(song, score, number, it.strike) and stays_in_week(song, score, number, it.strike)
+    } by {
+      swings_if_it_fits(song, score, number, it.strike)
+    }
+
+    prove every strike in score.bars[number].added {
+      is_swung(song, score, number, strike) and stays_in_week(song, score, number, strike)
+    } by {
+      swings_if_it_fits(song, score, number, strike)
+    }
+  }
+}
+
+// The arithmetic for one strike, which takes a long search among all of a score's other facts.
+proof fn swings_if_it_fits(song: Song, score: Score, number: Size, strike: Strike) {
+  require score.swing == song.swing and score.phrase_bars == song.phrase_bars
+  require number < song.bars == score.bars.size and number / song.phrase_bars < score.mixes.size
+  require 0 <= strike.step < steps_per_bar and strike.length >= 1
+  require number * steps_per_bar + strike.step + strike.length <= week_end(song, number)
+
+  claim is_swung(song, score, number, strike) and stays_in_week(song, score, number, strike)
 }
 
 // A strike is as late as the swing says. It has its whole length, unless it was written to last
