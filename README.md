@@ -60,27 +60,36 @@ A late note is shorter than it was written in two places:
 
 ## The rules
 
-These are proved for every song, whatever its marks and its swing, about the notes of its score. Playback, the WAV and the MIDI file all come from that score.
+The page writes each song out as a *score*, which lists its notes. These rules are proved about the score of every song, whatever its marks and its swing.
+
+Playback, the WAV and the MIDI file all come from that score. That they play its notes, each on time, is only tested. And a note's sound may ring on after the note is over: see [Limits](#limits).
 
 | Rule | What's proved | What's only tested |
 |-|-|-|
-| The song has exactly the requested bars. | The score has that many, at the song's tempo. At any tempo, the WAV is as long as those bars to the last whole frame, and its header says so. | The MIDI file's length, and that playing stops at the end, even in a hidden tab or after the browser has suspended the sound. |
-| Parts enter and leave only on phrase boundaries. | In each week, a loop either plays every note that comes round, or none. No note is held past the end of its week, even a late one. | That the synthesizer starts and ends each note on time. |
-| A loop plays what was written. | Each note under a loop's name is one of that loop's own, on its instrument and its step, which only swing moves it from, and as long as it was written unless the week ends first. | Which pitch a row stands for, how hard a note is struck, and that none is doubled. |
-| Swing makes the second and fourth sixteenths late. | The score times each note of a loop or a fill just as late as the table says, and any other on its step. Each has its whole length, except that one written to last until its week ends still ends there. A loop that's heard alone has the song's swing, and none of its notes is shortened by it. | That the player, the WAV and the MIDI file keep to those times, even as the swing is changed. That swing changes no energy, place, week's loops or fill. That with Swing Off, three kits' WAVs and MIDI files are byte for byte as they were. |
+| The song has exactly the requested bars. | The score has that many, at the song's tempo. The WAV is as long as those bars, to the last whole frame, and its header says so. | The MIDI file's length, and that playing stops at the end, even in a hidden tab or after the browser has suspended the sound. |
+| Parts enter and leave only on phrase boundaries. | In each week, a loop either plays every note that comes round, or none. No note is held past the end of its week, even a late one. | |
+| A loop plays what was written. | It plays only its own notes, on its own instrument. Each is on its step, apart from swing, and has its length unless the week ends first. In a short last week, a loop may skip its empty first bars. | Which pitch a row stands for, how hard a note is struck, and that none is doubled. |
+| Swing makes the second and fourth sixteenths late. | Notes on those steps, in loops and fills, are just as late as the table says, and no others move. A late note keeps its length unless its week ends first. "Hear it alone" has the song's swing, which shortens no note there. | Changing the swing while the song plays. That swing changes no energy, place, lineup or fill. That with Swing Off, three kits' WAVs and MIDI files are byte for byte as they were. |
 | Rivals never play together. | No week has notes from two rivals. | |
-| The reserved hook is never heard before the peak. | It has no note before the week that's under the curve's highest point, and nor has any loop with the same tune. If it has any notes, at least one is played in that week, however short the week is. | That it's in no earlier sample of the WAV or of the live sound. |
-| A ticked hook is never heard before the peak. | It has no note before that same week, whether or not any hook is reserved. | That it's in no earlier sample of the WAV or note of the MIDI file, and that from the peak on its tick doesn't keep it out. |
-| Marks are obeyed. | The marks that are set aside are just those of the four rules above. For any other, a pinned loop has a note in that week, and one that's kept out has none. So a loop that's kept out is heard only as the crowned hook at the peak, and a pinned one that may play is missing only if a rival is heard instead. | That the WAV and the MIDI file obey them, which reason is given, and that a mark that's set aside has no effect. |
-| The rules leave no holes. | A loop plays a note in every week, unless each loop there has no notes, still has to wait, or is kept out. A single bar may still be empty. | |
-| A fill comes before a big jump. | There's a fill before every measured climb of 18 places or more, and a crash after it. Nothing is added anywhere else, and what's added is only drums and noise, which begin and end in their bar. | The measurements, and the fill's pattern. |
-| An edit lets nobody in halfway through a week. | The player carries on only if the edited week has the same loops and ends on the same bar. Otherwise it goes to the start of a week. | That the page passes each edit to the player, and that a restart silences the old notes. |
+| The crowned hook is never heard before the peak. | It has no note before the week that's under the line's highest point. Nor has a hook whose notes begin on the same rows and steps, though the same pitches on other rows may play earlier. If the crowned hook has notes, at least one is played in the peak week, however short that is. | |
+| A ticked hook is never heard before the peak. | It has no note before that same week, whether or not any hook is crowned. | That from the peak on, its tick doesn't keep it out. |
+| Marks are obeyed. | A week obeys the marks of its first four bars, except just those that the four rules under [Marks](#marks) set aside. A pinned loop has a note in that week, and one that's kept out has none. So a loop that's kept out is heard only as the crowned hook at the peak, and a pinned one that may play is missing only if a rival is heard instead. | Which reason is given, and that a mark that's set aside has no effect. |
+| The rules leave no holes. | Some loop plays a note in every week, unless each loop has no notes, still has to wait, or is kept out. A single bar may still be empty. | |
+| A fill comes before a big jump. | Every measured climb of 18 places or more has a bar of rising noise before it, and a crash after it. Nothing is added anywhere else, and what's added is only drums and noise, written within their bar. | The measurements. The fill's drum roll, which is all of the fill that the MIDI file has. |
+| An edit lets nobody in halfway through a week. | The player carries on only if the edited week has the same loops and ends on the same bar. Otherwise it goes to the start of a week. A loop counts as the same if it keeps its slot, its role and either its name or its notes, so Undo can switch mid-week between two songs whose loops have the same names. | That the page passes each edit to the player, that the playhead follows it, and that a restart silences the old notes. |
 
-It's also proved that changing a loop, removing one, or marking two as rivals leaves the other rivalries, the reserved hook and the ticks as they were, except that a removed hook loses its crown or its tick. A variation is ticked just when its original is reserved or ticked. Crowning a hook clears its tick, and ticks the hook that had the crown only if it cleared one. Marking or clearing a week changes just that loop's marks in that week's bars, and leaves the others in their order, as older. A removed loop's marks go, and changing a loop, making a variation, crowning a hook or setting a rivalry changes none. And a song that's read from a link has at most 45 rivalries, 960 notes in each loop, ten ticks, each on one of its own uncrowned hooks, and 480 marks, each on one of its own loops. That the page's own links can be read is only tested, as is that songs and links from before there were ticks, marks or swing still open, and that a song with no marks is arranged as it was.
+These are proved about edits and links. That the page's controls make the right edit is only tested.
 
-The proofs are about calls that return, so they don't rule out a panic. That each note fits its loop's grid, that no two loops share a slot, and that no two marks share a cell, are checked at run time where they aren't proved, as when a song is read from a link or from storage.
+- **Changing a loop, removing one or setting a rivalry** leaves the other rivalries, the crown and the ticks as they were, except that a removed hook loses its crown or its tick.
+- **A variation** is ticked just when its original is crowned or ticked.
+- **Crowning a hook** clears its tick. If it had one, that goes to the hook that had the crown.
+- **Marking or clearing a week** changes only that loop's marks in that week's bars. The others keep their order, and count as older.
+- **A removed loop's marks go with it.** Changing a loop, making a variation, crowning a hook or setting a rivalry changes no mark.
+- **A song that's read from a link** has at most 45 rivalries, 960 notes in each loop, ten ticks and 480 marks. Each tick is on one of its uncrowned hooks, and each mark is on one of its loops.
 
-All the rest is only tested: how closely the curve is followed, that every week is charted to one scale, where No. 1 is, what a drag or "Keep this week" marks, the synthesizer, the rest of the links and all that the page shows.
+The proofs don't rule out a panic. Three more rules are checked at run time wherever they aren't proved, as when a song is read from a link or from storage: each note fits its loop's grid, no two loops share a slot, and no two marks share a cell.
+
+All the rest is only tested. That includes how closely the line is followed, that every week is charted to one scale, where No. 1 is, what a drag or "Keep this week" marks, the synthesizer and all that the page shows. So is that the page can read its own links, that older songs and links still open, and that a song with no marks is arranged as it was before there were any.
 
 - **The notes** of drawn songs are compared with a plain model, in rules/model.tests. So are the notes that are read back from their MIDI files, with their swing, where the rules are checked again. No music program has opened one.
 - **The marks** of drawn songs are compared with a model that tries every set of loops in every week, in rules/marks.tests.
