@@ -33,3 +33,43 @@ README.md or an earlier closing note names each of these, or the rule behind it.
 7. **Should the "fresh one" notice show over a link's song?** If the saved song can't be read and the page is opened from a link, it shows the link's song and says "this is a fresh one".
 
 The Limits in README.md that I tried are as it says. A killed browser lost an edit that was three seconds old. A bell rang into its rival's week, at a third of its level. A hook skipped two empty bars in a one-bar last week. The build from before swing refused a new link, and dropped a saved song's swing.
+
+## 2027-01-08, a second look
+
+Three bugs, all in the page's controls and none in the arrangement, and four more questions for the owner. The code is as it was for the review above, whose bug and questions still stand.
+
+### What I tried
+
+I looked where that review didn't, on the built page in Chromium. Touch was emulated, and nothing was judged by ear. I didn't check the arranger against a model again.
+
+- **Doing things twice:** double clicks and double taps on the loops' names, the buttons that add, vary and remove a loop, the New menu and the dialog, in windows of five sizes.
+- **A connection that drops** after the page has loaded, a refused clipboard, and a tab that's frozen or left for another page while a second tab edits the song.
+- **The pitches in the WAV.** On all eight pitched instruments, in four keys and scales and all three octaves, each of 552 pitches was the one that its row's name gives.
+- **Links:** all 1,276 ways to cut one short were refused. Of 300 with a byte changed or a huge number put in, none panicked, and nine were offered as songs.
+- **Keys and fields:** Undo and Space with the focus in various places, a held arrow, typing during playback, a half-composed title, and a click on a lane with Bars half typed. Also 80 clicks on the grid at four zooms, dark mode, and names with markup or Hebrew in them. All were right.
+- **Long recordings.** Ten busy loops at No. 1 for 192 bars took 89 seconds to make a WAV, which didn't clip. Playing or editing during a recording disturbed neither.
+
+### Bugs
+
+1. **A double click on a loop's name writes a note in that loop, or erases one.** The change is saved at once, with no notice. Undo takes it back, but only if it's noticed before the next reload.
+   - **Input:** In the opening song, in a window of 1366 by 768, double-click the end of the word "Haze" beside its lane, as one might to open or rename it.
+   - **Right answer:** Haze opens in the editor, with the notes that it had. The page says "Click a loop's name to edit it below", and nobody aimed at the grid.
+   - **What it did:** The page jumped to the editor, and Haze gained a whole bar of Dm on top of its opening Am. All eight names gained a note, with 60 ms or 300 ms between the clicks. At 1440 by 790, a double click on "Long notes" erased its first note. On a phone's screen, a double tap changed six of the eight loops. It takes a window that's too short to show the editor already, and 1920 by 950 is one.
+   - **Other buttons do the like.** At 1366 by 768, change the title, choose New and House loops, and double-click **Cancel**. That cut a notch in the line of the song that I was keeping, from No. 45 down to No. 89, and started it playing. A double click on **Replace** drew on the new song, so one Undo didn't bring mine back. At 1920 by 950, one on "+ Drums" or "+ Hook" gave the new loop a note.
+2. **A finger can't drag on the grid of notes, and trying can leave the page.**
+   - **Input:** On a touch screen of 1180 by 820, open Heartbeat, whose grid fits with nothing to scroll. Drag a finger along the Tom row over its first four cells. Then drag along the whole row, from left to right.
+   - **Right answer:** Four hits, and then sixteen. The words under the grid say "drag along a row for several", and the same finger draws on the chart and marks along a lane.
+   - **What it did:** Neither drag wrote anything, and holding still first didn't help. Chromium took the long one as Back, and left the page. A drag wrote nothing on a phone's screen either, nor in Verse tune, where the words say "drag to set its length". So a finger can write only the five lengths that have buttons, and not the three sixteenths that Big chorus is full of. Taps work.
+3. **If the connection is down at the first sound, the page stays silent after it's back, and blames the browser.** Nothing is lost but Undo's history, to the reload that cures it.
+   - **Input:** Load the page with nothing cached, and cut the connection. Press Play, or write a note. Restore the connection, and press Play.
+   - **Right answer:** The song plays, now that it can. Failing that, the page says to reload, as WAV does in the same spot. README.md says that the page has no server, and doesn't say that the sound needs a connection.
+   - **What it did:** Play, "Hear it alone" and a week's number were all silent, while the song's clock ran on. The page kept saying "This browser won't play the sound. It needs Web Audio, on an https page." After a reload, the same browser played it at the same address.
+
+### For the owner to decide
+
+I saw each of these happen, and README.md names none of them.
+
+1. **Should there be a way to keep a song without the clipboard?** If the browser refuses it, Share says "This browser wouldn't copy the link", and shows the link nowhere. A link is the only way to keep a song that's about to be replaced.
+2. **Should shortening a loop drop its later bars without a word?** With the focus on Big chorus's Length, Up and then Down goes from 4 bars to 2 and back. Bars 3 and 4 are then copies of bars 1 and 2, and only Undo brings back what was written.
+3. **Should notes be spelled for their key?** E major's chords are named E, F♯m, A♭m, A, B, C♯m and E♭dim, where a musician would expect G♯m and D♯dim. F minor has C♯ for D♭. They sound right.
+4. **Should the page work in high-contrast mode?** With forced colors, the energy columns and the fills vanish, the playhead shows only where it crosses a clip, and the chosen career's name is white on cream.
