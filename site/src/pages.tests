@@ -2,6 +2,7 @@
 import json
 import test_tabs { BrowserTab, css, open_blank_tab }
 import ./audio/player { Order }
+import ./rules/kits { Kit }
 import ./rules/score { seconds_per_step }
 import ./rules/song { Song, Tempo }
 import ./speaker { Monitor }
@@ -29,6 +30,23 @@ pub fn open_with(song: Song) -> BrowserTab {
   tab.store(:local, "song", json.encode(song))
   tab.visit("/")
   tab
+}
+
+// The opening song with a title of its own, so that the page asks before it's replaced.
+pub fn mine() -> Song { Song { ..Kit.synth_pop.song(), title: "Mine" } }
+
+pub fn open_mine(width: Int, height: Int, has_touch: Bool = false) -> BrowserTab {
+  tab = open_blank_tab()
+  if has_touch { tab.add_touch_screen() }
+  tab.resize(width, height)
+  tab.set_frame_rate(20)
+  tab.store(:local, "song", json.encode(mine()))
+  tab.visit("/")
+  tab
+}
+
+pub fn saved_song(tab: BrowserTab) -> Song {
+  json.decode<Song>(tab.stored(:local, "song") else panic("no song is saved"))
 }
 
 // The measured chart position of each week, such as "71 55 1".
