@@ -12,6 +12,7 @@ It's written in Stet, whose pages are experimental, and has been tried only in C
 - **Click or drag along a lane** to pin its loop into those weeks, or keep it out. See [Marks](#marks).
 - **Choose a Swing,** beside Tempo, for a shuffle. See [Swing](#swing).
 - **WAV** and **MIDI** download the track, and **Share** copies a link that holds the whole song. The browser keeps one song between visits. Undo goes back 200 changes, and starts afresh after a reload or a change in another tab.
+- **A double click or tap on a button** never goes through to the grid, the chart or a lane, even if the button scrolls the page or closes over them. For half a second, they ignore a press where the button was pressed. A press anywhere else counts at once.
 - **With a keyboard,** Up and Down on a week's number move its wish. The arrows and Enter write notes on the grid, and Shift with Left or Right sets a note's length.
 
 ## Marks
@@ -93,6 +94,7 @@ All the rest is only tested. That includes how closely the line is followed, tha
 
 - **The notes** of drawn songs are compared with a plain model, in rules/model.tests. So are the notes that are read back from their MIDI files, with their swing, where the rules are checked again. No music program has opened one.
 - **The marks** of drawn songs are compared with a model that tries every set of loops in every week, in rules/marks.tests.
+- **Double clicks and taps** are tried on the page's buttons in windows of several sizes, in pointing.tests. Touch is only emulated.
 - **The playhead** is tested against a scripted player, since the worker makes no sound in a page test.
 - **The real worker** is run by test/built-page.mjs, which listens to one song in Chromium, interrupts its sound as a browser might, and downloads the longest WAV. Nobody has judged the sound by ear.
 - **The speed** of a click in the largest songs, with no marks and with one in every cell, is timed in Chromium by test/largest-song.mjs.

@@ -1,7 +1,9 @@
+import browser
 import widgets/dialog
 import widgets/toasts
 import widgets/tooltips
 import ./commands
+import ./double_clicks
 import ./selection
 import ./speaker { AsReported, Monitor }
 import ./views/board { Board }
@@ -22,7 +24,7 @@ task keep_typing {
 }
 
 view Page() {
-  <main class="light" on.keydown={commands.press(event)}>
+  <main class="light" on.keydown={commands.press(event)} on.mount={double_clicks.guard(element)}>
     <header>
       <h1>"Draw a " <em>"hit’s"</em> " career"</h1>
       <p>"Four good bars and no song? Draw its climb up the chart."</p>
