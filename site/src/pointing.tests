@@ -41,6 +41,12 @@ fn click_cell(tab: BrowserTab, row: Int, step: Int) {
   tab.pointer_up()
 }
 
+fn drag_finger(tab: BrowserTab, row: Int, from: Int, to: Int) {
+  tab.finger_down(css("#grid"), F64(from) + 0.5, F64(row) + 0.5)
+  tab.finger_move(css("#grid"), F64(to) + 0.5, F64(row) + 0.5)
+  tab.finger_up()
+}
+
 fn is_playing(tab: BrowserTab) -> Bool { tab.count(css(".record.spinning")) == 1 }
 
 fn scroll_to_top(tab: BrowserTab) {
@@ -190,4 +196,38 @@ test "a press counts where a button was, once there has been time to see what's 
   tab = open_mine(1366, 768)
   press_twice(tab, :mouse, "Edit Haze", gap: 700ms)
   expect saved_song(tab).loops[4].notes != mine().loops[4].notes
+}
+
+test "a finger drags a run of hits, which is one step for Undo" {
+  set_time_limit(120s)
+  tab = open_mine(1180, 820, has_touch: true)
+  tab.tap("Edit Heartbeat")
+  wait(1s)
+  for hits in [4, 16] {
+    drag_finger(tab, 4, 0, hits - 1)
+    expect saved_song(tab).loops[0].notes
+      == mine().loops[0].notes + List.filled_by(hits, step => Note { row: 1, step })
+
+    tab.tap("Undo")
+    expect saved_song(tab) == mine()
+    wait(1s)
+  }
+}
+
+test "on a phone, a finger drags a note's length, and a swipe down the grid only scrolls" {
+  set_time_limit(120s)
+  tab = open_mine(390, 844, has_touch: true)
+  tab.tap("Edit Verse tune")
+  wait(1s)
+  expect tab.texts(css(".grid li"))[1] == "G5"
+  drag_finger(tab, 1, 0, 2)
+  notes = mine().loops[6].notes + [Note { row: 13, step: 0, length: 3 }]
+  expect saved_song(tab).loops[6].notes == notes
+
+  before = tab.bounding_box(css("#grid")).y
+  tab.finger_down(css("#grid"), 8.5, 2.5)
+  tab.finger_move(css("#grid"), 8.5, 12.5)
+  tab.finger_up()
+  expect saved_song(tab).loops[6].notes == notes
+    and tab.bounding_box(css("#grid")).y > before + 50.0
 }
