@@ -12,6 +12,7 @@ It's written in Stet, whose pages are experimental, and has been tried only in C
 - **Click or drag along a lane** to pin its loop into those weeks, or keep it out. See [Marks](#marks).
 - **Choose a Swing,** beside Tempo, for a shuffle. See [Swing](#swing).
 - **WAV** and **MIDI** download the track, and **Share** copies a link that holds the whole song. The browser keeps one song between visits. Undo goes back 200 changes, and starts afresh after a reload or a change in another tab.
+- **A finger** writes on the grid as a mouse does, and a swipe up or down scrolls the page. If the grid is too wide for the screen, drag the strip under it to reach the other bars.
 - **A double click or tap on a button** never goes through to the grid, the chart or a lane, even if the button scrolls the page or closes over them. For half a second, they ignore a press where the button was pressed. A press anywhere else counts at once.
 - **With a keyboard,** Up and Down on a week's number move its wish. The arrows and Enter write notes on the grid, and Shift with Left or Right sets a note's length.
 
@@ -94,7 +95,7 @@ All the rest is only tested. That includes how closely the line is followed, tha
 
 - **The notes** of drawn songs are compared with a plain model, in rules/model.tests. So are the notes that are read back from their MIDI files, with their swing, where the rules are checked again. No music program has opened one.
 - **The marks** of drawn songs are compared with a model that tries every set of loops in every week, in rules/marks.tests.
-- **Double clicks and taps** are tried on the page's buttons in windows of several sizes, in pointing.tests. Touch is only emulated.
+- **Double clicks and taps** are tried on the page's buttons in windows of several sizes, and a finger's drags are compared with a mouse's, in pointing.tests. Touch is only emulated.
 - **The playhead** is tested against a scripted player, since the worker makes no sound in a page test.
 - **The real worker** is run by test/built-page.mjs, which listens to one song in Chromium, interrupts its sound as a browser might, and downloads the longest WAV. Nobody has judged the sound by ear.
 - **The speed** of a click in the largest songs, with no marks and with one in every cell, is timed in Chromium by test/largest-song.mjs.
@@ -131,6 +132,6 @@ In site/src:
 - audio/ is the synthesizer and the two file formats, which are plain functions too.
 - views/ draws the page, and the files beside app.stet hold its state.
 
-The page uses Stet's look, icons, menus, dialog, toasts, tooltips, shortcuts, list_keys and undo. It leaves out data_table, since the lanes are a time line and not records to sort, and MultiSelect, since a loop's nine possible rivals are quicker to tick than to type.
+The page uses Stet's look, icons, menus, dialog, toasts, tooltips, shortcuts, list_keys and undo. It leaves out data_table, since the lanes are a time line and not records to sort, MultiSelect, since a loop's nine possible rivals are quicker to tick than to type, and zoomable, since a drag on the grid has to write and not pan.
 
 To check a change, run `stet prove --thorough`, and then `stet test --thorough --scripts`.

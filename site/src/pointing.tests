@@ -274,3 +274,32 @@ test "wherever a mouse can drag, a finger makes the same change, as one step for
     expect saved_song(tab) == mine()
   }
 }
+
+test "a finger can bring the last cell of any grid into view, and writes nothing on the way" {
+  set_time_limit(240s)
+  (width, height) = each((320, 640), (390, 844), (1180, 820))
+  tab = open_mine(width, height, has_touch: true)
+  tab.tap("Edit Verse tune")
+  for bars in [4, 2, 1] {
+    tab.type("Length", bars.with_noun("bar", "bars"))
+    wait(1s)
+    song = saved_song(tab)
+    expect tab.is_visible(css(".scroll-strip")) == tab.overflows_horizontally(css(".grid"))
+    for _ in 0..8 {
+      if not tab.is_visible(css(".scroll-strip")) { break }
+      (frame, strip) = (tab.bounding_box(css(".grid")), tab.bounding_box(css(".scroll-strip")))
+      right_edge = frame.x + frame.width - strip.x
+      tab.finger_down(css(".scroll-strip"), right_edge - 10.0, 20.0)
+      tab.finger_move(css(".scroll-strip"), right_edge - 200.0, 20.0)
+      tab.finger_up()
+      wait(1s)
+    }
+
+    (frame, grid) = (tab.bounding_box(css(".grid")), tab.bounding_box(css("#grid")))
+    expect grid.x + grid.width <= frame.x + frame.width and saved_song(tab) == song
+    last = 16 * bars - 1
+    tab.finger_down(css("#grid"), F64(last) + 0.5, 1.5)
+    tab.finger_up()
+    expect saved_song(tab).loops[6].notes == song.loops[6].notes + [Note { row: 13, step: last }]
+  }
+}

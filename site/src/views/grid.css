@@ -3,6 +3,9 @@
 /* The cursor is scrolled clear of the rows' names, which stay put. */
 .grid { scroll-padding-left: 58px; }
 
+/* A finger writes along a row, and still scrolls across it. */
+.grid { touch-action: pan-y pinch-zoom; }
+
 .roomy { --height: 230px; }
 
 ol {
@@ -26,8 +29,19 @@ ol {
 li { margin: 0; }
 
 /* A step is at least 1em wide. */
-svg { flex: 1; width: 0; max-width: none; height: var(--height); font-size: 11px; cursor: pointer; }
-svg:focus-visible { outline-offset: 0; }
+.grid { font-size: 11px; container-type: inline-size; }
+.bars { flex: 1; }
+
+#grid { display: block; width: 100%; height: var(--height); cursor: pointer; }
+#grid:focus-visible { outline-offset: 0; }
+
+.scroll-strip { display: none; gap: 2px; margin-top: 6px; font: 700 13px/1 var(--font-heading); cursor: grab; }
+.scroll-strip span { display: flex; flex: 1; align-items: center; justify-content: center; gap: 6px; height: 40px; border-radius: 3px; background: var(--rule); }
+
+/* The strip shows only if the rows' names and the steps don't fit. */
+@container (width < calc(58px + 16em)) { .of-1 .scroll-strip { display: flex; } }
+@container (width < calc(58px + 32em)) { .of-2 .scroll-strip { display: flex; } }
+@container (width < calc(58px + 64em)) { .of-4 .scroll-strip { display: flex; } }
 
 rect, line { vector-effect: non-scaling-stroke; }
 line { stroke: var(--rule); }
@@ -38,8 +52,8 @@ line { stroke: var(--rule); }
 .note { fill: var(--tint); stroke: var(--ink); stroke-width: 1.5px; }
 
 .cursor { fill: none; }
-svg:focus-visible .cursor { stroke: var(--pen); stroke-width: 3px; }
+#grid:focus-visible .cursor { stroke: var(--pen); stroke-width: 3px; }
 
 @media (pointer: coarse) {
-  svg { font-size: 17px; }
+  .grid { font-size: 17px; }
 }

@@ -1,4 +1,6 @@
 // The grid that a loop's notes are written on, by pointer or by keyboard.
+import browser
+import icons { Icon }
 import ../rules/guide
 import ../rules/loops { Loop, steps_per_bar, steps_per_beat }
 import ../rules/score { Strike, sounds_of }
@@ -67,43 +69,72 @@ pub view Grid(part: Loop, note_length: Size) {
     studio.change(song => song.put(part.stretched(note, change)))
   }
 
-  <div class="grid" class.roomy={part.role().rows < 10}>
+  <div id="grid-frame" class="grid of-{part.bars}" class.roomy={part.role().rows < 10}>
     <ol aria-hidden="true">
       for row in reverse 0..part.role().rows { <li>{row_name(part, row)}</li> }
     </ol>
-    <svg
-      id="grid"
-      viewBox="0 0 {part.steps()} {part.role().rows}"
-      preserveAspectRatio="none"
-      style.min-width="{part.steps()}em"
-      tabindex="0"
-      role="application"
-      aria-label="Notes. The arrows move, Enter adds or removes a note, and Shift with Left or Right sets its length."
-      on.pointerdown={press(event)}
-      on.pointermove={move(event)}
-      on.pointerup={lift(event, is_kept: true)}
-      on.pointercancel={lift(event, is_kept: false)}
-      on.keydown={press_key(event)}
-    >
-      top_row = part.role().rows - 1
-      <Ruling steps={part.steps()} rows={part.role().rows}/>
-      for index, tone in guide.chord_tones(studio.song, part) key index {
-        <rect class="guide" x={tone.step} y={top_row - tone.row} width={tone.length} height="1"/>
-      }
-      for index, note in part.notes key index {
-        <rect class="note" x={note.step} y={top_row - note.row} width={note.length} height="1"/>
-      }
-      <rect
-        id="grid-cursor"
-        class="cursor"
-        x={@cursor.step}
-        y={top_row - @cursor.row}
-        width="1"
-        height="1"
-      />
-      <Needle part={part}/>
-    </svg>
+    <div class="bars" style.min-width="{part.steps()}em">
+      <svg
+        id="grid"
+        viewBox="0 0 {part.steps()} {part.role().rows}"
+        preserveAspectRatio="none"
+        tabindex="0"
+        role="application"
+        aria-label="Notes. The arrows move, Enter adds or removes a note, and Shift with Left or Right sets its length."
+        on.pointerdown={press(event)}
+        on.pointermove={move(event)}
+        on.pointerup={lift(event, is_kept: true)}
+        on.pointercancel={lift(event, is_kept: false)}
+        on.keydown={press_key(event)}
+      >
+        top_row = part.role().rows - 1
+        <Ruling steps={part.steps()} rows={part.role().rows}/>
+        for index, tone in guide.chord_tones(studio.song, part) key index {
+          <rect class="guide" x={tone.step} y={top_row - tone.row} width={tone.length} height="1"/>
+        }
+        for index, note in part.notes key index {
+          <rect class="note" x={note.step} y={top_row - note.row} width={note.length} height="1"/>
+        }
+        <rect
+          id="grid-cursor"
+          class="cursor"
+          x={@cursor.step}
+          y={top_row - @cursor.row}
+          width="1"
+          height="1"
+        />
+        <Needle part={part}/>
+      </svg>
+      <ScrollStrip bars={part.bars}/>
+    </div>
     <p id="cursor" class="sr-only" aria-live="polite">{describe(part, @cursor)}</p>
+  </div>
+}
+
+// A finger that moves along the notes writes them, so this is where it scrolls a wide grid. That
+// isn't left to the browser, which takes a swipe for Back once there's no more to scroll.
+view ScrollStrip(bars: Int) {
+  // The pointer that holds the strip, and how far along it.
+  var grip: (Int, F64)? = none
+
+  fn move(event: PointerEvent) {
+    (pointer, x) = @grip else return
+    if pointer == event.id {
+      document.element("div#grid-frame").scroll_by(left: x - event.x)
+    }
+  }
+
+  <div
+    class="scroll-strip"
+    aria-hidden="true"
+    on.pointerdown={if event.button == 0 { @grip = (event.id, event.x) }}
+    on.pointermove={move(event)}
+    on.pointerup={@grip = none}
+    on.pointercancel={@grip = none}
+  >
+    for bar in 1..=bars {
+      <span>"Bar {bar}"<Icon name={icons.move_horizontal}/>"Drag here to scroll"</span>
+    }
   </div>
 }
 
