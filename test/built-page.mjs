@@ -6,7 +6,7 @@ import assert from "node:assert/strict";
 import { existsSync, statSync } from "node:fs";
 import { join } from "node:path";
 import { setTimeout as sleep } from "node:timers/promises";
-import { in_chromium, wait_for } from "./chromium.mjs";
+import { eavesdrop, in_chromium, wait_for } from "./chromium.mjs";
 
 // Its only loop is the reserved hook, so it's silent until the peak, which is week 2 of 2.
 const song = {
@@ -23,21 +23,6 @@ const song = {
   reserved: 0,
 };
 const seconds_per_bar = 240 / song.tempo;
-
-// This runs in the page, and listens to whatever goes to the speakers.
-function eavesdrop() {
-  const connect = AudioNode.prototype.connect;
-  AudioNode.prototype.connect = function (target) {
-    const ear = new AnalyserNode(this.context);
-    const samples = new Float32Array(ear.fftSize);
-    const began = this.context.currentTime;
-    connect.call(this, ear);
-    window.context = this.context;
-    window.seconds_played = () => this.context.currentTime - began;
-    window.is_sounding = () => (ear.getFloatTimeDomainData(samples), samples.some((it) => Math.abs(it) > 0.002));
-    return connect.call(this, target);
-  };
-}
 
 await in_chromium(async ({ call, evaluate, until, open, targetId, profile }) => {
   await open(song);

@@ -23,8 +23,26 @@ export async function wait_for(what, is_ready, seconds) {
   }
 }
 
+// This runs in the page, and listens to whatever goes to the speakers.
+export function eavesdrop() {
+  const connect = AudioNode.prototype.connect;
+  AudioNode.prototype.connect = function (target) {
+    const ear = new AnalyserNode(this.context);
+    const samples = new Float32Array(ear.fftSize);
+    const began = this.context.currentTime;
+    connect.call(this, ear);
+    window.context = this.context;
+    window.seconds_played = () => this.context.currentTime - began;
+    window.is_sounding = () => (ear.getFloatTimeDomainData(samples), samples.some((it) => Math.abs(it) > 0.002));
+    return connect.call(this, target);
+  };
+}
+
 export async function in_chromium(run) {
+  // The connection is down for any address that `network.is_cut` picks.
+  const network = { is_cut: () => false };
   const server = createServer((request, response) => {
+    if (network.is_cut(request.url)) return request.socket.destroy();
     const path = join("/", new URL(request.url, address).pathname).replace(/\/$/, "/index.html");
     try {
       const body = readFileSync(join(SITE, path));
@@ -74,7 +92,7 @@ export async function in_chromium(run) {
       await until(`document.querySelector("#clock")?.textContent.startsWith("Bar 1 of ${saved.bars} ")`);
     };
 
-    await run({ call, evaluate, until, open, targetId, sessionId, profile });
+    await run({ call, evaluate, until, open, targetId, sessionId, profile, network });
   } finally {
     chromium.kill();
     await exited;
