@@ -1,30 +1,53 @@
 #!/usr/bin/env node
-// Cuts the connection before the built page has loaded its sound, and then restores it.
+// Cuts the connection before the built page has loaded its sound, and then restores it. The page
+// has to blame the browser just when that's at fault, and has to play as soon as it can.
 import assert from "node:assert/strict";
-import { readFileSync } from "node:fs";
+import { readdirSync, readFileSync } from "node:fs";
+import { join } from "node:path";
 import { eavesdrop, in_chromium } from "./chromium.mjs";
 
 const song = { ...JSON.parse(readFileSync("site/src/golden/opening.json")), title: "Mine" };
 const warning = `(document.querySelector(".deck [role=alert]")?.textContent ?? "")`;
 const play = `document.querySelector(".record").click()`;
+const starts = [
+  play,
+  `document.querySelector("#week-2").click()`,
+  `document.querySelector("#editor header button").click()`,
+  `for (const key of ["ArrowUp", "Enter"]) grid.dispatchEvent(new KeyboardEvent("keydown", { key, bubbles: true }))`,
+];
 
 await in_chromium(async ({ evaluate, until, open, network }) => {
+  // The first sound is asked for by `start`, and then by Play, before the connection is back.
   async function lose_and_regain(is_cut, start) {
     await open(song);
     await evaluate(`(${eavesdrop})()`);
     network.is_cut = is_cut;
-    await evaluate(start);
-    await until(`${warning} !== ""`);
-    assert.match(await evaluate(warning), /^The sound couldn't be loaded\./);
+    for (const attempt of [start, play]) {
+      await evaluate(attempt);
 
-    // The clock doesn't run on in silence.
-    assert.equal(await evaluate(`document.querySelector(".record").ariaLabel`), "Play");
-    assert.equal(await evaluate(`document.querySelector("#needle")`), null);
+      // The clock doesn't run on in silence.
+      await until(`${warning} !== "" && !document.querySelector(".record.spinning, #needle")`);
+      assert.match(await evaluate(warning), /^The sound couldn't be loaded\./);
+    }
 
     network.is_cut = () => false;
     await evaluate(play);
     await until(`window.is_sounding?.() && ${warning} === ""`);
   }
 
-  await lose_and_regain(() => true, play);
+  for (const start of starts) await lose_and_regain(() => true, start);
+
+  // It may drop between any two of the scripts that the sound needs.
+  const scripts = readdirSync(join(process.env.SITE, "assets")).filter((name) => !name.startsWith("main"));
+  assert.ok(scripts.length > 0);
+  for (const name of scripts) await lose_and_regain((address) => address.includes(name), play);
+
+  // The second of these is what a page without https lacks.
+  for (const part of ["window.AudioContext", "BaseAudioContext.prototype.audioWorklet"]) {
+    await open(song);
+    await evaluate(`delete ${part}`);
+    await evaluate(play);
+    await until(`${warning} !== ""`);
+    assert.equal(await evaluate(warning), "This browser won't play the sound. It needs Web Audio, on an https page.");
+  }
 });
