@@ -97,7 +97,7 @@ All the rest is only tested. That includes how closely the line is followed, tha
 - **The marks** of drawn songs are compared with a model that tries every set of loops in every week, in rules/marks.tests.
 - **Double clicks and taps** are tried on the page's buttons in windows of several sizes, and a finger's drags are compared with a mouse's, in pointing.tests. Touch is only emulated.
 - **The playhead** is tested against a scripted player, since the worker makes no sound in a page test.
-- **The real worker** is run by test/built-page.mjs, which listens to one song in Chromium, interrupts its sound as a browser might, and downloads the longest WAV. Nobody has judged the sound by ear.
+- **The real worker** is run by test/built-page.mjs, which listens to one song in Chromium, interrupts its sound as a browser might, and downloads the longest WAV. test/lost-connection.mjs cuts the connection before the first sound. Nobody has judged the sound by ear.
 - **The speed** of a click in the largest songs, with no marks and with one in every cell, is timed in Chromium by test/largest-song.mjs.
 
 ## What the brief left open
@@ -113,6 +113,7 @@ All the rest is only tested. That includes how closely the line is followed, tha
 - **A loop that's edited** carries on in the middle of its week. It counts as the same loop if it keeps its slot, its role, and either its name or its notes. So Undo restarts the week when it brings back another kit.
 - **In the MIDI file,** if two chords overlap and share a pitch, the later strikes it again and holds it until both are over.
 - **If the browser suspends the sound,** the playhead waits for it.
+- **If the sound can't be loaded,** the page says so, and the playhead goes back to where it began. The sound's scripts are fetched when it's first needed, so that takes a connection. Each later press tries again.
 - **If the saved song can't be read,** the page opens with the first kit, and a notice that stays until it's dismissed. The old text stays in the browser's storage, and moves to "song.unread" at the first change. Until then, each visit has the notice.
 - **A week starts again** after a pause, or if an edit changes who plays in it or how long it is, so that nothing enters or leaves halfway through.
 

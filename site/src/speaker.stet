@@ -25,7 +25,11 @@ pub AsReported is Monitor {
 var audio: AudioContext? = none
 var orders: List<Order> = []
 
+// This browser can't play the sound at all.
 pub var is_unavailable = false
+
+// The player's scripts couldn't be fetched the last time. The next order tries again.
+pub var has_failed_to_load = false
 
 // The browser wouldn't wake the sound the last time that it was asked, but it may the next.
 pub var is_refused = false
@@ -47,6 +51,18 @@ action wake() {
   await context.resume() catch _ { @is_refused = true }
 }
 
+// A context remembers that a script failed to load, so the next try needs a new one.
+action start_over(context: AudioContext) {
+  overlap if running
+
+  wake.stop()
+  @has_failed_to_load = true
+  @audio = none
+  @orders = []
+  transport.give_up()
+  await context.close()
+}
+
 task deliver_orders {
   run while @audio is not none
 
@@ -58,10 +74,12 @@ task deliver_orders {
     channels: 2,
     ahead: lead,
   ) else {
-    @is_unavailable = true
+    // A browser has no audioWorklet on a page without https.
+    if context.supports("audioWorklet") { start_over(context) } else { @is_unavailable = true }
     return
   }
 
+  @has_failed_to_load = false
   node.connect(context.destination)
   loop {
     await until transport.is_playing or not @orders.is_empty()

@@ -60,6 +60,13 @@ pub fn rewind() {
   @position = 0.0
 }
 
+// None of it was heard, so the playhead goes back to where it began.
+pub fn give_up() {
+  current = @playback else return
+  move_to(F64(current.first_bar * steps_per_bar))
+  @playback = none
+}
+
 fn start(take score: Frozen<Score>, first_bar: Int, only: Slot? = none) {
   speaker.send(:start(score, first_bar, only is not none))
   step = F64(first_bar * steps_per_bar)

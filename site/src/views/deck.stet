@@ -32,6 +32,11 @@ pub view Deck() {
         <p role="alert" class="danger">
           "This browser won't play the sound. It needs Web Audio, on an https page."
         </p>
+      } else if speaker.has_failed_to_load {
+        <p role="alert" class="danger">
+          "The sound couldn't be loaded. Check your connection and press Play. "
+          "If that doesn't help, reload the page."
+        </p>
       } else if speaker.is_refused {
         <p role="alert" class="danger">"The browser won't start the sound just now. Try again."</p>
       }
