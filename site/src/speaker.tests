@@ -1,5 +1,5 @@
-import test_tabs { BrowserTab, css, wait }
-import ./pages { open_with }
+import test_tabs { BrowserTab, becomes_true, css, wait }
+import ./pages { open_with, saved_song }
 import ./rules/samples { quintet }
 import ./rules/score { Score }
 import ./rules/song { Song }
@@ -26,11 +26,11 @@ fn play_from_week(week: Int) -> BrowserTab {
   tab
 }
 
-// How many seconds into the song the playhead is drawn.
-fn playhead(tab: BrowserTab) -> F64 {
+// How many seconds into the song the playhead is drawn, if the song lasts for `seconds`.
+fn playhead(tab: BrowserTab, seconds: F64 = 32.0) -> F64 {
   style = tab.attribute(css("#playhead"), "style") else panic("there's no playhead")
   percent = style.replace("left: ", "").replace("%;", "").to_float() else panic("{style}")
-  percent * 32.0 / 100.0
+  percent * seconds / 100.0
 }
 
 fn orders_given() -> List<Order> {
@@ -122,4 +122,60 @@ test "a new note of the reserved hook is sounded, but never over the song"
   wait(100ms)
   expect tab.count(css(".note")) == 5
   expect orders_given().count(order => order is :strike(_)) == if is_paused { 1 } else { 0 }
+}
+
+// The real player, which makes 30 ms of sound each time that it's asked. To save time, it skips to
+// the last 300 ms of the first week that it's given.
+type Real { player: Player = Player(), has_begun: Bool = false }
+
+Real is Monitor {
+  fn position_after(edit self, orders: List<Order>, _reported: F64) -> Monitor.position_after {
+    play_for(edit @player, 30ms)
+    for order in orders {
+      if not @has_begun and order is :start(score, bar, _) {
+        @player.start(score.value, bar: bar + 3)
+        play_for(edit @player, 1700ms)
+        @has_begun = true
+      } else {
+        @player.obey(order)
+      }
+    }
+
+    :ok(@player.position)
+  }
+}
+
+fn play_for(edit player: Player, time: Duration) {
+  var block = List.filled(2 * (time.ms() * sample_rate / 1000), F32(0.0))
+  player.fill(edit block)
+}
+
+// Where the player last said it was, in seconds.
+fn player_time() -> F64 {
+  :ok(step) = Monitor.position_after.calls.last()?.result else panic("it hasn't been asked")
+  step / 8.0
+}
+
+test "however Bars changes as a week ends, the playhead is where the sound is, or both have ended"
+    with test_tabs, Monitor = Real {} {
+  set_time_limit(240s)
+  tab = open_with(song())
+  tab.set_frame_rate(50)
+  for label in ["Play from week 3", "Keep this week"] { tab.click(label) }
+
+  // Week 3 ends at 24 seconds. The song is to end with it, soon after, later, or long before.
+  (bars, bar_after) = each<(Int, Int?)>((12, none), (13, some(13)), (20, some(13)), (8, some(1)))
+  moment = each(23.8, 23.95, 24.05)
+  tab.type("Bars", "{bars}")
+  expect becomes_true(3s, () => playhead(tab) >= moment)
+  tab.press("enter")
+  wait(400ms)
+  expect saved_song(tab).bars == bars
+  expect tab.has_text(css("#clock"), "Bar {bar_after else 1} of {bars} ")
+  expect tab.count(css(".record.spinning")) == if bar_after is none { 0 } else { 1 }
+  if bar_after is none {
+    expect player_time() >= F64(2 * bars)
+  } else {
+    expect 0.0 < player_time() - playhead(tab, seconds: F64(2 * bars)) < 0.2
+  }
 }

@@ -51,13 +51,14 @@ pub fn Player.start(edit self, take score: Score, bar: Int = 0, repeats: Bool = 
 // Carries on in an edited score. The page has already asked whether that needs a restart, but the
 // player is ahead of it, and may have reached the next phrase.
 fn Player.swap(edit self, take score: Score) {
-  // The edit is taken up from a phrase's first step, unless it leaves this phrase's players alone.
+  // The edit is taken up from this phrase's first step, unless it leaves its players alone. So the
+  // player never goes to another phrase behind the page's back, even if the song now ends sooner.
   spec week = (old @position).to_int_clamped(0) / steps_per_bar / (old score).phrase_bars
   claim @score == old score
   claim if is_same_week(old @score, @score, week) {
     @next_step == old @next_step
   } else {
-    @next_step % (@score.phrase_bars * steps_per_bar) == 0
+    @next_step == week * @score.phrase_bars * steps_per_bar
   }
 
   sounding_bar = @position.to_int_clamped(0) / steps_per_bar
