@@ -78,7 +78,7 @@ Playback, the WAV and the MIDI file all come from that score. That they play its
 | Marks are obeyed. | A week obeys the marks of its first four bars, except just those that the four rules under [Marks](#marks) set aside. A pinned loop has a note in that week, and one that's kept out has none. So a loop that's kept out is heard only as the crowned hook at the peak, and a pinned one that may play is missing only if a rival is heard instead. | Which reason is given, and that a mark that's set aside has no effect. |
 | The rules leave no holes. | Some loop plays a note in every week, unless each loop has no notes, still has to wait, or is kept out. A single bar may still be empty. | |
 | A fill comes before a big jump. | Every measured climb of 18 places or more has a bar of rising noise before it, and a crash after it. Nothing is added anywhere else, and what's added is only drums and noise, written within their bar. | The measurements. The fill's drum roll, which is all of the fill that the MIDI file has. |
-| An edit lets nobody in halfway through a week. | The player carries on only if the edited week has the same loops and ends on the same bar. Otherwise it goes to the start of a week. A loop counts as the same if it keeps its slot, its role and either its name or its notes, so Undo can switch mid-week between two songs whose loops have the same names. | That the page passes each edit to the player, that the playhead follows it, and that a restart silences the old notes. |
+| An edit lets nobody in halfway through a week. | The player carries on only if the edited week has the same loops and ends on the same bar. Otherwise it goes back to the start of the week that it's in, and never to another. A loop counts as the same if it keeps its slot, its role and either its name or its notes, so Undo can switch mid-week between two songs whose loops have the same names. | That the page passes each edit to the player, that the playhead follows it, that a restart silences the old notes, and what the page does when an edit takes away the playhead's week. |
 
 These are proved about edits and links. That the page's controls make the right edit is only tested.
 
@@ -96,8 +96,8 @@ All the rest is only tested. That includes how closely the line is followed, tha
 - **The notes** of drawn songs are compared with a plain model, in rules/model.tests. So are the notes that are read back from their MIDI files, with their swing, where the rules are checked again. No music program has opened one.
 - **The marks** of drawn songs are compared with a model that tries every set of loops in every week, in rules/marks.tests.
 - **Double clicks and taps** are tried on the page's buttons in windows of several sizes, and a finger's drags are compared with a mouse's, in pointing.tests. Touch is only emulated.
-- **The playhead** is tested against a scripted player, since the worker makes no sound in a page test.
-- **The real worker** is run by test/built-page.mjs, which listens to one song in Chromium, interrupts its sound as a browser might, and downloads the longest WAV. test/lost-connection.mjs cuts the connection before the first sound. Nobody has judged the sound by ear.
+- **The playhead** is tested against a scripted player, since the worker makes no sound in a page test, and against the real one when Bars changes at the end of a week.
+- **The real worker** is run by test/built-page.mjs, which listens to one song in Chromium, interrupts its sound as a browser might, and downloads the longest WAV. test/lost-connection.mjs cuts the connection before the first sound, and test/shortened-song.mjs shortens a song just as it ends. Nobody has judged the sound by ear.
 - **The speed** of a click in the largest songs, with no marks and with one in every cell, is timed in Chromium by test/largest-song.mjs.
 
 ## What the brief left open
@@ -116,6 +116,7 @@ All the rest is only tested. That includes how closely the line is followed, tha
 - **If the sound can't be loaded,** the page says so, and the playhead goes back to where it began. The sound's scripts are fetched when it's first needed, so that takes a connection. Each later press tries again.
 - **If the saved song can't be read,** the page opens with the first kit, and a notice that stays until it's dismissed. The old text stays in the browser's storage, and moves to "song.unread" at the first change. Until then, each visit has the notice.
 - **A week starts again** after a pause, or if an edit changes who plays in it or how long it is, so that nothing enters or leaves halfway through.
+- **A song that's shortened while it plays** stops after its new last bar. If the playhead's week is gone, the song plays from the top, unless that last bar was heard less than a beat ago. Then it just stops.
 
 ## Limits
 

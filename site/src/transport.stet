@@ -1,5 +1,5 @@
 // What's playing, and how far it has got.
-import ./rules/loops { Loop, Slot, steps_per_bar }
+import ./rules/loops { Loop, Slot, steps_per_bar, steps_per_beat }
 import ./rules/score { Score, seconds_per_step }
 import ./rules/song { Song }
 import ./selection
@@ -156,11 +156,18 @@ task follow_edits {
   if score == current.score { return }
   step = current.step_at(Clock.monotonic())
   if current.score.restart_for(score.value, bar_at(step)) is some(first_bar) {
-    return start(score, first_bar)
+    is_cut_off = first_bar >= score.bars.size and not has_just_finished(current, score.value)
+    return start(score, if is_cut_off { 0 } else { first_bar })
   }
 
   speaker.send(:swap(score))
   @playback = Playback { ..current, song: studio.saved, score, step, since: Clock.monotonic() }
+}
+
+// An edit that leaves the playhead beyond the song's end sends it back to the top. But one that was
+// made as the new last bar ended may be handled a moment after it, and then the song just ends.
+fn has_just_finished(current: Playback, next: Score) -> Bool {
+  current.first_bar < next.bars.size and @position < F64(next.steps() + steps_per_beat)
 }
 
 fn saved_score(only: Slot?) -> Score? {

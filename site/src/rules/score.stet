@@ -376,19 +376,19 @@ spec fn are_at_peace(song: Song, bar: Bar, other_bar: Bar) -> Bool {
 }
 
 // A song may be edited while this bar of it is playing. If carrying on in the new score would make
-// a part enter or leave in the middle of a phrase, this gives the bar to go back to.
+// a part enter or leave in the middle of a phrase, this gives the first bar of that phrase. It
+// may be past the new score's end.
 pub fn Score.restart_for(self, next: Score, bar: Size) -> Size? {
   spec week = bar / next.phrase_bars
   claim (result is none) == is_same_week(self, next, week)
   claim if result is some(first) {
-    first % next.phrase_bars == 0
-      and if week < next.mixes.size { first <= bar < first + next.phrase_bars } else { first == 0 }
+    first % next.phrase_bars == 0 and first <= bar < first + next.phrase_bars
   }
 
   phrase = bar / next.phrase_bars
   has_same_slots = @phrase_bars == next.phrase_bars and @lineup(phrase) == next.lineup(phrase)
   if has_same_slots and @keeps_loops(next, phrase) { return none }
-  if phrase < next.mixes.size { phrase * next.phrase_bars } else { 0 }
+  phrase * next.phrase_bars
 }
 
 // Who plays in a phrase, and the bar that they stop at. A note that's already sounding was cut to
