@@ -38,10 +38,11 @@ li { margin: 0; }
 .scroll-strip { display: none; gap: 2px; margin-top: 6px; font: 700 13px/1 var(--font-heading); cursor: grab; }
 .scroll-strip span { display: flex; flex: 1; align-items: center; justify-content: center; gap: 6px; height: 40px; border-radius: 3px; background: var(--rule); }
 
-/* The strip shows only if the rows' names and the steps don't fit. */
-@container (width < calc(58px + 16em)) { .of-1 .scroll-strip { display: flex; } }
-@container (width < calc(58px + 32em)) { .of-2 .scroll-strip { display: flex; } }
-@container (width < calc(58px + 64em)) { .of-4 .scroll-strip { display: flex; } }
+/* The strip shows only if the rows' names and the steps don't fit. These widths are 58px and 1em a
+   step, worked out here because a page test can't read calc in a query. */
+@container (width < 234px) { .of-1 .scroll-strip { display: flex; } }
+@container (width < 410px) { .of-2 .scroll-strip { display: flex; } }
+@container (width < 762px) { .of-4 .scroll-strip { display: flex; } }
 
 rect, line { vector-effect: non-scaling-stroke; }
 line { stroke: var(--rule); }
@@ -56,4 +57,8 @@ line { stroke: var(--rule); }
 
 @media (pointer: coarse) {
   .grid { font-size: 17px; }
+
+  @container (width < 330px) { .of-1 .scroll-strip { display: flex; } }
+  @container (width < 602px) { .of-2 .scroll-strip { display: flex; } }
+  @container (width < 1146px) { .of-4 .scroll-strip { display: flex; } }
 }
