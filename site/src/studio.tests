@@ -1,15 +1,17 @@
 import json
 import test_tabs { BrowserTab, css, open_blank_tab, open_tab, wait }
+import ./pages { mine }
+import ./rules/link
 import ./rules/samples { quintet }
 
 with test_tabs
 
 const notice = "Your saved song couldn't be read, so this is a fresh one."
 
-fn open_with_text(text: Str) -> BrowserTab {
+fn open_with_text(text: Str, address: Str = "/") -> BrowserTab {
   tab = open_blank_tab()
   tab.store(:local, "song", text)
-  tab.visit("/")
+  tab.visit(address)
   tab
 }
 
@@ -65,4 +67,17 @@ test "a first visit has no notice, and nor does the next" {
   expect tab.count(css(".toast")) == 0
   tab.reload()
   expect tab.count(css(".toast")) == 0
+}
+
+fn their_link() -> Text {
+  "/#song={link.pack(Song { ..quintet([30, 96]), title: "Theirs" })}"
+}
+
+test "a link's song isn't called a fresh one when the saved song can't be read" {
+  text = Text(json.encode(mine()).first_bytes(500))
+  tab = open_with_text(text, address: their_link())
+  wait(1s)
+  expect tab.value("Title") == "Theirs" and tab.stored(:local, "song.unread") == text
+  expect tab.has_text(css(".toast"), "Your saved song couldn't be read")
+  expect not tab.has_text(css(".toast"), "fresh")
 }
