@@ -69,9 +69,9 @@ test "a first visit has no notice, and nor does the next" {
   expect tab.count(css(".toast")) == 0
 }
 
-fn their_link() -> Text {
-  "/#song={link.pack(Song { ..quintet([30, 96]), title: "Theirs" })}"
-}
+fn theirs() -> Song { Song { ..quintet([30, 96]), title: "Theirs" } }
+
+fn their_link() -> Text { "/#song={link.pack(theirs())}" }
 
 test "a link's song isn't called a fresh one when the saved song can't be read" {
   text = Text(json.encode(mine()).first_bytes(500))
@@ -80,4 +80,20 @@ test "a link's song isn't called a fresh one when the saved song can't be read" 
   expect tab.value("Title") == "Theirs" and tab.stored(:local, "song.unread") == text
   expect tab.has_text(css(".toast"), "Your saved song couldn't be read")
   expect not tab.has_text(css(".toast"), "fresh")
+}
+
+test "the notice stays, and calls no song fresh that isn't, however that song comes to be open" {
+  set_time_limit(120s)
+  tab = open_with_text("\{", address: each("/", "/#song=AAAA"))
+  wait(10s)
+  expect tab.value("Title") == "Midnight Request Line" and tab.is_visible(notice)
+  if each(true, false) {
+    tab.visit(their_link())
+  } else {
+    tab.store(:local, "song", json.encode(theirs()))
+  }
+
+  wait(1s)
+  expect tab.value("Title") == "Theirs" and tab.is_visible(notice)
+  expect not tab.has_text(css(".toasts"), "fresh")
 }
