@@ -114,7 +114,7 @@ All the rest is only tested. That includes how closely the line is followed, tha
 - **In the MIDI file,** if two chords overlap and share a pitch, the later strikes it again and holds it until both are over.
 - **If the browser suspends the sound,** the playhead waits for it.
 - **If the sound can't be loaded,** the page says so, and the playhead goes back to where it began. The sound's scripts are fetched when it's first needed, so that takes a connection. Each later press tries again.
-- **If the saved song can't be read,** the page opens with the first kit, and a notice that stays until it's dismissed. The old text stays in the browser's storage, and moves to "song.unread" at the first change. Until then, each visit has the notice.
+- **If the saved song can't be read,** the page opens with the first kit, or with a link's song, and a notice that stays until it's dismissed. The old text stays in the browser's storage, and moves to "song.unread" at the first change, which opening a link is. Until then, each visit has the notice.
 - **A week starts again** after a pause, or if an edit changes who plays in it or how long it is, so that nothing enters or leaves halfway through.
 - **A song that's shortened while it plays** stops after its new last bar. If the playhead's week is gone, the song plays from the top, unless that last bar was heard less than a beat ago. Then it just stops.
 

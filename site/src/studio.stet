@@ -29,7 +29,7 @@ task report_unreadable {
   run while @slot.is_unreadable and @slot.found is none
 
   toasts.show(
-    "Your saved song couldn't be read, so this is a fresh one.",
+    "Your saved song couldn't be read, so this is a different one.",
     kind: :warning,
     duration: 0s,
   )

@@ -6,7 +6,7 @@ import ./rules/samples { quintet }
 
 with test_tabs
 
-const notice = "Your saved song couldn't be read, so this is a fresh one."
+const notice = "Your saved song couldn't be read, so this is a different one."
 
 fn open_with_text(text: Str, address: Str = "/") -> BrowserTab {
   tab = open_blank_tab()
