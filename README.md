@@ -125,6 +125,15 @@ All the rest is only tested. That includes how closely the line is followed, tha
 - **A browser that's killed may lose its latest changes,** up to a minute of them, though the song is saved at every change.
 - **A version of the page from before there was swing** can't read today's links, and drops the swing from a saved song. One from before there were marks or ticks drops those too.
 - **A long song's weeks are narrow on a phone,** about 7 pixels at 192 bars. Marks there have their edges and hatching but no icons, and are easier to give in eight-bar weeks.
+- **A link can replace the only copy of a song.** If it's accepted in a second tab, the first tab changes to that song too, with no notice and no Undo. Once the second tab is closed or reloaded, the old song is gone, unless its own link was kept.
+- **Share needs the clipboard.** If the browser refuses it, the page says so, but shows the link nowhere, and there's no other way to keep a song that can be opened again.
+- **Shortening a loop drops its later bars without a word.** Lengthening it again repeats the bars that are left, and only Undo brings back what was written.
+- **Eight-bar weeks hide the marks of their last four bars.** Those aren't drawn, obeyed or counted as set aside, until Phrase is 4 bars again.
+- **A crowned hook that's every loop's rival thins out the whole song,** since No. 1 is then the hook by itself. Each week may have just one loop, and some loops may never play.
+- **The WAV fades out over its last 90 ms,** so a note on the song's last sixteenth is quieter there if swing makes it late. With Hard at 120 beats a minute, it loses about a third of its level.
+- **Notes aren't spelled for their key.** E major has A♭m where a musician would expect G♯m, and F minor has C♯ for D♭. They sound right.
+- **High-contrast mode hides parts of the chart.** With forced colors, the energy columns and the fills vanish, the playhead shows only where it crosses a clip, and the chosen career's name is hard to read.
+- **A double click in a drop-down list,** such as Swing's, isn't guarded as one on a button is, since the browser draws that list and keeps the first click to itself. The second may draw on the chart.
 
 ## The code
 
