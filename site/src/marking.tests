@@ -1,12 +1,12 @@
-// Most of these begin with the opening song, whose loops have these slots.
 import test_tabs { BrowserTab, css, open_tab, wait }
-import ./pages { Metronome, lanes, lineup, marks, open_with, positions, spot }
+import ./pages { Metronome, enter, lanes, lineup, marks, open_shared, open_with, positions, spot }
 import ./rules/samples { quintet }
 import ./rules/song { Song }
 import ./speaker { Monitor }
 
 with test_tabs
 
+// Most of these tests begin with the opening song, whose loops have these slots.
 const heartbeat = 0
 const big_beat = 1
 const motor_bass = 3
@@ -25,19 +25,8 @@ fn drag_through(tab: BrowserTab, slot: Int, weeks: [Int]) {
   }
 }
 
-fn open_shared(tab: BrowserTab) -> BrowserTab {
-  tab.click("Share")
-  address = tab.copied() else ""
-  open_tab("/#{address.cut('#').1 else ""}", browser: "friend")
-}
-
 // The count of the marks that are set aside, and then their reasons.
 fn asides(tab: BrowserTab) -> List<Text> { tab.texts(css("#set-aside, #reasons li")) }
-
-fn set_bars(tab: BrowserTab, bars: Int) {
-  tab.type("Bars", "{bars}")
-  tab.press("enter")
-}
 
 test "a click gives the chosen mark, or clears it if it's there, and never starts the song" {
   set_time_limit(120s)
@@ -133,9 +122,9 @@ test "marks stay with their bars when Phrase or Bars changes" {
   tab.type("Phrase", "4 bars")
   expected: List<Text> = ["..x..x..........", "..............PP"]
   expect [haze, stabs].map(slot => marks(tab, slot)) == expected
-  set_bars(tab, 32)
+  enter(tab, "Bars", "32")
   expect marks(tab, stabs) == "........"
-  set_bars(tab, 64)
+  enter(tab, "Bars", "64")
   expect [haze, stabs].map(slot => marks(tab, slot)) == expected
 }
 
@@ -269,7 +258,7 @@ test "the arrows move about the lanes in the order that they're drawn, and Enter
   expect tab.is_visible("Play")
 
   // Tab still stops in each lane once that week has gone.
-  set_bars(tab, 8)
+  enter(tab, "Bars", "8")
   tab.press_in("Keep out", "enter")
   tab.press_in("Edit Kick", "tab")
   tab.press("enter")
@@ -308,9 +297,9 @@ test "Clear marks removes those beyond the song's end too, and a new kit has non
   set_time_limit(120s)
   tab = open_tab("/")
   tab.click(spot(haze, 16))
-  set_bars(tab, 32)
+  enter(tab, "Bars", "32")
   for label in each(["Clear marks"], ["New", "House loops", "Replace"]) { tab.click(label) }
-  set_bars(tab, 64)
+  enter(tab, "Bars", "64")
   expect marks(tab, haze) == "................"
 }
 

@@ -1,6 +1,6 @@
 // What the page tests share.
 import json
-import test_tabs { BrowserTab, css, open_blank_tab }
+import test_tabs { BrowserTab, css, open_blank_tab, open_tab }
 import ./audio/player { Order }
 import ./rules/kits { Kit }
 import ./rules/score { seconds_per_step }
@@ -25,25 +25,53 @@ pub Metronome is Monitor {
   }
 }
 
-pub fn open_with(song: Song) -> BrowserTab {
+pub fn orders_given() -> List<Order> {
+  Monitor.position_after.calls.flat_map(call => call.args.orders)
+}
+
+pub data Device { width: Int, height: Int, has_touch: Bool }
+
+// Opens the page in a browser that has this text as its saved song.
+pub fn open_with_text(text: Str, address: Str = "/", device: Device? = none) -> BrowserTab {
   tab = open_blank_tab()
-  tab.store(:local, "song", json.encode(song))
-  tab.visit("/")
+  if device is some(it) {
+    if it.has_touch { tab.add_touch_screen() }
+    tab.resize(it.width, it.height)
+    tab.set_frame_rate(20)
+  }
+
+  tab.store(:local, "song", text)
+  tab.visit(address)
   tab
+}
+
+pub fn open_with(song: Song, device: Device? = none) -> BrowserTab {
+  open_with_text(json.encode(song), device: device)
 }
 
 // The opening song with a title of its own, so that the page asks before it's replaced.
 pub fn mine() -> Song { Song { ..Kit.synth_pop.song(), title: "Mine" } }
 
 pub fn open_mine(width: Int, height: Int, has_touch: Bool = false) -> BrowserTab {
-  tab = open_blank_tab()
-  if has_touch { tab.add_touch_screen() }
-  tab.resize(width, height)
-  tab.set_frame_rate(20)
-  tab.store(:local, "song", json.encode(mine()))
-  tab.visit("/")
-  tab
+  open_with(mine(), device: Device { width, height, has_touch })
 }
+
+// Shares a tab's song, and opens the link in a friend's browser.
+pub fn open_shared(tab: BrowserTab) -> BrowserTab {
+  tab.click("Share")
+  (_, some(fragment)) = (tab.copied() else "").cut('#') else panic("no link was copied")
+  open_tab("/#{fragment}", browser: "friend")
+}
+
+// Types in a field, and hands the text in.
+pub fn enter(tab: BrowserTab, field: Str, text: Str) {
+  tab.type(field, text)
+  tab.press("enter")
+}
+
+pub fn is_playing(tab: BrowserTab) -> Bool { tab.count(css(".record.spinning")) == 1 }
+
+pub fn clock(tab: BrowserTab) -> Text { tab.texts(css("#clock")).join("") }
 
 pub fn saved_song(tab: BrowserTab) -> Song {
   json.decode<Song>(tab.stored(:local, "song") else panic("no song is saved"))

@@ -1,7 +1,7 @@
 // Whether the song changes where a pointer was aimed, and only there.
 import json
 import test_tabs { BoundingBox, BrowserTab, css, wait }
-import ./pages { marks, mine, open_mine, saved_song, spot }
+import ./pages { is_playing, marks, mine, open_mine, saved_song, spot }
 import ./rules/kits { Kit }
 import ./rules/loops { Note }
 import ./rules/song { Song }
@@ -46,8 +46,6 @@ fn drag_finger(tab: BrowserTab, row: Int, from: Int, to: Int) {
   tab.finger_move(css("#grid"), F64(to) + 0.5, F64(row) + 0.5)
   tab.finger_up()
 }
-
-fn is_playing(tab: BrowserTab) -> Bool { tab.count(css(".record.spinning")) == 1 }
 
 fn scroll_to_top(tab: BrowserTab) {
   tab.hover(css("h1"))

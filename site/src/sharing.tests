@@ -1,17 +1,14 @@
-import test_tabs { css, open_tab }
-import ./pages { lanes, marks, open_with, positions, ticks }
+import test_tabs { BrowserTab, css, open_tab }
+import ./pages { clock, enter, lanes, marks, open_shared, open_with, positions, ticks }
 import ./rules/samples { quintet, shuffle }
 
 with test_tabs
 
 test "a friend who opens a link gets the same track, and keeps their changes to it" {
   tab = open_with(quintet([30, 46, 65, 96]))
-  tab.click("Share")
-  address = tab.copied() else ""
-  friend = open_tab("/#{address.cut('#').1 else ""}", browser: "friend")
+  friend = open_shared(tab)
   expect friend.value("Title") == "Quintet" and lanes(friend) == lanes(tab)
-  friend.type("Title", "Remix")
-  friend.press("enter")
+  enter(friend, "Title", "Remix")
   friend.reload()
   expect friend.value("Title") == "Remix" and friend.count(css("dialog")) == 0
 }
@@ -35,7 +32,7 @@ test "a new kit stops the old song, and Undo brings that back" {
   tab.click("Play from week 16")
   tab.click("New")
   tab.click("Bedroom soul loops")
-  expect tab.is_visible("Play") and tab.texts(css("#clock")) == ["Bar 1 of 48 · 0:00 / 2:17"]
+  expect tab.is_visible("Play") and clock(tab) == "Bar 1 of 48 · 0:00 / 2:17"
   tab.click("Undo")
   expect tab.value("Title") == "Midnight Request Line"
 }
@@ -46,8 +43,7 @@ test "the swing is saved and shared, a new kit has none, and Undo brings it back
   tab.type("Swing", "Light")
   tab.reload()
   expect tab.value("Swing") == "light"
-  tab.click("Share")
-  friend = open_tab("/#{(tab.copied() else "").cut('#').1 else ""}", browser: "friend")
+  friend = open_shared(tab)
   expect friend.value("Swing") == "light"
   for label in ["New", "House loops", "Replace"] { tab.click(label) }
   expect tab.value("Title") == "Warehouse Sunrise" and tab.value("Swing") == "off"
@@ -64,16 +60,20 @@ const ticked_link: Str = embed "golden/ticked.link"
 const marked_text: Str = embed "golden/marked.json"
 const marked_link: Str = embed "golden/marked.link"
 
+// Puts an old song in place of the tab's own, from its saved text or from its link.
+fn bring_back(tab: BrowserTab, text: Str, fragment: Str, is_linked: Bool) {
+  if is_linked {
+    tab.visit("/#{fragment}")
+    tab.click("Replace")
+  } else {
+    tab.store(:local, "song", text)
+    tab.reload()
+  }
+}
+
 test "a song that an earlier version saved or shared is arranged as it was" {
   tab = open_with(quintet([30, 96]))
-  if each(true, false) {
-    tab.store(:local, "song", opening_text)
-    tab.reload()
-  } else {
-    tab.visit("/#{opening_link}")
-    tab.click("Replace")
-  }
-
+  bring_back(tab, opening_text, opening_link, is_linked: each(false, true))
   expect positions(tab) == "81 68 68 52 30 30 52 52 52 68 47 1 1 13 52 78"
   expect lanes(tab)[6..8] == ["...######.......", "...........###.."]
   expect tab.count(css(".toast")) == 0 and ticks(tab).is_empty()
@@ -88,14 +88,7 @@ test "a variation that an earlier version shared still plays where it did" {
 
 test "a song that was saved or shared with a tick, before there were marks, still has it" {
   tab = open_with(quintet([30, 96]))
-  if each(true, false) {
-    tab.store(:local, "song", ticked_text)
-    tab.reload()
-  } else {
-    tab.visit("/#{ticked_link}")
-    tab.click("Replace")
-  }
-
+  bring_back(tab, ticked_text, ticked_link, is_linked: each(false, true))
   expect positions(tab) == "81 68 62 52 31 31 52 52 52 74 52 1 1 13 52 78"
   expect tab.count(css(".toast")) == 0 and ticks(tab) == ["Verse tune"]
 }
@@ -103,14 +96,7 @@ test "a song that was saved or shared with a tick, before there were marks, stil
 test "a song that was saved or shared with marks, before there was swing, has them and no swing" {
   set_time_limit(120s)
   tab = open_with(shuffle(:hard))
-  if each(true, false) {
-    tab.store(:local, "song", marked_text)
-    tab.reload()
-  } else {
-    tab.visit("/#{marked_link}")
-    tab.click("Replace")
-  }
-
+  bring_back(tab, marked_text, marked_link, is_linked: each(false, true))
   expect marks(tab, 4) == ".x.............." and marks(tab, 5) == "P..............."
   expect tab.count(css(".toast")) == 0 and tab.value("Swing") == "off"
 }

@@ -1,5 +1,5 @@
 import test_tabs { BrowserTab, becomes_true, css, wait }
-import ./pages { open_with, saved_song }
+import ./pages { clock, is_playing, open_with, orders_given, saved_song }
 import ./rules/samples { quintet }
 import ./rules/score { Score }
 import ./rules/song { Song }
@@ -31,10 +31,6 @@ fn playhead(tab: BrowserTab, seconds: F64 = 32.0) -> F64 {
   style = tab.attribute(css("#playhead"), "style") else panic("there's no playhead")
   percent = style.replace("left: ", "").replace("%;", "").to_float() else panic("{style}")
   percent * seconds / 100.0
-}
-
-fn orders_given() -> List<Order> {
-  Monitor.position_after.calls.flat_map(call => call.args.orders)
 }
 
 test "the playhead goes where the player is, less the sound that's yet to be heard"
@@ -81,10 +77,10 @@ test "a song ends in a hidden tab when the player gets there, and its last notes
 
   // The song has 256 steps, which this player reaches some 800 ms after it starts.
   wait(400ms)
-  expect tab.count(css(".record.spinning")) == 1
+  expect is_playing(tab)
   wait(500ms)
-  expect tab.count(css(".record.spinning")) == 0
-  expect tab.texts(css("#clock")) == ["Bar 1 of 16 · 0:00 / 0:32"]
+  expect not is_playing(tab)
+  expect clock(tab) == "Bar 1 of 16 · 0:00 / 0:32"
   expect orders_given() == [:start(Frozen.of(Score.of(song())), 12, false)]
 }
 
@@ -172,7 +168,7 @@ test "however Bars changes as a week ends, the playhead is where the sound is, o
   wait(400ms)
   expect saved_song(tab).bars == bars
   expect tab.has_text(css("#clock"), "Bar {bar_after else 1} of {bars} ")
-  expect tab.count(css(".record.spinning")) == if bar_after is none { 0 } else { 1 }
+  expect is_playing(tab) == (bar_after is not none)
   if bar_after is none {
     expect player_time() >= F64(2 * bars)
   } else {

@@ -1,24 +1,12 @@
 import json
-import test_tabs { BrowserTab, css, open_blank_tab, open_tab, wait }
-import ./pages { mine }
+import test_tabs { css, open_tab, wait }
+import ./pages { enter, mine, open_with_text }
 import ./rules/link
 import ./rules/samples { quintet }
 
 with test_tabs
 
 const notice = "Your saved song couldn't be read, so this is a different one."
-
-fn open_with_text(text: Str, address: Str = "/") -> BrowserTab {
-  tab = open_blank_tab()
-  tab.store(:local, "song", text)
-  tab.visit(address)
-  tab
-}
-
-fn change_tempo(tab: BrowserTab) {
-  tab.type("Tempo", "99")
-  tab.press("enter")
-}
 
 test "a saved song that's cut short gets a notice until that's dismissed, and its text is kept" {
   whole = json.encode(quintet([30, 96]))
@@ -27,7 +15,7 @@ test "a saved song that's cut short gets a notice until that's dismissed, and it
   wait(10m)
   expect tab.value("Title") == "Midnight Request Line" and tab.is_visible(notice)
   tab.click("Dismiss")
-  change_tempo(tab)
+  enter(tab, "Tempo", "99")
   expect not tab.is_visible(notice)
   tab.reload()
   expect not tab.is_visible(notice) and tab.value("Tempo") == "99"
@@ -55,8 +43,8 @@ test "the page shows the saved song or the notice, however the text is damaged a
   has_song = is_readable or is_late
   expect (tab.value("Title") == "Quintet") == has_song
 
-  // Carrying on with the fresh song doesn't dismiss the notice.
-  change_tempo(tab)
+  // Carrying on with the opening song doesn't dismiss the notice.
+  enter(tab, "Tempo", "99")
   expect tab.texts(css(".toast")).map(it => it.contains(notice))
     == if has_song { [] } else { [true] }
   expect tab.stored(:local, "song.unread") == if is_readable { none } else { some(text) }

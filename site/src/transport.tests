@@ -1,5 +1,5 @@
 import test_tabs { BrowserTab, css, wait }
-import ./pages { Metronome, drag_line, open_with, positions }
+import ./pages { Metronome, clock, drag_line, open_with, positions }
 import ./rules/careers { Career }
 import ./rules/kits { Kit }
 import ./rules/samples { late_hook, quintet }
@@ -14,8 +14,6 @@ fn open_quintet() -> BrowserTab {
   tab.set_frame_rate(5)
   tab
 }
-
-fn clock(tab: BrowserTab) -> Text { tab.texts(css("#clock")).join("") }
 
 fn news(tab: BrowserTab) -> Text { tab.texts(css("#headline, #news")).join(". ") }
 

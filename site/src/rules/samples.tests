@@ -16,8 +16,9 @@ pub fn stairs(levels: [Level]) -> Curve {
   }
 }
 
-// A song of four phrases that's small enough to work out by hand. Its loops' energies are 90, 70,
-// 135, 120 and 160. The verse and the chorus are rivals, so its fullest mix has 455.
+// A song of five loops that's small enough to work out by hand, with a week for each wish. The
+// loops' energies are 90, 70, 135, 120 and 160. The verse and the chorus are rivals, so its fullest
+// mix has 455.
 pub fn quintet(wishes: [Level]) -> Song {
   Song {
     title: "Quintet",

@@ -1,5 +1,5 @@
 import test_tabs { BrowserTab, css, open_tab }
-import ../pages { lanes, open_with, positions, ticks }
+import ../pages { enter, lanes, open_shared, open_with, positions, ticks }
 import ../rules/kits { Kit }
 import ../rules/samples { quintet }
 import ../rules/song { Song }
@@ -41,8 +41,7 @@ test "a name that's left half typed goes to its own loop, and a blank one is ign
   tab = open_with(quintet([30, 96]))
   tab.type("Name", "Thump")
   tab.click("Edit Root")
-  tab.type("Name", " ")
-  tab.press("enter")
+  enter(tab, "Name", " ")
   expect tab.texts(css(".lane button")) == ["Thump", "Root", "Pad", "Verse", "Chorus"]
 }
 
@@ -118,9 +117,7 @@ test "another ending for the reserved hook doesn't give it away, after a reload 
   expect_the_ending_to_wait(tab)
   tab.reload()
   expect_the_ending_to_wait(tab)
-  tab.click("Share")
-  address = tab.copied() else ""
-  expect_the_ending_to_wait(open_tab("/#{address.cut('#').1 else ""}", browser: "friend"))
+  expect_the_ending_to_wait(open_shared(tab))
 }
 
 test "another ending plays early once it's unticked, and Undo brings the tick back" {

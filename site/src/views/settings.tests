@@ -1,5 +1,5 @@
 import test_tabs { BrowserTab, css, open_tab, wait }
-import ../pages { Metronome, lanes, open_with, positions }
+import ../pages { Metronome, clock, enter, lanes, open_with, orders_given, positions }
 import ../rules/samples { quintet, shuffle }
 import ../rules/score { Score }
 import ../speaker { Monitor }
@@ -8,17 +8,15 @@ with test_tabs
 
 test "a song of any length ends on its last bar, with a short week if it needs one" {
   tab = open_with(quintet([30, 30, 96, 96]))
-  tab.type("Bars", "10")
-  tab.press("enter")
-  expect tab.texts(css("#clock")) == ["Bar 1 of 10 · 0:00 / 0:20"]
+  enter(tab, "Bars", "10")
+  expect clock(tab) == "Bar 1 of 10 · 0:00 / 0:20"
   widths = tab.bounding_boxes(css(".week")).map(box => box.width)
   expect widths.size == 3 and (widths[0] - 2.0 * widths[2]).abs() < 1.0
 }
 
 test "a length that can't be had is refused, and the field goes back" {
   tab = open_with(quintet([30, 30, 96, 96]))
-  tab.type("Bars", each("7", "193", "", "12.5"))
-  tab.press("enter")
+  enter(tab, "Bars", each("7", "193", "", "12.5"))
   expect tab.has_text(css(".toast"), "Bars must be a whole number from 8 to 192, so it's still 16.")
   expect tab.value("Bars") == "16" and tab.is_disabled("Undo")
 }
@@ -38,7 +36,7 @@ test "the settings are kept after a reload" {
   tab.reload()
   expect ["Title", "Tempo", "Key", "Scale"].map(field => tab.value(field))
     == ["B-side", "60", "6", "dorian"]
-  expect tab.texts(css("#clock")) == ["Bar 1 of 8 · 0:00 / 0:32"]
+  expect clock(tab) == "Bar 1 of 8 · 0:00 / 0:32"
 }
 
 test "a new tempo takes over where the song has got to" with Monitor = Metronome() {
@@ -47,8 +45,7 @@ test "a new tempo takes over where the song has got to" with Monitor = Metronome
   tab.set_frame_rate(5)
   tab.click("Play")
   wait(2200ms)
-  tab.type("Tempo", "60")
-  tab.press("enter")
+  enter(tab, "Tempo", "60")
   wait(4s)
   expect tab.has_text(css("#clock"), "Bar 3 of 8")
 }
@@ -56,8 +53,7 @@ test "a new tempo takes over where the song has got to" with Monitor = Metronome
 test "a song that's cut short behind the playhead starts again" {
   tab = open_with(quintet([30, 30, 96, 96]))
   tab.click("Play from week 4")
-  tab.type("Bars", "8")
-  tab.press("enter")
+  enter(tab, "Bars", "8")
   expect tab.has_text(css("#clock"), "Bar 1 of 8") and tab.is_visible("Pause")
 }
 
@@ -85,8 +81,7 @@ test "a tab that's closed with the focus in a field doesn't undo another tab's c
   tab = open_with(quintet([30, 96]))
   tab.focus("Title")
   other = open_tab("/")
-  other.type("Title", "Remix")
-  other.press("enter")
+  enter(other, "Title", "Remix")
   tab.close()
   other.reload()
   expect other.value("Title") == "Remix"
@@ -132,8 +127,7 @@ test "a new swing takes over where the song has got to, and so does its Undo"
   wait(200ms)
   expect tab.has_text(css("#clock"), "Bar 3 of 8") and tab.value("Swing") == "off"
   (straight, swung) = (Frozen.of(Score.of(shuffle(:off))), Frozen.of(Score.of(shuffle(:medium))))
-  expect Monitor.position_after.calls.flat_map(call => call.args.orders)
-    == [:start(straight, 0, false), :swap(swung), :swap(straight)]
+  expect orders_given() == [:start(straight, 0, false), :swap(swung), :swap(straight)]
 }
 
 test "a loop that's heard alone has the swing, and carries on with a new one"
@@ -146,7 +140,7 @@ test "a loop that's heard alone has the swing, and carries on with a new one"
   tab.type("Swing", "Light")
   wait(200ms)
   solo = Score.solo(shuffle(:off), shuffle(:off).loops[0])
-  expect Monitor.position_after.calls.flat_map(call => call.args.orders) == [
+  expect orders_given() == [
     :start(Frozen.of(Score { ..solo, swing: :hard }), 0, true),
     :swap(Frozen.of(Score { ..solo, swing: :light })),
   ]
