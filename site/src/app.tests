@@ -1,5 +1,5 @@
 import test_tabs { css, open_tab }
-import ./pages { drag_line }
+import ./gestures { drag_line }
 
 with test_tabs
 

@@ -1,4 +1,5 @@
 import test_tabs { BrowserTab, css, open_tab, wait }
+import ./gestures { brush_row, gesture }
 import ./pages { Metronome, enter, lanes, lineup, marks, open_shared, open_with, positions, spot }
 import ./rules/samples { quintet }
 import ./rules/song { Song }
@@ -44,9 +45,7 @@ test "a variation that's pinned gets the last chorus, also from a link and after
   set_time_limit(120s)
   tab = open_tab("/")
   for label in ["Edit Big chorus", "Make a variation"] { tab.click(label) }
-  tab.point_at(css("#grid"), 62.5, 6.5)
-  tab.pointer_down()
-  tab.pointer_up()
+  brush_row(tab, 6, [62])
   tab.click(spot(8, 14))
   friend = open_shared(tab)
   drawn = lanes(tab)
@@ -95,9 +94,7 @@ test "a short last week is marked where it's drawn" {
   set_time_limit(120s)
   tab = open_with(Song { ..quintet([30, 96, 30]), bars: 9 })
   tab.click(spot(0, 3))
-  tab.point_at(spot(1, 2), tab.bounding_box(spot(1, 2)).width - 3.0, 5.0)
-  tab.pointer_down()
-  tab.pointer_up()
+  gesture(tab, spot(1, 2), [(tab.bounding_box(spot(1, 2)).width - 3.0, 5.0)])
   expect marks(tab, 0) == "..P" and marks(tab, 1) == ".P."
 }
 
@@ -322,8 +319,6 @@ test "a tip that hangs over a lane doesn't take the click that's meant for it" {
   wait(1s)
   (tip, under) = (tab.bounding_box(css("[role=tooltip]")), tab.bounding_box(spot(below, 3)))
   expect tip.y < under.y + 10.0 < tip.y + tip.height and tip.x < under.x + 10.0 < tip.x + tip.width
-  tab.point_at(spot(below, 3), 10.0, 10.0)
-  tab.pointer_down()
-  tab.pointer_up()
+  gesture(tab, spot(below, 3), [(10.0, 10.0)])
   expect marks(tab, below)[2..] == "P............."
 }

@@ -126,10 +126,3 @@ pub fn ticks(tab: BrowserTab) -> List<Text> {
     tab.is_visible("Not before the peak") and tab.is_checked("Not before the peak")
   })
 }
-
-// Presses on the chart at one point and level, and drags to another without letting go.
-pub fn drag_line(tab: BrowserTab, from: (Int, Int), to: (Int, Int)) {
-  tab.point_at(css("#curve"), F64(from.0), F64(100 - from.1))
-  tab.pointer_down()
-  tab.point_at(css("#curve"), F64(to.0), F64(100 - to.1))
-}

@@ -1,6 +1,7 @@
 // Whether the song changes where a pointer was aimed, and only there.
 import json
 import test_tabs { BoundingBox, BrowserTab, css, wait }
+import ./gestures { Pointer, brush_row, cell, gesture }
 import ./pages { is_playing, marks, mine, open_mine, saved_song, spot }
 import ./rules/kits { Kit }
 import ./rules/loops { Note }
@@ -8,19 +9,10 @@ import ./rules/song { Song }
 
 with test_tabs
 
-type Pointer = mouse | finger
-
 // Presses and lets go at a point of the window, on whatever part of `within` is there.
 fn press_at(tab: BrowserTab, pointer: Pointer, x: F64, y: F64, within: Str = "html") {
   box = tab.bounding_box(css(within))
-  if pointer == :finger {
-    tab.finger_down(css(within), x - box.x, y - box.y)
-    tab.finger_up()
-  } else {
-    tab.point_at(css(within), x - box.x, y - box.y)
-    tab.pointer_down()
-    tab.pointer_up()
-  }
+  gesture(tab, css(within), [(x - box.x, y - box.y)], pointer: pointer)
 }
 
 // Presses near a button's end, and again in the same part of the window.
@@ -32,19 +24,6 @@ fn press_twice(tab: BrowserTab, pointer: Pointer, button: Str, gap: Duration = 6
     press_at(tab, pointer, box.x + 0.9 * box.width, box.y + 0.5 * box.height, within: within)
     wait(pause)
   }
-}
-
-// Rows are counted from the top here, as the drawing counts them.
-fn click_cell(tab: BrowserTab, row: Int, step: Int) {
-  tab.point_at(css("#grid"), F64(step) + 0.5, F64(row) + 0.5)
-  tab.pointer_down()
-  tab.pointer_up()
-}
-
-fn drag_finger(tab: BrowserTab, row: Int, from: Int, to: Int) {
-  tab.finger_down(css("#grid"), F64(from) + 0.5, F64(row) + 0.5)
-  tab.finger_move(css("#grid"), F64(to) + 0.5, F64(row) + 0.5)
-  tab.finger_up()
 }
 
 fn scroll_to_top(tab: BrowserTab) {
@@ -91,16 +70,16 @@ test "quick clicks that are aimed at the grid all count" {
   tab.click("Edit Heartbeat")
   wait(1s)
   for step in [0, 1] {
-    click_cell(tab, 4, step)
+    brush_row(tab, 4, [step])
     wait(100ms)
   }
 
   hits = mine().loops[0].notes + [Note { row: 1, step: 0 }, Note { row: 1, step: 1 }]
   expect saved_song(tab).loops[0].notes == hits
-  click_cell(tab, 4, 8)
+  brush_row(tab, 4, [8])
   expect saved_song(tab).loops[0].notes == hits + [Note { row: 1, step: 8 }]
   wait(60ms)
-  click_cell(tab, 4, 8)
+  brush_row(tab, 4, [8])
   expect saved_song(tab).loops[0].notes == hits
 }
 
@@ -185,7 +164,7 @@ test "a press that's aimed counts at once, whether a button has just stayed put 
   expect marks(tab, 0) == "..P............."
   tab.click("Edit Heartbeat")
   wait(100ms)
-  click_cell(tab, 4, 15)
+  brush_row(tab, 4, [15])
   expect saved_song(tab).loops[0].note_at(1, 15) is not none
 }
 
@@ -202,7 +181,7 @@ test "a finger drags a run of hits, which is one step for Undo" {
   tab.tap("Edit Heartbeat")
   wait(1s)
   for hits in [4, 16] {
-    drag_finger(tab, 4, 0, hits - 1)
+    brush_row(tab, 4, [0, hits - 1], pointer: :finger)
     expect saved_song(tab).loops[0].notes
       == mine().loops[0].notes + List.filled_by(hits, step => Note { row: 1, step })
 
@@ -218,14 +197,12 @@ test "on a phone, a finger drags a note's length, and a swipe down the grid only
   tab.tap("Edit Verse tune")
   wait(1s)
   expect tab.texts(css(".grid li"))[1] == "G5"
-  drag_finger(tab, 1, 0, 2)
+  brush_row(tab, 1, [0, 2], pointer: :finger)
   notes = mine().loops[6].notes + [Note { row: 13, step: 0, length: 3 }]
   expect saved_song(tab).loops[6].notes == notes
 
   before = tab.bounding_box(css("#grid")).y
-  tab.finger_down(css("#grid"), 8.5, 2.5)
-  tab.finger_move(css("#grid"), 8.5, 12.5)
-  tab.finger_up()
+  gesture(tab, css("#grid"), [cell(2, 8), cell(12, 8)], pointer: :finger)
   expect saved_song(tab).loops[6].notes == notes
     and tab.bounding_box(css("#grid")).y > before + 50.0
 }
@@ -248,18 +225,13 @@ test "wherever a mouse can drag, a finger makes the same change, as one step for
   ] {
     tab.click("Edit {part}")
     wait(1s)
-    tab.point_at(css(target), from.0, from.1)
-    tab.pointer_down()
-    tab.point_at(css(target), to.0, to.1)
-    tab.pointer_up()
+    gesture(tab, css(target), [from, to])
     by_mouse = saved_song(tab)
     expect by_mouse != mine()
     tab.click("Undo")
     wait(1s)
 
-    tab.finger_down(css(target), from.0, from.1)
-    tab.finger_move(css(target), to.0, to.1)
-    tab.finger_up()
+    gesture(tab, css(target), [from, to], pointer: :finger)
     by_finger = saved_song(tab)
 
     // A finger gets there in eight moves, and each may round the line by a place.
@@ -287,17 +259,15 @@ test "a finger can bring the last cell of any grid into view, and writes nothing
       if not tab.is_visible(css(".scroll-strip")) { break }
       (frame, strip) = (tab.bounding_box(css(".grid")), tab.bounding_box(css(".scroll-strip")))
       right_edge = frame.x + frame.width - strip.x
-      tab.finger_down(css(".scroll-strip"), right_edge - 10.0, 20.0)
-      tab.finger_move(css(".scroll-strip"), right_edge - 200.0, 20.0)
-      tab.finger_up()
+      places = [(right_edge - 10.0, 20.0), (right_edge - 200.0, 20.0)]
+      gesture(tab, css(".scroll-strip"), places, pointer: :finger)
       wait(1s)
     }
 
     (frame, grid) = (tab.bounding_box(css(".grid")), tab.bounding_box(css("#grid")))
     expect grid.x + grid.width <= frame.x + frame.width and saved_song(tab) == song
     last = 16 * bars - 1
-    tab.finger_down(css("#grid"), F64(last) + 0.5, 1.5)
-    tab.finger_up()
+    brush_row(tab, 1, [last], pointer: :finger)
     expect saved_song(tab).loops[6].notes == song.loops[6].notes + [Note { row: 13, step: last }]
   }
 }

@@ -1,5 +1,6 @@
 import test_tabs { BrowserTab, css, wait }
-import ./pages { Metronome, clock, drag_line, open_with, positions }
+import ./gestures { drag_line }
+import ./pages { Metronome, clock, open_with, positions }
 import ./rules/careers { Career }
 import ./rules/kits { Kit }
 import ./rules/samples { late_hook, quintet }

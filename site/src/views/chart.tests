@@ -1,5 +1,6 @@
 import test_tabs { css, open_tab }
-import ../pages { drag_line, lanes, open_with, positions }
+import ../gestures { drag_line }
+import ../pages { lanes, open_with, positions }
 import ../rules/samples { quintet }
 
 with test_tabs

@@ -1,18 +1,11 @@
 import test_tabs { BrowserTab, css }
+import ../gestures { brush_row }
 import ../pages { lanes, open_with }
 import ../rules/kits { Kit }
 import ../rules/samples { quintet }
 import ../rules/song { Song }
 
 with test_tabs
-
-// Rows are counted from the top here, as the drawing counts them.
-fn brush(tab: BrowserTab, row: Int, from: Int, to: Int) {
-  tab.point_at(css("#grid"), F64(from) + 0.5, F64(row) + 0.5)
-  tab.pointer_down()
-  tab.point_at(css("#grid"), F64(to) + 0.5, F64(row) + 0.5)
-  tab.pointer_up()
-}
 
 // Each note that's drawn, as its row, its step and its length.
 fn notes(tab: BrowserTab) -> List<Text> {
@@ -33,9 +26,9 @@ test "a loop's notes and measurements are shown when its lane is chosen" {
 
 test "the first hits of an empty song put it on the chart, and a second click removes one" {
   tab = open_with(Song { ..Kit.blank.song(), bars: 8 })
-  brush(tab, 5, 2, 4)
+  brush_row(tab, 5, [2, 4])
   expect notes(tab) == ["5 2 1", "5 3 1", "5 4 1"] and lanes(tab)[0] == "##"
-  brush(tab, 5, 3, 3)
+  brush_row(tab, 5, [3])
   expect notes(tab) == ["5 2 1", "5 4 1"]
 }
 
@@ -43,8 +36,8 @@ test "a click writes a note of the chosen length, and a drag stops at the end of
   tab = open_with(Kit.blank.song())
   tab.click("Edit Bass")
   tab.click("1/4")
-  brush(tab, 7, 0, 0)
-  brush(tab, 3, 58, 65)
+  brush_row(tab, 7, [0])
+  brush_row(tab, 3, [58, 65])
   expect notes(tab) == ["7 0 4", "3 58 6"]
   tab.click("Undo")
   expect notes(tab) == ["7 0 4"]
@@ -53,7 +46,7 @@ test "a click writes a note of the chosen length, and a drag stops at the end of
 test "a field that was left half typed is kept, and so is the note that interrupted it" {
   tab = open_with(Kit.blank.song())
   tab.type("Title", "Demo")
-  brush(tab, 5, 0, 1)
+  brush_row(tab, 5, [0, 1])
   tab.reload()
   expect tab.value("Title") == "Demo" and notes(tab) == ["5 0 1", "5 1 1"]
 }

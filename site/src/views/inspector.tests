@@ -1,4 +1,5 @@
 import test_tabs { BrowserTab, css, open_tab }
+import ../gestures { brush_row }
 import ../pages { enter, lanes, open_shared, open_with, positions, ticks }
 import ../rules/kits { Kit }
 import ../rules/samples { quintet }
@@ -98,9 +99,7 @@ fn open_with_another_ending() -> BrowserTab {
   tab.click("Edit Big chorus")
   tab.click("Make a variation")
   notes = tab.count(css(".note"))
-  tab.point_at(css("#grid"), 62.5, 6.5)
-  tab.pointer_down()
-  tab.pointer_up()
+  brush_row(tab, 6, [62])
   expect tab.value("Name") == "Big chorus 2" and tab.count(css(".note")) == notes - 1
   tab
 }
