@@ -1,9 +1,8 @@
 import test_tabs { BrowserTab, css, open_tab, wait }
 import ./gestures { brush_row, gesture }
-import ./pages { Metronome, enter, lanes, lineup, marks, open_shared, open_with, positions, spot }
+import ./pages { enter, lanes, lineup, marks, open_shared, open_with, positions, spot }
 import ./rules/samples { quintet }
 import ./rules/song { Song }
-import ./speaker { Monitor }
 
 with test_tabs
 
@@ -133,19 +132,6 @@ test "pins that outweigh the fullest peak are No. 1, and the peak stays where it
   places = tab.texts(css(".position"))
   expect places[4] == "1" and places[11] == "21" and lanes(tab)[7][..12] == "...........#"
   expect tab.has_text(css("#career"), "peaks at No. 21 in week 12 of 16")
-}
-
-test "a mark starts the week again if it changes who's playing, and otherwise the song carries on"
-    with Monitor = Metronome() {
-  set_time_limit(120s)
-  tab = open_with(quintet([30, 46, 96, 65]))
-  tab.set_frame_rate(5)
-  tab.click("Play from week 2")
-  wait(2500ms)
-  tab.click(spot(2, 2))
-  expect tab.has_text(css("#clock"), "Bar 6 of 16")
-  tab.click(spot(0, 2))
-  expect tab.has_text(css("#clock"), "Bar 5 of 16") and tab.is_visible("Pause")
 }
 
 test "a finger marks by a tap or along a lane, but a swipe up the page only scrolls" {

@@ -1,6 +1,6 @@
 import json
 import test_tabs { css, open_tab, wait }
-import ./pages { enter, mine, open_with_text }
+import ./pages { enter, mine, open_with, open_with_text, positions }
 import ./rules/link
 import ./rules/samples { quintet }
 
@@ -84,4 +84,12 @@ test "the notice stays, and calls no song fresh that isn't, however that song co
   wait(1s)
   expect tab.value("Title") == "Theirs" and tab.is_visible(notice)
   expect not tab.has_text(css(".toasts"), "fresh")
+}
+
+test "Undo can't erase what was done in another tab" {
+  tab = open_with(quintet([30, 46, 65, 96]))
+  tab.click("Comeback")
+  other = open_tab("/")
+  other.click("Overnight smash")
+  expect positions(tab) == positions(other) and tab.is_disabled("Undo")
 }

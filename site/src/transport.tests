@@ -1,9 +1,9 @@
 import test_tabs { BrowserTab, css, wait }
 import ./gestures { drag_line }
-import ./pages { Metronome, clock, open_with, positions }
+import ./pages { Metronome, clock, enter, open_with, orders_given, spot }
 import ./rules/careers { Career }
 import ./rules/kits { Kit }
-import ./rules/samples { late_hook, quintet }
+import ./rules/samples { late_hook, quintet, shuffle }
 import ./rules/song { Song }
 import ./speaker { Monitor }
 
@@ -72,13 +72,6 @@ test "an undo that changes who is playing starts the week again" with Monitor = 
   expect clock(tab) == "Bar 5 of 16 · 0:08 / 0:32"
 }
 
-test "the arrow keys go from week to week, and move the wish" {
-  tab = open_quintet()
-  tab.press_in("Play from week 1", "right")
-  for _ in 0..4 { tab.press("up") }
-  expect positions(tab) == "71 36 1 36"
-}
-
 test "a loop that's heard alone goes round and round, while the song keeps its place"
     with Monitor = Metronome() {
   set_time_limit(120s)
@@ -139,4 +132,67 @@ test "ticking a hook while it plays before the peak starts the week again withou
   expect clock(tab).starts_with("Bar 14 of 64") and tab.count(css("#needle")) == 1
   tab.click("Not before the peak")
   expect clock(tab).starts_with("Bar 13 of 64") and tab.count(css("#needle")) == 0
+}
+
+test "a mark starts the week again if it changes who's playing, and otherwise the song carries on"
+    with Monitor = Metronome() {
+  set_time_limit(120s)
+  tab = open_quintet()
+  tab.click("Play from week 2")
+  wait(2500ms)
+  tab.click(spot(2, 2))
+  expect tab.has_text(css("#clock"), "Bar 6 of 16")
+  tab.click(spot(0, 2))
+  expect tab.has_text(css("#clock"), "Bar 5 of 16") and tab.is_visible("Pause")
+}
+
+test "a new tempo takes over where the song has got to" with Monitor = Metronome() {
+  set_time_limit(120s)
+  tab = open_with(quintet([30, 96]))
+  tab.set_frame_rate(5)
+  tab.click("Play")
+  wait(2200ms)
+  enter(tab, "Tempo", "60")
+  wait(4s)
+  expect tab.has_text(css("#clock"), "Bar 3 of 8")
+}
+
+test "a new swing takes over where the song has got to, and so does its Undo"
+    with Monitor = Metronome() {
+  set_time_limit(120s)
+  tab = open_with(shuffle(:off))
+  tab.set_frame_rate(5)
+  tab.click("Play")
+  wait(4300ms)
+  tab.type("Swing", "Medium")
+  wait(200ms)
+  expect tab.has_text(css("#clock"), "Bar 3 of 8") and tab.is_visible("Pause")
+  tab.click("Undo")
+  wait(200ms)
+  expect tab.has_text(css("#clock"), "Bar 3 of 8") and tab.value("Swing") == "off"
+  (straight, swung) = (Frozen.of(Score.of(shuffle(:off))), Frozen.of(Score.of(shuffle(:medium))))
+  expect orders_given() == [:start(straight, 0, false), :swap(swung), :swap(straight)]
+}
+
+test "a loop that's heard alone has the swing, and carries on with a new one"
+    with Monitor = Metronome() {
+  set_time_limit(120s)
+  tab = open_with(shuffle(:hard))
+  tab.set_frame_rate(5)
+  tab.click("Hear it alone")
+  wait(200ms)
+  tab.type("Swing", "Light")
+  wait(200ms)
+  alone = Score.solo(shuffle(:off), shuffle(:off).loops[0])
+  expect orders_given() == [
+    :start(Frozen.of(Score { ..alone, swing: :hard }), 0, true),
+    :swap(Frozen.of(Score { ..alone, swing: :light })),
+  ]
+}
+
+test "a song that's cut short behind the playhead starts again" {
+  tab = open_with(quintet([30, 30, 96, 96]))
+  tab.click("Play from week 4")
+  enter(tab, "Bars", "8")
+  expect tab.has_text(css("#clock"), "Bar 1 of 8") and tab.is_visible("Pause")
 }

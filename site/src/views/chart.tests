@@ -1,4 +1,4 @@
-import test_tabs { css, open_tab }
+import test_tabs { css }
 import ../gestures { drag_line }
 import ../pages { lanes, open_with, positions }
 import ../rules/samples { quintet }
@@ -52,10 +52,10 @@ test "a ready-made career replaces the curve" {
   expect tab.has_text(css("#career"), "peaks at No. 1 in week 1 of 4")
 }
 
-test "Undo can't erase what was done in another tab" {
-  tab = open_with(quintet([30, 46, 65, 96]))
-  tab.click("Comeback")
-  other = open_tab("/")
-  other.click("Overnight smash")
-  expect positions(tab) == positions(other) and tab.is_disabled("Undo")
+test "the arrow keys go from week to week, and move the wish" {
+  tab = open_with(quintet([30, 46, 96, 65]))
+  tab.set_frame_rate(5)
+  tab.press_in("Play from week 1", "right")
+  for _ in 0..4 { tab.press("up") }
+  expect positions(tab) == "71 36 1 36"
 }

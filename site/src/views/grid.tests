@@ -1,7 +1,8 @@
-import test_tabs { BrowserTab, css }
-import ../gestures { brush_row }
-import ../pages { lanes, open_with }
+import test_tabs { BrowserTab, css, wait }
+import ../gestures { brush_row, cell, gesture }
+import ../pages { lanes, mine, open_mine, open_with, saved_song }
 import ../rules/kits { Kit }
+import ../rules/loops { Note }
 import ../rules/samples { quintet }
 import ../rules/song { Song }
 
@@ -105,5 +106,64 @@ test "the keyboard's cursor stays in sight on a grid that's too wide for the win
     (frame, labels) = (tab.bounding_box(css(".grid")), tab.bounding_box(css(".grid ol")))
     cell = tab.bounding_box(css(".cursor"))
     expect labels.x + labels.width <= cell.x + cell.width / 2.0 <= frame.x + frame.width
+  }
+}
+
+test "a finger drags a run of hits, which is one step for Undo" {
+  set_time_limit(120s)
+  tab = open_mine(1180, 820, has_touch: true)
+  tab.tap("Edit Heartbeat")
+  wait(1s)
+  for hits in [4, 16] {
+    brush_row(tab, 4, [0, hits - 1], pointer: :finger)
+    expect saved_song(tab).loops[0].notes
+      == mine().loops[0].notes + List.filled_by(hits, step => Note { row: 1, step })
+
+    tab.tap("Undo")
+    expect saved_song(tab) == mine()
+    wait(1s)
+  }
+}
+
+test "on a phone, a finger drags a note's length, and a swipe down the grid only scrolls" {
+  set_time_limit(120s)
+  tab = open_mine(390, 844, has_touch: true)
+  tab.tap("Edit Verse tune")
+  wait(1s)
+  expect tab.texts(css(".grid li"))[1] == "G5"
+  brush_row(tab, 1, [0, 2], pointer: :finger)
+  notes = mine().loops[6].notes + [Note { row: 13, step: 0, length: 3 }]
+  expect saved_song(tab).loops[6].notes == notes
+
+  before = tab.bounding_box(css("#grid")).y
+  gesture(tab, css("#grid"), [cell(2, 8), cell(12, 8)], pointer: :finger)
+  expect saved_song(tab).loops[6].notes == notes
+    and tab.bounding_box(css("#grid")).y > before + 50.0
+}
+
+test "a finger can bring the last cell of any grid into view, and writes nothing on the way" {
+  set_time_limit(240s)
+  (width, height) = each((320, 640), (390, 844), (1180, 820))
+  tab = open_mine(width, height, has_touch: true)
+  tab.tap("Edit Verse tune")
+  for bars in [4, 2, 1] {
+    tab.type("Length", bars.with_noun("bar", "bars"))
+    wait(1s)
+    song = saved_song(tab)
+    expect tab.is_visible(css(".scroll-strip")) == tab.overflows_horizontally(css(".grid"))
+    for _ in 0..8 {
+      if not tab.is_visible(css(".scroll-strip")) { break }
+      (frame, strip) = (tab.bounding_box(css(".grid")), tab.bounding_box(css(".scroll-strip")))
+      right_edge = frame.x + frame.width - strip.x
+      places = [(right_edge - 10.0, 20.0), (right_edge - 200.0, 20.0)]
+      gesture(tab, css(".scroll-strip"), places, pointer: :finger)
+      wait(1s)
+    }
+
+    (frame, grid) = (tab.bounding_box(css(".grid")), tab.bounding_box(css("#grid")))
+    expect grid.x + grid.width <= frame.x + frame.width and saved_song(tab) == song
+    last = 16 * bars - 1
+    brush_row(tab, 1, [last], pointer: :finger)
+    expect saved_song(tab).loops[6].notes == song.loops[6].notes + [Note { row: 13, step: last }]
   }
 }

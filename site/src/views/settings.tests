@@ -1,8 +1,6 @@
-import test_tabs { BrowserTab, css, open_tab, wait }
-import ../pages { Metronome, clock, enter, lanes, open_with, orders_given, positions }
-import ../rules/samples { quintet, shuffle }
-import ../rules/score { Score }
-import ../speaker { Monitor }
+import test_tabs { BrowserTab, css, open_tab }
+import ../pages { clock, enter, lanes, open_with, positions }
+import ../rules/samples { quintet }
 
 with test_tabs
 
@@ -37,24 +35,6 @@ test "the settings are kept after a reload" {
   expect ["Title", "Tempo", "Key", "Scale"].map(field => tab.value(field))
     == ["B-side", "60", "6", "dorian"]
   expect clock(tab) == "Bar 1 of 8 · 0:00 / 0:32"
-}
-
-test "a new tempo takes over where the song has got to" with Monitor = Metronome() {
-  set_time_limit(120s)
-  tab = open_with(quintet([30, 96]))
-  tab.set_frame_rate(5)
-  tab.click("Play")
-  wait(2200ms)
-  enter(tab, "Tempo", "60")
-  wait(4s)
-  expect tab.has_text(css("#clock"), "Bar 3 of 8")
-}
-
-test "a song that's cut short behind the playhead starts again" {
-  tab = open_with(quintet([30, 30, 96, 96]))
-  tab.click("Play from week 4")
-  enter(tab, "Bars", "8")
-  expect tab.has_text(css("#clock"), "Bar 1 of 8") and tab.is_visible("Pause")
 }
 
 test "a title that's still being typed is kept through a reload" {
@@ -111,37 +91,4 @@ fn drawn(tab: BrowserTab) -> List<Text> {
     + lanes(tab)
     + tab.texts(css("#editor dd"))
     + notes
-}
-
-test "a new swing takes over where the song has got to, and so does its Undo"
-    with Monitor = Metronome() {
-  set_time_limit(120s)
-  tab = open_with(shuffle(:off))
-  tab.set_frame_rate(5)
-  tab.click("Play")
-  wait(4300ms)
-  tab.type("Swing", "Medium")
-  wait(200ms)
-  expect tab.has_text(css("#clock"), "Bar 3 of 8") and tab.is_visible("Pause")
-  tab.click("Undo")
-  wait(200ms)
-  expect tab.has_text(css("#clock"), "Bar 3 of 8") and tab.value("Swing") == "off"
-  (straight, swung) = (Frozen.of(Score.of(shuffle(:off))), Frozen.of(Score.of(shuffle(:medium))))
-  expect orders_given() == [:start(straight, 0, false), :swap(swung), :swap(straight)]
-}
-
-test "a loop that's heard alone has the swing, and carries on with a new one"
-    with Monitor = Metronome() {
-  set_time_limit(120s)
-  tab = open_with(shuffle(:hard))
-  tab.set_frame_rate(5)
-  tab.click("Hear it alone")
-  wait(200ms)
-  tab.type("Swing", "Light")
-  wait(200ms)
-  solo = Score.solo(shuffle(:off), shuffle(:off).loops[0])
-  expect orders_given() == [
-    :start(Frozen.of(Score { ..solo, swing: :hard }), 0, true),
-    :swap(Frozen.of(Score { ..solo, swing: :light })),
-  ]
 }

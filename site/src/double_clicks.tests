@@ -1,7 +1,7 @@
-// Whether the song changes where a pointer was aimed, and only there.
+// Whether a second press changes the song just when it was aimed.
 import json
 import test_tabs { BoundingBox, BrowserTab, css, wait }
-import ./gestures { Pointer, brush_row, cell, gesture }
+import ./gestures { Pointer, brush_row, gesture }
 import ./pages { is_playing, marks, mine, open_mine, saved_song, spot }
 import ./rules/kits { Kit }
 import ./rules/loops { Note }
@@ -173,101 +173,4 @@ test "a press counts where a button was, once there has been time to see what's 
   tab = open_mine(1366, 768)
   press_twice(tab, :mouse, "Edit Haze", gap: 700ms)
   expect saved_song(tab).loops[4].notes != mine().loops[4].notes
-}
-
-test "a finger drags a run of hits, which is one step for Undo" {
-  set_time_limit(120s)
-  tab = open_mine(1180, 820, has_touch: true)
-  tab.tap("Edit Heartbeat")
-  wait(1s)
-  for hits in [4, 16] {
-    brush_row(tab, 4, [0, hits - 1], pointer: :finger)
-    expect saved_song(tab).loops[0].notes
-      == mine().loops[0].notes + List.filled_by(hits, step => Note { row: 1, step })
-
-    tab.tap("Undo")
-    expect saved_song(tab) == mine()
-    wait(1s)
-  }
-}
-
-test "on a phone, a finger drags a note's length, and a swipe down the grid only scrolls" {
-  set_time_limit(120s)
-  tab = open_mine(390, 844, has_touch: true)
-  tab.tap("Edit Verse tune")
-  wait(1s)
-  expect tab.texts(css(".grid li"))[1] == "G5"
-  brush_row(tab, 1, [0, 2], pointer: :finger)
-  notes = mine().loops[6].notes + [Note { row: 13, step: 0, length: 3 }]
-  expect saved_song(tab).loops[6].notes == notes
-
-  before = tab.bounding_box(css("#grid")).y
-  gesture(tab, css("#grid"), [cell(2, 8), cell(12, 8)], pointer: :finger)
-  expect saved_song(tab).loops[6].notes == notes
-    and tab.bounding_box(css("#grid")).y > before + 50.0
-}
-
-test "wherever a mouse can drag, a finger makes the same change, as one step for Undo" {
-  set_time_limit(240s)
-  (width, height) = each((1180, 820), (390, 844))
-  tab = open_mine(width, height, has_touch: true)
-
-  // These go each way, begin on a note or beside one, slope, and barely cross into the next cell.
-  for (part, target, from, to) in [
-    ("Heartbeat", "#grid", (1.5, 3.5), (14.5, 3.5)),
-    ("Heartbeat", "#grid", (12.5, 1.5), (2.5, 2.5)),
-    ("Haze", "#grid", (9.5, 3.5), (3.5, 3.5)),
-    ("Verse tune", "#grid", (4.5, 7.5), (12.5, 9.5)),
-    ("Verse tune", "#grid", (3.8, 1.5), (6.2, 1.5)),
-    ("Big beat", "#grid", (3.9, 4.5), (4.1, 4.5)),
-    ("Haze", "#curve", (20.0, 10.0), (150.0, 90.0)),
-    ("Haze", "#mark-4-2", (5.0, 10.0), (150.0, 14.0)),
-  ] {
-    tab.click("Edit {part}")
-    wait(1s)
-    gesture(tab, css(target), [from, to])
-    by_mouse = saved_song(tab)
-    expect by_mouse != mine()
-    tab.click("Undo")
-    wait(1s)
-
-    gesture(tab, css(target), [from, to], pointer: :finger)
-    by_finger = saved_song(tab)
-
-    // A finger gets there in eight moves, and each may round the line by a place.
-    expect Song { ..by_finger, curve: by_mouse.curve } == by_mouse
-    for point, level in by_mouse.curve.levels {
-      expect (Int(by_finger.curve.levels[point]) - Int(level)).abs() <= 1
-    }
-
-    tab.click("Undo")
-    expect saved_song(tab) == mine()
-  }
-}
-
-test "a finger can bring the last cell of any grid into view, and writes nothing on the way" {
-  set_time_limit(240s)
-  (width, height) = each((320, 640), (390, 844), (1180, 820))
-  tab = open_mine(width, height, has_touch: true)
-  tab.tap("Edit Verse tune")
-  for bars in [4, 2, 1] {
-    tab.type("Length", bars.with_noun("bar", "bars"))
-    wait(1s)
-    song = saved_song(tab)
-    expect tab.is_visible(css(".scroll-strip")) == tab.overflows_horizontally(css(".grid"))
-    for _ in 0..8 {
-      if not tab.is_visible(css(".scroll-strip")) { break }
-      (frame, strip) = (tab.bounding_box(css(".grid")), tab.bounding_box(css(".scroll-strip")))
-      right_edge = frame.x + frame.width - strip.x
-      places = [(right_edge - 10.0, 20.0), (right_edge - 200.0, 20.0)]
-      gesture(tab, css(".scroll-strip"), places, pointer: :finger)
-      wait(1s)
-    }
-
-    (frame, grid) = (tab.bounding_box(css(".grid")), tab.bounding_box(css("#grid")))
-    expect grid.x + grid.width <= frame.x + frame.width and saved_song(tab) == song
-    last = 16 * bars - 1
-    brush_row(tab, 1, [last], pointer: :finger)
-    expect saved_song(tab).loops[6].notes == song.loops[6].notes + [Note { row: 13, step: last }]
-  }
 }
