@@ -6,7 +6,7 @@ import assert from "node:assert/strict";
 import { existsSync, statSync } from "node:fs";
 import { join } from "node:path";
 import { setTimeout as sleep } from "node:timers/promises";
-import { eavesdrop, in_chromium, wait_for } from "./chromium.mjs";
+import { click, eavesdrop, in_chromium, shows, wait_for, warning } from "./chromium.mjs";
 
 // Its only loop is the reserved hook, so it's silent until the peak, which is week 2 of 2.
 const song = {
@@ -27,7 +27,7 @@ const seconds_per_bar = 240 / song.tempo;
 await in_chromium(async ({ call, evaluate, until, open, targetId, profile }) => {
   await open(song);
   await evaluate(`(${eavesdrop})()`);
-  await evaluate(`document.querySelector("[aria-label=Play]").click()`);
+  await evaluate(click("Play"));
 
   // The first sound is the fill, in bar 4. The hook would have been heard from bar 1.
   await until("window.is_sounding?.()");
@@ -37,15 +37,13 @@ await in_chromium(async ({ call, evaluate, until, open, targetId, profile }) => 
   await call("Target.createTarget", { url: "about:blank" });
   await until("document.hidden");
   await until(`seconds_played() > ${6 * seconds_per_bar} && is_sounding()`);
-  await until(`document.querySelector("[aria-label=Play]") !== null`);
+  await until(shows("Play"));
   assert.ok((await evaluate("seconds_played()")) >= 8 * seconds_per_bar - 0.2, "the song ended too soon");
   await until("!is_sounding()");
 
   // The browser suspends the sound, as for a phone call, for longer than the song has left.
-  const click = (label) => evaluate(`document.querySelector("[aria-label='${label}']").click()`);
-  const shows = (label) => `document.querySelector("[aria-label='${label}']") !== null`;
   await call("Target.activateTarget", { targetId });
-  await click("Play from week 2");
+  await evaluate(click("Play from week 2"));
   await until("is_sounding() && Boolean(context.suspend())");
   await sleep(5 * seconds_per_bar * 1000);
   assert.ok(await evaluate(shows("Pause")), "the page ended a song that the player is still in");
@@ -54,22 +52,21 @@ await in_chromium(async ({ call, evaluate, until, open, targetId, profile }) => 
 
   // The browser refuses to wake the sound at any one press. Every press after it still has to work.
   const presses = ["Play from week 2", "Play from week 2", "Pause"];
-  const warns = `document.querySelector(".deck [role=alert]") !== null`;
   for (const refused of presses.keys()) {
     for (const [index, label] of [...presses, ...presses].entries()) {
       if (index === refused) {
         await evaluate(`context.resume = () => (delete context.resume, Promise.reject(new DOMException()))`);
       }
 
-      await click(label);
-      await until(`is_sounding() === ${label !== "Pause"} && (${warns}) === ${index === refused}`);
+      await evaluate(click(label));
+      await until(`is_sounding() === ${label !== "Pause"} && (${warning} !== "") === ${index === refused}`);
     }
   }
 
   // The largest file that the page can make: 192 bars at 60 beats a minute, which is 768 seconds.
   await call("Browser.setDownloadBehavior", { behavior: "allow", downloadPath: profile });
   await open({ ...song, bars: 192, tempo: 60 });
-  await evaluate(`[...document.querySelectorAll("button")].find((it) => it.textContent === "WAV").click()`);
+  await evaluate(click("WAV"));
   const wav = join(profile, "Live.wav");
   await wait_for("the WAV", () => existsSync(wav), 300);
   assert.equal(statSync(wav).size, 44 + 768 * 44_100 * 4);

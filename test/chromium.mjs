@@ -17,6 +17,17 @@ if (process.getuid() === 0 && !STET_NO_BROWSER_SANDBOX) {
   process.exit(0);
 }
 
+// The song that the page opens with, as it was once saved.
+export const opening_song = JSON.parse(readFileSync("site/src/golden/opening.json"));
+
+// These give expressions for the page to evaluate. A button's label is its aria-label, or its text.
+export const button = (label) =>
+  `[...document.querySelectorAll("button")].find((it) => (it.ariaLabel ?? it.textContent) === "${label}")`;
+export const shows = (label) => `${button(label)} !== undefined`;
+export const click = (label) => `${button(label)}.click()`;
+export const text_of = (selector) => `(document.querySelector("${selector}")?.textContent ?? "")`;
+export const warning = text_of(".deck [role=alert]");
+
 export async function wait_for(what, is_ready, seconds) {
   for (const deadline = Date.now() + seconds * 1000; !(await is_ready()); await sleep(20)) {
     assert.ok(Date.now() < deadline, `gave up waiting for ${what}`);
@@ -89,7 +100,7 @@ export async function in_chromium(run) {
       await until(`location.pathname === "/record.svg"`);
       await evaluate(`localStorage.setItem("song", ${JSON.stringify(JSON.stringify(saved))})`);
       await call("Page.navigate", { url: address }, sessionId);
-      await until(`document.querySelector("#clock")?.textContent.startsWith("Bar 1 of ${saved.bars} ")`);
+      await until(`${text_of("#clock")}.startsWith("Bar 1 of ${saved.bars} ")`);
     };
 
     await run({ call, evaluate, until, open, targetId, sessionId, profile, network });

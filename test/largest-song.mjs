@@ -3,7 +3,7 @@
 // That's compared with a song where nothing waits, so a slow or busy machine makes little difference.
 // With a mark in every cell, a click on a career, on a lane or on a button has under a second.
 import assert from "node:assert/strict";
-import { in_chromium } from "./chromium.mjs";
+import { button, click, in_chromium } from "./chromium.mjs";
 
 const cells = Array.from({ length: 960 }, (_, cell) => ({ row: cell % 15, step: Math.floor(cell / 15), length: 1 }));
 const song = {
@@ -94,11 +94,10 @@ await in_chromium(async ({ call, evaluate, until, open, sessionId }) => {
 
   // The first of these is in the week that's playing, which has to start again.
   const spots = [0, 20, 47].map((week) => `document.querySelector("#mark-4-${week}")`);
-  const button = (label) => `[...document.querySelectorAll("button")].find((it) => it.textContent === "${label}")`;
-  const buttons = [button("Keep this week"), button("Clear marks"), `document.querySelector("[aria-label=Undo]")`];
+  const buttons = ["Keep this week", "Clear marks", "Undo"].map(button);
   for (const [name, saved] of Object.entries(fully_marked)) {
     const career = await seconds_a_click(saved);
-    await evaluate(`${button("Keep out")}.click()`);
+    await evaluate(click("Keep out"));
     const times = [];
     for (const element of [...spots, ...buttons]) times.push(await seconds_to_answer(element));
     console.log(`${name}: ${[career, ...times].map((it) => it.toFixed(2)).join(", ")} s`);

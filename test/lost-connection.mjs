@@ -2,24 +2,22 @@
 // Cuts the connection before the built page has loaded its sound, and then restores it. The page
 // has to blame the browser just when that's at fault, and has to play as soon as it can.
 import assert from "node:assert/strict";
-import { readdirSync, readFileSync } from "node:fs";
+import { readdirSync } from "node:fs";
 import { join } from "node:path";
-import { eavesdrop, in_chromium } from "./chromium.mjs";
+import { click, eavesdrop, in_chromium, opening_song, warning } from "./chromium.mjs";
 
-const song = { ...JSON.parse(readFileSync("site/src/golden/opening.json")), title: "Mine" };
-const warning = `(document.querySelector(".deck [role=alert]")?.textContent ?? "")`;
-const play = `document.querySelector(".record").click()`;
+const play = click("Play");
 const starts = [
   play,
-  `document.querySelector("#week-2").click()`,
-  `document.querySelector("#editor header button").click()`,
+  click("Play from week 3"),
+  click("Hear it alone"),
   `for (const key of ["ArrowUp", "Enter"]) grid.dispatchEvent(new KeyboardEvent("keydown", { key, bubbles: true }))`,
 ];
 
 await in_chromium(async ({ evaluate, until, open, network }) => {
   // The first sound is asked for by `start`, and then by Play, before the connection is back.
   async function lose_and_regain(is_cut, start) {
-    await open(song);
+    await open(opening_song);
     await evaluate(`(${eavesdrop})()`);
     network.is_cut = is_cut;
     for (const attempt of [start, play]) {
@@ -44,7 +42,7 @@ await in_chromium(async ({ evaluate, until, open, network }) => {
 
   // The second of these is what a page without https lacks.
   for (const part of ["window.AudioContext", "BaseAudioContext.prototype.audioWorklet"]) {
-    await open(song);
+    await open(opening_song);
     await evaluate(`delete ${part}`);
     await evaluate(play);
     await until(`${warning} !== ""`);

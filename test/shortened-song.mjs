@@ -2,10 +2,7 @@
 // Shortens the opening song just as its new last week ends, in real time. The worker's player is a
 // little ahead of what's heard, so it may already be past the new end.
 import assert from "node:assert/strict";
-import { readFileSync } from "node:fs";
-import { eavesdrop, in_chromium } from "./chromium.mjs";
-
-const song = { ...JSON.parse(readFileSync("site/src/golden/opening.json")), title: "Mine" };
+import { click, eavesdrop, in_chromium, opening_song, shows, text_of } from "./chromium.mjs";
 
 // This runs in the page. The song has 128 seconds, and week 15 ends after 120 of them.
 function shorten_at(ms_before) {
@@ -19,15 +16,14 @@ function shorten_at(ms_before) {
 
 await in_chromium(async ({ evaluate, until, open }) => {
   for (const ms_before of [190, 120, 90, 60, 30]) {
-    await open(song);
+    await open(opening_song);
     await evaluate(`(${eavesdrop})()`);
-    await evaluate(`document.querySelector("#week-14").click()`);
-    await evaluate(`[...document.querySelectorAll("button")].find((it) => it.textContent === "Keep this week").click()`);
+    for (const label of ["Play from week 15", "Keep this week"]) await evaluate(click(label));
     await evaluate(`(${shorten_at})(${ms_before})`);
     await until("window.is_shortened");
 
     // If it played on, that would take two minutes, which is longer than `until` waits.
-    await until(`document.querySelector("[aria-label=Play]") !== null && !is_sounding()`);
-    assert.equal(await evaluate(`document.querySelector("#clock").textContent`), "Bar 1 of 60 · 0:00 / 2:00");
+    await until(`${shows("Play")} && !is_sounding()`);
+    assert.equal(await evaluate(text_of("#clock")), "Bar 1 of 60 · 0:00 / 2:00");
   }
 });
