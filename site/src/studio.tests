@@ -93,3 +93,21 @@ test "Undo can't erase what was done in another tab" {
   other.click("Overnight smash")
   expect positions(tab) == positions(other) and tab.is_disabled("Undo")
 }
+
+test "Undo goes back just 200 changes, and a new change leaves nothing to redo" {
+  set_time_limit(240s)
+  tab = open_tab("/")
+  enter(tab, "Tempo", "90")
+  for _ in 0..100 {
+    for tempo in ["101", "100"] { enter(tab, "Tempo", tempo) }
+  }
+
+  for _ in 0..200 {
+    expect tab.is_enabled("Undo")
+    tab.click("Undo")
+  }
+
+  expect tab.is_disabled("Undo") and tab.value("Tempo") == "90" and tab.is_enabled("Redo")
+  enter(tab, "Tempo", "80")
+  expect tab.is_disabled("Redo")
+}

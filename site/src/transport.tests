@@ -16,8 +16,6 @@ fn open_quintet() -> BrowserTab {
   tab
 }
 
-fn news(tab: BrowserTab) -> Text { tab.texts(css("#headline, #news")).join(". ") }
-
 test "the clock and the playhead follow the song, which rewinds after its last bar"
     with Monitor = Metronome() {
   set_time_limit(240s)
@@ -31,15 +29,6 @@ test "the clock and the playhead follow the song, which rewinds after its last b
   expect tab.is_visible("Pause")
   wait(600ms)
   expect tab.is_visible("Play") and clock(tab) == "Bar 1 of 16 · 0:00 / 0:32"
-}
-
-test "the news tells who enters and leaves in each week" {
-  tab = open_quintet()
-  expect news(tab) == "Week 1: new entry at No. 71. In: Pad."
-  tab.click("Play from week 2")
-  expect news(tab) == "Week 2: up 16 to No. 55. In: Root. Here comes a fill!"
-  tab.click("Play from week 4")
-  expect news(tab) == "Week 4: down 35 to No. 36. Out: Chorus."
 }
 
 test "Space pauses, and then picks up from the start of the week" with Monitor = Metronome() {

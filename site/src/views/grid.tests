@@ -1,5 +1,5 @@
-import test_tabs { BrowserTab, css, wait }
-import ../gestures { brush_row, cell, gesture }
+import test_tabs { BrowserTab, css, open_tab, wait }
+import ../gestures { brush_row, cell, gesture, hold }
 import ../pages { lanes, mine, open_mine, open_with, saved_song }
 import ../rules/kits { Kit }
 import ../rules/loops { Note }
@@ -166,4 +166,31 @@ test "a finger can bring the last cell of any grid into view, and writes nothing
     brush_row(tab, 1, [last], pointer: :finger)
     expect saved_song(tab).loops[6].notes == song.loops[6].notes + [Note { row: 13, step: last }]
   }
+}
+
+test "Escape calls off a run of hits, and the rest of the drag writes nothing" {
+  set_time_limit(120s)
+  tab = open_tab("/")
+  (song, before) = (tab.stored(:local, "song"), notes(tab))
+  expect tab.value("Name") == "Heartbeat" and tab.texts(css(".grid li"))[4] == "Tom"
+  hold(tab, css("#grid"), [cell(4, 0), cell(4, 3)])
+  expect notes(tab) == before + ["4 0 1", "4 1 1", "4 2 1", "4 3 1"]
+  tab.press("escape")
+  expect notes(tab) == before
+  (x, y) = cell(4, 7)
+  tab.point_at(css("#grid"), x, y)
+  tab.pointer_up()
+  expect notes(tab) == before and tab.stored(:local, "song") == song and tab.is_disabled("Undo")
+}
+
+test "a mouse scrolls a wide grid by as far as it drags the strip, and writes nothing" {
+  set_time_limit(120s)
+  tab = open_tab("/")
+  tab.resize(640, 800)
+  tab.click("Edit Verse tune")
+  wait(1s)
+  (left, before) = (tab.bounding_box(css("#grid")).x, notes(tab))
+  gesture(tab, css(".scroll-strip"), [(300.0, 20.0), (200.0, 20.0)])
+  expect tab.bounding_box(css("#grid")).x == left - 100.0
+  expect notes(tab) == before and tab.is_disabled("Undo")
 }

@@ -92,3 +92,14 @@ fn drawn(tab: BrowserTab) -> List<Text> {
     + tab.texts(css("#editor dd"))
     + notes
 }
+
+test "a tempo that can't be had is refused, and leaves nothing to undo" {
+  tab = open_tab("/")
+  for tempo in ["59", "181"] {
+    enter(tab, "Tempo", tempo)
+    expect tab.is_visible("Tempo must be a whole number from 60 to 180, so it's still 120.")
+    expect tab.value("Tempo") == "120" and tab.is_disabled("Undo")
+    tab.click("Dismiss")
+    expect tab.count(css(".toast")) == 0
+  }
+}
