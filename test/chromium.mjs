@@ -103,7 +103,21 @@ export async function in_chromium(run) {
       await until(`${text_of("#clock")}.startsWith("Bar 1 of ${saved.bars} ")`);
     };
 
-    await run({ call, evaluate, until, open, targetId, sessionId, profile, network });
+    // Holds a button of the mouse down through some places, each a fraction of the element's width.
+    // With just one, it's a click.
+    const drag = async (element, places, held = "left") => {
+      await evaluate(`${element}.scrollIntoView({ block: "center" })`);
+      const box = JSON.parse(await evaluate(`JSON.stringify(${element}.getBoundingClientRect())`));
+      const send = (type, place) => {
+        const [x, y] = [box.x + place * box.width, box.y + box.height / 2];
+        return call("Input.dispatchMouseEvent", { type, x, y, button: held, clickCount: 1 }, sessionId);
+      };
+
+      for (const [index, place] of places.entries()) await send(index === 0 ? "mousePressed" : "mouseMoved", place);
+      await send("mouseReleased", places.at(-1));
+    };
+
+    await run({ call, evaluate, until, open, drag, targetId, sessionId, profile, network });
   } finally {
     chromium.kill();
     await exited;

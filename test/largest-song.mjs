@@ -45,7 +45,7 @@ const fully_marked = {
   "pinned and kept out in turn": { ...song, marks: marked((cell) => (cell % 3 ? "pinned" : "kept_out")) },
 };
 
-await in_chromium(async ({ call, evaluate, until, open, sessionId }) => {
+await in_chromium(async ({ call, evaluate, until, open, drag, sessionId }) => {
   const seconds_used = async () =>
     (await call("Performance.getMetrics", {}, sessionId)).metrics.find((it) => it.name === "ThreadTime").value;
 
@@ -76,15 +76,9 @@ await in_chromium(async ({ call, evaluate, until, open, sessionId }) => {
 
   // A real click, until its frame has been drawn. The song is playing, since a career starts it.
   async function seconds_to_answer(element) {
-    await evaluate(`${element}.scrollIntoView({ block: "center" })`);
-    const { x, y, width, height } = JSON.parse(await evaluate(`JSON.stringify(${element}.getBoundingClientRect())`));
     const saved = await evaluate("localStorage.song");
     const before = await seconds_used();
-    for (const type of ["mousePressed", "mouseReleased"]) {
-      const event = { type, x: x + width / 2, y: y + height / 2, button: "left", clickCount: 1 };
-      await call("Input.dispatchMouseEvent", event, sessionId);
-    }
-
+    await drag(element, [0.5]);
     await evaluate("window.is_drawn = false; requestAnimationFrame(() => setTimeout(() => (window.is_drawn = true)))");
     await until("window.is_drawn");
     const seconds = (await seconds_used()) - before;

@@ -1,10 +1,10 @@
 #!/usr/bin/env node
 // Cuts the connection before the built page has loaded its sound, and then restores it. The page
-// has to blame the browser just when that's at fault, and has to play as soon as it can.
+// mustn't blame the browser, and has to play as soon as it can.
 import assert from "node:assert/strict";
 import { readdirSync } from "node:fs";
 import { join } from "node:path";
-import { click, eavesdrop, in_chromium, opening_song, warning } from "./chromium.mjs";
+import { click, eavesdrop, in_chromium, opening_song, shows, text_of, warning } from "./chromium.mjs";
 
 const play = click("Play");
 const starts = [
@@ -15,6 +15,17 @@ const starts = [
 ];
 
 await in_chromium(async ({ evaluate, until, open, network }) => {
+  // The playhead goes back to where it began, and the song is played from there.
+  await open(opening_song);
+  await evaluate(`(${eavesdrop})()`);
+  network.is_cut = () => true;
+  await evaluate(click("Play from week 5"));
+  await until(`${warning} !== "" && ${shows("Play")}`);
+  assert.equal(await evaluate(text_of("#clock")), "Bar 17 of 64 · 0:32 / 2:08");
+  network.is_cut = () => false;
+  await evaluate(play);
+  await until(`window.is_sounding?.() && ${text_of("#headline")} === "Week 5: up 22 to No. 30"`);
+
   // The first sound is asked for by `start`, and then by Play, before the connection is back.
   async function lose_and_regain(is_cut, start) {
     await open(opening_song);
@@ -39,13 +50,4 @@ await in_chromium(async ({ evaluate, until, open, network }) => {
   const scripts = readdirSync(join(process.env.SITE, "assets")).filter((name) => !name.startsWith("main"));
   assert.ok(scripts.length > 0);
   for (const name of scripts) await lose_and_regain((address) => address.includes(name), play);
-
-  // The second of these is what a page without https lacks.
-  for (const part of ["window.AudioContext", "BaseAudioContext.prototype.audioWorklet"]) {
-    await open(opening_song);
-    await evaluate(`delete ${part}`);
-    await evaluate(play);
-    await until(`${warning} !== ""`);
-    assert.equal(await evaluate(warning), "This browser won't play the sound. It needs Web Audio, on an https page.");
-  }
 });

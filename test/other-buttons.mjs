@@ -1,0 +1,30 @@
+#!/usr/bin/env node
+// Drags with the right mouse button and the middle one, which a page test can't hold down.
+import assert from "node:assert/strict";
+import { button, in_chromium, opening_song, shows } from "./chromium.mjs";
+
+// Everything that a drag could change.
+const state = `JSON.stringify([
+  localStorage.song,
+  ${shows("Pause")},
+  ${button("Undo")}.disabled,
+  document.querySelector(".wish").getAttribute("points"),
+  document.querySelectorAll(".pinned, .note").length,
+])`;
+
+await in_chromium(async ({ evaluate, open, drag }) => {
+  for (const surface of ["#curve", ".strip:has(#mark-4-0)", "#grid"]) {
+    await open(opening_song);
+    const element = `document.querySelector("${surface}")`;
+    const before = await evaluate(state);
+    assert.ok(await evaluate(`${shows("Play")} && ${button("Undo")}.disabled`));
+    for (const held of ["right", "middle"]) {
+      await drag(element, [0.2, 0.4, 0.6], held);
+      assert.equal(await evaluate(state), before, `the ${held} button, on ${surface}`);
+    }
+
+    // The drags were in the right place, since the main button does make a change there.
+    await drag(element, [0.2, 0.4, 0.6]);
+    assert.equal(await evaluate(`${button("Undo")}.disabled`), false, surface);
+  }
+});
