@@ -29,7 +29,7 @@ h1, h2, h3 { font-family: var(--font-heading); font-weight: 800; text-transform:
 .role-bass { --tint: #6f9fe0; }
 .role-chords { --tint: #5fbfa0; }
 .role-hook { --tint: #d99ae0; }
-.is-reserved { --tint: #ff7fa6; }
+.is-crowned { --tint: #ff7fa6; }
 
 .caption {
   color: var(--faint-ink);

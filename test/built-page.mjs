@@ -8,7 +8,7 @@ import { join } from "node:path";
 import { setTimeout as sleep } from "node:timers/promises";
 import { click, eavesdrop, in_chromium, shows, wait_for, warning } from "./chromium.mjs";
 
-// Its only loop is the reserved hook, so it's silent until the peak, which is week 2 of 2.
+// Its only loop is the crowned hook, so it's silent until the peak, which is week 2 of 2.
 const song = {
   title: "Live",
   curve: { levels: Array.from({ length: 192 }, (_, point) => (point < 96 ? 30 : 96)) },

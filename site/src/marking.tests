@@ -287,7 +287,7 @@ test "Clear marks removes those beyond the song's end too, and a new kit has non
 }
 
 test "a peak that marks have silenced isn't taken for a song with no notes" {
-  var song = Song { ..quintet([30, 96]), reserved: none }
+  var song = Song { ..quintet([30, 96]), crowned: none }
   for slot in 0..5 { song.set_mark(slot, 1, :kept_out) }
   tab = open_with(song)
   expect tab.has_text(css("#career"), "Starts at No. 71 and peaks in silence in week 2 of 2.")

@@ -107,7 +107,7 @@ test "the player hears of every edit, and starts the week again if its loops hav
   ]
 }
 
-test "a new note of the reserved hook is sounded, but never over the song"
+test "a new note of the crowned hook is sounded, but never over the song"
     with test_tabs, Monitor = Scripted {} {
   set_time_limit(120s)
   tab = play_from_week(1)

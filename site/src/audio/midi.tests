@@ -103,7 +103,7 @@ fn expect_the_rules(song: Song, tracks: [Track]) {
       is_heard = tracks[index + 1].notes.any(note => note.start / week_length == week)
       if is_heard { heard.push(part.slot) }
       if song.ticked.has(part.slot) and week < peak { expect not is_heard }
-      if song.reserved == part.slot and week <= peak {
+      if song.crowned == part.slot and week <= peak {
         expect is_heard == (week == peak and part.has_notes())
       }
     }

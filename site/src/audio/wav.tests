@@ -20,7 +20,7 @@ test "a recording is exactly as long as the song's bars, and ends in silence" {
   expect file.le32(file.size - 4) == 0
 }
 
-test "a new rhythm for the reserved hook, of the same energy, changes no sample before the peak" {
+test "a new rhythm for the crowned hook, of the same energy, changes no sample before the peak" {
   set_time_limit(120s)
   var song = Song { ..quintet([30, 96]), tempo: 180 }
   first_take = encode(Score.of(song))
@@ -51,7 +51,7 @@ test "a song's last note is on time, though its steps aren't whole frames" {
   expect first_sound / 4 == 1_415_389
 }
 
-test "the reserved hook is in no sample before the peak, and is heard as soon as that begins" {
+test "the crowned hook is in no sample before the peak, and is heard as soon as that begins" {
   set_time_limit(120s)
   score = Score.of(Song { ..quintet([30, 96]), tempo: 179 })
   var unhooked = copy score
@@ -66,7 +66,7 @@ test "the reserved hook is in no sample before the peak, and is heard as soon as
 
 test "a ticked hook is in no sample before the peak" {
   set_time_limit(120s)
-  score = Score.of(Song { ..quintet([99, 100]), tempo: 180, reserved: none, ticked: [3, 4] })
+  score = Score.of(Song { ..quintet([99, 100]), tempo: 180, crowned: none, ticked: [3, 4] })
   var unhooked = copy score
   for edit bar in unhooked.bars { bar.played.retain(it => it.slot < 3) }
   (whole, rest) = (encode(score), encode(unhooked))

@@ -42,15 +42,15 @@ pub fn arrange(song: Song) -> Arrangement {
   // Rivals never play together.
   claim every section in result.sections { keeps_rivals_apart(song, section.mix) }
 
-  // No ticked hook is heard before the peak. Nor is the reserved one, which is always heard at it.
+  // No ticked hook is heard before the peak. Nor is the crowned one, which is always heard at it.
   claim result.peak == phrases.peak(song)
-  claim if song.reserved is some(hook) {
+  claim if song.crowned is some(hook) {
     every index in 0..result.peak { not result.sections[index].mix.has(hook) }
   }
 
   claim every index in 0..result.peak { keeps_the_secret(song, result.sections[index].mix) }
   claim every part in song.loops {
-    if song.reserved == part.slot and part.has_notes() {
+    if song.crowned == part.slot and part.has_notes() {
       result.sections[result.peak].mix.has(part.slot)
     }
   }
@@ -85,7 +85,7 @@ fn vetted(song: Song, proposed: Mix, week: Size, marked: Ruling) -> Mix {
 
   claim is_playable(song, result)
   claim keeps_rivals_apart(song, result)
-  claim if week < peak and song.reserved is some(hook) { not result.has(hook) }
+  claim if week < peak and song.crowned is some(hook) { not result.has(hook) }
   claim if week < peak { keeps_the_secret(song, result) }
   claim if week == peak and song.peak_hook() is some(hook) { result.has(hook) }
   claim keeps_the_marks(marked, result)
@@ -126,7 +126,7 @@ pub spec fn keeps_rivals_apart(song: Song, mix: Mix) -> Bool {
 
 pub spec fn has_to_wait(song: Song, part: Loop) -> Bool {
   song.ticked.has(part.slot)
-    or any hook in song.loops { song.reserved == hook.slot and is_same_tune(part, hook) }
+    or any hook in song.loops { song.crowned == hook.slot and is_same_tune(part, hook) }
 }
 
 spec fn keeps_the_secret(song: Song, mix: Mix) -> Bool {

@@ -9,7 +9,7 @@ fn lineups(song: Song) -> List<Text> {
   })
 }
 
-test "a climb brings the loops in one at a time, and ends with the reserved hook" {
+test "a climb brings the loops in one at a time, and ends with the crowned hook" {
   song = quintet([30, 46, 65, 100])
   expect lineups(song) == ["Pad", "Root Pad", "Kick Root Pad", "Kick Root Pad Chorus"]
 
@@ -27,7 +27,7 @@ test "a fill comes before a climb of 19, but not before one of 16, a fall or the
   expect List.filled_by(5, index => track.has_fill(index)) == [false, true, true, false, false]
 }
 
-test "a song whose only loop is reserved is silent until the peak" {
+test "a song whose only loop is crowned is silent until the peak" {
   var song = quintet([20, 90])
   for slot in 0..4 { song.remove(slot) }
   expect lineups(song) == ["", "Chorus"]
@@ -85,7 +85,7 @@ test "the chart draws every week to one scale, whoever the hook's rivals are" (
   var song = seed.song()
   if song.loops.is_empty() { return }
   hook = song.loops[hook_index % song.loops.size].slot
-  song.reserved = hook
+  song.crowned = hook
   for slot in 0..10 {
     song.set_rivals(slot, hook, slot != hook and not friends.has(slot))
   }
@@ -106,7 +106,7 @@ test "the chart draws every week to one scale, whoever the hook's rivals are" (
 }
 
 test "a peak that has to be smaller than the week before it is drawn smaller" {
-  var song = Song { ..quintet([30, 100]), rivals: [(2, 3)], reserved: 3 }
+  var song = Song { ..quintet([30, 100]), rivals: [(2, 3)], crowned: 3 }
   for slot in [0, 1, 4] { song.remove(slot) }
 
   // The pad has 135 points, and the verse has 120.
@@ -114,8 +114,8 @@ test "a peak that has to be smaller than the week before it is drawn smaller" {
   expect arrange(song).sections.map(section => section.level) == [100, 89]
 }
 
-test "a ticked hook waits for the peak, wherever that is and though no hook is reserved" {
-  var song = Song { ..quintet([99, 99, 100, 99]), reserved: none, ticked: [4] }
+test "a ticked hook waits for the peak, wherever that is and though no hook is crowned" {
+  var song = Song { ..quintet([99, 99, 100, 99]), crowned: none, ticked: [4] }
   expect lineups(song).map(names => names.contains("Chorus")) == [false, false, true, true]
   song.curve = stairs([99, 100, 99, 99])
   expect lineups(song).map(names => names.contains("Chorus")) == [false, true, true, true]
@@ -154,20 +154,20 @@ test "a week is silent if all that may play in it is kept out, and no other week
 test "a peak that's thinned out or silenced leaves the other weeks following the line" {
   song = quintet([46, 65, 100, 65])
   expect levels(marked(song, 2, [0, 1, 2], :kept_out)) == [46, 65, 36, 65]
-  silenced = marked(Song { ..song, reserved: none, ticked: [4] }, 2, [0, 1, 2, 3, 4], :kept_out)
+  silenced = marked(Song { ..song, crowned: none, ticked: [4] }, 2, [0, 1, 2, 3, 4], :kept_out)
   expect levels(silenced) == [46, 65, 0, 65] and arrange(silenced).peak == 2
 }
 
 test "keeping loops out sets No. 1, if the smallest that's left outweighs the peak" {
   // The verse has to play alone at the peak, with 120 points. The chorus has 160.
-  var song = Song { ..quintet([30, 100, 30]), reserved: 3 }
+  var song = Song { ..quintet([30, 100, 30]), crowned: 3 }
   for slot in 0..3 { song.set_rivals(slot, 3, true) }
   expect levels(song) == [59, 100, 59]
   expect levels(marked(song, 2, [0, 1, 3], :kept_out)) == [52, 89, 100]
 }
 
 test "marks that silence every week before the peak don't change No. 1" {
-  var song = Song { ..quintet([30, 100]), rivals: [(2, 3)], reserved: 3 }
+  var song = Song { ..quintet([30, 100]), rivals: [(2, 3)], crowned: 3 }
   for slot in [0, 1, 4] { song.remove(slot) }
   expect levels(marked(song, 0, [2], :kept_out)) == [0, 89]
 }

@@ -76,7 +76,7 @@ fn synth_pop() -> Song {
       four_bars(7, "Big chorus", :lead, chorus),
     ],
     rivals: [(0, 1), (2, 3), (6, 7)],
-    reserved: 7,
+    crowned: 7,
   }
 }
 
@@ -110,7 +110,7 @@ fn bedroom_soul() -> Song {
       four_bars(6, "Confession", :pluck, confession),
     ],
     rivals: [(0, 1)],
-    reserved: 6,
+    crowned: 6,
   }
 }
 
@@ -145,7 +145,7 @@ fn house() -> Song {
       four_bars(7, "Hands up", :lead, hands_up),
     ],
     rivals: [(6, 7)],
-    reserved: 7,
+    crowned: 7,
   }
 }
 
@@ -159,6 +159,6 @@ fn blank() -> Song {
       four_bars(2, "Chords", :pad, ""),
       four_bars(3, "Hook", :lead, ""),
     ],
-    reserved: 3,
+    crowned: 3,
   }
 }

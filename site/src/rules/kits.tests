@@ -18,7 +18,7 @@ test "each kit reaches No. 1, and uses all of its loops on the way" {
   expect song.loops.all(part => track.sections.any(section => section.mix.has(part.slot)))
 }
 
-test "the reserved hook stays for as long as the song is near the top" {
+test "the crowned hook stays for as long as the song is near the top" {
   track = arrange(Kit.synth_pop.song())
   expect track.sections[track.peak..].map(section => section.mix.has(7))
     == [true, true, true, false, false]
@@ -37,9 +37,9 @@ fn all_arrangements() -> List<Text> {
     for career in Career.all {
       for phrase_bars in [4, 8] {
         usual = Song { ..kit.song(), curve: career.curve(), phrase_bars }
-        hook = usual.reserved else panic("each kit has a crowned hook")
+        hook = usual.crowned else panic("each kit has a crowned hook")
         with_rival = Song { ..usual, rivals: usual.rivals + [(1, hook)] }
-        for song in [usual, with_rival, Song { ..usual, reserved: none, ticked: [hook] }] {
+        for song in [usual, with_rival, Song { ..usual, crowned: none, ticked: [hook] }] {
           lines.push(arrange(song).sections.map(it => "{it.mix.bits}:{it.level}").join(" "))
         }
       }

@@ -16,7 +16,7 @@ pub fn unpack(packed: Str) -> Song? {
   // Each tick has a box that can clear it, so none is left for a later loop to inherit.
   claim if result is some(found) {
     found.ticked.size <= 10 and every slot in found.ticked {
-      found.reserved != slot
+      found.crowned != slot
         and any part in found.loops { part.slot == slot and part.role() == :hook }
     }
   }
@@ -40,8 +40,8 @@ fn has_tidy_notes(part: Loop) -> Bool {
 }
 
 fn names_only_its_own_loops(song: Song) -> Bool {
-  if song.reserved is some(slot) and song.find(slot)?.role() != :hook { return false }
-  if song.ticked.any(slot => song.reserved == slot or song.find(slot)?.role() != :hook) {
+  if song.crowned is some(slot) and song.find(slot)?.role() != :hook { return false }
+  if song.ticked.any(slot => song.crowned == slot or song.find(slot)?.role() != :hook) {
     return false
   }
 

@@ -1,3 +1,5 @@
+import json
+import sha256 { sha256 }
 import ./kits { Kit }
 import ./loops { Slot }
 import ./marks { Mark }
@@ -16,7 +18,7 @@ test "a link that's cut short is refused" {
 
 test "a link can't stack notes, or name a loop that isn't there" {
   var song = Kit.synth_pop.song()
-  expect unpack(pack(Song { ..song, reserved: 0 })) is none
+  expect unpack(pack(Song { ..song, crowned: 0 })) is none
   expect unpack(pack(Song { ..song, rivals: [(0, 9)] })) is none
   song.loops[0].notes.push(song.loops[0].notes[0])
   expect unpack(pack(song)) is none
@@ -40,13 +42,13 @@ test "a link holds ten loops that are all rivals" {
 }
 
 test "a link holds a tick on each of ten hooks" {
-  var song = Song { ..Kit.synth_pop.song(), rivals: [], reserved: none }
+  var song = Song { ..Kit.synth_pop.song(), rivals: [], crowned: none }
   song.loops = List.filled_by(10, slot => Loop { slot, name: "", instrument: :lead })
   for slot in 0..10 { song.set_ticked(slot, true) }
   expect song.ticked.size == 10 and unpack(pack(song)) == song
 }
 
-test "a link can't tick the drums, the reserved hook, a missing loop, or one hook without end" {
+test "a link can't tick the drums, the crowned hook, a missing loop, or one hook without end" {
   ticked = each<List<Slot>>([0], [7], [9], List.filled(1000, 6))
   expect unpack(pack(Song { ..Kit.synth_pop.song(), ticked })) is none
 }
@@ -88,4 +90,13 @@ test "a link can't mark a missing loop, or mark one cell twice" {
 test "a link holds the swing" {
   song = Song { ..Kit.house.song(), swing: Swing.all[each(0..4)] }
   expect unpack(pack(song)) == song
+}
+
+// The last version that called the crown `reserved` in its code gave these digests. Don't work them
+// out afresh.
+test "a song's link and its saved text are byte for byte as they were" {
+  mark = Mark { slot: 4, block: 1, kind: :kept_out }
+  song = Song { ..Kit.synth_pop.song(), ticked: [6], marks: [mark], swing: :light }
+  expect [pack(song), json.encode(song)].map(text => codec.hex(sha256(text)[..8]))
+    == ["92aec67b1d46028f", "5959de51f2fc8af0"]
 }

@@ -19,7 +19,7 @@ fn may_play(song: Song, slot: Slot, week: Int) -> Bool {
 pub fn marks_in_force(song: Song, week: Int) -> List<Mark> {
   var marks = song.marks.filter(mark => mark.block * 4 == week * song.phrase_bars).reversed()
   marks.retain(mark => mark.kind == :kept_out or may_play(song, mark.slot, week))
-  if week == peak_week(song) and song.reserved is some(hook) and may_play(song, hook, week) {
+  if week == peak_week(song) and song.crowned is some(hook) and may_play(song, hook, week) {
     marks.retain(mark => match mark.kind {
       :kept_out => mark.slot != hook
       :pinned => mark.slot == hook or not song.are_rivals(mark.slot, hook)
@@ -47,7 +47,7 @@ fn lineups(song: Song, week: Int) -> List<List<Slot>> {
     sets.retain(slots => slots.has(mark.slot) == (mark.kind == :pinned))
   }
 
-  if week == peak_week(song) and song.reserved is some(hook) and may_play(song, hook, week) {
+  if week == peak_week(song) and song.crowned is some(hook) and may_play(song, hook, week) {
     sets.retain(slots => slots.has(hook))
   }
 

@@ -9,7 +9,7 @@ test "the allowed mixes leave out silence, rivals together, and a hook that's ou
   expect all_allowed(song, :after_peak).size == 23
 }
 
-test "a reserved hook with no notes isn't asked for at the peak" {
+test "a crowned hook with no notes isn't asked for at the peak" {
   var song = quintet([10, 90])
   song.loops[4].notes.clear()
   expect all_allowed(song, :peak).size == 15

@@ -178,7 +178,7 @@ pub spec fn may_play(song: Song, slot: Slot, week: Int) -> Bool {
 
 // Whether this is the peak week, and the loop is the crowned hook and has notes.
 pub spec fn is_due(song: Song, slot: Slot, week: Int) -> Bool {
-  week == phrases.peak(song) and song.reserved == slot and may_play(song, slot, week)
+  week == phrases.peak(song) and song.crowned == slot and may_play(song, slot, week)
 }
 
 spec fn rivals_the_due_hook(song: Song, slot: Slot, week: Int) -> Bool {

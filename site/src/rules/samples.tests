@@ -32,11 +32,11 @@ pub fn quintet(wishes: [Level]) -> Song {
       Loop { slot: 4, name: "Chorus", instrument: :lead, notes: line("7... 7... 7... 7...") },
     ],
     rivals: [(3, 4)],
-    reserved: 4,
+    crowned: 4,
   }
 }
 
-// The peak is a last week of one bar, and the reserved hook rests until its third bar.
+// The peak is a last week of one bar, and the crowned hook rests until its third bar.
 pub fn late_hook() -> Song {
   var song = Song { ..quintet([30, 30, 30]), bars: 9 }
   song.curve.nudge(180, 192, 70)
@@ -100,7 +100,7 @@ pub data SongSeed {
   home_key: Key,
   loops: List<LoopSeed>,
   rivals: List<(Slot, Slot)>,
-  reserved: Slot?,
+  crowned: Slot?,
   ticked: List<Slot>,
   strokes: List<(Spot, Spot)>,
 }
@@ -115,7 +115,7 @@ pub fn SongSeed.song(self) -> Song {
     swing: @swing,
     home_key: @home_key,
     rivals: @rivals,
-    reserved: @reserved,
+    crowned: @crowned,
   }
 
   for seed in @loops { song.put(seed.part()) }

@@ -96,17 +96,17 @@ pub fn Score.of(song: Song) -> Score {
     }
   }
 
-  // The reserved hook has no note before the phrase that's under the top of the curve.
+  // The crowned hook has no note before the phrase that's under the top of the curve.
   claim every number, bar in result.bars {
     every it in bar.played {
-      if song.reserved == it.slot { number / phrase >= phrases.under(song, song.curve.summit()) }
+      if song.crowned == it.slot { number / phrase >= phrases.under(song, song.curve.summit()) }
     }
   }
 
   // Nor is its tune heard before then from any other loop.
   claim every hook in song.loops {
     every part in song.loops {
-      if song.reserved == hook.slot and is_same_tune(part, hook) {
+      if song.crowned == hook.slot and is_same_tune(part, hook) {
         every week in 0..phrases.under(song, song.curve.summit()) {
           not is_heard(result, part.slot, week)
         }
@@ -114,7 +114,7 @@ pub fn Score.of(song: Song) -> Score {
     }
   }
 
-  // A ticked hook has no note before then either, whether or not any hook is reserved.
+  // A ticked hook has no note before then either, whether or not any hook is crowned.
   claim every number, bar in result.bars {
     every it in bar.played {
       if song.ticked.has(it.slot) { number / phrase >= phrases.under(song, song.curve.summit()) }
@@ -126,9 +126,9 @@ pub fn Score.of(song: Song) -> Score {
     every slot: Slot { is_heard(result, slot, week) == mix.has(slot) }
   }
 
-  // The reserved hook sounds under the top of the curve, if it has a note anywhere.
+  // The crowned hook sounds under the top of the curve, if it has a note anywhere.
   claim every part in song.loops {
-    if song.reserved == part.slot and not part.notes.is_empty() {
+    if song.crowned == part.slot and not part.notes.is_empty() {
       is_heard(result, part.slot, phrases.under(song, song.curve.summit()))
     }
   }
@@ -187,7 +187,7 @@ pub proof fn marks_are_obeyed(song: Song, week: Size) {
   claim if Score.of(song) returns score {
     every slot: Slot {
       if is_marked(song, slot, week, :kept_out) and is_heard(score, slot, week) {
-        song.reserved == slot and week == phrases.peak(song)
+        song.crowned == slot and week == phrases.peak(song)
       }
     }
   }

@@ -80,10 +80,10 @@ test "a loop is heard in every week that it's in, wherever its note is and howev
   }
 }
 
-test "no copy of the reserved hook is heard early, on any sound, in any octave, at any length" {
+test "no copy of the crowned hook is heard early, on any sound, in any octave, at any length" {
   var song = each(Kit.synth_pop.song(), Kit.house.song(), quintet([30, 70, 85, 96]))
   hook = copy song.loops[song.loops.size - 1]
-  expect song.reserved == hook.slot
+  expect song.crowned == hook.slot
   twin = Loop {
     ..hook.resized(4),
     slot: 9,

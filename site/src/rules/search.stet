@@ -61,7 +61,7 @@ fn imbalance(song: Song, mix: Mix, level: Int) -> Int {
   missing * max(0, level - 25) * 2 + tuneless + if has_harmony { 0 } else { 50 }
 }
 
-// Once the reserved hook has been heard, a big section would be a letdown without it.
+// Once the crowned hook has been heard, a big section would be a letdown without it.
 fn letdown(song: Song, mix: Mix, level: Int, place: Place) -> Int {
   hook = song.peak_hook() else return 0
   if place == :after_peak and not mix.has(hook) { max(0, level - 70) * 6 } else { 0 }

@@ -21,10 +21,10 @@ pub type PhraseBars = Int where it == 4 or it == 8
 pub type Tempo = Int where min_tempo <= it <= max_tempo
 
 // - `rivals`: pairs of loops that must never play together.
-// - `reserved`: the hook that's saved for the peak, which the page shows with a crown.
-// - `ticked`: the other hooks that are marked "Not before the peak".
+// - `crowned`: the hook that waits for the peak, and always plays at it.
+// - `ticked`: the other hooks that wait, since "Not before the peak" is ticked for them.
 // - `marks`: where loops are pinned or kept out, even beyond the song's end.
-pub data Song is Json, Bytes {
+pub data Song {
   title: Name,
   curve: Curve,
   bars: SongBars = 64,
@@ -33,11 +33,14 @@ pub data Song is Json, Bytes {
   home_key: Key = Key {},
   loops: List<Loop> = [],
   rivals: List<(Slot, Slot)> = [],
-  reserved: Slot? = none,
+  crowned: Slot? = none,
   ticked: List<Slot> = [],
   marks: Marks = [],
   swing: Swing = :off,
 } where have_own_slots(loops)
+
+// Saved songs and links have an older name for the crown.
+Song is Json, Bytes { crowned as "reserved" }
 
 fn have_own_slots(parts: [Loop]) -> Bool {
   parts.all(part => parts.count(other => other.slot == part.slot) == 1)
@@ -64,7 +67,7 @@ pub fn Song.free_slot(self) -> Slot? {
 // Adds a loop among those of its role, or replaces the one that has its slot.
 pub fn Song.put(edit self, take part: Loop) {
   claim @loops.has(old part)
-  claim @rivals == old @rivals and @reserved == old @reserved and @ticked == old @ticked
+  claim @rivals == old @rivals and @crowned == old @crowned and @ticked == old @ticked
   claim @marks == old @marks
 
   // allow(slow-guard): A song has ten loops at most.
@@ -77,16 +80,16 @@ pub fn Song.put(edit self, take part: Loop) {
 }
 
 // Copies a loop into a free slot. The copy stands in for the original, so the two are rivals, and
-// it's ticked if the original is reserved or ticked.
+// it's ticked if the original is crowned or ticked.
 pub fn Song.add_variation(edit self, original: Loop, slot: Slot) {
-  claim @ticked.has(slot) == (old @reserved == original.slot or (old @ticked).has(original.slot))
+  claim @ticked.has(slot) == (old @crowned == original.slot or (old @ticked).has(original.slot))
   claim every other: Slot {
     if other != slot { @ticked.has(other) == (old @ticked).has(other) }
   }
 
-  claim @reserved == old @reserved and @marks == old @marks
+  claim @crowned == old @crowned and @marks == old @marks
 
-  @set_ticked(slot, @reserved == original.slot or @ticked.has(original.slot))
+  @set_ticked(slot, @crowned == original.slot or @ticked.has(original.slot))
   rivals = @loops.map(part => part.slot).filter(other => @are_rivals(original.slot, other))
   @put(Loop { ..original, slot, name: @unused_name(original.name) })
   @set_rivals(slot, original.slot, true)
@@ -108,7 +111,7 @@ pub fn Song.unused_name(self, wanted: Str) -> Name {
 // Removes a loop and every mention of it, so that the next one in its slot inherits nothing.
 pub fn Song.remove(edit self, slot: Slot) {
   claim @loops == (old @loops).filter(part => part.slot != slot)
-  claim @reserved == if old @reserved == slot { none } else { old @reserved }
+  claim @crowned == if old @crowned == slot { none } else { old @crowned }
   claim every pair: (Slot, Slot) {
     @rivals.has(pair) == ((old @rivals).has(pair) and pair.0 != slot and pair.1 != slot)
   }
@@ -125,7 +128,7 @@ pub fn Song.remove(edit self, slot: Slot) {
   @rivals.retain(((one, other)) => one != slot and other != slot)
 
   // allow(slow-guard): A song has ten loops at most.
-  if @reserved == slot { @reserved = none }
+  if @crowned == slot { @crowned = none }
 }
 
 pub fn Song.are_rivals(self, one: Slot, other: Slot) -> Bool {
@@ -140,7 +143,7 @@ pub fn Song.set_rivals(edit self, one: Slot, other: Slot, are_rivals: Bool) {
     }
   }
 
-  claim @reserved == old @reserved and @ticked == old @ticked and @marks == old @marks
+  claim @crowned == old @crowned and @ticked == old @ticked and @marks == old @marks
 
   @rivals.retain(pair => pair != (one, other) and pair != (other, one))
   if are_rivals { @rivals.push((one, other)) }
@@ -158,32 +161,32 @@ pub fn Song.set_ticked(edit self, slot: Slot, is_ticked: Bool) {
 }
 
 // Moves the crown to a hook. If that was ticked, its tick goes to the hook that had the crown.
-pub fn Song.reserve(edit self, slot: Slot) {
-  claim @reserved == slot and not @ticked.has(slot)
+pub fn Song.crown(edit self, slot: Slot) {
+  claim @crowned == slot and not @ticked.has(slot)
   claim every other: Slot {
     if other != slot {
       @ticked.has(other)
-        == ((old @ticked).has(other) or (old @reserved == other and (old @ticked).has(slot)))
+        == ((old @ticked).has(other) or (old @crowned == other and (old @ticked).has(slot)))
     }
   }
 
   claim @loops == old @loops and @rivals == old @rivals and @marks == old @marks
 
-  if @ticked.has(slot) and @reserved is some(former) { @set_ticked(former, true) }
+  if @ticked.has(slot) and @crowned is some(former) { @set_ticked(former, true) }
   @set_ticked(slot, false)
 
   // allow(slow-guard): A song has ten loops at most.
-  @reserved = slot
+  @crowned = slot
 }
 
-// A ticked hook has to wait for the peak. So does the reserved one, and any loop with its tune.
+// A ticked hook has to wait for the peak. So does the crowned one, and any loop with its tune.
 pub fn Song.is_held_back(self, part: Loop) -> Bool {
-  @ticked.has(part.slot) or @loops.any(hook => @reserved == hook.slot and part.has_tune_of(hook))
+  @ticked.has(part.slot) or @loops.any(hook => @crowned == hook.slot and part.has_tune_of(hook))
 }
 
-// The reserved hook, unless it has no notes to play.
+// The crowned hook, unless it has no notes to play.
 pub fn Song.peak_hook(self) -> Slot? {
-  slot = try @reserved
+  slot = try @crowned
   if @loops.any(part => part.slot == slot and part.has_notes()) { slot } else { none }
 }
 

@@ -22,16 +22,16 @@ test "a rivalry goes both ways, and either side can end it" {
 }
 
 test "a loop that's removed leaves nothing for the next one in its slot" {
-  var song = Song { ..trio(), rivals: [(0, 1), (2, 0), (1, 2)], reserved: 0 }
+  var song = Song { ..trio(), rivals: [(0, 1), (2, 0), (1, 2)], crowned: 0 }
   song.remove(0)
   expect song.free_slot() == 0
-  expect song.rivals == [(1, 2)] and song.reserved is none
+  expect song.rivals == [(1, 2)] and song.crowned is none
 }
 
-test "a variation is ticked if its original is reserved or ticked" {
+test "a variation is ticked if its original is crowned or ticked" {
   (original, ticked) = each<(Song, List<Slot>)>(
     (trio(), []),
-    (Song { ..trio(), reserved: 0 }, [3]),
+    (Song { ..trio(), crowned: 0 }, [3]),
     (Song { ..trio(), ticked: [0] }, [0, 3]),
   )
 
@@ -42,8 +42,8 @@ test "a variation is ticked if its original is reserved or ticked" {
 
 test "crowning a ticked hook ticks no other if none had the crown" {
   var song = Song { ..trio(), ticked: [0] }
-  song.reserve(0)
-  expect song.reserved == 0 and song.ticked.is_empty()
+  song.crown(0)
+  expect song.crowned == 0 and song.ticked.is_empty()
 }
 
 // A loop's marks as its lane would show them, with "P" for a pin and "x" for one that keeps it out.

@@ -80,7 +80,7 @@ pub fn terms(song: Song, part: Loop) -> Text {
   rivals =
     song.loops.filter(other => song.are_rivals(part.slot, other.slot)).map(other => other.name)
   var text = "{part.role().label}."
-  if song.reserved == part.slot {
+  if song.crowned == part.slot {
     text.add(" Saved for the peak.")
   } else if song.ticked.has(part.slot) {
     text.add(" It waits for the peak.")

@@ -94,7 +94,7 @@ view Column(section: Section, is_peak: Bool) {
         if section.mix.has(part.slot) {
           <i
             class="role-{part.role().name}"
-            class.is-reserved={studio.song.reserved == part.slot}
+            class.is-crowned={studio.song.crowned == part.slot}
             style.flex-grow={measure(part, studio.song.home_key).energy}
           ></i>
         }

@@ -20,7 +20,7 @@ table NoteLength | label: Str | steps: Size {
 pub view Editor(part: Loop) {
   var note_length = if part.role() == :chords { NoteLength.whole } else { NoteLength.eighth }
 
-  <div class="editor role-{part.role().name}" class.is-reserved={studio.song.reserved == part.slot}>
+  <div class="editor role-{part.role().name}" class.is-crowned={studio.song.crowned == part.slot}>
     <header>
       <h2>{part.name}</h2>
       <button class="small" on.click={transport.solo_or_stop(part)}>

@@ -89,16 +89,16 @@ view Rivals(part: Loop) {
 
 view Waiting(slot: Slot) {
   <div class="waiting">
-    <label class="chip is-reserved">
+    <label class="chip is-crowned">
       <input
         type="checkbox"
-        checked={studio.song.reserved == slot}
-        on.change={reserve(slot, checked)}
+        checked={studio.song.crowned == slot}
+        on.change={set_crowned(slot, checked)}
       />
       <Icon name={icons.crown}/>
       "Save this hook for the peak"
     </label>
-    if studio.song.reserved != slot {
+    if studio.song.crowned != slot {
       <label class="chip">
         <input
           type="checkbox"
@@ -114,8 +114,8 @@ view Waiting(slot: Slot) {
 
 fn update(part: Loop) { studio.change(song => song.put(part)) }
 
-fn reserve(slot: Slot, is_reserved: Bool) {
-  studio.change(song => if is_reserved { song.reserve(slot) } else { song.reserved = none })
+fn set_crowned(slot: Slot, is_crowned: Bool) {
+  studio.change(song => if is_crowned { song.crown(slot) } else { song.crowned = none })
 }
 
 // The second click of a double click would remove the loop that has just taken this one's place.

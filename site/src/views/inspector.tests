@@ -19,7 +19,7 @@ test "marking two loops as rivals parts them, and either can make peace" {
   expect lanes(tab)[..3] == ["..##", ".###", "####"]
 }
 
-test "saving another hook for the peak frees the first" {
+test "crowning another hook frees the first" {
   tab = open_with(quintet([30, 46, 65, 96]))
   tab.click("Edit Verse")
   tab.click("Save this hook for the peak")
@@ -75,7 +75,7 @@ test "every loop can be removed, and Undo brings one back" {
   expect tab.value("Name") == "Chorus" and tab.is_checked("Save this hook for the peak")
 }
 
-test "an unticked copy of the reserved hook waits for the peak, while it has the same tune" {
+test "an unticked copy of the crowned hook waits for the peak, while it has the same tune" {
   var song = Kit.synth_pop.song()
   song.add_variation(copy song.loops[7], 8)
   tab = open_with(Song { ..song, ticked: [] })
@@ -110,7 +110,7 @@ fn expect_the_ending_to_wait(tab: BrowserTab) {
   expect ticks(tab) == ["Big chorus 2"]
 }
 
-test "another ending for the reserved hook doesn't give it away, after a reload or from a link" {
+test "another ending for the crowned hook doesn't give it away, after a reload or from a link" {
   set_time_limit(120s)
   tab = open_with_another_ending()
   expect_the_ending_to_wait(tab)

@@ -14,12 +14,12 @@ pub view Lanes() {
 }
 
 view Lane(part: Loop) {
-  live is_reserved = studio.song.reserved == part.slot
+  live is_crowned = studio.song.crowned == part.slot
   live is_waiting =
     studio.song.ticked.has(part.slot) or (part.has_notes() and studio.song.is_held_back(part))
   live has_rival = studio.song.loops.any(other => studio.song.are_rivals(part.slot, other.slot))
 
-  <li class="lane role-{part.role().name}" class.is-reserved={@is_reserved}>
+  <li class="lane role-{part.role().name}" class.is-crowned={@is_crowned}>
     <button
       class="name plain"
       aria-label="Edit {part.name}"
@@ -28,7 +28,7 @@ view Lane(part: Loop) {
       on.click={selection.choose(part.slot)}
     >
       <span>{part.name}</span>
-      if @is_reserved {
+      if @is_crowned {
         <Icon name={icons.crown}/>
       } else if @is_waiting {
         <Icon class="waits" name={icons.hourglass}/>
