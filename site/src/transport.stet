@@ -33,8 +33,8 @@ pub live week = @bar / studio.song.phrase_bars
 
 fn bar_at(step: F64) -> Int { step.to_int_clamped(0) / steps_per_bar }
 
-pub fn play_from(phrase: Int) {
-  start(Frozen.of(Score.of(studio.saved)), phrase * studio.saved.phrase_bars)
+pub fn play_from(week: Int) {
+  start(Frozen.of(Score.of(studio.saved)), week * studio.saved.phrase_bars)
 }
 
 // A paused song picks up from the start of its week, so that no part enters halfway through one.

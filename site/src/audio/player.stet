@@ -49,10 +49,10 @@ pub fn Player.start(edit self, take score: Score, bar: Int = 0, repeats: Bool = 
 }
 
 // Carries on in an edited score. The page has already asked whether that needs a restart, but the
-// player is ahead of it, and may have reached the next phrase.
+// player is ahead of it, and may have reached the next week.
 fn Player.swap(edit self, take score: Score) {
-  // The edit is taken up from this phrase's first step, unless it leaves its players alone. So the
-  // player never goes to another phrase behind the page's back, even if the song now ends sooner.
+  // The edit is taken up from this week's first step, unless it leaves its players alone. So the
+  // player never goes to another week behind the page's back, even if the song now ends sooner.
   spec week = (old @position).to_int_clamped(0) / steps_per_bar / (old score).phrase_bars
   claim @score == old score
   claim if is_same_week(old @score, @score, week) {
@@ -64,7 +64,7 @@ fn Player.swap(edit self, take score: Score) {
   sounding_bar = @position.to_int_clamped(0) / steps_per_bar
   if @score.restart_for(score, sounding_bar) is some(bar) { return @start(score, bar: bar) }
 
-  // At a faster tempo, a held note would otherwise run on into a phrase that belongs to its rival.
+  // At a faster tempo, a held note would otherwise run on into a week that belongs to its rival.
   factor = F64(@score.tempo) / F64(score.tempo)
   for edit voice in @voices { voice.stretch(factor) }
   @score = score

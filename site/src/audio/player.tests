@@ -71,7 +71,7 @@ test "stopping ends a held note" {
   expect loudest(edit player, 1) < 0.0001
 }
 
-test "an edit starts the phrase again only if it changes who plays in that phrase" {
+test "an edit starts the week again only if it changes who plays in that week" {
   var player = Player()
   player.start(Score.of(quintet([30, 46, 100])), bar: 6)
   player.obey(:swap(Frozen.of(Score.of(quintet([65, 46, 100])))))

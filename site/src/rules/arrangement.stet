@@ -7,31 +7,27 @@ import ./ruling { Ruling, can_be_obeyed, is_marked, may_play }
 import ./search
 import ./song { Song }
 
-// A climb of this many places from one section to the next is announced by a fill.
+// A climb of this many places from one week to the next is announced by a fill.
 pub const big_jump = 18
 
-// A section has one mix from its first bar to its last. `level` is its measured energy.
+// A week has one mix from its first bar to its last. `level` is its measured energy.
 pub data Section { phrase: Phrase, mix: Mix, level: Int }
 
-// `peak` is an index into `sections`.
+// There's a section for each week, and `peak` is the number of one of them.
 pub data Arrangement { sections: List<Section>, peak: Size }
 
-pub fn Arrangement.has_fill(self, index: Size) -> Bool {
-  index + 1 < @sections.size and @sections[index + 1].level - @sections[index].level >= big_jump
+pub fn Arrangement.has_fill(self, week: Size) -> Bool {
+  week + 1 < @sections.size and @sections[week + 1].level - @sections[week].level >= big_jump
 }
 
 pub fn arrange(song: Song) -> Arrangement {
   // The sections begin on phrase boundaries, and run without a gap to exactly the last bar.
   claim result.peak < result.sections.size == phrases.count(song)
-  claim every index, section in result.sections {
-    section.phrase.start == index * song.phrase_bars
+  claim every week, section in result.sections {
+    section.phrase.start == week * song.phrase_bars
       and section.phrase.bars > 0
       and section.phrase.start + section.phrase.bars
-        == if index + 1 == result.sections.size {
-          song.bars
-        } else {
-          (index + 1) * song.phrase_bars
-        }
+        == if week + 1 == result.sections.size { song.bars } else { (week + 1) * song.phrase_bars }
   }
 
   claim every section in result.sections { section.level == Meter(song).level(section.mix) }
@@ -45,10 +41,10 @@ pub fn arrange(song: Song) -> Arrangement {
   // No ticked hook is heard before the peak. Nor is the crowned one, which is always heard at it.
   claim result.peak == phrases.peak(song)
   claim if song.crowned is some(hook) {
-    every index in 0..result.peak { not result.sections[index].mix.has(hook) }
+    every week in 0..result.peak { not result.sections[week].mix.has(hook) }
   }
 
-  claim every index in 0..result.peak { keeps_the_secret(song, result.sections[index].mix) }
+  claim every week in 0..result.peak { keeps_the_secret(song, result.sections[week].mix) }
   claim every part in song.loops {
     if song.crowned == part.slot and part.has_notes() {
       result.sections[result.peak].mix.has(part.slot)
@@ -56,22 +52,22 @@ pub fn arrange(song: Song) -> Arrangement {
   }
 
   // Every mark that isn't set aside is obeyed.
-  claim every index, section in result.sections {
-    keeps_the_marks(Ruling.of(song, index), section.mix)
+  claim every week, section in result.sections {
+    keeps_the_marks(Ruling.of(song, week), section.mix)
   }
 
   // Keeping those rules never leaves a hole, if any loop may play there and isn't kept out.
-  claim every index, section in result.sections {
-    if has_loop_left(song, index) { is_audible(song, section.mix) }
+  claim every week, section in result.sections {
+    if has_loop_left(song, week) { is_audible(song, section.mix) }
   }
 
   meter = Meter(song)
   rulings = Ruling.all(song)
   proposed = search.propose(song, meter, rulings)
   peak = phrases.peak(song)
-  sections = List.filled_by(phrases.count(song), index => {
-    mix = vetted(song, proposed[index], index, rulings[index])
-    Section { phrase: phrases.at(song, index), mix, level: meter.level(mix) }
+  sections = List.filled_by(phrases.count(song), week => {
+    mix = vetted(song, proposed[week], week, rulings[week])
+    Section { phrase: phrases.at(song, week), mix, level: meter.level(mix) }
   })
 
   Arrangement { sections, peak }

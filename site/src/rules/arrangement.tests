@@ -17,14 +17,14 @@ test "a climb brings the loops in one at a time, and ends with the crowned hook"
   expect arrange(song).sections.map(section => section.level) == [30, 46, 65, 100]
 }
 
-test "the hook is held back from a phrase that nearly peaks, and may come back afterward" {
+test "the hook is held back from a week that nearly peaks, and may come back afterward" {
   expect lineups(quintet([99, 100, 99]))
     == ["Kick Root Pad Verse", "Kick Root Pad Chorus", "Kick Root Pad Chorus"]
 }
 
 test "a fill comes before a climb of 19, but not before one of 16, a fall or the end" {
   track = arrange(quintet([30, 46, 65, 100, 30]))
-  expect List.filled_by(5, index => track.has_fill(index)) == [false, true, true, false, false]
+  expect List.filled_by(5, week => track.has_fill(week)) == [false, true, true, false, false]
 }
 
 test "a song whose only loop is crowned is silent until the peak" {

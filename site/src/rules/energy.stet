@@ -12,7 +12,7 @@ const points_per_octave = 20
 
 // - `density`: the notes that sound in an average bar, in tenths. A chord counts as three.
 // - `register`: their average MIDI pitch.
-// - `energy`: the points that the loop adds to any section that it plays in.
+// - `energy`: the points that the loop adds to any week that it plays in.
 pub data Measure { density: Int = 0, register: Int = 0, energy: Int = 0 }
 
 pub fn measure(part: Loop, song_key: Key) -> Measure {

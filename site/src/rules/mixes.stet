@@ -1,4 +1,4 @@
-// A mix is the set of loops that play in one phrase. This file says which mixes are allowed where.
+// A mix is the set of loops that play in one week. This file says which mixes are allowed where.
 import ./loops { Loop, Slot }
 import ./song { Song }
 
@@ -40,8 +40,8 @@ fn bit(slot: Slot) -> u16 { u16(1) << slot }
 
 pub type Place = before_peak | peak | after_peak
 
-pub fn place_of(phrase: Int, peak: Int) -> Place {
-  if phrase < peak { :before_peak } else if phrase == peak { :peak } else { :after_peak }
+pub fn place_of(week: Int, peak: Int) -> Place {
+  if week < peak { :before_peak } else if week == peak { :peak } else { :after_peak }
 }
 
 pub fn is_free(song: Song, part: Loop, place: Place) -> Bool {

@@ -6,7 +6,7 @@ test "ten bars make two whole phrases and a short one" {
   expect of(song).map(phrase => (phrase.start, phrase.bars)) == [(0, 4), (4, 4), (8, 2)]
 }
 
-test "a narrow spike is the peak, though an earlier phrase is higher on average" {
+test "a narrow spike is the peak, though an earlier week is higher on average" {
   var song = Song { title: "", curve: Curve.flat(10), bars: 16 }
   song.curve.nudge(24, 96, 70)
   song.curve.nudge(150, 151, 80)
@@ -14,7 +14,7 @@ test "a narrow spike is the peak, though an earlier phrase is higher on average"
   expect of(song).map(phrase => phrase.wish) == [45, 80, 10, 90]
 }
 
-test "every point is over the phrase that's under it" (bars: SongBars, phrase_bars: PhraseBars) {
+test "every point is over the week that's under it" (bars: SongBars, phrase_bars: PhraseBars) {
   song = Song { title: "", curve: Curve.flat(40), bars, phrase_bars }
   for point in 0..points {
     (first, end) = points_over(song, under(song, point))

@@ -24,7 +24,7 @@ pub data Bar { played: List<Played>, added: List<Strike> = [] }
 
 pub fn Bar.strikes(self) -> List<Strike> { @played.map(it => it.strike) + @added }
 
-// `mixes` has each phrase's mix, and `loops` has the loops that those name. Both are empty unless
+// `mixes` has each week's mix, and `loops` has the loops that those name. Both are empty unless
 // the score is a whole song's. `bars` has the notes as they were written, and `swing` moves them as
 // they're played.
 pub data Score {
@@ -52,17 +52,21 @@ pub fn Score.ticks_held(self, strike: Strike, start: Int) -> Int {
 pub fn seconds_per_step(tempo: Tempo) -> F64 { 60.0 / F64(tempo * steps_per_beat) }
 
 pub fn Score.of(song: Song) -> Score {
-  spec phrase = song.phrase_bars
+  spec phrase_bars = song.phrase_bars
 
   claim result.bars.size == song.bars
-  claim result.tempo == song.tempo and result.swing == song.swing and result.phrase_bars == phrase
-  claim result.mixes.size == song.bars.ceil_div(phrase)
+  claim result.tempo == song.tempo
+    and result.swing == song.swing
+    and result.phrase_bars == phrase_bars
+  claim result.mixes.size == song.bars.ceil_div(phrase_bars)
   claim result.mixes == arrange(song).sections.map(section => section.mix)
   claim result.loops == song.loops
 
-  // Every note is from a loop that the arrangement has in that phrase.
+  // Every note is from a loop that the arrangement has in that week.
   claim every number, bar in result.bars {
-    every it in bar.played { arrange(song).sections[number / phrase].mix.has(it.slot) }
+    every it in bar.played {
+      arrange(song).sections[number / phrase_bars].mix.has(it.slot)
+    }
   }
 
   // A note's slot tells the truth. It's one of that loop's own notes, in its place.
@@ -72,34 +76,36 @@ pub fn Score.of(song: Song) -> Score {
     }
   }
 
-  // A loop that's in a phrase plays all of its notes, in every bar of that phrase.
+  // A loop that's in a week plays all of its notes, in every bar of that week.
   claim every number, bar in result.bars {
     every part in song.loops {
-      if arrange(song).sections[number / phrase].mix.has(part.slot) {
+      if arrange(song).sections[number / phrase_bars].mix.has(part.slot) {
         has_all_of(part, song.home_key, cue(song, part, number), bar.played)
       }
     }
   }
 
-  // No note is held past the end of its phrase, or of the song.
+  // No note is held past the end of its week, or of the song.
   claim every number, bar in result.bars {
     every it in bar.played {
       number * steps_per_bar + it.strike.step + it.strike.length
-        <= min((number / phrase + 1) * phrase, song.bars) * steps_per_bar
+        <= min((number / phrase_bars + 1) * phrase_bars, song.bars) * steps_per_bar
     }
   }
 
-  // No phrase has notes from two rivals.
+  // No week has notes from two rivals.
   claim every number, bar in result.bars {
     every other_number, other_bar in result.bars {
-      if number / phrase == other_number / phrase { are_at_peace(song, bar, other_bar) }
+      if number / phrase_bars == other_number / phrase_bars { are_at_peace(song, bar, other_bar) }
     }
   }
 
-  // The crowned hook has no note before the phrase that's under the top of the curve.
+  // The crowned hook has no note before the week that's under the top of the curve.
   claim every number, bar in result.bars {
     every it in bar.played {
-      if song.crowned == it.slot { number / phrase >= phrases.under(song, song.curve.summit()) }
+      if song.crowned == it.slot {
+        number / phrase_bars >= phrases.under(song, song.curve.summit())
+      }
     }
   }
 
@@ -117,11 +123,13 @@ pub fn Score.of(song: Song) -> Score {
   // A ticked hook has no note before then either, whether or not any hook is crowned.
   claim every number, bar in result.bars {
     every it in bar.played {
-      if song.ticked.has(it.slot) { number / phrase >= phrases.under(song, song.curve.summit()) }
+      if song.ticked.has(it.slot) {
+        number / phrase_bars >= phrases.under(song, song.curve.summit())
+      }
     }
   }
 
-  // The loops that are heard in a phrase are exactly those of its mix.
+  // The loops that are heard in a week are exactly those of its mix.
   claim every week, mix in result.mixes {
     every slot: Slot { is_heard(result, slot, week) == mix.has(slot) }
   }
@@ -273,7 +281,7 @@ spec fn week_end(song: Song, number: Int) -> Int {
   min((number / song.phrase_bars + 1) * song.phrase_bars, song.bars) * steps_per_bar
 }
 
-// However short a phrase is, some note of a loop comes round before it's over.
+// However short a week is, some note of a loop comes round before it's over.
 proof fn is_heard_in_time(song: Song, score: Score, part: Loop, week: Size) {
   spec start = week * song.phrase_bars
 
@@ -291,7 +299,7 @@ proof fn is_heard_in_time(song: Song, score: Score, part: Loop, week: Size) {
   if part.notes.min_by(note => note.step) is some(first) {
     number = start + first.step / steps_per_bar - part.entry_bar(bars)
 
-    // The loop's first note falls in this bar, which is inside the phrase.
+    // The loop's first note falls in this bar, which is inside the week.
     prove cue(song, part, number).own_bar == first.step / steps_per_bar
   }
 }
@@ -307,7 +315,7 @@ spec fn is_phrase_of(song: Song, number: Int, phrase: Phrase) -> Bool {
     and phrase.start + phrase.bars == min(phrase.start + song.phrase_bars, song.bars)
 }
 
-// Which of a loop's own bars falls in some bar of the song, and how many bars the phrase has left.
+// Which of a loop's own bars falls in some bar of the song, and how many bars the week has left.
 spec data Cue { own_bar: Int, bars_left: Int }
 
 spec fn cue(song: Song, part: Loop, number: Int) -> Cue {
@@ -339,7 +347,7 @@ spec fn has_all_of(part: Loop, song_key: Key, at: Cue, played: [Played]) -> Bool
   }
 }
 
-// A strike begins on its note's step, loud enough to hear, and lasts until the note or the phrase
+// A strike begins on its note's step, loud enough to hear, and lasts until the note or the week
 // is over.
 spec fn keeps_time(note: Note, at: Cue, strike: Strike) -> Bool {
   strike.step == note.step % steps_per_bar
@@ -359,7 +367,7 @@ spec fn marks_jumps(song: Song, track: Arrangement, number: Int, added: [Strike]
     and (is_before or added.size == if is_after { 1 } else { 0 })
 }
 
-// Whether this bar begins a phrase that measures at least 18 places above the one before.
+// Whether this bar begins a week that measures at least 18 places above the one before.
 spec fn jumps_at(song: Song, track: Arrangement, number: Int) -> Bool {
   week = number / song.phrase_bars
   0 < number < song.bars
@@ -376,30 +384,29 @@ spec fn are_at_peace(song: Song, bar: Bar, other_bar: Bar) -> Bool {
 }
 
 // A song may be edited while this bar of it is playing. If carrying on in the new score would make
-// a part enter or leave in the middle of a phrase, this gives the first bar of that phrase. It
+// a part enter or leave in the middle of a week, this gives the first bar of that week. It
 // may be past the new score's end.
 pub fn Score.restart_for(self, next: Score, bar: Size) -> Size? {
-  spec week = bar / next.phrase_bars
-  claim (result is none) == is_same_week(self, next, week)
+  claim (result is none) == is_same_week(self, next, bar / next.phrase_bars)
   claim if result is some(first) {
     first % next.phrase_bars == 0 and first <= bar < first + next.phrase_bars
   }
 
-  phrase = bar / next.phrase_bars
-  has_same_slots = @phrase_bars == next.phrase_bars and @lineup(phrase) == next.lineup(phrase)
-  if has_same_slots and @keeps_loops(next, phrase) { return none }
-  phrase * next.phrase_bars
+  week = bar / next.phrase_bars
+  has_same_slots = @phrase_bars == next.phrase_bars and @lineup(week) == next.lineup(week)
+  if has_same_slots and @keeps_loops(next, week) { return none }
+  week * next.phrase_bars
 }
 
-// Who plays in a phrase, and the bar that they stop at. A note that's already sounding was cut to
+// Who plays in a week, and the bar that they stop at. A note that's already sounding was cut to
 // fit that bar, so it matters as much as the mix does.
-fn Score.lineup(self, phrase: Size) -> (Mix, Int)? {
-  (try @mixes.get(phrase), min((phrase + 1) * @phrase_bars, @bars.size))
+fn Score.lineup(self, week: Size) -> (Mix, Int)? {
+  (try @mixes.get(week), min((week + 1) * @phrase_bars, @bars.size))
 }
 
 // Undo or another tab can put a whole other song in this one's place, with loops in the same slots.
-fn Score.keeps_loops(self, next: Score, phrase: Size) -> Bool {
-  mix = @mixes.get(phrase) else return true
+fn Score.keeps_loops(self, next: Score, week: Size) -> Bool {
+  mix = @mixes.get(week) else return true
   @loops.all(part => not mix.has(part.slot) or next.loops.any(other => other.is_edit_of(part)))
 }
 
@@ -470,15 +477,15 @@ fn write_bar(song: Song, track: Arrangement, number: Size) -> Bar {
   claim every strike in result.added { is_percussion(strike) }
   claim marks_jumps(song, track, number, result.added)
 
-  index = number / song.phrase_bars
-  section = track.sections[index]
+  week = number / song.phrase_bars
+  section = track.sections[week]
   bars_left = section.phrase.start + section.phrase.bars - number
   var added = List<Strike>()
-  if number == section.phrase.start and index > 0 and track.has_fill(index - 1) {
+  if number == section.phrase.start and week > 0 and track.has_fill(week - 1) {
     added.push(transitions.crash())
   }
 
-  if bars_left == 1 and track.has_fill(index) { added.append(transitions.fill()) }
+  if bars_left == 1 and track.has_fill(week) { added.append(transitions.fill()) }
   Bar { played: play_mix(song, section.mix, section.phrase, number), added }
 }
 

@@ -23,7 +23,7 @@ fn heard(score: Score, part: Loop) -> List<Heard> {
   notes.sorted()
 }
 
-test "a loop plays all of its notes for the whole of a phrase, or none of them" (seed: SongSeed) {
+test "a loop plays all of its notes for the whole of a week, or none of them" (seed: SongSeed) {
   song = seed.song()
   (track, score) = (arrange(song), Score.of(song))
   for part in song.loops {

@@ -1,4 +1,4 @@
-// The arranger's taste. It proposes a mix for each phrase, by finding the path through the song
+// The arranger's taste. It proposes a mix for each week, by finding the path through the song
 // that costs least. Nothing here is trusted to keep the rules, which arrangement.stet does.
 import ./curve
 import ./instruments { Role }
@@ -8,7 +8,7 @@ import ./phrases
 import ./ruling { Ruling }
 import ./song { Song }
 
-// Only this many of the mixes that suit a phrase best are tried in it, so that the search can
+// Only this many of the mixes that suit a week best are tried in it, so that the search can
 // keep up with the pen.
 const shortlist_size = 16
 
@@ -19,14 +19,14 @@ const wrong_way_cost = 120
 // `cost` is what it costs to play the mix, whatever comes before or after it.
 data Candidate { mix: Mix, level: Int, cost: Int }
 
-// The cheapest way to reach a candidate. `previous` is an index into the phrase before's routes.
+// The cheapest way to reach a candidate. `previous` is an index into the week before's routes.
 data Route { last: Candidate, cost: Int, previous: Size = 0 }
 
 pub fn propose(song: Song, meter: Meter, rulings: [Ruling]) -> List<Mix> {
   wishes = phrases.of(song).map(phrase => phrase.wish)
   peak = phrases.peak(song)
 
-  // The peak chooses first. No other phrase should outdo it, and no earlier one should equal it.
+  // The peak chooses first. No other week should outdo it, and no earlier one should equal it.
   // That goes by the peak without its marks, so that thinning it out doesn't flatten the whole
   // song.
   at_peak = candidates(song, meter, :peak)
@@ -34,10 +34,10 @@ pub fn propose(song: Song, meter: Meter, rulings: [Ruling]) -> List<Mix> {
   climax = shortlist(at_peak, rulings[peak], wishes[peak], curve.top_level)[0]
   earlier = candidates(song, meter, :before_peak)
   later = candidates(song, meter, :after_peak)
-  shortlists = List.filled_by(wishes.size, index => match mixes.place_of(index, peak) {
-    :before_peak => shortlist(earlier, rulings[index], wishes[index], top - 1)
+  shortlists = List.filled_by(wishes.size, week => match mixes.place_of(week, peak) {
+    :before_peak => shortlist(earlier, rulings[week], wishes[week], top - 1)
     :peak => List.filled(1, climax)
-    :after_peak => shortlist(later, rulings[index], wishes[index], top)
+    :after_peak => shortlist(later, rulings[week], wishes[week], top)
   })
 
   cheapest_path(shortlists, wishes)
@@ -61,7 +61,7 @@ fn imbalance(song: Song, mix: Mix, level: Int) -> Int {
   missing * max(0, level - 25) * 2 + tuneless + if has_harmony { 0 } else { 50 }
 }
 
-// Once the crowned hook has been heard, a big section would be a letdown without it.
+// Once the crowned hook has been heard, a big week would be a letdown without it.
 fn letdown(song: Song, mix: Mix, level: Int, place: Place) -> Int {
   hook = song.peak_hook() else return 0
   if place == :after_peak and not mix.has(hook) { max(0, level - 70) * 6 } else { 0 }
@@ -99,16 +99,16 @@ fn cheapest_path(shortlists: [List<Candidate>], wishes: [Int]) -> List<Mix> {
   var routes: List<List<Route>> = [
     shortlists[0].map(first => Route { last: first, cost: first.cost }),
   ]
-  for index in 1..shortlists.size {
-    wished_rise = wishes[index] - wishes[index - 1]
-    routes.push(shortlists[index].map(next => cheapest_route(routes[index - 1], next, wished_rise)))
+  for week in 1..shortlists.size {
+    wished_rise = wishes[week] - wishes[week - 1]
+    routes.push(shortlists[week].map(next => cheapest_route(routes[week - 1], next, wished_rise)))
   }
 
   var route =
     routes[routes.size - 1].min_by(ending => ending.cost) else panic("no shortlist is empty")
   var path: List<Mix> = [route.last.mix]
-  for index in reverse 0..routes.size - 1 {
-    route = routes[index][route.previous]
+  for week in reverse 0..routes.size - 1 {
+    route = routes[week][route.previous]
     path.push(route.last.mix)
   }
 

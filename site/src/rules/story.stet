@@ -64,8 +64,8 @@ pub fn clock(song: Song, steps: Int) -> Text {
 // The weeks that a loop plays in, such as "weeks 1, 2, 5".
 pub fn appearances(track: Arrangement, part: Loop) -> Text {
   var weeks = List<Text>()
-  for index, section in track.sections {
-    if section.mix.has(part.slot) { weeks.push("{index + 1}") }
+  for week, section in track.sections {
+    if section.mix.has(part.slot) { weeks.push("{week + 1}") }
   }
 
   match weeks.size {

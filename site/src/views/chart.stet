@@ -20,8 +20,8 @@ pub view Chart() {
       </div>
     }
     <div class="weeks">
-      for index, section in studio.track.sections key index {
-        <Column section={section} is_peak={index == studio.track.peak}/>
+      for week, section in studio.track.sections key week {
+        <Column section={section} is_peak={week == studio.track.peak}/>
       }
     </div>
     <Wish/>

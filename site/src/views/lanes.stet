@@ -50,7 +50,7 @@ view Clips(part: Loop) {
     role="img"
     aria-label="{part.name} plays in {story.appearances(studio.track, part)}"
   >
-    for index, section in studio.track.sections key index {
+    for week, section in studio.track.sections key week {
       <div class="cell" style.flex-grow={section.phrase.bars}>
         if section.mix.has(part.slot) { <Clip part={part} bars={section.phrase.bars}/> }
       </div>
@@ -92,13 +92,13 @@ view Fills() {
   <li class="lane fills">
     <div class="caption">"Fills before big jumps"</div>
     <div class="clips">
-      for index, section in studio.track.sections key index {
+      for week, section in studio.track.sections key week {
         <div class="cell" style.flex-grow={section.phrase.bars}>
-          if studio.track.has_fill(index) {
+          if studio.track.has_fill(week) {
             <div
               class="fill"
               role="img"
-              aria-label="A fill ends week {index + 1}"
+              aria-label="A fill ends week {week + 1}"
               style.width="{100.0 / F64(section.phrase.bars)}%"
             ></div>
           }

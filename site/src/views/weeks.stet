@@ -9,20 +9,20 @@ const places_per_nudge = 5
 
 pub view Weeks() {
   <div class="ruler" role="group" aria-label="Weeks. The up and down arrows move a week's wish.">
-    for index, section in studio.track.sections key index {
+    for week, section in studio.track.sections key week {
       <button
-        id="week-{index}"
+        id="week-{week}"
         class="plain"
         style.flex-grow={section.phrase.bars}
-        aria-label="Play from week {index + 1}"
-        aria-current={index == transport.week}
+        aria-label="Play from week {week + 1}"
+        aria-current={week == transport.week}
         data-tip="Play from bar {section.phrase.start + 1}. You wished for No. {chart_position(section.phrase.wish)}."
         data-tip-keys="↑ ↓"
         data-tip-side="bottom"
-        on.click={transport.play_from(index)}
-        on.keydown={press(event, index)}
+        on.click={transport.play_from(week)}
+        on.keydown={press(event, week)}
       >
-        <span>"{index + 1}"</span>
+        <span>"{week + 1}"</span>
       </button>
     }
   </div>
