@@ -87,13 +87,13 @@ await in_chromium(async ({ call, evaluate, until, open, drag, sessionId }) => {
   }
 
   // The first of these is in the week that's playing, which has to start again.
-  const spots = [0, 20, 47].map((week) => `document.querySelector("#mark-4-${week}")`);
+  const mark_cells = [0, 20, 47].map((week) => `document.querySelector("#mark-4-${week}")`);
   const buttons = ["Keep this week", "Clear marks", "Undo"].map(button);
   for (const [name, saved] of Object.entries(fully_marked)) {
     const career = await seconds_a_click(saved);
     await evaluate(click("Keep out"));
     const times = [];
-    for (const element of [...spots, ...buttons]) times.push(await seconds_to_answer(element));
+    for (const element of [...mark_cells, ...buttons]) times.push(await seconds_to_answer(element));
     console.log(`${name}: ${[career, ...times].map((it) => it.toFixed(2)).join(", ")} s`);
 
     // Any one click may meet the garbage collector on a busy machine, so the slowest is allowed two.

@@ -2,7 +2,7 @@
 import json
 import test_tabs { BoundingBox, BrowserTab, css, wait }
 import ./gestures { Pointer, brush_row, gesture }
-import ./pages { is_playing, marks, mine, open_mine, saved_song, spot }
+import ./pages { is_playing, mark_cell, marks, mine, open_mine, saved_song }
 import ./rules/kits { Kit }
 import ./rules/loops { Note }
 import ./rules/song { Song }
@@ -156,7 +156,7 @@ test "a press that's aimed counts at once, whether a button has just stayed put 
   set_time_limit(120s)
   pointer = each(Pointer.mouse, Pointer.finger)
   tab = open_mine(1366, 768, has_touch: pointer == :finger)
-  for box in [tab.bounding_box("Play from week 3"), tab.bounding_box(spot(0, 3))] {
+  for box in [tab.bounding_box("Play from week 3"), tab.bounding_box(mark_cell(0, 3))] {
     press_at(tab, pointer, box.x + 0.5 * box.width, box.y + 0.5 * box.height)
     wait(100ms)
   }

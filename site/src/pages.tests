@@ -94,14 +94,14 @@ pub fn lanes(tab: BrowserTab) -> List<Text> {
 }
 
 // The element for a week of the loop in this slot. Weeks count from 1 here, as they do on the page.
-pub fn spot(slot: Int, week: Int) -> Text { css("#mark-{slot}-{week - 1}") }
+pub fn mark_cell(slot: Int, week: Int) -> Text { css("#mark-{slot}-{week - 1}") }
 
 // A loop's marks as they're drawn, with "P" for a pin and "x" for one that keeps it out. One
 // that's set aside is a "!".
 pub fn marks(tab: BrowserTab, slot: Int) -> Text {
   List
     .filled_by(tab.count(css(".position")), week => {
-      classes = tab.attribute(spot(slot, week + 1), "class") else ""
+      classes = tab.attribute(mark_cell(slot, week + 1), "class") else ""
       if classes.contains("set-aside") { return "!" }
       if classes.contains("pinned") {
         "P"

@@ -1,6 +1,6 @@
 import test_tabs { BrowserTab, css, wait }
 import ./gestures { drag_line }
-import ./pages { Metronome, clock, enter, open_with, orders_given, spot }
+import ./pages { Metronome, clock, enter, mark_cell, open_with, orders_given }
 import ./rules/careers { Career }
 import ./rules/kits { Kit }
 import ./rules/samples { late_hook, quintet, shuffle }
@@ -129,9 +129,9 @@ test "a mark starts the week again if it changes who's playing, and otherwise th
   tab = open_quintet()
   tab.click("Play from week 2")
   wait(2500ms)
-  tab.click(spot(2, 2))
+  tab.click(mark_cell(2, 2))
   expect tab.has_text(css("#clock"), "Bar 6 of 16")
-  tab.click(spot(0, 2))
+  tab.click(mark_cell(0, 2))
   expect tab.has_text(css("#clock"), "Bar 5 of 16") and tab.is_visible("Pause")
 }
 

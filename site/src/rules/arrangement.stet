@@ -74,19 +74,19 @@ pub fn arrange(song: Song) -> Arrangement {
 }
 
 // Whatever the search proposes, the mix that's played is within the rules.
-fn vetted(song: Song, proposed: Mix, week: Size, marked: Ruling) -> Mix {
+fn vetted(song: Song, proposed: Mix, week: Size, ruling: Ruling) -> Mix {
   spec peak = phrases.peak(song)
 
-  proved require can_be_obeyed(song, week, marked)
+  proved require can_be_obeyed(song, week, ruling)
 
   claim is_playable(song, result)
   claim keeps_rivals_apart(song, result)
   claim if week < peak and song.crowned is some(hook) { not result.has(hook) }
   claim if week < peak { keeps_the_secret(song, result) }
   claim if week == peak and song.peak_hook() is some(hook) { result.has(hook) }
-  claim keeps_the_marks(marked, result)
+  claim keeps_the_marks(ruling, result)
   claim every slot: Slot {
-    if may_play(song, slot, week) and not marked.kept_out.has(slot) { is_audible(song, result) }
+    if may_play(song, slot, week) and not ruling.kept_out.has(slot) { is_audible(song, result) }
   }
 
   place = mixes.place_of(week, phrases.peak(song))
@@ -95,8 +95,8 @@ fn vetted(song: Song, proposed: Mix, week: Size, marked: Ruling) -> Mix {
   }
 
   mix = proposed.only_free(song, place)
-  is_sound = mixes.holds_together(song, mix, place) and marked.allows(mix)
-  chosen = if is_sound { mix } else { mixes.simplest(song, place, marked.pinned, marked.kept_out) }
+  is_sound = mixes.holds_together(song, mix, place) and ruling.allows(mix)
+  chosen = if is_sound { mix } else { mixes.simplest(song, place, ruling.pinned, ruling.kept_out) }
   prove every slot: Slot {
     if chosen.has(slot) { may_play(song, slot, week) }
   }
@@ -129,9 +129,9 @@ spec fn keeps_the_secret(song: Song, mix: Mix) -> Bool {
   every part in song.loops { not (mix.has(part.slot) and has_to_wait(song, part)) }
 }
 
-spec fn keeps_the_marks(marked: Ruling, mix: Mix) -> Bool {
+spec fn keeps_the_marks(ruling: Ruling, mix: Mix) -> Bool {
   every slot: Slot {
-    if mix.has(slot) { not marked.kept_out.has(slot) } else { not marked.pinned.has(slot) }
+    if mix.has(slot) { not ruling.kept_out.has(slot) } else { not ruling.pinned.has(slot) }
   }
 }
 

@@ -25,11 +25,11 @@ pub fn Meter.new(song: Song) -> Meter {
 
   // So does the least that each week's marks leave it: its pins, or else its smallest loop.
   playable = song.loops.filter(part => part.has_notes())
-  for week, marked in Ruling.all(song) {
+  for week, ruling in Ruling.all(song) {
     may_play = if week < phrases.peak(song) { openers } else { playable }
-    left = may_play.filter(part => not marked.kept_out.has(part.slot))
+    left = may_play.filter(part => not ruling.kept_out.has(part.slot))
     smallest = left.map(part => meter.energy(Mix.silence().plus(part.slot))).min() else 0
-    meter.fullest = max(meter.fullest, max(meter.energy(marked.pinned), smallest))
+    meter.fullest = max(meter.fullest, max(meter.energy(ruling.pinned), smallest))
   }
 
   meter

@@ -5,21 +5,21 @@ import ./loops { Note }
 pub fn hits(rows: [Str]) -> List<Note> {
   var notes = List<Note>()
   for row, pattern in rows {
-    for step, mark in pattern.replace(" ", "").bytes {
-      if mark == 'x' { notes.push(Note { row, step }) }
+    for step, symbol in pattern.replace(" ", "").bytes {
+      if symbol == 'x' { notes.push(Note { row, step }) }
     }
   }
 
   notes
 }
 
-// Reads a line of notes, with a mark for each sixteenth. A hexadecimal digit is a note on that
+// Reads a line of notes, with a symbol for each sixteenth. A hexadecimal digit is a note on that
 // row, "-" holds the note before it, and "." is a rest. Spaces are only there for the eye.
 pub fn line(pattern: Str) -> List<Note> {
   var notes = List<Note>()
-  for step, mark in pattern.replace(" ", "").bytes {
-    if mark == '-' { notes[notes.size - 1].length += 1 }
-    if mark.to_digit(16) is some(row) { notes.push(Note { row, step }) }
+  for step, symbol in pattern.replace(" ", "").bytes {
+    if symbol == '-' { notes[notes.size - 1].length += 1 }
+    if symbol.to_digit(16) is some(row) { notes.push(Note { row, step }) }
   }
 
   notes

@@ -147,7 +147,7 @@ pub fn Score.of(song: Song) -> Score {
   }
 
   // A fill comes before every big jump and a crash after it, and nothing is added anywhere else.
-  claim every number, bar in result.bars { marks_jumps(song, arrange(song), number, bar.added) }
+  claim every number, bar in result.bars { announces_jumps(song, arrange(song), number, bar.added) }
 
   track = arrange(song)
   score = Score {
@@ -360,7 +360,7 @@ pub spec fn is_percussion(strike: Strike) -> Bool {
     and 0 <= strike.step < strike.step + strike.length <= steps_per_bar
 }
 
-spec fn marks_jumps(song: Song, track: Arrangement, number: Int, added: [Strike]) -> Bool {
+spec fn announces_jumps(song: Song, track: Arrangement, number: Int, added: [Strike]) -> Bool {
   (is_after, is_before) = (jumps_at(song, track, number), jumps_at(song, track, number + 1))
   added.any(strike => strike.sound == :riser) == is_before
     and added.any(strike => strike.sound == :drum(:crash) and strike.step == 0) == is_after
@@ -475,7 +475,7 @@ fn write_bar(song: Song, track: Arrangement, number: Size) -> Bar {
   proved require is_phrase_of(song, number, track.sections[number / song.phrase_bars].phrase)
 
   claim every strike in result.added { is_percussion(strike) }
-  claim marks_jumps(song, track, number, result.added)
+  claim announces_jumps(song, track, number, result.added)
 
   week = number / song.phrase_bars
   section = track.sections[week]

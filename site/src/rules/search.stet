@@ -68,10 +68,10 @@ fn letdown(song: Song, mix: Mix, level: Int, place: Place) -> Int {
 }
 
 // It has only silence if nothing may play.
-fn shortlist(allowed: [Candidate], marked: Ruling, wish: Int, ceiling: Int) -> List<Candidate> {
+fn shortlist(allowed: [Candidate], ruling: Ruling, wish: Int, ceiling: Int) -> List<Candidate> {
   var best = List<Candidate>()
   for candidate in allowed {
-    if not marked.allows(candidate.mix) { continue }
+    if not ruling.allows(candidate.mix) { continue }
     miss = candidate.level - wish
     cost = candidate.cost + miss * miss + max(0, candidate.level - ceiling) * upstaging_cost
     rank = best.partition_point(other => other.cost <= cost)

@@ -47,7 +47,7 @@ test "crowning a ticked hook ticks no other if none had the crown" {
 }
 
 // A loop's marks as its lane would show them, with "P" for a pin and "x" for one that keeps it out.
-fn marked(song: Song, slot: Slot) -> Text {
+fn lane_of(song: Song, slot: Slot) -> Text {
   List
     .filled_by(song.bars.ceil_div(song.phrase_bars), week => match song.mark_at(slot, week) {
       some(:pinned) => "P"
@@ -63,18 +63,18 @@ test "a mark replaces the one in its cell, and is the newest" {
   song.set_mark(0, 1, :kept_out)
   song.set_mark(2, 1, none)
   expect song.marks.map(mark => mark.slot) == [1, 0]
-  expect [0, 1, 2].map(slot => marked(song, slot)) == [".x", ".P", ".."]
+  expect [0, 1, 2].map(slot => lane_of(song, slot)) == [".x", ".P", ".."]
 }
 
 test "an eight-bar week has the mark of its first four bars, and marking it covers all eight" {
   var song = Song { ..trio(), bars: 32 }
   for week in [0, 1, 3, 5, 6] { song.set_mark(0, week, :kept_out) }
   song.phrase_bars = 8
-  expect marked(song, 0) == "x..x"
+  expect lane_of(song, 0) == "x..x"
   song.set_mark(0, 0, none)
   song.set_mark(0, 1, :pinned)
   song.phrase_bars = 4
-  expect marked(song, 0) == "..PP.xx."
+  expect lane_of(song, 0) == "..PP.xx."
 }
 
 test "marks beyond the song's end come back, even if its short last week was marked meanwhile" {
@@ -84,7 +84,7 @@ test "marks beyond the song's end come back, even if its short last week was mar
   song = Song { ..song, bars, phrase_bars: 8 }
   song.set_mark(0, 1, :pinned)
   song.set_mark(0, 2, none)
-  expect marked(Song { ..song, bars: 24, phrase_bars: 4 }, 0) == expected
+  expect lane_of(Song { ..song, bars: 24, phrase_bars: 4 }, 0) == expected
 }
 
 test "a removed loop takes its marks with it, and a variation has none" {
@@ -92,5 +92,5 @@ test "a removed loop takes its marks with it, and a variation has none" {
   for slot in 0..2 { song.set_mark(slot, 0, :pinned) }
   song.remove(0)
   song.add_variation(copy song.loops[0], 0)
-  expect marked(song, 0) == ".." and marked(song, 1) == "P."
+  expect lane_of(song, 0) == ".." and lane_of(song, 1) == "P."
 }

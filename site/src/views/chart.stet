@@ -6,7 +6,7 @@ import ../rules/phrases
 import ../studio
 import ../transport
 
-const marked_positions = [1, 20, 40, 60, 80]
+const gridline_positions = [1, 20, 40, 60, 80]
 
 // The drawing has room above No. 1 for the number on a column.
 const headroom = 14
@@ -14,7 +14,7 @@ const height = top_level + headroom
 
 pub view Chart() {
   <div class="chart">
-    for position in marked_positions {
+    for position in gridline_positions {
       <div class="gridline" style.bottom="{percent_high(top_level + 1 - position)}%">
         <span>"No. {position}"</span>
       </div>

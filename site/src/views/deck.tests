@@ -1,5 +1,5 @@
 import test_tabs { BrowserTab, css, open_tab }
-import ../pages { open_with, spot }
+import ../pages { mark_cell, open_with }
 import ../rules/samples { quintet }
 
 with test_tabs
@@ -23,7 +23,7 @@ test "the headline says when the song holds its place, leaves the chart and ente
   for label in ["Play from week 3", "Pause"] { tab.click(label) }
   expect tab.texts(css("#headline")) == ["Week 3: holding at No. 68"]
   tab.click("Keep out")
-  for slot in 0..8 { tab.click(spot(slot, 3)) }
+  for slot in 0..8 { tab.click(mark_cell(slot, 3)) }
   expect tab.texts(css("#headline")) == ["Week 3: off the chart"]
   tab.click("Play from week 4")
   expect tab.texts(css("#headline")) == ["Week 4: new entry at No. 52"]

@@ -88,7 +88,7 @@ pub view Grid(part: Loop, note_length: Size) {
         on.keydown={press_key(event)}
       >
         top_row = part.role().rows - 1
-        <Ruling steps={part.steps()} rows={part.role().rows}/>
+        <GridLines steps={part.steps()} rows={part.role().rows}/>
         for index, tone in guide.chord_tones(studio.song, part) key index {
           <rect class="guide" x={tone.step} y={top_row - tone.row} width={tone.length} height="1"/>
         }
@@ -144,7 +144,7 @@ view Needle(part: Loop) {
   }
 }
 
-view Ruling(steps: Int, rows: Int) {
+view GridLines(steps: Int, rows: Int) {
   for x in 0..steps by 2 * steps_per_beat {
     <rect class="beat" x={x} width={steps_per_beat} height={rows}/>
   }

@@ -7,7 +7,7 @@ import ../rules/song { Song }
 
 with test_tabs
 
-test "marking two loops as rivals parts them, and either can make peace" {
+test "making two loops rivals parts them, and either can make peace" {
   tab = open_with(quintet([30, 46, 65, 96]))
   tab.click("Pad")
   (kick, pad) = (lanes(tab)[0], lanes(tab)[2])

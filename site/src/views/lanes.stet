@@ -70,12 +70,12 @@ view Clip(part: Loop, bars: Int) {
     preserveAspectRatio="none"
     aria-hidden="true"
   >
-    <path d={note_marks(part, bars)}/>
+    <path d={note_dashes(part, bars)}/>
   </svg>
 }
 
 // A dash for each note, repeated for as long as the clip lasts.
-fn note_marks(part: Loop, bars: Int) -> Text {
+fn note_dashes(part: Loop, bars: Int) -> Text {
   skipped = part.entry_bar(bars) * steps_per_bar
   var path = ""
   for repeat in 0..bars.ceil_div(part.bars) {

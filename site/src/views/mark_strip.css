@@ -1,7 +1,7 @@
 /* A finger marks along a lane, and still scrolls across it. */
 .strip { position: absolute; inset: 0; display: flex; cursor: pointer; touch-action: pan-y pinch-zoom; user-select: none; }
 
-.spot {
+.mark-cell {
   position: relative;
   display: flex;
   flex-basis: 0;
@@ -11,28 +11,28 @@
   container-type: inline-size;
 }
 
-.spot:focus-visible { z-index: 1; outline: 3px solid var(--pen); outline-offset: 0; }
+.mark-cell:focus-visible { z-index: 1; outline: 3px solid var(--pen); outline-offset: 0; }
 
 /* Each kind has a pattern as well as an icon, for weeks that are too narrow to hold one. */
-.spot::before { content: ""; position: absolute; inset: 0 1px; border-radius: 3px; }
+.mark-cell::before { content: ""; position: absolute; inset: 0 1px; border-radius: 3px; }
 .pinned::before { border: 2px solid var(--ink); }
 .kept-out::before { background: repeating-linear-gradient(135deg, #1d1a1770 0 1px, transparent 1px 5px); }
 
-.spot .kind { position: relative; width: 17px; height: 17px; padding: 2px; border-radius: 50%; background: var(--sheet); }
+.mark-cell .kind { position: relative; width: 17px; height: 17px; padding: 2px; border-radius: 50%; background: var(--sheet); }
 .pinned .kind { background: var(--ink); color: var(--sheet); }
 
 .set-aside::before { border: 2px dotted var(--pen); background: none; }
 .set-aside .kind { background: var(--sheet); color: var(--faint-ink); }
-.spot .warns { position: relative; width: 15px; height: 15px; color: var(--pen); fill: var(--sheet); }
+.mark-cell .warns { position: relative; width: 15px; height: 15px; color: var(--pen); fill: var(--sheet); }
 
 @container (width < 38px) {
   .set-aside .kind { display: none; }
 }
 
 @container (width < 18px) {
-  .spot :is(.kind, .warns) { display: none; }
+  .mark-cell :is(.kind, .warns) { display: none; }
 }
 
 @media (hover: hover) {
-  .spot:hover::before { background-color: #1d1a171f; }
+  .mark-cell:hover::before { background-color: #1d1a171f; }
 }

@@ -25,20 +25,20 @@ pub view MarkStrip(part: Loop) {
       on.pointercancel={marking.lift(event, is_kept: false)}
     >
       for week, section in studio.track.sections key week {
-        <Spot slot={part.slot} week={week} bars={section.phrase.bars}/>
+        <MarkCell slot={part.slot} week={week} bars={section.phrase.bars}/>
       }
     </div>
   </div>
 }
 
-view Spot(slot: Slot, week: Size, bars: Int) {
+view MarkCell(slot: Slot, week: Size, bars: Int) {
   live kind = studio.song.mark_at(slot, week)
   live reason = studio.rulings.get(week)?.reason_for(slot)
   live label = story.marking(studio.song, slot, week, @kind, @reason)
 
   <div
     id="mark-{slot}-{week}"
-    class="spot"
+    class="mark-cell"
     class.pinned={@kind == :pinned}
     class.kept-out={@kind == :kept_out}
     class.set-aside={@reason is not none}
