@@ -1,5 +1,6 @@
 // What's playing, and how far it has got.
 import ./rules/loops { Loop, Slot, steps_per_bar, steps_per_beat }
+import ./rules/restarts { restart_for }
 import ./rules/score { Score, seconds_per_step }
 import ./rules/song { Song }
 import ./selection
@@ -155,7 +156,7 @@ task follow_edits {
   score = Frozen.of(saved_score(current.solo) else return pause())
   if score == current.score { return }
   step = current.step_at(Clock.monotonic())
-  if current.score.restart_for(score.value, bar_at(step)) is some(first_bar) {
+  if restart_for(current.score.value, score.value, bar_at(step)) is some(first_bar) {
     is_cut_off = first_bar >= score.bars.size and not has_just_finished(current, score.value)
     return start(score, if is_cut_off { 0 } else { first_bar })
   }

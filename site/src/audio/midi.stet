@@ -4,6 +4,7 @@ import ../rules/loops { Loop, steps_per_bar, steps_per_beat }
 import ../rules/score { Bar, Score, Strike }
 import ../rules/song { Song }
 import ../rules/swing { ticks_per_step }
+import ../rules/timing { ticks_held }
 
 const drum_channel = 9
 
@@ -83,7 +84,7 @@ fn notes(score: Score, channel: u8, strikes_in: fn(Bar) -> List<Strike>) -> List
         pitch,
         velocity: u8(strike.velocity),
         start,
-        end: start + score.ticks_held(strike, start),
+        end: start + ticks_held(score, strike, start),
       })
     }
   }

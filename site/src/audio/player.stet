@@ -1,7 +1,9 @@
 // Plays a score, sample by sample. The speakers and a saved WAV both get their sound from here.
 import ../rules/loops { steps_per_bar }
-import ../rules/score { Score, Strike, is_same_week, seconds_per_step }
+import ../rules/restarts { is_same_week, restart_for }
+import ../rules/score { Score, Strike, seconds_per_step }
 import ../rules/swing { ticks_per_step }
+import ../rules/timing
 import ./patches
 import ./reverb { Reverb }
 import ./voice { Voice, seconds_per_frame }
@@ -62,7 +64,7 @@ fn Player.swap(edit self, take score: Score) {
   }
 
   sounding_bar = @position.to_int_clamped(0) / steps_per_bar
-  if @score.restart_for(score, sounding_bar) is some(bar) { return @start(score, bar: bar) }
+  if restart_for(@score, score, sounding_bar) is some(bar) { return @start(score, bar: bar) }
 
   // At a faster tempo, a held note would otherwise run on into a week that belongs to its rival.
   factor = F64(@score.tempo) / F64(score.tempo)
@@ -97,7 +99,9 @@ fn Player.play_step(edit self) {
   @next_tick = @score.swing.start_of(@next_step)
   strikes = @score.bars.get(step / steps_per_bar)?.strikes() else return
   for strike in strikes {
-    if strike.step == step % steps_per_bar { @strike(strike, @score.ticks_held(strike, start)) }
+    if strike.step == step % steps_per_bar {
+      @strike(strike, timing.ticks_held(@score, strike, start))
+    }
   }
 }
 

@@ -8,7 +8,7 @@ import ./mixes { Mix }
 import ./phrases { Phrase }
 import ./ruling { Ruling, is_for, is_marked, may_play }
 import ./song { PhraseBars, Song, Tempo }
-import ./swing { Swing, lateness, ticks_per_step }
+import ./swing { Swing }
 import ./transitions
 
 pub type Sound = tone(instrument: Instrument, pitch: Int) | drum(Drum) | riser
@@ -37,17 +37,6 @@ pub data Score {
 }
 
 pub fn Score.steps(self) -> Int { @bars.size * steps_per_bar }
-
-// How many ticks a strike lasts, if it begins on the tick `start`. A late one has its whole length,
-// unless that would hold it past the end of its week. A loop that's heard alone has no weeks.
-pub fn Score.ticks_held(self, strike: Strike, start: Int) -> Int {
-  claim if @mixes.is_empty() { result == strike.length * ticks_per_step }
-
-  whole = strike.length * ticks_per_step
-  ticks_per_bar = steps_per_bar * ticks_per_step
-  (_, end_bar) = @lineup(start / ticks_per_bar / @phrase_bars) else return whole
-  min(whole, end_bar * ticks_per_bar - start)
-}
 
 pub fn seconds_per_step(tempo: Tempo) -> F64 { 60.0 / F64(tempo * steps_per_beat) }
 
@@ -212,75 +201,6 @@ pub proof fn marks_are_obeyed(song: Song, week: Size) {
   }
 }
 
-// When the notes of a song's bar are played, whatever its swing.
-pub proof fn notes_swing_within_their_week(song: Song, number: Size) {
-  require number < song.bars
-
-  claim if Score.of(song) returns score {
-    every it in score.bars[number].played { is_swung(song, score, number, it.strike) }
-  }
-
-  claim if Score.of(song) returns score {
-    every strike in score.bars[number].added { is_swung(song, score, number, strike) }
-  }
-
-  // No swing takes a note into a week that may be its rival's, or past the end of the song.
-  claim if Score.of(song) returns score {
-    every it in score.bars[number].played { stays_in_week(song, score, number, it.strike) }
-  }
-
-  claim if Score.of(song) returns score {
-    every strike in score.bars[number].added { stays_in_week(song, score, number, strike) }
-  }
-
-  if Score.of(song) returns score {
-    prove every it in score.bars[number].played {
-      is_swung(song, score, number, it.strike) and stays_in_week(song, score, number, it.strike)
-    } by {
-      swings_if_it_fits(song, score, number, it.strike)
-    }
-
-    prove every strike in score.bars[number].added {
-      is_swung(song, score, number, strike) and stays_in_week(song, score, number, strike)
-    } by {
-      swings_if_it_fits(song, score, number, strike)
-    }
-  }
-}
-
-// The arithmetic for one strike, which takes a long search among all of a score's other facts.
-proof fn swings_if_it_fits(song: Song, score: Score, number: Size, strike: Strike) {
-  require score.swing == song.swing and score.phrase_bars == song.phrase_bars
-  require number < song.bars == score.bars.size and number / song.phrase_bars < score.mixes.size
-  require 0 <= strike.step < steps_per_bar and strike.length >= 1
-  require number * steps_per_bar + strike.step + strike.length <= week_end(song, number)
-
-  claim is_swung(song, score, number, strike) and stays_in_week(song, score, number, strike)
-}
-
-// A strike is as late as the swing says. It has its whole length, unless it was written to last
-// until its week ends, and then it loses just what it's late by.
-spec fn is_swung(song: Song, score: Score, number: Int, strike: Strike) -> Bool {
-  step = number * steps_per_bar + strike.step
-  late = lateness(song.swing, strike.step)
-  lost = if step + strike.length == week_end(song, number) { late } else { 0 }
-  start = score.swing.start_of(step)
-  start == step * ticks_per_step + late
-    and score.ticks_held(strike, start) == strike.length * ticks_per_step - lost
-}
-
-// A strike begins in its own bar and lasts for some time, but not beyond its week or the song.
-spec fn stays_in_week(song: Song, score: Score, number: Int, strike: Strike) -> Bool {
-  start = score.swing.start_of(number * steps_per_bar + strike.step)
-  start / (steps_per_bar * ticks_per_step) == number
-    and start < start + score.ticks_held(strike, start) <= week_end(song, number) * ticks_per_step
-}
-
-// The step on which this bar's week ends.
-spec fn week_end(song: Song, number: Int) -> Int {
-  min((number / song.phrase_bars + 1) * song.phrase_bars, song.bars) * steps_per_bar
-}
-
 // However short a week is, some note of a loop comes round before it's over.
 proof fn is_heard_in_time(song: Song, score: Score, part: Loop, week: Size) {
   spec start = week * song.phrase_bars
@@ -304,7 +224,7 @@ proof fn is_heard_in_time(song: Song, score: Score, part: Loop, week: Size) {
   }
 }
 
-spec fn is_heard(score: Score, slot: Slot, week: Int) -> Bool {
+pub spec fn is_heard(score: Score, slot: Slot, week: Int) -> Bool {
   any number, bar in score.bars {
     number / score.phrase_bars == week and any it in bar.played { it.slot == slot }
   }
@@ -383,80 +303,10 @@ spec fn are_at_peace(song: Song, bar: Bar, other_bar: Bar) -> Bool {
   }
 }
 
-// A song may be edited while this bar of it is playing. If carrying on in the new score would make
-// a part enter or leave in the middle of a week, this gives the first bar of that week. It
-// may be past the new score's end.
-pub fn Score.restart_for(self, next: Score, bar: Size) -> Size? {
-  claim (result is none) == is_same_week(self, next, bar / next.phrase_bars)
-  claim if result is some(first) {
-    first % next.phrase_bars == 0 and first <= bar < first + next.phrase_bars
-  }
-
-  week = bar / next.phrase_bars
-  has_same_slots = @phrase_bars == next.phrase_bars and @lineup(week) == next.lineup(week)
-  if has_same_slots and @keeps_loops(next, week) { return none }
-  week * next.phrase_bars
-}
-
 // Who plays in a week, and the bar that they stop at. A note that's already sounding was cut to
 // fit that bar, so it matters as much as the mix does.
-fn Score.lineup(self, week: Size) -> (Mix, Int)? {
+pub fn Score.lineup(self, week: Size) -> (Mix, Int)? {
   (try @mixes.get(week), min((week + 1) * @phrase_bars, @bars.size))
-}
-
-// Undo or another tab can put a whole other song in this one's place, with loops in the same slots.
-fn Score.keeps_loops(self, next: Score, week: Size) -> Bool {
-  mix = @mixes.get(week) else return true
-  @loops.all(part => not mix.has(part.slot) or next.loops.any(other => other.is_edit_of(part)))
-}
-
-pub spec fn is_same_week(one: Score, other: Score, week: Int) -> Bool {
-  end = (week + 1) * one.phrase_bars
-  one.phrase_bars == other.phrase_bars
-    and one.mixes.get(week) == other.mixes.get(week)
-    and (week >= one.mixes.size or min(end, one.bars.size) == min(end, other.bars.size))
-    and every part in one.loops {
-      if week < one.mixes.size and one.mixes[week].has(part.slot) { lives_on(part, other.loops) }
-    }
-}
-
-// If a song carries on through an edit, its week ends where it would have, and the same loops are
-// heard in it. So nothing enters halfway through, and nobody joins a rival who's still sounding.
-pub proof fn carrying_on_changes_nobody(song: Song, edited: Song, bar: Size) {
-  spec week = bar / song.phrase_bars
-  spec end = (week + 1) * song.phrase_bars
-
-  require bar < song.bars
-
-  claim if Score.of(song) returns playing {
-    if Score.of(edited) returns next {
-      if playing.restart_for(next, bar) is none {
-        edited.phrase_bars == song.phrase_bars
-          and min(end, edited.bars) == min(end, song.bars)
-          and every slot: Slot { is_heard(next, slot, week) == is_heard(playing, slot, week) }
-      }
-    }
-  }
-
-  // They're the same loops, and not just others in the same slots.
-  claim if Score.of(song) returns playing {
-    if Score.of(edited) returns next {
-      if playing.restart_for(next, bar) is none {
-        every part in song.loops {
-          if is_heard(playing, part.slot, week) { lives_on(part, edited.loops) }
-        }
-      }
-    }
-  }
-}
-
-// An edit may change a loop's name or its notes, but one that has neither is another loop.
-spec fn lives_on(part: Loop, edited: [Loop]) -> Bool {
-  any other in edited {
-    other.slot == part.slot
-      and other.role() == part.role()
-      and (other.name == part.name or other.notes == part.notes)
-  }
 }
 
 // One loop by itself, to listen to while it's being written.

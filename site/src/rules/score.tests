@@ -1,6 +1,5 @@
 import ./kits { Kit }
 import ./model { Heard }
-import ./notation { line }
 import ./samples { MarkSeed, SongSeed, late_hook, quintet, with_marks }
 
 // The notes that carry a loop's slot, in the model's terms.
@@ -96,64 +95,12 @@ test "no copy of the crowned hook is heard early, on any sound, in any octave, a
   expect heard(Score.of(song), twin).all(note => note.start >= peak_step)
 }
 
-test "a week carries on if one of its loops is renamed, rewritten or given another sound" {
-  song = quintet([30, 96])
-  pad = copy song.loops[2]
-  notes = [Note { row: 0, step: 4, length: 8 }]
-  (part, restart) = each<(Loop, Size?)>(
-    (Loop { ..pad, name: "Haze" }, none),
-    (Loop { ..pad, notes }, none),
-    (Loop { ..pad, instrument: :piano }, none),
-    (Loop { ..pad, name: "Haze", notes }, some(4)),
-  )
-
-  var edited = copy song
-  edited.put(part)
-  expect Score.of(song).restart_for(Score.of(edited), 6) == restart
-}
-
 test "a week with every loop kept out has no sound but the fill in its last bar" {
   var song = Kit.synth_pop.song()
   for slot in 0..8 { song.set_mark(slot, 10, :kept_out) }
   bars = Score.of(song).bars
   expect bars.size == 64 and bars[39].added.is_empty()
   expect bars[40..44].map(bar => bar.strikes()) == [[], [], [], transitions.fill()]
-}
-
-// The ticks on which each note begins and ends, in the order that they begin.
-fn ticks_played(score: Score) -> List<(Int, Int)> {
-  var spans = List<(Int, Int)>()
-  for number, bar in score.bars {
-    for strike in bar.strikes() {
-      start = score.swing.start_of(number * 16 + strike.step)
-      spans.push((start, start + score.ticks_held(strike, start)))
-    }
-  }
-
-  spans.sorted()
-}
-
-test "a late note keeps its length over a bar line, but ends with its week, and with the song" {
-  stab = Loop { slot: 0, name: "", instrument: :pluck, notes: line(".... .... .... ...0") }
-  song = Song {
-    ..quintet([50, 50]),
-    bars: 9,
-    phrase_bars: each(4, 8),
-    swing: :medium,
-    loops: [stab],
-  }
-
-  spans = ticks_played(Score.of(song))
-  expect spans.map(span => span.0) == List.filled_by(9, bar => bar * 384 + 368)
-  expect spans.map(span => span.1 - span.0)
-    == [24, 24, 24, if song.phrase_bars == 4 { 16 } else { 24 }, 24, 24, 24, 16, 16]
-}
-
-test "a loop that's heard alone has no weeks, so its last note keeps its length" {
-  notes = [Note { row: 0, step: 61, length: 3 }]
-  part = Loop { slot: 0, name: "", instrument: :pluck, bars: 4, notes }
-  song = Song { ..quintet([50, 50]), swing: :hard, loops: [part] }
-  expect ticks_played(Score.solo(song, part)) == [(61 * 24 + 12, 64 * 24 + 12)]
 }
 
 test "swing changes no energy, no place, no week's loops, no fill and no written note" (
