@@ -1,8 +1,9 @@
 // Writes a song as a standard MIDI file, with a track for each loop and one for the fills.
 import ../rules/instruments { Instrument }
 import ../rules/loops { Loop, steps_per_bar, steps_per_beat }
-import ../rules/score { Bar, Score, Strike }
+import ../rules/score { Score }
 import ../rules/song { Song }
+import ../rules/strikes { Bar, Strike }
 import ../rules/swing { ticks_per_step }
 import ../rules/timing { ticks_held }
 

@@ -1,6 +1,6 @@
 // How each instrument and drum sounds.
 import ../rules/instruments { Drum, Instrument }
-import ../rules/score { Sound, Strike }
+import ../rules/strikes { Sound, Strike }
 import ../rules/swing { ticks_per_step }
 import ./voice { Patch, Voice }
 

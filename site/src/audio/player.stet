@@ -1,7 +1,8 @@
 // Plays a score, sample by sample. The speakers and a saved WAV both get their sound from here.
 import ../rules/loops { steps_per_bar }
 import ../rules/restarts { is_same_week, restart_for }
-import ../rules/score { Score, Strike, seconds_per_step }
+import ../rules/score { Score, seconds_per_step }
+import ../rules/strikes { Strike }
 import ../rules/swing { ticks_per_step }
 import ../rules/timing
 import ./patches

@@ -2,8 +2,8 @@ import ../rules/instruments { Drum, Instrument }
 import ../rules/loops { Loop }
 import ../rules/notation { line }
 import ../rules/samples { quintet, shuffle }
-import ../rules/score { Bar, Sound }
 import ../rules/song { Song }
+import ../rules/strikes { Bar, Sound }
 import ../rules/swing { Swing }
 import ./ear { hat_times }
 

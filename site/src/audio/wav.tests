@@ -3,8 +3,8 @@ import sha256 { sha256 }
 import ../rules/kits { Kit }
 import ../rules/notation { line }
 import ../rules/samples { quintet, shuffle }
-import ../rules/score { Bar, Strike }
 import ../rules/song { Song }
+import ../rules/strikes { Bar, Strike }
 import ../rules/swing { Swing }
 import ./ear { hat_times, left_of }
 

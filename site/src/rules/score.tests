@@ -1,6 +1,9 @@
+import ./instruments { Instrument }
 import ./kits { Kit }
+import ./loops { Note }
 import ./model { Heard }
 import ./samples { MarkSeed, SongSeed, late_hook, quintet, with_marks }
+import ./transitions
 
 // The notes that carry a loop's slot, in the model's terms.
 fn heard(score: Score, part: Loop) -> List<Heard> {

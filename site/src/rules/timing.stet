@@ -1,8 +1,9 @@
 // How long a score's strikes are held. Swing makes some of them late, and the end of a week cuts
 // those short.
 import ./loops { steps_per_bar }
-import ./score { Score, Strike }
+import ./score { Score }
 import ./song { Song }
+import ./strikes { Strike }
 import ./swing { lateness, ticks_per_step }
 
 // How many ticks a strike lasts, if it begins on the tick `start`. A late one has its whole length,

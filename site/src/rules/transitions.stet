@@ -1,7 +1,7 @@
 // What the arranger adds around a big jump.
 import ./instruments { Drum }
 import ./loops { steps_per_bar }
-import ./score { Strike, is_percussion }
+import ./strikes { Strike, is_percussion }
 
 const roll: List<Drum> = [:snare, :snare, :snare, :snare, :high_tom, :high_tom, :tom, :tom]
 

@@ -3,7 +3,7 @@ import browser
 import icons { Icon }
 import ../rules/guide
 import ../rules/loops { Loop, steps_per_bar, steps_per_beat }
-import ../rules/score { Strike, sounds_of }
+import ../rules/strikes { Strike, sounds_of }
 import ../speaker
 import ../studio
 import ../transport
