@@ -1,6 +1,7 @@
 import test_tabs { BrowserTab, css, wait }
 import ./gestures { drag_line }
 import ./pages { Metronome, clock, enter, mark_cell, open_with, orders_given }
+import ./rules/arrangement { arrange }
 import ./rules/careers { Career }
 import ./rules/kits { Kit }
 import ./rules/samples { late_hook, quintet, shuffle }
@@ -101,7 +102,7 @@ test "an undo that brings back another kit starts the week again, though it uses
     with Monitor = Metronome() {
   set_time_limit(120s)
   house = Song { ..Kit.house.song(), curve: Career.radio_staple.curve() }
-  expect Score.of(house).mixes[2] == Score.of(Kit.synth_pop.song()).mixes[2]
+  expect arrange(house).sections[2].mix == arrange(Kit.synth_pop.song()).sections[2].mix
   tab = open_with(house)
   tab.set_frame_rate(5)
   for label in ["New", "Synth-pop loops", "Replace", "Play from week 3"] { tab.click(label) }

@@ -1,6 +1,6 @@
 // Plays a score, sample by sample. The speakers and a saved WAV both get their sound from here.
 import ../rules/loops { steps_per_bar }
-import ../rules/restarts { is_same_week, restart_for }
+import ../rules/restarts { is_same_week, restart_for, week_start }
 import ../rules/score { Score, seconds_per_step }
 import ../rules/strikes { Strike }
 import ../rules/swing { ticks_per_step }
@@ -56,12 +56,12 @@ pub fn Player.start(edit self, take score: Score, bar: Int = 0, repeats: Bool = 
 fn Player.swap(edit self, take score: Score) {
   // The edit is taken up from this week's first step, unless it leaves its players alone. So the
   // player never goes to another week behind the page's back, even if the song now ends sooner.
-  spec week = (old @position).to_int_clamped(0) / steps_per_bar / (old score).phrase_bars
+  spec reached = (old @position).to_int_clamped(0) / steps_per_bar
   claim @score == old score
-  claim if is_same_week(old @score, @score, week) {
+  claim if is_same_week(old @score, @score, reached) {
     @next_step == old @next_step
   } else {
-    @next_step == week * @score.phrase_bars * steps_per_bar
+    @next_step == week_start(@score, reached) * steps_per_bar
   }
 
   sounding_bar = @position.to_int_clamped(0) / steps_per_bar

@@ -20,7 +20,7 @@ pub proof fn parts_enter_and_leave_only_on_phrase_boundaries(song: Song, number:
   // A loop that's heard anywhere in this bar's week has all of its notes in this bar.
   claim if Score.of(song) returns score {
     every part in song.loops {
-      if is_heard(score, part.slot, week) {
+      if is_heard(song, score, part.slot, week) {
         has_all_of(part, song.home_key, cue(song, part, number), score.bars[number].played)
       }
     }
@@ -39,7 +39,7 @@ pub proof fn rivals_never_play_together(song: Song, week: Int, one: Slot, other:
   require one != other and song.are_rivals(one, other)
 
   claim if Score.of(song) returns score {
-    not (is_heard(score, one, week) and is_heard(score, other, week))
+    not (is_heard(song, score, one, week) and is_heard(song, score, other, week))
   }
 }
 
@@ -48,7 +48,7 @@ pub proof fn hooks_wait_for_the_peak(song: Song, week: Int) {
 
   // The crowned hook has no note before the week that's under the top of the curve.
   claim if Score.of(song) returns score {
-    if song.crowned is some(hook) { not is_heard(score, hook, week) }
+    if song.crowned is some(hook) { not is_heard(song, score, hook, week) }
   }
 
   // Nor is its tune heard before then from any other loop.
@@ -56,7 +56,7 @@ pub proof fn hooks_wait_for_the_peak(song: Song, week: Int) {
     every hook in song.loops {
       every part in song.loops {
         if song.crowned == hook.slot and is_same_tune(part, hook) {
-          not is_heard(score, part.slot, week)
+          not is_heard(song, score, part.slot, week)
         }
       }
     }
@@ -65,7 +65,7 @@ pub proof fn hooks_wait_for_the_peak(song: Song, week: Int) {
   // A ticked hook has no note before then either, whether or not any hook is crowned.
   claim if Score.of(song) returns score {
     every hook: Slot {
-      if song.ticked.has(hook) { not is_heard(score, hook, week) }
+      if song.ticked.has(hook) { not is_heard(song, score, hook, week) }
     }
   }
 }
@@ -75,7 +75,7 @@ pub proof fn the_crowned_hook_plays_at_the_peak(song: Song) {
   claim if Score.of(song) returns score {
     every part in song.loops {
       if song.crowned == part.slot and not part.notes.is_empty() {
-        is_heard(score, part.slot, phrases.under(song, song.curve.summit()))
+        is_heard(song, score, part.slot, phrases.under(song, song.curve.summit()))
       }
     }
   }
@@ -101,7 +101,7 @@ pub proof fn marks_are_obeyed(song: Song, week: Size) {
     every mark in song.marks {
       if is_for(song, mark, week)
           and not Ruling.of(song, week).set_aside.any(it => it.mark == mark) {
-        is_heard(score, mark.slot, week) == (mark.kind == :pinned)
+        is_heard(song, score, mark.slot, week) == (mark.kind == :pinned)
       }
     }
   }
@@ -109,14 +109,14 @@ pub proof fn marks_are_obeyed(song: Song, week: Size) {
   // The week isn't silent, if any loop that may play in it isn't kept out of it.
   claim if Score.of(song) returns score {
     if has_loop_left(song, week) {
-      any slot: Slot { is_heard(score, slot, week) }
+      any slot: Slot { is_heard(song, score, slot, week) }
     }
   }
 
   // However marks are set aside, a loop that's kept out is heard only as the peak's crowned hook.
   claim if Score.of(song) returns score {
     every slot: Slot {
-      if is_marked(song, slot, week, :kept_out) and is_heard(score, slot, week) {
+      if is_marked(song, slot, week, :kept_out) and is_heard(song, score, slot, week) {
         song.crowned == slot and week == phrases.peak(song)
       }
     }
@@ -126,8 +126,8 @@ pub proof fn marks_are_obeyed(song: Song, week: Size) {
   claim if Score.of(song) returns score {
     every slot: Slot {
       if is_marked(song, slot, week, :pinned) and may_play(song, slot, week) {
-        is_heard(score, slot, week) or any rival: Slot {
-          song.are_rivals(rival, slot) and is_heard(score, rival, week)
+        is_heard(song, score, slot, week) or any rival: Slot {
+          song.are_rivals(rival, slot) and is_heard(song, score, rival, week)
         }
       }
     }

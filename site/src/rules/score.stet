@@ -8,31 +8,31 @@ import ./song { PhraseBars, Song, Tempo }
 import ./strikes { Bar, announces_jumps, cue, has_all_of, is_from, is_percussion, play, write_bar }
 import ./swing { Swing }
 
-// `mixes` has each week's mix, and `loops` has the loops that those name. Both are empty unless
-// the score is a whole song's. `bars` has the notes as they were written, and `swing` moves them as
-// they're played.
-pub data Score {
-  tempo: Tempo,
-  swing: Swing = :off,
-  bars: List<Bar>,
-  phrase_bars: PhraseBars = 4,
-  mixes: List<Mix> = [],
-  loops: List<Loop> = [],
-}
+// `bars` has the notes as they were written, and `swing` moves them as they're played.
+pub data Score { tempo: Tempo, swing: Swing = :off, bars: List<Bar>, form: Form = :solo }
+
+// A song is played in weeks, and a loop that's heard alone has none.
+pub type Form = song(Plan) | solo
+
+// `mixes` has each week's mix, and `loops` has all of the song's loops, whether or not they play.
+pub data Plan { phrase_bars: PhraseBars, mixes: List<Mix>, loops: List<Loop> }
 
 pub fn Score.steps(self) -> Int { @bars.size * steps_per_bar }
 
 pub fn seconds_per_step(tempo: Tempo) -> F64 { 60.0 / F64(tempo * steps_per_beat) }
 
 pub fn Score.of(song: Song) -> Score {
-  claim result.bars.size == song.bars and result.tempo == song.tempo and result.swing == song.swing
-  claim result.phrase_bars == song.phrase_bars and result.loops == song.loops
-  claim result.mixes.size == song.bars.ceil_div(song.phrase_bars)
-  claim result.mixes == arrange(song).sections.map(section => section.mix)
+  claim result.bars.size == song.bars
+  claim result.tempo == song.tempo and result.swing == song.swing
+  claim result.form is :song(plan) and plan.phrase_bars == song.phrase_bars
+  claim result.form is :song(plan) and plan.loops == song.loops
+  claim result.form is :song(plan)
+    and plan.mixes.size == song.bars.ceil_div(song.phrase_bars)
+    and plan.mixes == arrange(song).sections.map(section => section.mix)
 
   // The loops that are heard in a week are exactly those of its mix.
   claim every week, section in arrange(song).sections {
-    every slot: Slot { is_heard(result, slot, week) == section.mix.has(slot) }
+    every slot: Slot { is_heard(song, result, slot, week) == section.mix.has(slot) }
   }
 
   // A note's slot tells the truth. It's one of that loop's own notes, in its place.
@@ -64,14 +64,16 @@ pub fn Score.of(song: Song) -> Score {
     tempo: song.tempo,
     swing: song.swing,
     bars: List.filled_by(song.bars, number => write_bar(song, track, number)),
-    phrase_bars: song.phrase_bars,
-    mixes: track.sections.map(section => section.mix),
-    loops: song.loops,
+    form: :song(Plan {
+      phrase_bars: song.phrase_bars,
+      mixes: track.sections.map(section => section.mix),
+      loops: song.loops,
+    }),
   }
 
-  prove every week, mix in score.mixes {
+  prove every week, section in track.sections {
     every part in song.loops {
-      if mix.has(part.slot) and part.has_notes() { is_heard(score, part.slot, week) }
+      if section.mix.has(part.slot) and part.has_notes() { is_heard(song, score, part.slot, week) }
     }
   } by {
     is_heard_in_time(song, score, part, week)
@@ -82,20 +84,20 @@ pub fn Score.of(song: Song) -> Score {
 
 // One loop by itself, to listen to while it's being written.
 pub fn Score.solo(song: Song, part: Loop) -> Score {
-  claim result.swing == song.swing and result.mixes.is_empty()
+  claim result.swing == song.swing and result.form is :solo
 
   bars = List.filled_by(part.bars, number => Bar {
     played: play(part, song.home_key, number, part.bars - number),
   })
 
-  Score { tempo: song.tempo, swing: song.swing, bars }
+  Score { tempo: song.tempo, swing: song.swing, bars, form: :solo }
 }
 
 // However short a week is, some note of a loop comes round before it's over.
 proof fn is_heard_in_time(song: Song, score: Score, part: Loop, week: Size) {
   spec start = week * song.phrase_bars
 
-  require score.bars.size == song.bars and score.phrase_bars == song.phrase_bars
+  require score.bars.size == song.bars
   require start < song.bars and part.has_notes()
   require every number, bar in score.bars {
     if number / song.phrase_bars == week {
@@ -103,7 +105,7 @@ proof fn is_heard_in_time(song: Song, score: Score, part: Loop, week: Size) {
     }
   }
 
-  claim is_heard(score, part.slot, week)
+  claim is_heard(song, score, part.slot, week)
 
   bars = min(song.phrase_bars, song.bars - start)
   if part.notes.min_by(note => note.step) is some(first) {
@@ -114,14 +116,9 @@ proof fn is_heard_in_time(song: Song, score: Score, part: Loop, week: Size) {
   }
 }
 
-pub spec fn is_heard(score: Score, slot: Slot, week: Int) -> Bool {
+// Whether a song's score has a note from this slot, anywhere in a week.
+pub spec fn is_heard(song: Song, score: Score, slot: Slot, week: Int) -> Bool {
   any number, bar in score.bars {
-    number / score.phrase_bars == week and any it in bar.played { it.slot == slot }
+    number / song.phrase_bars == week and any it in bar.played { it.slot == slot }
   }
-}
-
-// Who plays in a week, and the bar that they stop at. A note that's already sounding was cut to
-// fit that bar, so it matters as much as the mix does.
-pub fn Score.lineup(self, week: Size) -> (Mix, Int)? {
-  (try @mixes.get(week), min((week + 1) * @phrase_bars, @bars.size))
 }

@@ -9,11 +9,13 @@ import ./swing { lateness, ticks_per_step }
 // How many ticks a strike lasts, if it begins on the tick `start`. A late one has its whole length,
 // unless that would hold it past the end of its week. A loop that's heard alone has no weeks.
 pub fn ticks_held(score: Score, strike: Strike, start: Int) -> Int {
-  claim if score.mixes.is_empty() { result == strike.length * ticks_per_step }
+  claim if score.form is :solo { result == strike.length * ticks_per_step }
 
   whole = strike.length * ticks_per_step
+  :song(plan) = score.form else return whole
   ticks_per_bar = steps_per_bar * ticks_per_step
-  (_, end_bar) = score.lineup(start / ticks_per_bar / score.phrase_bars) else return whole
+  week = start / ticks_per_bar / plan.phrase_bars
+  end_bar = min((week + 1) * plan.phrase_bars, score.bars.size)
   min(whole, end_bar * ticks_per_bar - start)
 }
 
@@ -55,8 +57,8 @@ pub proof fn notes_swing_within_their_week(song: Song, number: Size) {
 
 // The arithmetic for one strike, which takes a long search among all of a score's other facts.
 proof fn swings_if_it_fits(song: Song, score: Score, number: Size, strike: Strike) {
-  require score.swing == song.swing and score.phrase_bars == song.phrase_bars
-  require number < song.bars == score.bars.size and number / song.phrase_bars < score.mixes.size
+  require score.swing == song.swing and number < song.bars == score.bars.size
+  require score.form is :song(plan) and plan.phrase_bars == song.phrase_bars
   require 0 <= strike.step < steps_per_bar and strike.length >= 1
   require number * steps_per_bar + strike.step + strike.length <= week_end(song, number)
 
