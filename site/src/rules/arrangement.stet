@@ -30,7 +30,9 @@ pub fn arrange(song: Song) -> Arrangement {
         == if week + 1 == result.sections.size { song.bars } else { (week + 1) * song.phrase_bars }
   }
 
-  claim every section in result.sections { section.level == Meter(song).level(section.mix) }
+  claim every section in result.sections {
+    section.level == Meter(song, Ruling.all(song)).level(section.mix)
+  }
 
   // A section names no loop that's missing, or that has nothing to play.
   claim every section in result.sections { is_playable(song, section.mix) }
@@ -61,8 +63,8 @@ pub fn arrange(song: Song) -> Arrangement {
     if has_loop_left(song, week) { is_audible(song, section.mix) }
   }
 
-  meter = Meter(song)
   rulings = Ruling.all(song)
+  meter = Meter(song, rulings)
   proposed = search.propose(song, meter, rulings)
   peak = phrases.peak(song)
   sections = List.filled_by(phrases.count(song), week => {

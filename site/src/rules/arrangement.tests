@@ -47,12 +47,12 @@ test "loops that are all rivals take turns" {
 test "the search never has to be overruled" (seed: SongSeed, marks: List<MarkSeed>) {
   song = each(seed.song(), with_marks(seed.song(), marks))
   expect arrange(song).sections.map(section => section.mix)
-    == search.propose(song, Meter(song), Ruling.all(song))
+    == search.propose(song, Meter(song, Ruling.all(song)), Ruling.all(song))
 }
 
 test "nothing earlier is as big as the peak, if anything smaller could play" (seed: SongSeed) {
   song = seed.song()
-  (track, meter) = (arrange(song), Meter(song))
+  (track, meter) = (arrange(song), Meter(song, Ruling.all(song)))
   top = track.sections[track.peak].level
   expect track.sections[track.peak..].all(section => section.level <= top)
   if mixes.all_allowed(song, :before_peak).any(mix => meter.level(mix) < top) {
@@ -72,7 +72,7 @@ test "a week after the peak doesn't outdo it, though the hook's rivals add up to
   for slot in 0..4 { song.set_rivals(slot, 4, true) }
 
   // The chorus has to play alone, so the peak has 160 points.
-  meter = Meter(song)
+  meter = Meter(song, Ruling.all(song))
   expect arrange(song).sections.map(section => meter.energy(section.mix)).max() == 160
 }
 

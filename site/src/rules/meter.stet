@@ -7,37 +7,40 @@ import ./phrases
 import ./ruling { Ruling }
 import ./song { Song }
 
-// `fullest` is the energy that it takes to reach No. 1, which is the most that the peak could have
-// without marks, unless they force more than that on some week.
-pub type Meter { energies: List<(Slot, Int)>, fullest: Int }
+type Energies = List<(Slot, Int)>
 
-pub fn Meter.new(song: Song) -> Meter {
+// `fullest` is the energy that it takes to reach No. 1.
+pub type Meter { energies: Energies, fullest: Int }
+
+// No. 1 is the fullest mix that the peak could have without marks, unless some week can't help
+// having more. `rulings` has each week's.
+pub fn Meter.new(song: Song, rulings: [Ruling]) -> Meter {
   energies = song.loops.map(part => (part.slot, measure(part, song.home_key).energy))
-  var meter = Meter { energies, fullest: 1 }
-  for mix in mixes.all_allowed(song, :peak) {
-    meter.fullest = max(meter.fullest, meter.energy(mix))
-  }
+  fullest_peak = mixes.all_allowed(song, :peak).map(mix => total(energies, mix)).max() else 1
+  peak = phrases.peak(song)
+  (early, late) = (mixes.all_free(song, :before_peak), mixes.all_free(song, :after_peak))
+  floors = List.filled_by(rulings.size, week => {
+    free = if week < peak { early } else { late }
 
-  // If the hook's rivals all outweigh the peak, the weeks before it still have to fit on the chart.
-  openers = song.loops.filter(part => mixes.is_free(song, part, :before_peak))
-  least = openers.map(part => meter.energy(Mix.silence().plus(part.slot))).min()
-  if phrases.peak(song) > 0 and least is some(energy) { meter.fullest = max(meter.fullest, energy) }
+    // Marks never lower No. 1, even if they silence a week, so it's counted without them too.
+    max(least(energies, free, rulings[week]), least(energies, free, Ruling {}))
+  })
 
-  // So does the least that each week's marks leave it: its pins, or else its smallest loop.
-  playable = song.loops.filter(part => part.has_notes())
-  for week, ruling in Ruling.all(song) {
-    may_play = if week < phrases.peak(song) { openers } else { playable }
-    left = may_play.filter(part => not ruling.kept_out.has(part.slot))
-    smallest = left.map(part => meter.energy(Mix.silence().plus(part.slot))).min() else 0
-    meter.fullest = max(meter.fullest, max(meter.energy(ruling.pinned), smallest))
-  }
-
-  meter
+  Meter { energies, fullest: max(fullest_peak, floors.max() else 0) }
 }
 
-pub fn Meter.energy(self, mix: Mix) -> Int {
-  @energies.sum(((slot, energy)) => if mix.has(slot) { energy } else { 0 })
+// The least energy that a week can have. That's its pins', or else that of the smallest free loop
+// that isn't kept out.
+fn least(energies: Energies, free: Mix, ruling: Ruling) -> Int {
+  left = energies.filter(((slot, _)) => free.has(slot) and not ruling.kept_out.has(slot))
+  max(total(energies, ruling.pinned), left.map(((_, energy)) => energy).min() else 0)
 }
+
+fn total(energies: Energies, mix: Mix) -> Int {
+  energies.sum(((slot, energy)) => if mix.has(slot) { energy } else { 0 })
+}
+
+pub fn Meter.energy(self, mix: Mix) -> Int { total(@energies, mix) }
 
 // It's 0 for silence and 100 for No. 1. A mix that would outdo any peak measures more than that.
 pub fn Meter.level(self, mix: Mix) -> Int { (@energy(mix) * top_level).ceil_div(@fullest) }

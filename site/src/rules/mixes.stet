@@ -44,8 +44,24 @@ pub fn place_of(week: Int, peak: Int) -> Place {
   if week < peak { :before_peak } else if week == peak { :peak } else { :after_peak }
 }
 
+// This alone decides who may play in a week, before rivals and marks have their say.
 pub fn is_free(song: Song, part: Loop, place: Place) -> Bool {
   part.has_notes() and not (place == :before_peak and song.is_held_back(part))
+}
+
+// Every loop that's free to play in this place, even those that are rivals.
+pub fn all_free(song: Song, place: Place) -> Mix {
+  var mix = Mix.silence()
+  for part in song.loops {
+    if is_free(song, part, place) { mix = mix.plus(part.slot) }
+  }
+
+  mix
+}
+
+// The hook that has to play in this place, if any does.
+pub fn due_hook(song: Song, place: Place) -> Slot? {
+  if place == :peak { song.peak_hook() } else { none }
 }
 
 pub spec fn has_free_loop(song: Song, slot: Slot, place: Place) -> Bool {
@@ -59,7 +75,7 @@ pub fn holds_together(song: Song, mix: Mix, place: Place) -> Bool {
   }
 
   if not song.loops.any(part => part.has_notes() and mix.has(part.slot)) { return false }
-  if place == :peak and song.peak_hook() is some(hook) { mix.has(hook) } else { true }
+  if due_hook(song, place) is some(hook) { mix.has(hook) } else { true }
 }
 
 // Every mix that's allowed in this place.
@@ -74,7 +90,7 @@ pub fn all_allowed(song: Song, place: Place) -> List<Mix> {
 
 // The loops that have to play in a week, or else one that may play alone, or else silence.
 pub fn simplest(song: Song, place: Place, pinned: Mix, kept_out: Mix) -> Mix {
-  if place == :peak and song.peak_hook() is some(hook) { return pinned.plus(hook) }
+  if due_hook(song, place) is some(hook) { return pinned.plus(hook) }
   if song.loops.any(part => pinned.has(part.slot)) { return pinned }
   for part in song.loops {
     if is_free(song, part, place) and not kept_out.has(part.slot) {

@@ -3,7 +3,7 @@
 import ./arrangement { arrange, has_loop_left }
 import ./loops { Slot, is_same_tune, steps_per_bar }
 import ./phrases
-import ./ruling { Ruling, is_for, is_marked, may_play }
+import ./ruling { Ruling, is_due, is_for, is_marked, may_play }
 import ./score { Score, is_heard }
 import ./song { Song }
 import ./strikes { cue, has_all_of }
@@ -129,6 +129,15 @@ pub proof fn marks_are_obeyed(song: Song, week: Size) {
         is_heard(song, score, slot, week) or any rival: Slot {
           song.are_rivals(rival, slot) and is_heard(song, score, rival, week)
         }
+      }
+    }
+  }
+
+  // A pin gives way to another pin, or to the crowned hook at the peak, and each of those is heard.
+  if Score.of(song) returns score {
+    prove every slot: Slot {
+      if Ruling.of(song, week).pinned.has(slot) or is_due(song, slot, week) {
+        is_heard(song, score, slot, week)
       }
     }
   }

@@ -130,14 +130,16 @@ fn reason_against(song: Song, mark: Mark, week: Size, honored: Mix) -> Reason? {
       }))
 
   place = mixes.place_of(week, phrases.peak(song))
-  due = if place == :peak { song.peak_hook() } else { none }
+  due = mixes.due_hook(song, place)
   if mark.kind == :kept_out {
     return if due == mark.slot { :is_crowned } else { none }
   }
 
   part = song.find(mark.slot) else return :no_notes
-  if not part.has_notes() { return :no_notes }
-  if place == :before_peak and song.is_held_back(part) { return :has_to_wait }
+  if not mixes.is_free(song, part, place) {
+    return if part.has_notes() { :has_to_wait } else { :no_notes }
+  }
+
   if due is some(hook) and hook != mark.slot and song.are_rivals(hook, mark.slot) {
     return :crowned_rival(hook)
   }
