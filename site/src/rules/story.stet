@@ -75,17 +75,26 @@ pub fn appearances(track: Arrangement, part: Loop) -> Text {
   }
 }
 
+// Why a hook is shown as waiting for the peak.
+pub type Wait = crowned | ticked | same_tune
+
+// Two empty hooks have the same tune, but that's nothing to show.
+pub fn wait_of(song: Song, part: Loop) -> Wait? {
+  if song.crowned == part.slot { return :crowned }
+  if song.ticked.has(part.slot) { return :ticked }
+  if part.has_notes() and song.is_held_back(part) { :same_tune } else { none }
+}
+
 // A loop's role and the limits on it, such as "Hook. Saved for the peak. Never plays with Verse."
 pub fn terms(song: Song, part: Loop) -> Text {
   rivals =
     song.loops.filter(other => song.are_rivals(part.slot, other.slot)).map(other => other.name)
   var text = "{part.role().label}."
-  if song.crowned == part.slot {
-    text.add(" Saved for the peak.")
-  } else if song.ticked.has(part.slot) {
-    text.add(" It waits for the peak.")
-  } else if part.has_notes() and song.is_held_back(part) {
-    text.add(" It has the saved hook's tune, so it waits for the peak too.")
+  match wait_of(song, part) {
+    some(:crowned) => text.add(" Saved for the peak.")
+    some(:ticked) => text.add(" It waits for the peak.")
+    some(:same_tune) => text.add(" It has the saved hook's tune, so it waits for the peak too.")
+    none => {}
   }
 
   if not rivals.is_empty() { text.add(" Never plays with {rivals.join(" or ")}.") }

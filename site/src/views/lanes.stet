@@ -14,12 +14,10 @@ pub view Lanes() {
 }
 
 view Lane(part: Loop) {
-  live is_crowned = studio.song.crowned == part.slot
-  live is_waiting =
-    studio.song.ticked.has(part.slot) or (part.has_notes() and studio.song.is_held_back(part))
+  live wait = story.wait_of(studio.song, part)
   live has_rival = studio.song.loops.any(other => studio.song.are_rivals(part.slot, other.slot))
 
-  <li class="lane role-{part.role().name}" class.is-crowned={@is_crowned}>
+  <li class="lane role-{part.role().name}" class.is-crowned={@wait == :crowned}>
     <button
       class="name plain"
       aria-label="Edit {part.name}"
@@ -28,9 +26,9 @@ view Lane(part: Loop) {
       on.click={selection.choose(part.slot)}
     >
       <span>{part.name}</span>
-      if @is_crowned {
+      if @wait == :crowned {
         <Icon name={icons.crown}/>
-      } else if @is_waiting {
+      } else if @wait is not none {
         <Icon class="waits" name={icons.hourglass}/>
       }
       if @has_rival { <Icon name={icons.swords}/> }
