@@ -1,7 +1,6 @@
-// What the drags on the chart, the lanes and the grid have in common.
 import test_tabs { css, wait }
-import ./gestures { gesture }
-import ./pages { mine, open_mine, saved_song }
+import ./gestures { gesture, hold }
+import ./pages { is_playing, mark_cell, marks, mine, open_mine, saved_song }
 import ./rules/song { Song }
 
 with test_tabs
@@ -42,4 +41,20 @@ test "wherever a mouse can drag, a finger makes the same change, as one step for
     tab.click("Undo")
     expect saved_song(tab) == mine()
   }
+}
+
+test "fingers on the chart and on a lane share one draft, which the first to lift saves" {
+  set_time_limit(120s)
+  tab = open_mine(1180, 1100, has_touch: true)
+  hold(tab, css("#curve"), [(10.0, 50.0), (20.0, 50.0)], pointer: :finger)
+  tab.finger_down(mark_cell(4, 2), 5.0, 5.0, finger: 2)
+  tab.finger_up(finger: 2)
+  both = saved_song(tab)
+  expect both.curve != mine().curve and marks(tab, 4) == ".P.............."
+
+  tab.finger_move(css("#curve"), 60.0, 50.0)
+  tab.finger_up()
+  expect saved_song(tab) == both and not is_playing(tab)
+  tab.click("Undo")
+  expect saved_song(tab) == mine() and tab.is_disabled("Undo")
 }

@@ -1,4 +1,5 @@
 // Gives and clears marks. None of this starts the song.
+import ./drags { Grip }
 import ./rules/loops { Slot }
 import ./rules/marks { MarkKind }
 import ./studio
@@ -7,10 +8,10 @@ import ./transport
 // The mark that a click gives.
 pub var kind = MarkKind.pinned
 
-// A drag along a lane. `pointer` tells its finger from any other, and `last` is the week it's in.
-data Stroke { pointer: Int, slot: Slot, kind: MarkKind, is_giving: Bool, last: Size }
+// A drag along a lane. `last` is the week it's in.
+data Stroke { slot: Slot, kind: MarkKind, is_giving: Bool, last: Size }
 
-var stroke: Stroke? = none
+var grip = Grip<Stroke>()
 
 pub fn choose(chosen: MarkKind) { @kind = chosen }
 
@@ -28,42 +29,34 @@ pub fn keep_this_week() {
 pub fn clear_all() { studio.change(song => song.marks = []) }
 
 pub fn press(event: PointerEvent, slot: Slot) {
-  if event.button != 0 or (@stroke is not none and studio.is_dragging) { return }
   week = week_under(event)
   is_giving = studio.song.mark_at(slot, week) != @kind
-  held = Stroke { pointer: event.id, slot, kind: @kind, is_giving, last: week }
-  @stroke = held
-  studio.begin_drag()
+  stroke = Stroke { slot, kind: @kind, is_giving, last: week }
 
   // A finger may only be about to scroll, so it marks nothing until it moves along or lifts.
-  if not event.touch { brush(held, week) }
+  if drags.begin(edit @grip, event, stroke) and not event.touch { brush(stroke, week) }
 }
 
 pub fn move(event: PointerEvent) {
-  held = @stroke else return
+  stroke = @grip.held_by(event) else return
   week = week_under(event)
-  if held.pointer != event.id or week == held.last { return }
-  brush(held, week)
-  @stroke = Stroke { ..held, last: week }
+  if week == stroke.last { return }
+  brush(stroke, week)
+  @grip.update(Stroke { ..stroke, last: week })
 }
 
-pub fn lift(event: PointerEvent, is_kept: Bool) {
-  held = @stroke else return
-  if held.pointer != event.id { return }
-  if is_kept {
-    brush(held, held.last)
-    studio.end_drag()
-  } else {
-    studio.cancel_drag()
-  }
-
-  @stroke = none
+pub fn lift(event: PointerEvent) {
+  stroke = @grip.held_by(event) else return
+  brush(stroke, stroke.last)
+  _ = drags.finish(@grip.release(event))
 }
 
-fn brush(held: Stroke, to: Size) {
+pub fn cancel(event: PointerEvent) { drags.cancel(@grip.release(event)) }
+
+fn brush(stroke: Stroke, to: Size) {
   studio.drag(song => {
-    for week in min(held.last, to)..=max(held.last, to) {
-      song.brush_mark(held.slot, week, held.kind, held.is_giving)
+    for week in min(stroke.last, to)..=max(stroke.last, to) {
+      song.brush_mark(stroke.slot, week, stroke.kind, stroke.is_giving)
     }
   })
 }

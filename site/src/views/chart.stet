@@ -1,4 +1,5 @@
 // The chart, where the energy that was measured stands against the curve that was wished for.
+import ../drags { Grip }
 import ../rules/arrangement { Section }
 import ../rules/curve { Curve, Point, Spot, chart_position, points, top_level }
 import ../rules/energy { measure }
@@ -28,35 +29,28 @@ pub view Chart() {
   </div>
 }
 
-// A line that's being drawn. `pointer` tells its finger from any other that touches the chart.
-data Stroke { pointer: Int, last: Spot, leftmost: Point = points - 1 }
+// A line that's being drawn.
+data Stroke { last: Spot, leftmost: Point }
 
-// The curve, which can be drawn over.
+// The curve, which can be drawn over. The song then plays from the first week that was touched.
 view Wish() {
-  var stroke: Stroke? = none
+  var grip = Grip<Stroke>()
 
   fn press(event: PointerEvent) {
-    if event.button != 0 or (@stroke is not none and studio.is_dragging) { return }
-    @stroke = Stroke { pointer: event.id, last: spot_under(event) }
-    studio.begin_drag()
-    move(event)
+    spot = spot_under(event)
+    if drags.begin(edit @grip, event, Stroke { last: spot, leftmost: spot.point }) { move(event) }
   }
 
   fn move(event: PointerEvent) {
-    held = @stroke else return
-    if held.pointer != event.id { return }
+    stroke = @grip.held_by(event) else return
     spot = spot_under(event)
-    studio.drag(song => song.curve.draw(held.last, spot))
-    @stroke = Stroke { ..held, last: spot, leftmost: min(held.leftmost, spot.point) }
+    studio.drag(song => song.curve.draw(stroke.last, spot))
+    @grip.update(Stroke { last: spot, leftmost: min(stroke.leftmost, spot.point) })
   }
 
-  fn lift(event: PointerEvent, is_kept: Bool) {
-    held = @stroke else return
-    if held.pointer != event.id { return }
-    @stroke = none
-    if not is_kept or not studio.is_dragging { return studio.cancel_drag() }
-    studio.end_drag()
-    transport.play_from(phrases.under(studio.song, held.leftmost))
+  fn lift(event: PointerEvent) {
+    stroke = drags.finish(@grip.release(event)) else return
+    transport.play_from(phrases.under(studio.song, stroke.leftmost))
   }
 
   <svg
@@ -67,8 +61,8 @@ view Wish() {
     aria-label="The excitement that you wish for"
     on.pointerdown={press(event)}
     on.pointermove={move(event)}
-    on.pointerup={lift(event, is_kept: true)}
-    on.pointercancel={lift(event, is_kept: false)}
+    on.pointerup={lift(event)}
+    on.pointercancel={drags.cancel(@grip.release(event))}
   >
     corners = outline(studio.song.curve)
     <polyline class="halo" points={corners}/>

@@ -1,6 +1,7 @@
 // The grid that a loop's notes are written on, by pointer or by keyboard.
 import browser
 import icons { Icon }
+import ../drags { Grip }
 import ../rules/guide
 import ../rules/loops { Loop, steps_per_bar, steps_per_beat }
 import ../rules/strikes { Strike, sounds_of }
@@ -11,35 +12,28 @@ import ../transport
 data Cell { row: Size = 0, step: Size = 0 }
 
 // `before` is the loop as it was when the pointer went down on `from`.
-data Brush { pointer: Int, before: Loop, from: Cell }
+data Brush { before: Loop, from: Cell }
 
 pub view Grid(part: Loop, note_length: Size) {
-  var brush: Brush? = none
+  var grip = Grip<Brush>()
   var last_cursor = Cell {}
   live cursor = nearest_cell(part, @last_cursor.row, @last_cursor.step)
 
   fn press(event: PointerEvent) {
-    if event.button != 0 or (@brush is not none and studio.is_dragging) { return }
     from = cell_under(part, event)
-    @brush = Brush { pointer: event.id, before: part, from }
+    if not drags.begin(edit @grip, event, Brush { before: part, from }) { return }
     @last_cursor = from
     if not event.touch { preview(part, from) }
-    studio.begin_drag()
     move(event)
   }
 
+  // Each move brushes the loop as it was before the drag, so going back takes notes away again.
   fn move(event: PointerEvent) {
-    held = @brush else return
-    if held.pointer != event.id or held.before.bars != part.bars { return }
-    to = cell_under(held.before, event)
-    notes = held.before.brushed(held.from.row, held.from.step, to.step, note_length).notes
+    brush = @grip.held_by(event) else return
+    if brush.before.bars != part.bars { return }
+    to = cell_under(brush.before, event)
+    notes = brush.before.brushed(brush.from.row, brush.from.step, to.step, note_length).notes
     studio.drag(song => song.put(Loop { ..part, notes }))
-  }
-
-  fn lift(event: PointerEvent, is_kept: Bool) {
-    if @brush?.pointer != event.id { return }
-    @brush = none
-    if is_kept { studio.end_drag() } else { studio.cancel_drag() }
   }
 
   fn press_key(event: KeyEvent) {
@@ -83,8 +77,8 @@ pub view Grid(part: Loop, note_length: Size) {
         aria-label="Notes. The arrows move, Enter adds or removes a note, and Shift with Left or Right sets its length."
         on.pointerdown={press(event)}
         on.pointermove={move(event)}
-        on.pointerup={lift(event, is_kept: true)}
-        on.pointercancel={lift(event, is_kept: false)}
+        on.pointerup={_ = drags.finish(@grip.release(event))}
+        on.pointercancel={drags.cancel(@grip.release(event))}
         on.keydown={press_key(event)}
       >
         top_row = part.role().rows - 1
@@ -114,23 +108,21 @@ pub view Grid(part: Loop, note_length: Size) {
 // A finger that moves along the notes writes them, so this is where it scrolls a wide grid. That
 // isn't left to the browser, which takes a swipe for Back once there's no more to scroll.
 view ScrollStrip(bars: Int) {
-  // The pointer that holds the strip, and how far along it.
-  var grip: (Int, F64)? = none
+  // It remembers how far along the strip it was taken.
+  var grip = Grip<F64>()
 
   fn move(event: PointerEvent) {
-    (pointer, x) = @grip else return
-    if pointer == event.id {
-      document.element("div#grid-frame").scroll_by(left: x - event.x)
-    }
+    x = @grip.held_by(event) else return
+    document.element("div#grid-frame").scroll_by(left: x - event.x)
   }
 
   <div
     class="scroll-strip"
     aria-hidden="true"
-    on.pointerdown={if event.button == 0 { @grip = (event.id, event.x) }}
+    on.pointerdown={_ = @grip.take_hold(event, event.x)}
     on.pointermove={move(event)}
-    on.pointerup={@grip = none}
-    on.pointercancel={@grip = none}
+    on.pointerup={@grip = Grip()}
+    on.pointercancel={@grip = Grip()}
   >
     for bar in 1..=bars {
       <span>"Bar {bar}"<Icon name={icons.move_horizontal}/>"Drag here to scroll"</span>

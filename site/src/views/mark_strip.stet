@@ -21,8 +21,8 @@ pub view MarkStrip(part: Loop) {
       role="row"
       on.pointerdown={marking.press(event, part.slot)}
       on.pointermove={marking.move(event)}
-      on.pointerup={marking.lift(event, is_kept: true)}
-      on.pointercancel={marking.lift(event, is_kept: false)}
+      on.pointerup={marking.lift(event)}
+      on.pointercancel={marking.cancel(event)}
     >
       for week, section in studio.track.sections key week {
         <MarkCell slot={part.slot} week={week} bars={section.phrase.bars}/>
