@@ -105,12 +105,12 @@ export async function in_chromium(run) {
 
     // Holds a button of the mouse down through some places, each a fraction of the element's width.
     // With just one, it's a click.
-    const drag = async (element, places, held = "left") => {
+    const drag = async (element, places, { held = "left", clickCount = 1 } = {}) => {
       await evaluate(`${element}.scrollIntoView({ block: "center" })`);
       const box = JSON.parse(await evaluate(`JSON.stringify(${element}.getBoundingClientRect())`));
       const send = (type, place) => {
         const [x, y] = [box.x + place * box.width, box.y + box.height / 2];
-        return call("Input.dispatchMouseEvent", { type, x, y, button: held, clickCount: 1 }, sessionId);
+        return call("Input.dispatchMouseEvent", { type, x, y, button: held, clickCount }, sessionId);
       };
 
       for (const [index, place] of places.entries()) await send(index === 0 ? "mousePressed" : "mouseMoved", place);

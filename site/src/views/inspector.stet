@@ -118,7 +118,9 @@ fn set_crowned(slot: Slot, is_crowned: Bool) {
   studio.change(song => if is_crowned { song.crown(slot) } else { song.crowned = none })
 }
 
-// The second click of a double click would remove the loop that has just taken this one's place.
+// Each further click would remove the loop that has just taken this one's place. double_clicks.stet
+// lets every press on a button through. Stet drops the second click, but a third or a fourth only
+// for half a second, so this ignores the whole run.
 fn remove(slot: Slot, click: PointerEvent) {
   if click.click_count < 2 { studio.change(song => song.remove(slot)) }
 }
