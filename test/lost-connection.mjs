@@ -50,4 +50,14 @@ await in_chromium(async ({ evaluate, until, open, network }) => {
   const scripts = readdirSync(join(process.env.SITE, "assets")).filter((name) => !name.startsWith("main"));
   assert.ok(scripts.length > 0);
   for (const name of scripts) await lose_and_regain((address) => address.includes(name), play);
+
+  // If the browser won't wake the sound either, the page says that only once the sound has loaded.
+  await open(opening_song);
+  await evaluate("AudioContext.prototype.resume = () => Promise.reject(new DOMException())");
+  network.is_cut = () => true;
+  await evaluate(play);
+  await until(`${warning}.startsWith("The sound couldn't be loaded.") && ${shows("Play")}`);
+  network.is_cut = () => false;
+  await evaluate(play);
+  await until(`${warning} === "The browser won't start the sound just now. Try again."`);
 });

@@ -25,18 +25,23 @@ pub AsReported is Monitor {
 var audio: AudioContext? = none
 var orders: List<Order> = []
 
-// This browser can't play the sound at all.
-pub var is_unavailable = false
+// What can be wrong with the sound.
+// - `unsupported`: this browser can't play it at all, which is for good.
+// - `not_loaded`: the player's scripts couldn't be fetched. The next order tries again.
+// - `refused`: the browser wouldn't wake it. The next order asks again.
+pub type Trouble = unsupported | not_loaded | refused
 
-// The player's scripts couldn't be fetched the last time. The next order tries again.
-pub var has_failed_to_load = false
+// How the last try at making a player went wrong, and the last try at waking the sound. They're
+// tried side by side, and one may work while the other fails.
+var loading_trouble: Trouble? = none
+var waking_trouble: Trouble? = none
 
-// The browser wouldn't wake the sound the last time that it was asked, but it may the next.
-pub var is_refused = false
+// Waking doesn't matter while there's no player to hear.
+pub live trouble: Trouble? = @loading_trouble else @waking_trouble
 
 pub fn send(take order: Order) {
-  if not window.supports("AudioContext") { @is_unavailable = true }
-  if @is_unavailable { return }
+  if not window.supports("AudioContext") { @loading_trouble = :unsupported }
+  if @loading_trouble == :unsupported { return }
   if @audio is none { @audio = AudioContext(sample_rate: sample_rate) }
   @orders.push(order)
   wake()
@@ -47,8 +52,8 @@ action wake() {
   restart if running
 
   context = @audio else return
-  @is_refused = false
-  await context.resume() catch _ { @is_refused = true }
+  @waking_trouble = none
+  await context.resume() catch _ { @waking_trouble = :refused }
 }
 
 // A context remembers that a script failed to load, so the next try needs a new one.
@@ -56,7 +61,7 @@ action start_over(context: AudioContext) {
   overlap if running
 
   wake.stop()
-  @has_failed_to_load = true
+  @loading_trouble = :not_loaded
   @audio = none
   @orders = []
   transport.give_up()
@@ -75,11 +80,16 @@ task deliver_orders {
     ahead: lead,
   ) else {
     // A browser has no audioWorklet on a page without https.
-    if context.supports("audioWorklet") { start_over(context) } else { @is_unavailable = true }
+    if context.supports("audioWorklet") {
+      start_over(context)
+    } else {
+      @loading_trouble = :unsupported
+    }
+
     return
   }
 
-  @has_failed_to_load = false
+  @loading_trouble = none
   node.connect(context.destination)
   loop {
     await until transport.is_playing or not @orders.is_empty()

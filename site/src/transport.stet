@@ -114,7 +114,7 @@ fn advance() {
   move_to(current.step_at(Clock.monotonic()))
 
   // The clock runs on while the sound is held up, so it ends the song only if there's no player.
-  if speaker.is_unavailable { end_if_over(@position) }
+  if speaker.trouble == :unsupported { end_if_over(@position) }
 }
 
 // The player isn't stopped, so that the last notes can ring out.

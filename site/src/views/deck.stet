@@ -1,7 +1,7 @@
 // The record player, and the news of the week that it's on.
 import icons { Icon }
 import ../rules/story
-import ../speaker
+import ../speaker { Trouble }
 import ../studio
 import ../transport
 
@@ -28,18 +28,19 @@ pub view Deck() {
       </p>
       <p id="headline">{story.headline(studio.track, transport.week)}</p>
       <p id="news">{story.news(studio.song, studio.track, transport.week)}</p>
-      if speaker.is_unavailable {
-        <p role="alert" class="danger">
-          "This browser won't play the sound. It needs Web Audio, on an https page."
-        </p>
-      } else if speaker.has_failed_to_load {
-        <p role="alert" class="danger">
-          "The sound couldn't be loaded. Check your connection and press Play. "
-          "If that doesn't help, reload the page."
-        </p>
-      } else if speaker.is_refused {
-        <p role="alert" class="danger">"The browser won't start the sound just now. Try again."</p>
+      if speaker.trouble is some(trouble) {
+        // Each trouble is a new alert, so that a screen reader announces it.
+        <p key={trouble} role="alert" class="danger">{warning(trouble)}</p>
       }
     </div>
   </div>
+}
+
+fn warning(trouble: Trouble) -> Text {
+  match trouble {
+    :unsupported => "This browser won't play the sound. It needs Web Audio, on an https page."
+    :not_loaded => "The sound couldn't be loaded. Check your connection and press Play. "
+      + "If that doesn't help, reload the page."
+    :refused => "The browser won't start the sound just now. Try again."
+  }
 }
