@@ -92,7 +92,7 @@ pub fn keep_in_step(step: F64, seconds_ahead: F64) {
 
   // A hidden tab gets no frames.
   if not Window.is_visible() { advance() }
-  if @playback?.step is some(heard) { end_if_over(heard) }
+  end_if_over(:player)
 }
 
 fn Playback.step_at(self, now: MonotonicTime) -> F64 {
@@ -112,18 +112,7 @@ task move_playhead {
 fn advance() {
   current = @playback else return
   move_to(current.step_at(Clock.monotonic()))
-
-  // The clock runs on while the sound is held up, so it ends the song only if there's no player.
-  if speaker.trouble == :unsupported { end_if_over(@position) }
-}
-
-// The player isn't stopped, so that the last notes can ring out.
-fn end_if_over(step: F64) {
-  current = @playback else return
-  if @is_playing_song and step >= F64(current.score.steps()) {
-    @position = 0.0
-    @playback = none
-  }
+  end_if_over(:clock)
 }
 
 fn move_to(step: F64) {
@@ -157,21 +146,50 @@ task follow_edits {
   if score == current.score { return }
   step = current.step_at(Clock.monotonic())
   if restart_for(current.score.value, score.value, bar_at(step)) is some(first_bar) {
-    is_cut_off = first_bar >= score.bars.size and not has_just_finished(current, score.value)
-    return start(score, if is_cut_off { 0 } else { first_bar })
+    if first_bar >= score.bars.size { return end_or_replay(current, score, first_bar) }
+    return start(score, first_bar)
   }
 
   speaker.send(:swap(score))
   @playback = Playback { ..current, song: studio.saved, score, step, since: Clock.monotonic() }
 }
 
-// An edit that leaves the playhead beyond the song's end sends it back to the top. But one that was
-// made as the new last bar ended may be handled a moment after it, and then the song just ends.
-fn has_just_finished(current: Playback, next: Score) -> Bool {
-  current.first_bar < next.bars.size and @position < F64(next.steps() + steps_per_beat)
-}
-
 fn saved_score(only: Slot?) -> Score? {
   slot = only else return Score.of(studio.saved)
   Score.solo(studio.saved, try studio.saved.find(slot))
+}
+
+// The rest of this file is how a song ends. A solo never does, since it goes round.
+
+// Who has just said how far the song has got.
+type Timekeeper = player | clock
+
+// A song ends here and nowhere else, once what's heard is past its last bar.
+fn end_if_over(timekeeper: Timekeeper) {
+  current = @playback else return
+  heard = match timekeeper {
+    :player => current.step
+
+    // The clock runs on while the sound is held up, so it counts only if there can be no player.
+    :clock => if speaker.trouble == :unsupported { @position } else { return }
+  }
+
+  // The player isn't stopped, so that the last notes can ring out.
+  if @is_playing_song and heard >= F64(current.score.steps()) {
+    @position = 0.0
+    @playback = none
+  }
+}
+
+// An edit has shortened the song, so that the playhead's week, which began at `lost_bar`, is gone.
+// The song goes back to the top, unless its new last bar was heard less than a beat ago. An edit
+// that was made in time may be handled that late, and then the song just ends.
+fn end_or_replay(current: Playback, take shortened: Frozen<Score>, lost_bar: Int) {
+  has_just_finished =
+    current.first_bar < shortened.bars.size and @position < F64(shortened.steps() + steps_per_beat)
+  if not has_just_finished { return start(shortened, 0) }
+
+  // This silences the lost week, and puts both the player and the clock past the last bar. So
+  // `end_if_over` stops the song, as it does any other, as soon as that silence is heard.
+  start(shortened, lost_bar)
 }
