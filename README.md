@@ -1,46 +1,79 @@
 # Draw a Hit's Career
 
-Draw a song's excitement as a climb up the weekly chart, and the page arranges your loops into a whole track and plays it. It synthesizes all of its own sound, and has no server.
+This page is for someone who has a few good loops and no song. You draw the song's excitement as a climb up the weekly chart. The page arranges your loops into a whole track that follows your line, and plays it. It synthesizes all of its own sound, and has no server.
 
-It's written in Stet, whose pages are experimental, and has been tried only in Chromium. To run it, use `stet run --watch`, and open the address that it prints. If you host it, the sound needs https.
+## Running it
 
-## Using it
+The page is written in Stet. Run `stet run --watch`, and open the address that it prints. If you host the page, the sound needs https.
 
-- **Drag across the chart.** The columns show the arrangement's measured energy against your red line. Let go, and it plays from the first week that you touched. A week is one phrase.
-- **Click a loop's name** to write its notes, mark its rivals, or save a hook for the peak, which gives it the crown. **New** has three kits of loops and an empty one.
-- **Tick "Not before the peak"** on any other hook that should wait too, and its lane gets an hourglass. From the peak week on it's an ordinary loop, which may play and needn't. A variation of the crowned hook, or of a ticked one, starts out ticked. Crowning a ticked hook swaps the two.
-- **Click or drag along a lane** to pin its loop into those weeks, or keep it out. See [Marks](#marks).
-- **Choose a Swing,** beside Tempo, for a shuffle. See [Swing](#swing).
-- **WAV** and **MIDI** download the track, and **Share** copies a link that holds the whole song. The browser keeps one song between visits. Undo goes back 200 changes, and starts afresh after a reload or a change in another tab.
-- **A finger** writes on the grid as a mouse does, and a swipe up or down scrolls the page. If the grid is too wide for the screen, drag the strip under it to reach the other bars.
-- **A double click or tap on a button** never goes through to the grid, the chart or a lane, even if the button scrolls the page or closes over them. For half a second, they ignore a press where the button was pressed. A press anywhere else counts at once.
-- **With a keyboard,** Up and Down on a week's number move its wish. The arrows and Enter write notes on the grid, and Shift with Left or Right sets a note's length.
+To check a change, run `stet prove --thorough`, and then `stet test --thorough --scripts`.
 
-## Marks
+## A first song
 
-Marks overrule the arranger. Each week of a loop's lane can have one: a **pinned** loop plays in that week, and one that's **kept out** doesn't. The arranger chooses the unmarked loops to follow the line. If marks leave a week with nothing that may play, it's silent, though a fill may still lead out of it.
+The page opens with a song of eight loops, "Midnight Request Line". On the chart, the red line is your wish, and each column shows the energy that was measured in one week. Under the chart, each loop has a lane that shows when it plays.
 
-- **Choose Pin or Keep out** under the lanes. A click on a week gives that mark, or clears it if it's there already. A drag along a lane gives or clears in every week that it crosses, as its first week decides. A finger does the same, and a swipe up or down scrolls. With a keyboard, the arrows move about the lanes and Enter marks, and Space still plays.
-- **Keep this week** pins every loop that plays in the playhead's week, and keeps the others out of it. **Clear marks** removes them all. Each of these, and each drag, is one step for Undo, and none starts the song.
-- **The old rules come first,** so these marks, and no others, are **set aside**. Such a mark has no effect, but it stays, and counts again as soon as it can. It has a dotted edge and a warning sign, where a pin has a solid edge and a week that's kept out is hatched. The page counts them under the lanes, and gives each one's reason.
-  1. A pin on a loop with no notes.
-  2. A pin before the peak on a hook that has to wait.
-  3. In the peak week, if the crowned hook has notes, a mark that keeps it out, or a pin on its rival.
-  4. Of a week's other pins, taken from newest to oldest, each whose rival's pin has already been honored.
-- **Marks never move the peak.** No. 1 is as it would be without them, unless they force more energy than that on some week. Then the most that they force on any week is No. 1.
-- **Marks stay with their bars** when the line, Bars or Phrase changes. An eight-bar week obeys the marks of its first four bars, and marking or clearing it covers all eight. Marks beyond the song's end do nothing, and come back if it's lengthened.
-- **They're saved, and travel in links,** with which pin is newer. A removed loop takes its marks with it. A new loop, a variation and a new kit have none.
+1. Read the summary above the chart. It begins "Starts at No. 81 and peaks at No. 1 in week 12 of 16."
+2. Click the number 12 under the chart. The song plays from there, under the headline "Week 12: up 46 to No. 1". This is the peak, and so the first week for Big chorus, the hook with the crown.
+3. Click **Slow burner**, which draws a ready-made line. The song plays from the top, and the summary now begins "Starts at No. 94 and peaks at No. 1 in week 14 of 16." Big chorus has moved with the peak.
+4. Find Heartbeat in the editor under the lanes, and click the first cell of its Tom row. Its energy goes from 135 points to 140, and the song is arranged again.
+5. Click the first week of Big chorus's lane, to pin it there. The page says "1 mark is set aside", since that hook has to wait for the peak.
+6. Click **WAV** to download the track, which lasts 2:08.
 
-The ticket for marks left these open:
+To make the song your own, drag across the chart to draw a line, and click a loop's name to edit it. **New** has three kits of loops and an empty one.
 
-- **A drag that clears** passes over the weeks that have the other kind of mark. One that gives replaces any mark, and a pin that it crosses becomes the newest.
-- **Thinning out the peak doesn't flatten the song.** The other weeks are held under the level that the peak would have without its marks, so they still follow the line, and may stand above it.
-- **Keeping loops out can force energy too,** since a week isn't left silent while any loop may play. It forces that of the smallest loop that's left.
-- **Marking a short last week** covers only the bars that the song has, so it leaves alone the marks beyond the end. Those aren't counted as set aside, and "Clear marks" removes them too.
+## The rules
 
-## Swing
+### Songs and loops
 
-Swing makes the second and fourth sixteenth of every beat late.
+- A song has 8 to 192 bars, at 60 to 180 beats a minute. The track has exactly the bars that you ask for.
+- The bars are cut into phrases of 4 or 8, and each phrase is a **week** on the chart. If the bars don't divide evenly, the last week is short.
+- A song has up to ten **loops**, each of which is drums, bass, chords or a hook. A loop has 1, 2 or 4 bars, and keeps to the song's scale.
+- A loop enters and leaves only between weeks, and no note is held past the end of its week.
+- Loops that you make **rivals** never play in the same week.
+
+### Energy, the peak and fills
+
+- A loop's **energy** is 40 points, plus 10 for each note in an average bar, plus 20 for each octave that its average pitch is above C1. A loop with no notes has none. A week has the energy of all the loops that play in it.
+- The **peak** is the week under the line's highest point. If the line climbs to that height twice, the peak is the later time. A flat line peaks in week 1.
+- **No. 1** is the energy of the fullest mix that the peak could have without marks, and every week is charted to that scale. If the crowned hook's rivalries make that mix smaller than any loop that could play before it, No. 1 is the smallest such loop, and the peak is drawn below it. [Marks](#marks) can raise No. 1 too.
+- The arranger chooses each week's loops to follow the line. It leaves a week silent only if every loop has no notes, has to wait, or is kept out.
+- A **fill** takes the bar before any measured climb of 18 places or more, and a crash follows it. It's laid over the loops, so none of them leaves for it, and it may lead out of a silent week.
+
+### Hooks that wait
+
+- "Save this hook for the peak" gives a hook the **crown**. That hook is never heard before the peak. It enters in the peak week if it has any notes, and may come back afterward.
+- Any other hook can be **ticked** "Not before the peak", and its lane then has an hourglass. It waits whether or not any hook is crowned. From the peak week on it's an ordinary loop, which may play and needn't.
+- A copy of the crowned hook waits too, ticked or not, and has an hourglass. A copy is any hook whose notes begin on the same rows and steps, whatever its sound, its octave or their lengths. Once a note is added, moved or removed, it's another tune, and may play earlier unless it's ticked. A copy of a ticked hook waits only if it's ticked itself.
+- A variation starts out ticked just when its original is crowned or ticked.
+- Crowning a ticked hook swaps the two, so its tick goes to the hook that had the crown.
+- A removed hook loses its crown or its tick.
+
+### Marks
+
+Marks overrule the arranger. Each week of a loop's lane can have one. A **pinned** loop plays in that week, and one that's **kept out** doesn't. The arranger chooses the unmarked loops around them.
+
+- Choose **Pin** or **Keep out** under the lanes. A click on a week gives that mark, or clears it if it's there already.
+- A drag along a lane gives or clears the mark in every week that it crosses, as its first week decides. A drag that gives replaces any mark, and a pin that it crosses becomes the newest. A drag that clears passes over the other kind of mark.
+- **Keep this week** pins every loop that plays in the playhead's week, and keeps the others out of it. **Clear marks** removes every mark.
+- Each of those buttons, and each click or drag, is one step for Undo, and none of them starts the song.
+- A removed loop takes its marks with it. A new loop, a variation and a new kit have none.
+
+These marks, and no others, are **set aside**:
+
+1. A pin is set aside if its loop has no notes.
+2. A pin before the peak is set aside if its hook has to wait.
+3. If the crowned hook has notes, a mark that keeps it out of the peak week is set aside, and so is a pin on its rival in that week.
+4. A week's other pins are taken from newest to oldest, and each is set aside if its rival's pin has already been honored.
+
+A mark that's set aside has no effect, but it stays, and counts again as soon as it can. It has a dotted edge and a warning sign, where a pin has a solid edge and a week that's kept out is hatched. The page counts such marks under the lanes, and gives the reason for each.
+
+Marks never move the peak. No. 1 is as it would be without them, unless they force more energy than that on some week, and then it's the most that they force on any week. Keeping loops out can force energy too, namely that of the smallest loop that's left. If marks thin out the peak, the other weeks are held under the level that it would have without them. So they still follow the line, and may stand above the peak.
+
+Marks stay with their bars when the line, Bars or Phrase changes. An eight-bar week obeys the marks of its first four bars, and marking or clearing it covers all eight. Marking a short last week covers only the bars that the song has. Marks beyond the song's end do nothing and aren't counted as set aside. They come back if the song is lengthened, unless Clear marks has removed them.
+
+### Swing
+
+Swing makes the second and fourth sixteenth of every beat late. Every kit starts with it Off.
 
 | Swing | Late by |
 |-|-|
@@ -49,100 +82,156 @@ Swing makes the second and fourth sixteenth of every beat late.
 | Medium | a third of a sixteenth |
 | Hard | half of a sixteenth |
 
-- **It moves every note that begins on one of those sixteenths,** in every loop and in the fills. A late note keeps its pitch, its loudness and its length, so it ends late too. A note that begins on the first or third stays as it is.
-- **It's the same** in playback, "Hear it alone", the WAV and the MIDI file. The grid and the lanes still show what was written.
-- **It never changes the arrangement:** a loop's energy, a week's place, who plays in a week, or where the fills are. With Swing Off, a song sounds exactly as it did before there was swing.
-- **Changing it** is one step for Undo, and doesn't start the song. One that's playing carries on, and has the new swing within two sixteenths.
-- **It's saved, and travels in links.** Every kit starts with it Off, and so do old saves and links.
+- It moves every note that begins on one of those sixteenths, in the loops and in the fills, and no other note. A late note keeps its pitch, its loudness and its length, so it ends late too.
+- A late note that was written to last until its week ends still ends there, so it loses as much as it's late by. Otherwise it could play over a rival or outlast the song. It keeps its length over any other bar line, and always in "Hear it alone", which has no weeks.
+- The swing is the same in playback, "Hear it alone", the WAV and the MIDI file. The grid and the lanes still show what was written.
+- Swing never changes a loop's energy, a week's place, who plays in a week, or where the fills are.
+- Changing it is one step for Undo, and doesn't start the song. A song that's playing carries on, and has the new swing within two sixteenths.
 
-A late note is shorter than it was written in two places:
+### Playing
 
-- **At the end of a week.** The ticket for swing asks that a late note keep its length, but no note may be held past the end of its week, where it could play over a rival or outlast the song. That rule comes first. So a late note that was written to last until its week ends still ends there, and loses as much as it's late by. Over any other bar line it keeps its length, as it always does in "Hear it alone", which has no weeks.
-- **In the MIDI file, if its own pitch is struck again before it's over.** A key has to come up before it can go down again, so the next note takes it over, on time. In the page's own sound, both are heard in full.
+- When you finish drawing on the chart, the song plays from the first week that you touched. It stops after its last bar, and the playhead goes back to the top.
+- After a pause, the week starts again. It also does if an edit changes who plays in it or how long it is, so that nothing enters or leaves halfway through.
+- A loop that's edited carries on in the middle of its week. It counts as the same loop if it keeps its slot (its number within the song), its role, and either its name or its notes. So Undo restarts the week when it brings back another kit.
+- A song that's shortened while it plays stops after its new last bar. If the playhead's week is gone, the song plays from the top, unless that last bar was heard less than a beat ago. Then it just stops.
+- "Hear it alone" isn't the song, so it plays a crowned or ticked hook at any time. So does writing one of that hook's notes while nothing is playing.
+- If the browser suspends the sound, the playhead waits for it.
+- If the sound can't be loaded, the page says so, and the playhead goes back to where it began. Each later press tries again.
+- If the browser has no Web Audio, the page says so, and the playhead goes through the song in silence.
 
-## The rules
+### Saving, links and files
 
-The page writes each song out as a *score*, which lists its notes. These rules are proved about the score of every song, whatever its marks and its swing.
+- The browser keeps one song between visits, which is saved at every change. **Share** copies a link that holds the whole song. Both have its swing and its marks, and which pin is newer.
+- Songs and links from older versions of the page still open. Those from before there was swing have it Off, and so sound exactly as they did.
+- Undo goes back 200 changes. It starts afresh after a reload, or after a change in another tab.
+- If the saved song can't be read, the page opens with the first kit, or with a link's song, and shows a notice until that's dismissed. The old text stays in the browser's storage, and moves to "song.unread" at the first change, which opening a link is. Until then, each visit has the notice.
+- **WAV** and **MIDI** download the track.
+- In the MIDI file, a key has to come up before it can go down again. So if a pitch is struck while it's still held, the later note takes the key over on time, and holds it until both are over. That happens when two chords overlap, or when a late note runs into the next one. In the page's own sound, both notes are heard in full.
 
-Playback, the WAV and the MIDI file all come from that score. That they play its notes, each on time, is only tested. And a note's sound may ring on after the note is over: see [Limits](#limits).
+### Mouse, finger and keyboard
 
-| Rule | What's proved | What's only tested |
+- With a mouse, only the main button drags. Escape calls a drag off.
+- A finger draws, marks and writes notes as a mouse does. On the lanes and the grid, a swipe up or down scrolls the page. If the grid is too wide for the screen, drag the strip under it to reach the other bars.
+- A double click or tap on a button never goes through to the grid, the chart or a lane, even if the button scrolls the page or closes over them. For half a second, they ignore a press where the button was pressed. A press anywhere else counts at once.
+- Up and Down on a week's number move its wish.
+- On the grid, the arrows and Enter write notes, and Shift with Left or Right sets a note's length.
+- On the lanes, the arrows move about, Enter marks, and Space still plays.
+
+## What's proved and what's only tested
+
+The page writes each song out as a **score**, which lists its notes. These rules are proved about the score of every song, whatever its marks and its swing. Playback and both files come from that score, but that they play its notes, each on time, is only tested.
+
+| Subject | What's proved | What's only tested |
 |-|-|-|
-| The song has exactly the requested bars. | The score has that many, at the song's tempo. The WAV is as long as those bars, to the last whole frame, and its header says so. | The MIDI file's length, and that playing stops at the end, even in a hidden tab or after the browser has suspended the sound. |
-| Parts enter and leave only on phrase boundaries. | In each week, a loop either plays every note that comes round, or none. No note is held past the end of its week, even a late one. | |
-| A loop plays what was written. | It plays only its own notes, on its own instrument. Each is on its step, apart from swing, and has its length unless the week ends first. In a short last week, a loop may skip its empty first bars. | Which pitch a row stands for, how hard a note is struck, and that none is doubled. |
-| Swing makes the second and fourth sixteenths late. | Notes on those steps, in loops and fills, are just as late as the table says, and no others move. A late note keeps its length unless its week ends first. "Hear it alone" has the song's swing, which shortens no note there. | Changing the swing while the song plays. That swing changes no energy, place, lineup or fill. That with Swing Off, three kits' WAVs and MIDI files are byte for byte as they were. |
-| Rivals never play together. | No week has notes from two rivals. | |
-| The crowned hook is never heard before the peak. | It has no note before the week that's under the line's highest point. Nor has a hook whose notes begin on the same rows and steps, though the same pitches on other rows may play earlier. If the crowned hook has notes, at least one is played in the peak week, however short that is. | |
-| A ticked hook is never heard before the peak. | It has no note before that same week, whether or not any hook is crowned. | That from the peak on, its tick doesn't keep it out. |
-| Marks are obeyed. | A week obeys the marks of its first four bars, except just those that the four rules under [Marks](#marks) set aside. A pinned loop has a note in that week, and one that's kept out has none. So a loop that's kept out is heard only as the crowned hook at the peak, and a pinned one that may play is missing only if a rival is heard instead. | Which reason is given, and that a mark that's set aside has no effect. |
-| The rules leave no holes. | Some loop plays a note in every week, unless each loop has no notes, still has to wait, or is kept out. A single bar may still be empty. | |
-| A fill comes before a big jump. | Every measured climb of 18 places or more has a bar of rising noise before it, and a crash after it. Nothing is added anywhere else, and what's added is only drums and noise, written within their bar. | The measurements. The fill's drum roll, which is all of the fill that the MIDI file has. |
-| An edit lets nobody in halfway through a week. | The player carries on only if the edited week has the same loops and ends on the same bar. Otherwise it goes back to the start of the week that it's in, and never to another. A loop counts as the same if it keeps its slot, its role and either its name or its notes, so Undo can switch mid-week between two songs whose loops have the same names. | That the page passes each edit to the player, that the playhead follows it, that a restart silences the old notes, and what the page does when an edit takes away the playhead's week. |
+| Length | The score has the requested bars and tempo. The WAV is that long, to the last whole frame, and its header says so. | The MIDI file is that long, and playing stops at the end, even in a hidden tab or after the sound was suspended. |
+| Weeks | In each week, a loop plays either every note that comes round or none. No note outlasts its week, even a late one. | |
+| Notes | A loop plays only its own notes, on its own instrument. Each is on its step, apart from swing and the bars that a short last week skips, and has its length unless the week ends first. | Each note has the right pitch and loudness, and none is doubled. |
+| Swing | Notes are just as late as the table says, and only the end of a week shortens them. "Hear it alone" has the song's swing, which shortens no note there. | The swing can change during playback, and never changes the arrangement. With it Off, three kits' files are byte for byte as they were. |
+| Rivals | No week has notes from two rivals. | |
+| Hooks | The crowned hook, its copies and the ticked hooks have no note before the peak. If the crowned hook has notes, one is played in the peak week, however short that is. | From the peak on, a tick keeps no hook out. |
+| Marks | A week's notes obey its marks, except just those that the four rules set aside. So a loop that's kept out is heard only as the crowned hook at the peak, and a pinned one that may play is missing only if a rival is heard instead. | A mark that's set aside has no effect, and the right reason is given. |
+| Silence | A week has a note if any loop may play in it and isn't kept out. A single bar may still be empty. | |
+| Fills | Every big climb has a bar of rising noise before it, and a crash after it. Nothing is added anywhere else, and what's added is only drums and noise, within their bar. | The climbs are measured rightly, and the fill has its drum roll, which is all of it that the MIDI file has. |
+| Edits during playback | The player carries on only if the edited week has the same loops and ends on the same bar. Otherwise it goes back to the start of the week that it's in, and never to another. | The page passes on each edit, the playhead follows, a restart silences the old notes, and a song that loses the playhead's week ends or plays from the top. |
 
 These are proved about edits and links. That the page's controls make the right edit is only tested.
 
-- **Changing a loop, removing one or setting a rivalry** leaves the other rivalries, the crown and the ticks as they were, except that a removed hook loses its crown or its tick.
-- **A variation** is ticked just when its original is crowned or ticked.
-- **Crowning a hook** clears its tick. If it had one, that goes to the hook that had the crown.
-- **Marking or clearing a week** changes only that loop's marks in that week's bars. The others keep their order, and count as older.
-- **A removed loop's marks go with it.** Changing a loop, making a variation, crowning a hook or setting a rivalry changes no mark.
-- **A song that's read from a link** has at most 45 rivalries, 960 notes in each loop, ten ticks and 480 marks. Each tick is on one of its uncrowned hooks, and each mark is on one of its loops.
+- Changing a loop, removing one or setting a rivalry leaves the other rivalries, the crown and the ticks as they were, apart from the removed loop's own.
+- Making a variation and crowning a hook move the ticks just as [Hooks that wait](#hooks-that-wait) says.
+- Marking or clearing a week changes only that loop's marks in that week's bars. The others keep their order, and count as older.
+- Removing a loop removes just its marks. Changing a loop, making a variation, crowning a hook or setting a rivalry changes no mark.
+- A song that's read from a link has at most 45 rivalries, 960 notes in each loop, ten ticks and 480 marks. Each tick is on one of its uncrowned hooks, and each mark is on one of its loops.
 
-The proofs don't rule out a panic. Three more rules are checked at run time wherever they aren't proved, as when a song is read from a link or from storage: each note fits its loop's grid, no two loops share a slot, and no two marks share a cell.
+The proofs don't rule out a panic. Three more rules are checked at run time wherever they aren't proved, as when a song is read from a link or from storage. Each note fits its loop's grid, no two loops share a slot, and no two marks share a cell.
 
-All the rest is only tested. That includes how closely the line is followed, that every week is charted to one scale, where No. 1 is, what a drag or "Keep this week" marks, the synthesizer and all that the page shows. So is that the page can read its own links, that older songs and links still open, and that a song with no marks is arranged as it was before there were any.
+All the rest is only tested. That includes how closely the line is followed, that every week is charted to one scale, where No. 1 is, what a drag or "Keep this week" marks, the synthesizer and all that the page shows. It also includes that the page reads its own links and older ones, that older saved songs open, and that a song with no marks is arranged as it was before there were any.
 
-- **The notes** of drawn songs are compared with a plain model, in rules/model.tests. So are the notes that are read back from their MIDI files, with their swing, where the rules are checked again. No music program has opened one.
-- **The marks** of drawn songs are compared with a model that tries every set of loops in every week, in rules/marks.tests.
-- **Double clicks and taps** are tried on the page's buttons in windows of several sizes, and a finger's drags are compared with a mouse's, in pointing.tests. Touch is only emulated.
-- **The playhead** is tested against a scripted player, since the worker makes no sound in a page test, and against the real one when Bars changes at the end of a week.
-- **The real worker** is run by test/built-page.mjs, which listens to one song in Chromium, interrupts its sound as a browser might, and downloads the longest WAV. test/lost-connection.mjs cuts the connection before the first sound, and test/shortened-song.mjs shortens a song just as it ends. Nobody has judged the sound by ear.
-- **The speed** of a click in the largest songs, with no marks and with one in every cell, is timed in Chromium by test/largest-song.mjs.
-
-## What the brief left open
-
-- **The peak** is the week under the highest point of the line. If the line climbs to that height twice, it's the later time. The hook enters in that week, and may come back afterward. A flat line peaks in week 1.
-- **A loop's energy** is 40 points, plus 10 for each note in an average bar, plus 20 for each octave that its average pitch is above C1. Unless marks force more, No. 1 is the fullest mix that the peak could have without them. If the hook's rivalries make that smaller than any loop that could play before it, No. 1 is the smallest such loop, and the peak is drawn below it.
-- **A fill** takes the bar before any measured climb of 18 places or more, and a crash follows it. It's laid over the loops, so no part leaves for it.
-- **A song** has 8 to 192 bars, in phrases of 4 or 8. If they don't divide, the last phrase is short.
-- **A loop** has 1, 2 or 4 bars, and keeps to the song's scale. A song has up to ten.
-- **"Hear it alone"** isn't the song, so it plays a reserved or ticked hook at any time, as does writing one of its notes while nothing is playing.
-- **A copy of the reserved hook** waits for the peak too, ticked or not, and has an hourglass. That's any hook whose notes begin on the same rows and steps, whatever its sound, its octave or their lengths. Once a note is added, moved or removed, it's another tune, and may play earlier unless it's ticked. A copy of a ticked hook waits only if it's ticked itself.
-- **If every loop with notes has to wait,** the song is silent until the peak, apart from the fill that leads into it.
-- **A loop that's edited** carries on in the middle of its week. It counts as the same loop if it keeps its slot, its role, and either its name or its notes. So Undo restarts the week when it brings back another kit.
-- **In the MIDI file,** if two chords overlap and share a pitch, the later strikes it again and holds it until both are over.
-- **If the browser suspends the sound,** the playhead waits for it.
-- **If the sound can't be loaded,** the page says so, and the playhead goes back to where it began. The sound's scripts are fetched when it's first needed, so that takes a connection. Each later press tries again.
-- **If the saved song can't be read,** the page opens with the first kit, or with a link's song, and a notice that stays until it's dismissed. The old text stays in the browser's storage, and moves to "song.unread" at the first change, which opening a link is. Until then, each visit has the notice.
-- **A week starts again** after a pause, or if an edit changes who plays in it or how long it is, so that nothing enters or leaves halfway through.
-- **A song that's shortened while it plays** stops after its new last bar. If the playhead's week is gone, the song plays from the top, unless that last bar was heard less than a beat ago. Then it just stops.
+- The notes of generated songs are compared with a plain model, in rules/model.tests. So are the notes that are read back from their MIDI files, where the rules are checked again.
+- The marks of generated songs are compared with a model that tries every set of loops in every week, in rules/marks.tests.
+- Double clicks and taps are tried on the page's buttons in windows of several sizes, and a finger's drags are compared with a mouse's.
+- The worker makes no sound in a page test, so there the playhead follows a scripted player, or a real one that the test runs. The scripts in test/ run the worker itself.
 
 ## Limits
 
-- **A note's release and the reverb may ring into the next week,** even over a rival, since the rules are about notes. At 120 beats a minute, a note that ends with its week has between half and all of its level for the next sixteenth, and a tenth or less after a beat.
-- **A loop may skip its empty bars in a short last week.** If its first note would come too late, it skips ahead by up to three bars so that it's heard, and may be out of step with the chords.
-- **A browser that's killed may lose its latest changes,** up to a minute of them, though the song is saved at every change.
-- **A version of the page from before there was swing** can't read today's links, and drops the swing from a saved song. One from before there were marks or ticks drops those too.
-- **A long song's weeks are narrow on a phone,** about 7 pixels at 192 bars. Marks there have their edges and hatching but no icons, and are easier to give in eight-bar weeks.
-- **A link can replace the only copy of a song.** If it's accepted in a second tab, the first tab changes to that song too, with no notice and no Undo. Once the second tab is closed or reloaded, the old song is gone, unless its own link was kept.
-- **Share needs the clipboard.** If the browser refuses it, the page says so, but shows the link nowhere, and there's no other way to keep a song that can be opened again.
-- **Shortening a loop drops its later bars without a word.** Lengthening it again repeats the bars that are left, and only Undo brings back what was written.
-- **Eight-bar weeks hide the marks of their last four bars.** Those aren't drawn, obeyed or counted as set aside, until Phrase is 4 bars again.
-- **A crowned hook that's every loop's rival thins out the whole song,** since No. 1 is then the hook by itself. Each week may have just one loop, and some loops may never play.
-- **The WAV fades out over its last 90 ms,** so a note on the song's last sixteenth is quieter there if swing makes it late. With Hard at 120 beats a minute, it loses about a third of its level.
-- **Notes aren't spelled for their key.** E major has A♭m where a musician would expect G♯m, and F minor has C♯ for D♭. They sound right.
-- **High-contrast mode hides parts of the chart.** With forced colors, the energy columns and the fills vanish, the playhead shows only where it crosses a clip, and the chosen career's name is hard to read.
-- **A double click in a drop-down list,** such as Swing's, isn't guarded as one on a button is, since the browser draws that list and keeps the first click to itself. The second may draw on the chart.
+### What hasn't been tried
+
+- Stet's pages are experimental, and this one has been tried only in Chromium. Touch has only been emulated.
+- Nobody has judged the sound by ear, and no music program has opened a MIDI file.
+
+### The music
+
+- A note's release and the reverb may ring into the next week, even over a rival, since the rules are about notes. At 120 beats a minute, a note that ends with its week has between half and all of its level for the next sixteenth, and a tenth or less after a beat.
+- A loop may skip its empty bars in a short last week. If its first note would come too late, it skips ahead by up to three bars so that it's heard, and may be out of step with the chords.
+- The crowned hook's pitches may be heard before the peak, if another hook has them on other rows. Setting the crowned hook's Octave to High, and writing it seven rows up in a Middle hook, gives it away.
+- A crowned hook that's every loop's rival thins out the whole song, since No. 1 is then the hook by itself. Each week may have just one loop, and some loops may never play.
+- Swing clips a short note at the end of a week. With Hard, a stab on the week's last sixteenth is half as long as it is in the other bars.
+- The WAV fades out over its last 90 ms, so a note on the song's last sixteenth is quieter there if swing makes it late. With Hard at 120 beats a minute, it loses about a third of its level.
+- Undo can switch between two songs in the middle of a week, if their loops have the same names. That's so of any two that began as Empty loops and weren't renamed.
+
+### Loading and speed
+
+- The sound's scripts are fetched when it's first needed, so the first sound takes a connection.
+- The largest songs can make the sound drop out. When it was measured, ten busy loops at 192 bars lost about 40 ms at each edit, and with all 9,600 cells filled, a quarter of the sound was lost.
+- A long WAV is slow to make. Ten busy loops at No. 1 for 192 bars took 89 seconds.
+
+### Keeping a song
+
+- A browser that's killed may lose its latest changes, up to a minute of them.
+- A link can replace the only copy of a song. If it's accepted in a second tab, the first tab changes to that song too, with no notice and no Undo. Once the second tab is closed or reloaded, the old song is gone, unless its own link was kept.
+- A link that's cut short is refused, but one with a character changed may open as a slightly different song.
+- Share needs the clipboard. If the browser refuses it, the page says so, but shows the link nowhere, and there's no other way to keep a song that can be opened again.
+- Shortening a loop drops its later bars without a word. Lengthening it again repeats the bars that are left, and only Undo brings back what was written.
+- A version of the page from before there was swing can't read today's links, and drops the swing from a saved song. One from before there were marks or ticks drops those too.
+
+### The screen
+
+- Eight-bar weeks hide the marks of their last four bars. Those aren't drawn, obeyed or counted as set aside until Phrase is 4 bars again.
+- A long song's weeks are narrow on a phone, about 7 pixels at 192 bars. Marks there have their edges and hatching but no icons, and are easier to give in eight-bar weeks.
+- Notes aren't spelled for their key, though they sound right. E major has A♭m where a musician would expect G♯m, and F minor has C♯ for D♭.
+- High-contrast mode hides parts of the chart. With forced colors, the energy columns and the fills vanish, the playhead shows only where it crosses a clip, and the chosen career's name is hard to read.
+- A button that stays under the pointer takes both halves of a double click, so "+ Drums" may add two loops.
+- A double click in a drop-down list, such as Swing's, isn't guarded as one on a button is, since the browser draws that list and keeps the first click to itself. The second click may draw on the chart.
 
 ## The code
 
-In site/src:
+The code is in site/src. A file's tests are beside it, in a file that ends in .tests. In the code, a `part` is a loop, a `week` counts from 0, and a `mix` is the set of loops that play in a week.
 
-- rules/ has no vars or views. ruling.stet decides which marks are set aside, search.stet proposes a mix for each week, arrangement.stet holds it to the rules, score.stet writes out the notes, and swing.stet says when each begins.
-- audio/ is the synthesizer and the two file formats, which are plain functions too.
-- views/ draws the page, and the files beside app.stet hold its state.
+**rules/** has plain functions, with no vars or views. A song becomes a score in this order:
 
-The page uses Stet's look, icons, menus, dialog, toasts, tooltips, shortcuts, list_keys and undo. It leaves out data_table, since the lanes are a time line and not records to sort, MultiSelect, since a loop's nine possible rivals are quicker to tick than to type, and zoomable, since a drag on the grid has to write and not pan.
+| Files | What they do |
+|-|-|
+| song, loops, curve, marks, swing, harmony, instruments | These describe what someone enters, and make the edits to it. |
+| phrases | It cuts the song into weeks, and finds each week's wish and the peak. |
+| mixes | It says who may play in a week, and which loops may play together. |
+| ruling | It decides which marks are obeyed and which are set aside. |
+| energy, meter | These measure each loop, and put a mix on the chart's scale. |
+| search, arrangement | The first proposes a mix for each week, and the second holds it to the rules. |
+| score, strikes, transitions | These write out the notes: the whole score, each bar of it, and the fills. |
+| promises | It has a claim for each of SPEC.md's rules, and for obeying marks. |
 
-To check a change, run `stet prove --thorough`, and then `stet test --thorough --scripts`.
+Beside those, timing says how long a swung note is held, and restarts says whether an edit starts the week again. story writes the page's sentences, guide finds the notes that go with the chords, and link packs a song into a link. kits, careers and notation have the ready-made songs and lines.
+
+**audio/** has plain functions too. player plays a score with voice, patches and reverb, and wav and midi write the two files.
+
+**views/** draws the page, with each style sheet beside its view. app.stet puts the views together, and the files beside it hold the page's state:
+
+| Files | What they do |
+|-|-|
+| studio, selection | These keep the song, with its draft and its Undo, and the loop that's open. |
+| transport, speaker | The first keeps the playhead and ends the song, and the second runs the player in a worker. |
+| drags, marking, double_clicks, commands | These handle what all drags share, giving marks, stray second clicks, and keys. |
+| sharing, downloads | These open links and kits, copy the link, and download the files. |
+
+The page tests share pages.tests and gestures.tests, and the songs in rules/samples.tests. golden/ has songs, links and arrangements that older versions wrote, and the project's saved/ and proofs/ are written by Stet.
+
+The scripts in the project's **test/** drive the built page in Chromium, through chromium.mjs:
+
+| Script | What it does |
+|-|-|
+| built-page.mjs | It listens to a song, interrupts the sound as a browser might, and downloads the longest WAV. |
+| lost-connection.mjs, no-web-audio.mjs | These play when the sound can't be loaded, and when the browser can't make it. |
+| shortened-song.mjs | It shortens a song just as that ends. |
+| mouse.mjs | It drags with the other mouse buttons, and clicks Remove several times in a run. |
+| largest-song.mjs | It times a click in the largest songs, with no marks and with one in every cell. |
+
+The page uses Stet's look, icons, menus, dialog, toasts, tooltips, shortcuts, list_keys and undo. It leaves out three other parts. The lanes are a time line and not records to sort, so they don't use data_table. A loop's nine possible rivals are quicker to tick than to type, so they don't use MultiSelect. A drag on the grid has to write and not pan, so it doesn't use zoomable.

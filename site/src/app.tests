@@ -1,5 +1,6 @@
 import test_tabs { css, open_tab }
-import ./gestures { drag_line }
+import ./gestures { brush_row, drag_line }
+import ./pages { clock, is_playing, lanes, mark_cell, positions }
 
 with test_tabs
 
@@ -53,4 +54,29 @@ test "at any width, every control is inside the window, and no group of them scr
       expect not tab.overflows_horizontally(css(group))
     }
   }
+}
+
+test "README.md's first song goes as it says" {
+  set_time_limit(120s)
+  tab = open_tab("/")
+  tab.set_frame_rate(5)
+  expect tab.value("Title") == "Midnight Request Line" and tab.count(css(".lane button")) == 8
+  expect tab.has_text(css("#career"), "Starts at No. 81 and peaks at No. 1 in week 12 of 16.")
+
+  tab.click("Play from week 12")
+  expect is_playing(tab) and tab.texts(css("#headline")) == ["Week 12: up 46 to No. 1"]
+  expect lanes(tab)[7].find('#') == 11
+
+  tab.click("Slow burner")
+  expect is_playing(tab) and clock(tab) == "Bar 1 of 64 · 0:00 / 2:08"
+  expect tab.has_text(css("#career"), "Starts at No. 94 and peaks at No. 1 in week 14 of 16.")
+  expect lanes(tab)[7].find('#') == 13
+
+  before = positions(tab)
+  expect tab.value("Name") == "Heartbeat" and tab.texts(css("#editor dd"))[2] == "135 points"
+  brush_row(tab, 4, [0])
+  expect tab.texts(css("#editor dd"))[2] == "140 points" and positions(tab) != before
+
+  tab.click(mark_cell(7, 1))
+  expect tab.texts(css("#set-aside")) == ["1 mark is set aside"]
 }

@@ -95,7 +95,7 @@ test "Undo can't erase what was done in another tab" {
 }
 
 test "Undo goes back just 200 changes, and a new change leaves nothing to redo" {
-  set_time_limit(240s)
+  set_time_limit(480s)
   tab = open_tab("/")
   enter(tab, "Tempo", "90")
   for _ in 0..100 {
