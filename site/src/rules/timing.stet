@@ -47,6 +47,7 @@ pub proof fn notes_swing_within_their_week(song: Song, number: Size) {
       swings_if_it_fits(song, score, number, it.strike)
     }
 
+    // A fill's strikes fit their week as the loops' do, since each stays inside its bar.
     prove every strike in score.bars[number].added {
       is_swung(song, score, number, strike) and stays_in_week(song, score, number, strike)
     } by {
